@@ -1,0 +1,37 @@
+# Notes
+
+## Open questions
+The brief leaves these open. Each has the answer that the app gives today.
+
+1. **Should a doubtful join be suggested if it would itself make more than a whole rim?** No. It can't be right, and trying it wears two edges. It's listed as held back, with the reason.
+2. **Does a report that comes after a ruling reopen the dispute?** No. It's saved, and the ruling stands. If it contradicts the ruling, the pair goes back on the lead's list for another look.
+3. **Is "might join" one side of a dispute?** No. Only "joins" against "doesn't join" is. A doubt gives way to either of those.
+4. **Does a student's report count for less than a conservator's?** No. One "joins" from either is enough to link two sherds. The reporter's role is shown, for the lead to weigh.
+5. **What does "unite the most pieces" count?** The sherds in the cluster that the join would make. So 6 + 1 comes before 3 + 3.
+
+## Rules that always hold
+
+Who may do what:
+- A visitor, or someone who has signed up and hasn't been let in, sees no sherd and no report, and changes none.
+- Students, conservators and leads see every sherd, report and ruling, and may report a trial fit.
+- Only a lead registers, corrects or removes a sherd.
+- Only a lead rules on a pair.
+- Only a lead lets people in, gives roles, or sees email addresses.
+- Nobody reports or rules in someone else's name, or withdraws someone else's report.
+
+Sherds and reports:
+- No two sherds have the same number, and a sherd carries from 0% to 100% of a rim.
+- A report is about two different sherds that are both registered. 12 with 47 is the same pair as 47 with 12.
+- No report or ruling is ever erased or reworded, so a failed trial stays visible. A withdrawn report is still shown, struck out.
+- A pair that's reported both ways stays disputed until a lead rules on it. Neither more reports nor a withdrawal can settle it.
+
+Clusters:
+- Each sherd belongs to exactly one cluster, which may be that sherd alone.
+- Two sherds are in the same cluster exactly when a chain of joins connects them. A disputed, doubtful or failed pair links nothing.
+- A cluster's rim is the sum of its sherds' rims. It's flagged if that's more than 100%, and exactly 100% is fine.
+- A flagged cluster gets no suggested additions, and no suggestion would make a flagged cluster.
+- Only doubtful pairs are suggested, so a failed trial never is. The first suggestion unites the most pieces.
+
+## Other rules
+- The server holds one collection, which the whole team shares.
+- A sherd's number is a whole number from 1 to 999,999, and can't be changed. Its rim is given to a tenth of a percent.
