@@ -1,5 +1,5 @@
 // Joining, signing in, and a user's own account.
-import calls
+import calls { Edit }
 import server/backend { Password, Session, User }
 import ../share/joining { anyone_may_join }
 import ./account_mail
@@ -17,6 +17,12 @@ export query me(user: User, db: State) -> Me {
   role = roles.with_rank(user.role)
   name = db.names.get(user.id) else panic("every account is given a name")
   Me { name, role, may: state.allowed_actions(user), manages_people: role is :lead }
+}
+
+export mutation rename(user: User, edit db: State, name: Edit<UserName>) -> UserName {
+  new_name = name.over(db.names.get(user.id) else panic("every account is given a name"))
+  db.names.put(user.id, new_name)
+  new_name
 }
 
 // The page calls this twice: the first call mails a code, and the second brings it. Without that, a

@@ -80,3 +80,15 @@ test "nobody joins without the code that was mailed to their address" with scena
     expect anonymous().send(Server.account.sign_in("bo@example.com", "a-password")) fails _
   })
 }
+
+test "someone changes their name, and signs out" with scenarios, test_tabs {
+  play(() => {
+    lead = signed_in("admin")
+    tab = lead.open_tab("/account")
+    tab.type("The name on your reports", "Dr Ines Okafor")
+    tab.click("Save name")
+    expect lead.send(Server.account.me()).name == "Dr Ines Okafor"
+    tab.click("Sign out")
+    expect tab.is_visible("Sign in")
+  })
+}

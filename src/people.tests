@@ -1,6 +1,6 @@
-import test_tabs { open_tab }
+import test_tabs { becomes_true, css, open_tab }
 import server/scenarios { TestClient, anonymous, checkpoint }
-import ./account { mailed_code, signed_in }
+import ./account { join_by_form, mailed_code, signed_in }
 import ./main { play }
 import ./people
 import ./reset
@@ -54,5 +54,20 @@ test "a lead can disable another, even the first, but not themselves" with scena
     ann.send(Server.people.set_disabled(id_of(ann, "admin"), true))
     expect first.send(Server.people.list()) fails e and e.kind is :signed_out
     expect ann.send(Server.people.set_disabled(ann_id, true)) fails e and e.kind is :forbidden
+  })
+}
+
+test "someone who signs up sees nothing until the lead lets them in" with scenarios, test_tabs {
+  play(() => {
+    newcomer = open_tab("/")
+    join_by_form(newcomer, "bo")
+    expect newcomer.is_visible("You've signed up. Now ask the lead conservator to let you in.")
+
+    office = signed_in("admin").open_tab("/people")
+    expect office.texts(css(".newcomers small")) == ["bo@example.com · waiting"]
+    office.click("Make bo@example.com student")
+    expect not office.is_visible("Waiting to be let in")
+    expect becomes_true(15s, () => newcomer.is_visible(css(".shell")))
+    expect not newcomer.is_visible("People")
   })
 }

@@ -12,7 +12,7 @@ test "the lead registers sherds, which are listed by number" with test_tabs {
     for (number, rim) in [("10", "12.5"), ("9", "0")] {
       tab.type("Sherd number", number)
       tab.type("Rim (%)", rim)
-      tab.click("Register")
+      tab.click(css("form button"))
     }
 
     expect tab.texts(css("main li")) == ["9: 0%", "10: 12.5%"]

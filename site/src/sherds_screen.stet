@@ -1,9 +1,9 @@
 // The register of sherds.
 import ../../share/sherd { percent }
 import ../../src/sherds
-import ./layout { Field, Layout }
+import ./layout { Field, Shell }
 
-view SherdsScreen() at "/" in Layout {
+view SherdsScreen() at "/" in Shell {
   live rows = await Server.sherds.list()
 
   <h1>"Sherds"</h1>
