@@ -1,0 +1,41 @@
+// The words for what's known about how two sherds fit.
+import ./sherd { SherdNumber }
+
+// Two different sherds. The lower number comes first, so that a pair has only one spelling.
+pub data Pair { low: SherdNumber, high: SherdNumber } where low < high
+
+pub Pair is Ordered
+
+pub fn Pair.between(a: SherdNumber, b: SherdNumber) -> Pair? {
+  claim (result is none) == (a == b)
+  claim if result is some(pair) { (pair.low, pair.high) == (min(a, b), max(a, b)) }
+
+  if a == b { none } else { Pair { low: min(a, b), high: max(a, b) } }
+}
+
+pub fn Pair.has(self, number: SherdNumber) -> Bool { @low == number or @high == number }
+
+pub fn Pair.other_than(self, number: SherdNumber) -> SherdNumber {
+  if @low == number { @high } else { @low }
+}
+
+pub fn Pair.title(self) -> Text { "{@low} + {@high}" }
+
+// What one person found when they tried the two together.
+pub table Finding | label: Str {
+  joins      | "Joins"
+  might_join | "Might join"
+  no_join    | "Doesn't join"
+}
+
+// What a lead decides.
+pub type Verdict = joins | no_join
+
+// Where all of a pair's reports and rulings leave it. Only `joined` links the two sherds.
+pub table Status | label: Str {
+  joined   | "Joined"
+  doubtful | "Doubtful"
+  failed   | "Failed"
+  disputed | "Disputed"
+  untried  | "Untried"
+}

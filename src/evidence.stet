@@ -1,0 +1,75 @@
+// All that has been reported and ruled about one pair of sherds, and what it adds up to.
+import ../share/fit { Finding, Status, Verdict }
+import ../share/sherd { Note }
+
+// A report that was made by mistake is withdrawn. It's then still shown, but no longer counts.
+pub data Report {
+  author_id: Text,
+  at: Moment,
+  finding: Finding,
+  note: Note,
+  is_withdrawn: Bool = false,
+}
+
+// `reports_seen` is how many reports there were at the time, which tells the later ones apart.
+pub data Ruling { lead_id: Text, at: Moment, verdict: Verdict, reason: Note, reports_seen: Size }
+
+// Both lists are oldest first.
+pub data Evidence { reports: List<Report> = [], rulings: List<Ruling> = [] }
+
+pub fn Evidence.status(self) -> Status {
+  spec is_for = any report in @reports { not report.is_withdrawn and report.finding is :joins }
+  spec is_against = any report in @reports {
+    not report.is_withdrawn and report.finding is :no_join
+  }
+
+  spec is_unsure = any report in @reports {
+    not report.is_withdrawn and report.finding is :might_join
+  }
+
+  // A pair is disputed exactly when it's been reported both ways and no lead has ruled.
+  claim (result is :disputed) == (is_for and is_against and @rulings.is_empty())
+
+  // The latest ruling decides, whatever has been reported.
+  claim if @rulings.last() is some(ruling) {
+    if ruling.verdict is :joins { result is :joined } else { result is :failed }
+  } else {
+    (result is :joined) == (is_for and not is_against)
+      and (result is :failed) == (is_against and not is_for)
+      and (result is :doubtful) == (is_unsure and not is_for and not is_against)
+  }
+
+  // Nobody is sent to try a pair that someone has tried without success.
+  claim if is_against { result is not :doubtful and result is not :untried }
+
+  status_from(@rulings.last()?.verdict, @says(:joins), @says(:no_join), @says(:might_join))
+}
+
+// The first row that matches wins.
+table status_from(verdict: Verdict?, is_for: Bool, is_against: Bool, is_unsure: Bool) -> Status {
+  some(:joins)   | _     | _     | _     => :joined
+  some(:no_join) | _     | _     | _     => :failed
+  none           | true  | true  | _     => :disputed
+  none           | true  | false | _     => :joined
+  none           | false | true  | _     => :failed
+  none           | false | false | true  => :doubtful
+  none           | false | false | false => :untried
+}
+
+fn Evidence.says(self, finding: Finding) -> Bool { @reports.any(report => report.says(finding)) }
+
+pub fn Report.says(self, finding: Finding) -> Bool { @finding == finding and not @is_withdrawn }
+
+// Whether someone has contradicted the latest ruling since it was made. The ruling stands, but the
+// lead should look again.
+pub fn Evidence.is_questioned(self) -> Bool {
+  ruling = @rulings.last() else return false
+  contrary: Finding = if ruling.verdict is :joins { :no_join } else { :joins }
+  @reports.find_last_where(report => report.says(contrary)) is some(position)
+    and position >= ruling.reports_seen
+}
+
+// This goes up with every report, withdrawal and ruling.
+pub fn Evidence.revision(self) -> Int {
+  @reports.size + @reports.count(report => report.is_withdrawn) + @rulings.size
+}
