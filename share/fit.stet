@@ -1,10 +1,12 @@
 // The words for what's known about how two sherds fit.
+import json { Json }
 import ./sherd { SherdNumber }
 
 // Two different sherds. The lower number comes first, so that a pair has only one spelling.
 pub data Pair { low: SherdNumber, high: SherdNumber } where low < high
 
 pub Pair is Ordered
+pub Pair is Json
 
 pub fn Pair.between(a: SherdNumber, b: SherdNumber) -> Pair? {
   claim (result is none) == (a == b)
@@ -23,9 +25,9 @@ pub fn Pair.title(self) -> Text { "{@low} + {@high}" }
 
 // What one person found when they tried the two together.
 pub table Finding | label: Str {
-  joins      | "Joins"
-  might_join | "Might join"
-  no_join    | "Doesn't join"
+  joins           | "Joins"
+  might_join      | "Might join"
+  no_join         | "Doesn't join"
 }
 
 // What a lead decides.
@@ -33,9 +35,9 @@ pub type Verdict = joins | no_join
 
 // Where all of a pair's reports and rulings leave it. Only `joined` links the two sherds.
 pub table Status | label: Str {
-  joined   | "Joined"
-  doubtful | "Doubtful"
-  failed   | "Failed"
-  disputed | "Disputed"
-  untried  | "Untried"
+  joined         | "Joined"
+  doubtful       | "Doubtful"
+  failed         | "Failed"
+  disputed       | "Disputed"
+  untried        | "Untried"
 }

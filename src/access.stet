@@ -39,3 +39,33 @@ pub fn viewer(user: User) -> Viewer {
 pub fn State.all_sherds(self, _viewer: Viewer) -> List<(SherdNumber, Sherd)> {
   @sherds.all().to_list()
 }
+
+// A refusal names the field of the report form that's at fault.
+pub fn State.registered_pair(
+  self,
+  _viewer: Viewer,
+  first: SherdNumber,
+  second: SherdNumber,
+) -> Pair {
+  if not @sherds.has(first) { fail calls.invalid(not_registered(first), field: "first") }
+  if not @sherds.has(second) { fail calls.invalid(not_registered(second), field: "second") }
+  Pair.between(first, second)
+    else fail calls.invalid("Choose two different sherds.", field: "second")
+}
+
+fn not_registered(number: SherdNumber) -> Text { "Sherd {number} isn't registered." }
+
+// It's empty for a pair that nobody has reported.
+pub fn State.evidence_on(self, _viewer: Viewer, pair: Pair) -> Evidence {
+  @pairs.get(pair) else Evidence {}
+}
+
+// Returns why this user may not withdraw the report, or none if they may.
+pub fn withdrawal_refusal(user_id: Str, evidence: Evidence, report: Report) -> Str? {
+  if report.author_id != user_id { return "Only its author can withdraw a report." }
+  if evidence.status() is :disputed {
+    return "This pair is disputed, so its reports stand until the lead conservator has ruled."
+  }
+
+  none
+}

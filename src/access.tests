@@ -12,6 +12,7 @@ test "each route keeps users apart" with scenarios {
   access_test.run(play, set_up_users, [
     :shared("/_calls/account/join"),
     :shared("/_calls/reset/*"),
+    :shared("/_calls/pairs/*"),
     :shared("/_calls/sherds/*"),
   ])
 }
@@ -37,7 +38,7 @@ const closed_to_newcomers = """
   /_calls/* except /_calls/account/* /_calls/reset/* /_calls/session /_calls/sign_out
   """
 
-const only_for_leads = "/_calls/sherds/* except /_calls/sherds/list"
+const only_for_leads = "/_calls/pairs/rule /_calls/sherds/* except /_calls/sherds/list"
 
 // This is called for each of two users, on one server.
 fn set_up_users(name: Str) -> Customer {

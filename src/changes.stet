@@ -10,3 +10,37 @@ pub fn State.register(edit self, tx: Tx, number: SherdNumber, details: Details) 
 
   @sherds.insert(number, Sherd { details, registered_at: tx.now })
 }
+
+pub fn State.add_report(edit self, tx: Tx, pair: Pair, finding: Finding, note: Note) {
+  permit(tx.role, :report)
+  var evidence = @pairs.get(pair) else Evidence {}
+  if evidence.reports.any(report => report.author_id == tx.user_id and report.says(finding)) {
+    fail calls.invalid("You've already reported that for {pair.title()}.")
+  }
+
+  author_role = roles.with_rank(tx.role)
+  evidence.reports.push(Report { author_id: tx.user_id, author_role, at: tx.now, finding, note })
+  @pairs.put(pair, evidence)
+}
+
+pub fn State.withdraw_report(edit self, tx: Tx, pair: Pair, position: Size) {
+  permit(tx.role, :report)
+  var evidence = @pairs.get(pair) else Evidence {}
+  report = evidence.reports.get(position) else fail calls.not_found("There's no such report.")
+  if withdrawal_refusal(tx.user_id, evidence, report) is some(reason) {
+    fail calls.forbidden(reason)
+  }
+
+  evidence.reports[position].is_withdrawn = true
+  @pairs.put(pair, evidence)
+}
+
+pub fn State.add_ruling(edit self, tx: Tx, pair: Pair, verdict: Verdict, reason: Note) {
+  permit(tx.role, :rule)
+  var evidence = @pairs.get(pair)
+    else fail calls.invalid("Nobody has reported on {pair.title()}, so there's nothing to rule on.")
+
+  reports_seen = evidence.reports.size
+  evidence.rulings.push(Ruling { lead_id: tx.user_id, at: tx.now, verdict, reason, reports_seen })
+  @pairs.put(pair, evidence)
+}

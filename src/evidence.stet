@@ -1,10 +1,12 @@
 // All that has been reported and ruled about one pair of sherds, and what it adds up to.
 import ../share/fit { Finding, Status, Verdict }
 import ../share/sherd { Note }
+import ./roles { Role }
 
 // A report that was made by mistake is withdrawn. It's then still shown, but no longer counts.
 pub data Report {
   author_id: Text,
+  author_role: Role,  // as it was at the time
   at: Moment,
   finding: Finding,
   note: Note,

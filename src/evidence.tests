@@ -1,6 +1,14 @@
 fn reported(findings: [Finding]) -> Evidence {
   at = Moment.epoch()
-  Evidence { reports: findings.map(finding => Report { author_id: "ann", at, finding, note: "" }) }
+  Evidence {
+    reports: findings.map(finding => Report {
+      author_id: "ann",
+      author_role: :student,
+      at,
+      finding,
+      note: "",
+    }),
+  }
 }
 
 fn ruled(take evidence: Evidence, verdict: Verdict) -> Evidence {

@@ -8,7 +8,9 @@ import server/backend { User }
 import server/members
 import server/saved_state { Tx }
 import server/store
-import ../share/sherd { Details, SherdNumber }
+import ../share/fit { Finding, Pair, Verdict }
+import ../share/sherd { Details, Note, SherdNumber }
+import ./evidence { Evidence, Report, Ruling }
 import ./roles
 import ./roles { Role }
 
@@ -17,10 +19,21 @@ pub type UserName = Text
 
 pub data Sherd { details: Details, registered_at: Moment }
 
+data PairIndexes { sherd: store.Index<SherdNumber> }
+
+PairIndexes is store.Indexes<Pair, Evidence> {
+  fn add_keys(edit self, pair: Pair, _evidence: Evidence) {
+    @sherd.add(pair.low)
+    @sherd.add(pair.high)
+  }
+}
+
+// Clusters aren't saved. They're worked out from these rows, so they can't fall out of step.
 pub type State {
   // By user id. Show these to others, and not email addresses.
   pub names: store.Table<Text, UserName> = store.Table(),
   sherds: store.Table<SherdNumber, Sherd> = store.Table(),
+  pairs: store.Table<Pair, Evidence, store.InMemory, PairIndexes> = store.Table(),
 }
 
 pub State is store.Tables
@@ -44,7 +57,7 @@ pub State is saved_state.Stored {
   // This runs after every change, and nothing is saved if a rule is broken. Each `proved require`
   // shows that no mutation can break its rule.
   fn rules(before: State, after: State, edit tx: Tx) {
-    State { names, sherds } = after
+    State { names, sherds, pairs } = after
     is_lead = tx.role >= Role.lead.rank()
 
     only_own_name = names.all_changes(before.names, (member_id, _, _) => member_id == tx.user_id)
@@ -53,5 +66,73 @@ pub State is saved_state.Stored {
     lead_keeps_register = sherds.all_changes(before.sherds, (_, _, _) => is_lead)
     kept_register = tx.keeps_rule("only a lead can change the register", lead_keeps_register)
     proved require kept_register
+
+    team_reports = pairs.all_changes(before.pairs, (_, _, _) => tx.role >= Role.student.rank())
+    kept_team = tx.keeps_rule("only someone who has been let in can report", team_reports)
+    proved require kept_team
+
+    reports_stay = pairs.all_changes(before.pairs, (_, was, now) => {
+      keeps_reports(was else Evidence {}, now else Evidence {}, tx.user_id)
+    })
+
+    kept_reports = tx.keeps_rule("reports are signed, and never erased or reworded", reports_stay)
+    proved require kept_reports
+
+    rulings_stay = pairs.all_changes(before.pairs, (_, was, now) => {
+      keeps_rulings(was else Evidence {}, now else Evidence {}, tx.user_id, is_lead)
+    })
+
+    kept_rulings = tx.keeps_rule("only a lead rules, and a ruling is never erased", rulings_stay)
+    proved require kept_rulings
+
+    disputes_stay = pairs.all_changes(before.pairs, (_, was, now) => {
+      was?.status() != :disputed
+        or (now is some(it) and (it.status() is :disputed or not it.rulings.is_empty()))
+    })
+
+    kept_disputes = tx.keeps_rule("only a ruling ends a dispute", disputes_stay)
+    proved require kept_disputes
   }
+
+  // A reference takes two rules, since it can be broken by adding a pair or by removing a sherd.
+  fn invariants(before: State, after: State, edit checks: saved_state.Checks) {
+    State { sherds, pairs, .. } = after
+
+    has_sherds = pairs.all_changes(before.pairs, (pair, was, _) => {
+      was is not none or (sherds.has(pair.low) and sherds.has(pair.high))
+    })
+
+    kept_sherds = checks.keeps_rule("a report is about registered sherds", has_sherds)
+    proved require kept_sherds
+
+    leaves_no_pairs = sherds.all_changes(before.sherds, (number, _, now) => {
+      now is not none or pairs.count_by(it => it.sherd, number) == 0
+    })
+
+    kept_pairs = checks.keeps_rule("a sherd that has reports isn't removed", leaves_no_pairs)
+    proved require kept_pairs
+  }
+}
+
+// All that a user can do to a pair's reports is add their own, and withdraw their own.
+fn keeps_reports(was: Evidence, now: Evidence, user_id: Str) -> Bool {
+  if now.reports.size < was.reports.size { return false }
+  for i, report in now.reports {
+    is_kept = match was.reports.get(i) {
+      some(earlier) => report == earlier
+        or (earlier.author_id == user_id and report == Report { ..earlier, is_withdrawn: true })
+      none => report.author_id == user_id
+    }
+
+    if not is_kept { return false }
+  }
+
+  true
+}
+
+fn keeps_rulings(was: Evidence, now: Evidence, user_id: Str, is_lead: Bool) -> Bool {
+  count = was.rulings.size
+  now.rulings.size >= count
+    and now.rulings[..count] == was.rulings
+    and now.rulings[count..].all(ruling => is_lead and ruling.lead_id == user_id)
 }

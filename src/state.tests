@@ -6,9 +6,30 @@ fn sherd_with(rim: Rim) -> Sherd {
   Sherd { details: Details { rim }, registered_at: Moment.epoch() }
 }
 
+fn report_by(author_id: Str, finding: Finding) -> Report {
+  Report { author_id, author_role: :student, at: Moment.epoch(), finding, note: "" }
+}
+
+fn ruling_by(lead_id: Str) -> Ruling {
+  Ruling { lead_id, at: Moment.epoch(), verdict: :joins, reason: "", reports_seen: 1 }
+}
+
+const disputed = Pair { low: 1, high: 2 }
+const ruled = Pair { low: 1, high: 3 }
+
+// Ann and Bo disagree on one pair, and Lea has ruled on another. Sherd 4 has no reports.
 fn sample_state() -> State {
   var sample = State {}
   for number in 1..=4 { sample.sherds.insert(number, sherd_with(10)) }
+  sample.pairs.insert(disputed, Evidence {
+    reports: [report_by("ann", :joins), report_by("bo", :no_join)],
+  })
+
+  sample.pairs.insert(ruled, Evidence {
+    reports: [report_by("ann", :joins)],
+    rulings: [ruling_by("lea")],
+  })
+
   sample
 }
 
@@ -33,4 +54,51 @@ test "only a lead can change the register" {
   expected = if role is :lead { "" } else { "only a lead can change the register" }
   expect broken_rule("ann", role, db => db.sherds.put(each(4, 5), sherd_with(0))) == expected
   expect broken_rule("ann", role, db => db.sherds.remove(4)) == expected
+}
+
+fn broken_on(pair: Pair, user_id: Str, role: Role, make_edit: fn(edit Evidence)) -> Text {
+  broken_rule(user_id, role, db => {
+    var evidence = db.pairs.get(pair) else Evidence {}
+    make_edit(edit evidence)
+    db.pairs.put(pair, evidence)
+  })
+}
+
+test "only someone who has been let in can report" {
+  expect broken_on(ruled, "cy", :student, it => it.reports.push(report_by("cy", :joins))) == ""
+  expect broken_on(ruled, "cy", :waiting, it => it.reports.push(report_by("cy", :joins)))
+    == "only someone who has been let in can report"
+}
+
+test "reports are signed, and never erased or reworded" {
+  rule = "reports are signed, and never erased or reworded"
+  expect broken_on(ruled, "ann", :student, it => { it.reports[0].is_withdrawn = true }) == ""
+  expect broken_on(ruled, "lea", :lead, it => { it.reports[0].is_withdrawn = true }) == rule
+  expect broken_on(ruled, "lea", :lead, it => it.reports.push(report_by("bo", :joins))) == rule
+  expect broken_on(ruled, "ann", :lead, it => { it.reports[0].note = "Reworded" }) == rule
+  expect broken_on(ruled, "ann", :lead, it => it.reports.clear()) == rule
+  expect broken_rule("ann", :lead, db => db.pairs.remove(ruled)) == rule
+}
+
+test "only a lead rules, and a ruling is never erased" {
+  rule = "only a lead rules, and a ruling is never erased"
+  expect broken_on(disputed, "lea", :lead, it => it.rulings.push(ruling_by("lea"))) == ""
+  expect broken_on(disputed, "bo", :conservator, it => it.rulings.push(ruling_by("bo"))) == rule
+  expect broken_on(disputed, "max", :lead, it => it.rulings.push(ruling_by("lea"))) == rule
+  expect broken_on(ruled, "lea", :lead, it => { it.rulings[0].verdict = :no_join }) == rule
+  expect broken_on(ruled, "lea", :lead, it => it.rulings.clear()) == rule
+}
+
+test "only a ruling ends a dispute" {
+  expect broken_on(disputed, "bo", each(:student, :lead), it => {
+    it.reports[1].is_withdrawn = true
+  }) == "only a ruling ends a dispute"
+}
+
+test "a pair's sherds are registered, and stay so" {
+  unknown = Pair { low: 4, high: 5 }
+  expect broken_on(unknown, "bo", :student, it => it.reports.push(report_by("bo", :joins)))
+    == "a report is about registered sherds"
+  expect broken_rule("lea", :lead, db => db.sherds.remove(each(1, 3)))
+    == "a sherd that has reports isn't removed"
 }

@@ -1,0 +1,107 @@
+// Reporting a trial fit, withdrawing a report, and ruling on a pair.
+import calls { Seen }
+import server/backend { Tx, User }
+import ../share/fit { Finding, Pair, Status, Verdict }
+import ../share/sherd { Note, SherdNumber }
+import ./account
+import ./evidence { Evidence, Report, Ruling }
+import ./roles { Role }
+import ./state { State, Viewer }
+
+// `position` is the report's place among its pair's, which never changes.
+pub data ShownReport {
+  key position: Size,
+  author: Text,
+  role: Role,
+  at: Moment,
+  finding: Finding,
+  note: Text,
+  is_withdrawn: Bool,
+  may_withdraw: Bool,
+}
+
+pub data ShownRuling { lead: Text, at: Moment, verdict: Verdict, reason: Text }
+
+// The evidence as the lead saw it when they ruled.
+pub data Docket { pair: Pair, revision: Int }
+
+pub data History {
+  docket: Docket,
+  status: Status,
+  is_questioned: Bool,
+  reports: List<ShownReport>,
+  rulings: List<ShownRuling>,
+}
+
+export query history(user: User, db: State, first: SherdNumber, second: SherdNumber) -> History {
+  viewer = state.viewer(user)
+  history_of(db, viewer, db.registered_pair(viewer, first, second))
+}
+
+// Returns where the report leaves the pair, which depends on what others have reported meanwhile.
+export mutation report(
+  user: User,
+  edit db: State,
+  edit tx: Tx,
+  first: SherdNumber,
+  second: SherdNumber,
+  finding: Finding,
+  note: Note = "",
+) -> Status {
+  viewer = state.viewer(user)
+  pair = db.registered_pair(viewer, first, second)
+  db.add_report(tx, pair, finding, note)
+  db.evidence_on(viewer, pair).status()
+}
+
+// allow(mass-assignment): a Pair only names the two sherds, which is the caller's choice.
+export mutation withdraw(edit db: State, edit tx: Tx, pair: Pair, position: Size) {
+  db.withdraw_report(tx, pair, position)
+}
+
+// allow(mass-assignment): a Pair only names the two sherds, which is the caller's choice.
+export mutation rule(
+  user: User,
+  edit db: State,
+  edit tx: Tx,
+  seen: Seen<Docket>,
+  verdict: Verdict,
+  reason: Note = "",
+) {
+  pair = seen.value.pair
+  revision = db.evidence_on(state.viewer(user), pair).revision()
+  message = "This pair's record has changed since you read it. Read it again before you rule."
+  seen.check_unchanged(Docket { pair, revision }, message: message)
+  db.add_ruling(tx, pair, verdict, reason)
+}
+
+pub fn history_of(db: State, viewer: Viewer, pair: Pair) -> History {
+  evidence = db.evidence_on(viewer, pair)
+  History {
+    docket: Docket { pair, revision: evidence.revision() },
+    status: evidence.status(),
+    is_questioned: evidence.is_questioned(),
+    reports: List.filled_by(evidence.reports.size, i => shown_report(db, viewer, evidence, i)),
+    rulings: evidence.rulings.map(ruling => shown_ruling(db, ruling)),
+  }
+}
+
+fn shown_report(db: State, viewer: Viewer, evidence: Evidence, position: Size) -> ShownReport {
+  saved = evidence.reports[position]
+  Report { author_id, author_role, at, finding, note, is_withdrawn } = saved
+  ShownReport {
+    position,
+    author: account.name_of(db, author_id),
+    role: author_role,
+    at,
+    finding,
+    note,
+    is_withdrawn,
+    may_withdraw: not is_withdrawn and state.withdrawal_refusal(viewer.id, evidence, saved) is none,
+  }
+}
+
+fn shown_ruling(db: State, ruling: Ruling) -> ShownRuling {
+  Ruling { lead_id, at, verdict, reason, .. } = ruling
+  ShownRuling { lead: account.name_of(db, lead_id), at, verdict, reason }
+}
