@@ -41,3 +41,6 @@ pub table Status | label: Str {
   disputed       | "Disputed"
   untried        | "Untried"
 }
+
+// Why a doubtful pair isn't suggested.
+pub type Hold = flagged_cluster | too_much_rim | already_together

@@ -2,7 +2,9 @@ pub fn pieces_with(rims: [Rim]) -> List<Piece> {
   List.filled_by(rims.size, i => Piece { number: i + 1, rim: rims[i] })
 }
 
-pub fn fit(low: Int, high: Int, status: Status) -> Fit { Fit { pair: Pair { low, high }, status } }
+pub fn fit_of(low: Int, high: Int, status: Status) -> Fit {
+  Fit { pair: Pair { low, high }, status }
+}
 
 fn numbers_in(assembly: Assembly) -> List<List<SherdNumber>> {
   assembly.clusters.values().map(cluster => cluster.pieces.map(piece => piece.number))
@@ -12,12 +14,12 @@ expect assemble([], []).clusters.is_empty()
 
 test "a chain of joins makes one cluster, and no other kind of pair links anything" {
   other = each(Status.doubtful, Status.failed, Status.disputed, Status.untried)
-  fits = [fit(3, 5, :joined), fit(2, 4, other), fit(1, 5, :joined), fit(1, 2, other)]
+  fits = [fit_of(3, 5, :joined), fit_of(2, 4, other), fit_of(1, 5, :joined), fit_of(1, 2, other)]
   expect numbers_in(assemble(pieces_with([0, 0, 0, 0, 0]), fits)) == [[1, 3, 5], [2], [4]]
 }
 
 test "a ring of joins counts each rim once, and exactly a whole rim isn't flagged" {
-  ring = [fit(1, 2, :joined), fit(2, 3, :joined), fit(1, 3, :joined)]
+  ring = [fit_of(1, 2, :joined), fit_of(2, 3, :joined), fit_of(1, 3, :joined)]
   whole = assemble(pieces_with([33.3, 33.3, 33.4]), ring)
   expect whole.cluster_of(2).rim == 100 and not whole.cluster_of(2).is_flagged()
   expect assemble(pieces_with([33.3, 33.4, 33.4]), ring).cluster_of(2).is_flagged()

@@ -1,0 +1,89 @@
+// Which doubtful join to try next, and which join to distrust in a cluster that can't be right.
+import ../share/fit { Hold, Pair }
+import ../share/sherd { Percent, SherdNumber, whole_rim }
+import ./assembly { Assembly, Cluster, Fit }
+
+// A doubtful pair, and the size and rim of the cluster that the two would be in if they joined.
+pub data Doubt { pair: Pair, pieces: Int, rim: Percent, hold: Hold? }
+
+fn weigh(assembly: Assembly, pair: Pair) -> Doubt {
+  (first, second) = (assembly.cluster_of(pair.low), assembly.cluster_of(pair.high))
+  if assembly.home(pair.low) == assembly.home(pair.high) {
+    return Doubt { pair, pieces: first.pieces.size, rim: first.rim, hold: :already_together }
+  }
+
+  rim = first.rim + second.rim
+  hold: Hold? = if first.is_flagged() or second.is_flagged() {
+    :flagged_cluster
+  } else if rim > whole_rim {
+    :too_much_rim
+  } else {
+    none
+  }
+
+  Doubt { pair, pieces: first.pieces.size + second.pieces.size, rim, hold }
+}
+
+// Every doubtful pair, with those that would unite the most pieces first. Between equals, the one
+// that gives more rim comes first, and then the one with the lower numbers.
+pub fn doubts(assembly: Assembly, fits: [Fit]) -> List<Doubt> {
+  var found = fits.filter(fit => fit.status is :doubtful).map(fit => weigh(assembly, fit.pair))
+  found.sort_by(doubt => (-doubt.pieces, -doubt.rim.units, doubt.pair.low, doubt.pair.high))
+  found
+}
+
+// The doubtful pairs that are worth trying, best first.
+pub fn suggestions(assembly: Assembly, fits: [Fit]) -> List<Doubt> {
+  // Nothing is suggested for a flagged cluster.
+  claim every it in result {
+    not assembly.cluster_of(it.pair.low).is_flagged()
+      and not assembly.cluster_of(it.pair.high).is_flagged()
+  }
+
+  // Nobody is sent to try edges that have failed, are in dispute, or can't belong to one vessel.
+  claim every it in result {
+    fits.has(Fit { pair: it.pair, status: :doubtful }) and could_unite(assembly, it.pair)
+  }
+
+  // No other doubtful pair is left out.
+  claim every fit in fits {
+    if fit.status is :doubtful and could_unite(assembly, fit.pair) {
+      any it in result { it.pair == fit.pair }
+    }
+  }
+
+  // They're counted rightly, and are in order of how many pieces they'd unite.
+  claim every it in result {
+    it.pieces
+      == assembly.cluster_of(it.pair.low).pieces.size
+        + assembly.cluster_of(it.pair.high).pieces.size
+  }
+
+  claim every i in 0..result.size, j in i..result.size { result[i].pieces >= result[j].pieces }
+
+  doubts(assembly, fits).filter(doubt => doubt.hold is none)
+}
+
+spec fn could_unite(assembly: Assembly, pair: Pair) -> Bool {
+  assembly.home(pair.low) != assembly.home(pair.high)
+    and assembly.cluster_of(pair.low).rim + assembly.cluster_of(pair.high).rim <= 100
+}
+
+// Without this join, a flagged cluster would fall into two parts that have these rims.
+pub data Suspect { pair: Pair, low_side_rim: Percent, high_side_rim: Percent }
+
+// The search takes time in the square of the joins, so it stops at far more than a vessel has.
+const most_joins_to_search = 500
+
+// The joins whose undoing alone would leave no more than a whole rim on either side. `fits` are the
+// cluster's own.
+pub fn suspects(cluster: Cluster, fits: [Fit]) -> List<Suspect> {
+  joins = fits.filter(fit => fit.status is :joined)
+  if not cluster.is_flagged() or joins.size > most_joins_to_search { return [] }
+  joins.filter_map(join => {
+    parts = assembly.assemble(cluster.pieces, joins.filter(other => other != join))
+    (low_side, high_side) = (parts.cluster_of(join.pair.low), parts.cluster_of(join.pair.high))
+    if low_side.is_flagged() or high_side.is_flagged() { return none }
+    Suspect { pair: join.pair, low_side_rim: low_side.rim, high_side_rim: high_side.rim }
+  })
+}

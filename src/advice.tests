@@ -1,0 +1,69 @@
+import ../share/fit { Status }
+import ../share/sherd { Rim }
+import ./assembly { FewNumbers, assemble, fit_of, fits_from, found_from, pieces_with }
+
+fn suggested(rims: [Rim], fits: [Fit]) -> List<Text> {
+  suggestions(assemble(pieces_with(rims), fits), fits).map(it => "{it.pair.title()}: {it.pieces}")
+}
+
+fn holds(rims: [Rim], fits: [Fit]) -> List<Hold?> {
+  doubts(assemble(pieces_with(rims), fits), fits).map(doubt => doubt.hold)
+}
+
+test "whole clusters count, and a tie goes to more rim and then to lower numbers" {
+  fits = [
+    fit_of(6, 7, :doubtful),
+    fit_of(4, 5, :doubtful),
+    fit_of(7, 8, :doubtful),
+    fit_of(1, 2, :joined),
+    fit_of(2, 3, :joined),
+    fit_of(3, 8, :doubtful),
+    fit_of(1, 4, :failed),
+    fit_of(1, 5, :disputed),
+  ]
+  expect suggested([0, 0, 0, 0, 0, 0, 0, 5], fits)
+    == ["3 + 8: 4", "7 + 8: 2", "4 + 5: 2", "6 + 7: 2"]
+}
+
+test "a flagged cluster isn't offered even a sherd that has no rim" {
+  fits = [fit_of(1, 2, :joined), fit_of(2, 3, :doubtful)]
+  expect holds([60, 40.1, 0], fits) == [some(:flagged_cluster)]
+  expect suggested([60, 40.1, 0], fits).is_empty()
+  expect suggested([60, 40, 0], fits) == ["2 + 3: 3"]
+}
+
+test "a join is held back if it would make too much rim, or unite nothing" {
+  expect holds([60, 40.1], [fit_of(1, 2, :doubtful)]) == [some(:too_much_rim)]
+  expect holds([60, 40], [fit_of(1, 2, :doubtful)]) == [none]
+  triangle = [fit_of(1, 2, :joined), fit_of(2, 3, :joined), fit_of(1, 3, :doubtful)]
+  expect holds([10, 10, 10], triangle) == [some(:already_together)]
+}
+
+test "the first suggestion is as good as any that a slow search finds" (
+  drawn: List<(FewNumbers, FewNumbers, Status)>,
+) {
+  rims: [Rim] = [0, 60, 40, 0, 25, 0, 50, 0.1]
+  fits = fits_from(drawn)
+  var best: Int? = none
+  for Fit { pair, status } in fits {
+    if status is not :doubtful or found_from(pair.low, fits).has(pair.high) { continue }
+    united = found_from(pair.low, fits + [fit_of(pair.low, pair.high, :joined)])
+    if united.sum(number => rims[number - 1].units) <= 1000 { best = max(best else 0, united.size) }
+  }
+
+  expect suggestions(assemble(pieces_with(rims), fits), fits).first()?.pieces == best
+}
+
+fn suspected(rims: [Rim], joins: [(Int, Int)]) -> List<Text> {
+  fits = joins.map(((low, high)) => fit_of(low, high, :joined))
+  suspects(assemble(pieces_with(rims), fits).cluster_of(1), fits)
+    .map(it => "{it.pair.title()}: {it.low_side_rim} and {it.high_side_rim}")
+}
+
+test "a suspect is a join that holds two possible vessels together" {
+  chain = [(1, 2), (2, 3), (3, 4)]
+  expect suspected([10, 60, 50, 0], chain) == ["2 + 3: 70.0 and 50.0"]
+  expect suspected([10, 40, 50, 0], chain).is_empty()
+  expect suspected([70, 70, 70, 0], chain).is_empty()
+  expect suspected([10, 60, 50, 0], chain + [(1, 4)]).is_empty()
+}
