@@ -1,0 +1,29 @@
+fn arranged(rims: [Bool], links: [(Int, Int)]) -> Map<SherdNumber, Cell> {
+  spots = List.filled_by(rims.size, i => Spot { number: i + 1, has_rim: rims[i] })
+  arrange(spots, links.filter_map(((a, b)) => Pair.between(a, b)))
+}
+
+expect arranged([], []).is_empty()
+
+test "rim sherds line up above the body, and linked sherds touch" {
+  links = [(1, 2), (1, 3), (2, 3), (3, 4), (1, 5)]
+  cells = arranged([false, true, true, true, false], links)
+  expect [2, 3, 4].all(number => cells[number].row == 0)
+  expect [1, 5].all(number => cells[number].row > 0)
+  expect links.all(((a, b)) => cells[a].distance_to(cells[b]) == 1)
+}
+
+test "a sherd with more joins than a cell has sides still gets room for them all" {
+  cells = arranged(List.filled(30, false), List.filled_by(29, i => (1, i + 2)))
+  expect Set.of(cells.values()).size == 30
+}
+
+type FewNumbers = Int where 1 <= it <= 12
+
+test "every sherd gets a cell of its own" (
+  rims: [Bool; 12],
+  links: List<(FewNumbers, FewNumbers)>,
+) {
+  cells = arranged(rims, links.map(((a, b)) => (Int(a), Int(b))))
+  expect cells.size == 12 and Set.of(cells.values()).size == 12
+}
