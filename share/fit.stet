@@ -42,5 +42,8 @@ pub table Status | label: Str {
   untried        | "Untried"
 }
 
+// A pair that someone has reported on.
+pub data Fit { pair: Pair, status: Status }
+
 // Why a doubtful pair isn't suggested.
 pub type Hold = flagged_cluster | too_much_rim | already_together

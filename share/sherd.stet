@@ -14,6 +14,9 @@ pub type Note = Text where it.char_count() <= 500, "Keep this to 500 characters.
 // `context` is where the sherd was dug up, and `tray` is where it's kept now.
 pub data Details { rim: Rim, context: Label = "", tray: Label = "", description: Note = "" }
 
+// All that clusters and drawings need to know of a sherd.
+pub data Piece { number: SherdNumber, rim: Rim }
+
 // Gives "12.5%" or "40%".
 pub fn percent(value: Percent) -> Text {
   digits: Text = "{value}"

@@ -3,7 +3,23 @@
 /* Fired clay, on warm grays. */
 @palette { color: #a8502a; gray: warm }
 
-:root { --font-heading: "Iowan Old Style", "Palatino Linotype", Palatino, Georgia, serif }
+:root {
+  --font-heading: "Iowan Old Style", "Palatino Linotype", Palatino, Georgia, serif;
+  --alarm: light-dark(#b91c2c, #ff8a8a);
+}
+
+/* Each status has one color, in drawings and in words. */
+.is-joined { --status-color: light-dark(#1f5c4d, #4fc3a1) }
+.is-doubtful { --status-color: light-dark(#1d62b4, #7db8ff) }
+.is-disputed { --status-color: light-dark(#8b2fb0, #dda0f7) }
+.is-failed { --status-color: var(--alarm) }
+.is-untried { --status-color: var(--muted-foreground) }
+
+/* The sand tray that a drawing lies in. */
+.tray { display: flex; padding: 0.75rem; border-radius: var(--radius); background: light-dark(#f4ece0, #2a231d) }
+
+.sherd-tag { min-width: 2.4rem; padding: 0.2rem 0.55rem; border-radius: 0.6rem 0.25rem 0.7rem 0.3rem; background: #e9bd9b; color: #35180a; font-weight: 650; text-align: center; text-decoration: none }
+a.sherd-tag:hover { background: #dc9a6c }
 
 .account-link { display: flex; text-decoration: none }
 .person { flex-wrap: wrap }

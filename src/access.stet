@@ -40,6 +40,9 @@ pub fn State.all_sherds(self, _viewer: Viewer) -> List<(SherdNumber, Sherd)> {
   @sherds.all().to_list()
 }
 
+// Each pair that anyone has reported on, in order.
+pub fn State.all_pairs(self, _viewer: Viewer) -> List<(Pair, Evidence)> { @pairs.all().to_list() }
+
 // A refusal names the field of the report form that's at fault.
 pub fn State.registered_pair(
   self,

@@ -1,7 +1,7 @@
 // Which doubtful join to try next, and which join to distrust in a cluster that can't be right.
-import ../share/fit { Hold, Pair }
-import ../share/sherd { Percent, SherdNumber, whole_rim }
-import ./assembly { Assembly, Cluster, Fit }
+import ../share/fit { Fit, Hold, Pair }
+import ../share/sherd { Percent, whole_rim }
+import ./assembly { Assembly, Cluster }
 
 // A doubtful pair, and the size and rim of the cluster that the two would be in if they joined.
 pub data Doubt { pair: Pair, pieces: Int, rim: Percent, hold: Hold? }

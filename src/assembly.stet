@@ -1,12 +1,7 @@
 // Sorts the sherds into clusters, and adds up each cluster's rim.
-import ../share/fit { Pair, Status }
-import ../share/sherd { Percent, Rim, SherdNumber, whole_rim }
+import ../share/fit { Fit }
+import ../share/sherd { Percent, Piece, SherdNumber, whole_rim }
 import ./chains { Chains }
-
-pub data Piece { number: SherdNumber, rim: Rim }
-
-// A pair that someone has reported on.
-pub data Fit { pair: Pair, status: Status }
 
 pub type Cluster { pub readonly pieces: List<Piece> = [], pub readonly rim: Percent = 0 }
   claim @rim == @pieces.sum(piece => piece.rim)

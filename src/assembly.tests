@@ -1,3 +1,6 @@
+import ../share/fit { Pair, Status }
+import ../share/sherd { Rim }
+
 pub fn pieces_with(rims: [Rim]) -> List<Piece> {
   List.filled_by(rims.size, i => Piece { number: i + 1, rim: rims[i] })
 }

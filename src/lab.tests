@@ -29,3 +29,28 @@ pub fn rules(lead: TestClient, first: Int, second: Int, verdict: Verdict) {
 pub fn status_of(member: TestClient, first: Int, second: Int) -> Status {
   member.send(Server.pairs.history(first, second)).status
 }
+
+// Thirty sherds, of which 25 to 30 are loose.
+//
+// | Cluster | Sherds   | Rim                     |
+// | 1       | 1 to 9   | 20 + 17.5 + 25 = 62.5   |
+// | 10      | 10 to 13 | 15 + 10 = 25            |
+// | 14      | 14 to 19 | 40 + 30 + 45 = 115      |
+// | 20      | 20 to 22 | 55                      |
+// | 23      | 23, 24   | 0                       |
+pub fn busy_lab() -> Lab {
+  var rims = List<Rim>.filled(30, 0)
+  rim_sherds: [(Int, Rim)] = [
+    (1, 20), (2, 17.5), (3, 25), (10, 15), (11, 10), (14, 40), (15, 30), (17, 45), (20, 55),
+    (29, 5),
+  ]
+  for (number, rim) in rim_sherds { rims[number - 1] = rim }
+  lab = lab_with(rims)
+  reports(lab.cora, :joins, [(1, 2), (2, 3), (1, 4), (2, 4), (2, 5), (4, 5), (3, 6), (5, 6)])
+  reports(lab.sam, :joins, [(4, 7), (5, 7), (5, 8), (7, 9), (10, 11), (10, 12), (11, 12), (11, 13)])
+  reports(lab.cora, :joins, [(14, 15), (14, 16), (15, 16), (17, 19), (17, 18), (18, 19), (20, 21)])
+  reports(lab.sam, :joins, [(16, 18), (21, 22), (23, 24), (7, 28)])
+  reports(lab.sam, :might_join, [(3, 10), (8, 26), (23, 27), (19, 25), (1, 20), (8, 9)])
+  reports(lab.cora, :no_join, [(7, 28), (1, 29), (6, 12), (21, 30)])
+  lab
+}

@@ -8,7 +8,7 @@ with scenarios
 
 test "the lead registers sherds, which are listed by number" with test_tabs {
   play(() => {
-    tab = signed_in("admin").open_tab("/")
+    tab = signed_in("admin").open_tab("/sherds")
     for (number, rim) in [("10", "12.5"), ("9", "0")] {
       tab.type("Sherd number", number)
       tab.type("Rim (%)", rim)

@@ -33,10 +33,11 @@ pub view Shell(children: view()) in Layout {
 
   <div class="shell">
     <header>
-      <a class="brand" href="/"><Icon name={icons.amphora}/>"Sherds"</a>
+      <a class="brand" href="/"><Icon name={icons.amphora}/>"Sherds Together"</a>
       <nav>
         if @me.may.has(:look) {
-          <a href="/" aria-current={current("")}><Icon name={icons.list}/>"Register"</a>
+          <a href="/" aria-current={current("")}><Icon name={icons.shapes}/>"Bench"</a>
+          <a href="/sherds" aria-current={current("sherds")}><Icon name={icons.list}/>"Sherds"</a>
         }
         if @me.manages_people {
           <a href="/people" aria-current={current("people")}><Icon name={icons.users}/>"People"</a>

@@ -3,7 +3,7 @@ import ../../share/sherd { percent }
 import ../../src/sherds
 import ./layout { Field, Shell }
 
-view SherdsScreen() at "/" in Shell {
+view SherdsScreen() at "/sherds" in Shell {
   live rows = await Server.sherds.list()
 
   <h1>"Sherds"</h1>

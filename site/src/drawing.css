@@ -1,0 +1,24 @@
+.drawing { display: block; max-width: 100%; max-height: 100%; margin: auto }
+
+.sherd { --clay: #dc9a6c; --edge: #7c3a1c; --ink: #35180a }
+.shade-1 { --clay: #e3a87c }
+.shade-2 { --clay: #d58e5f }
+.tone-partner { --clay: #e6c98f; --edge: #7a5a1a }
+.tone-outlier { --clay: var(--background); --edge: var(--muted-foreground); --ink: var(--muted-foreground) }
+
+polygon { fill: var(--clay); stroke: var(--edge); stroke-width: 1; stroke-linejoin: round }
+.tone-outlier polygon { stroke-dasharray: 4 3 }
+.lip { fill: none; stroke: var(--edge); stroke-width: 6; stroke-linecap: round; stroke-linejoin: round }
+a { text-decoration: none }
+a:hover polygon, a:focus-visible polygon { stroke-width: 3 }
+
+text { fill: var(--ink); text-anchor: middle; font-variant-numeric: tabular-nums }
+.sherd-number { font-size: 20px; font-weight: 650 }
+.sherd-number.long { font-size: 14px }
+.sherd-rim { font-size: 12.5px }
+
+.bridge { fill: none; stroke: var(--status-color); stroke-width: 7; stroke-linecap: round; pointer-events: none }
+.bridge.is-doubtful { stroke-dasharray: 0 9.5 }
+.bridge.is-disputed { stroke-linecap: butt; stroke-width: 13; stroke-dasharray: 3.5 2.4 }
+.bridge.is-failed { stroke-width: 2.5; stroke-linecap: butt; stroke-dasharray: 7 7 }
+.bridge.is-joined.arch { stroke-width: 3 }

@@ -1,0 +1,45 @@
+// The clusters that the joins make.
+import server/backend { User }
+import ../share/sherd { SherdNumber }
+import ./state { State }
+import ./survey { Sketch, Survey }
+
+const clusters_per_page = 12
+const most_loose_shown = 60
+
+// A sherd that's joined to nothing is a cluster of one, and is called loose. `clusters` has one
+// page of the others, and `loose` has the first few of those.
+pub data Bench {
+  sherd_count: Size,
+  cluster_count: Size,
+  loose_count: Size,
+  flagged_count: Size,
+  disputed_count: Size,
+  page: Size,
+  page_count: Size,
+  clusters: List<Sketch>,
+  loose: List<SherdNumber>,
+}
+
+// Flagged clusters come first, and then the largest.
+export query bench(user: User, db: State, page: Int) -> Bench {
+  found = Survey(db, state.viewer(user))
+  all = found.assembly.clusters.keys().map(number => found.sketch(number))
+  loose = all.filter(it => it.pieces.size == 1).map(it => it.number)
+  joined =
+    all.filter(it => it.pieces.size > 1).sorted_by(it => (not it.is_flagged, -it.pieces.size))
+  page_count = max(1, joined.size.ceil_div(clusters_per_page))
+  shown_page = page.clamp(1, page_count)
+  start = (shown_page - 1) * clusters_per_page
+  Bench {
+    sherd_count: all.sum(it => it.pieces.size),
+    cluster_count: joined.size,
+    loose_count: loose.size,
+    flagged_count: joined.count(it => it.is_flagged),
+    disputed_count: found.fits.count(fit => fit.status is :disputed),
+    page: shown_page,
+    page_count,
+    clusters: joined[start..min(start + clusters_per_page, joined.size)],
+    loose: loose[..min(most_loose_shown, loose.size)],
+  }
+}
