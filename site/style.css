@@ -33,3 +33,9 @@ a.sherd-tag:hover { background: #dc9a6c }
 .sign-in-again > .row { order: -1 }
 .sign-in-again::backdrop { background: var(--background) }
 fieldset[name=code] { display: contents }
+
+.sherd-card { display: flex; align-items: start; gap: 0.6rem; min-width: 0 }
+.sherd-card p { margin: 0; overflow-wrap: anywhere }
+.sherd-card .sherd-tag { flex: none }
+.pair-link { font-weight: 650; white-space: nowrap }
+.fit-status { background: color-mix(in srgb, var(--status-color) 14%, var(--card)); color: var(--status-color) }

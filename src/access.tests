@@ -39,7 +39,9 @@ const closed_to_newcomers = """
   /_calls/* except /_calls/account/* /_calls/reset/* /_calls/session /_calls/sign_out
   """
 
-const only_for_leads = "/_calls/pairs/rule /_calls/sherds/* except /_calls/sherds/list"
+const only_for_leads = """
+  /_calls/pairs/rule /_calls/sherds/* except /_calls/sherds/list /_calls/sherds/search
+  """
 
 // This is called for each of two users, on one server.
 fn set_up_users(name: Str) -> Customer {

@@ -3,13 +3,13 @@ import ../share/fit { Fit, Hold, Pair }
 import ../share/sherd { Percent, whole_rim }
 import ./assembly { Assembly, Cluster }
 
-// A doubtful pair, and the size and rim of the cluster that the two would be in if they joined.
-pub data Doubt { pair: Pair, pieces: Int, rim: Percent, hold: Hold? }
+// The size and rim of the cluster that a pair would be in if they joined.
+pub data Prospect { pair: Pair, pieces: Int, rim: Percent, hold: Hold? }
 
-fn weigh(assembly: Assembly, pair: Pair) -> Doubt {
+pub fn weigh(assembly: Assembly, pair: Pair) -> Prospect {
   (first, second) = (assembly.cluster_of(pair.low), assembly.cluster_of(pair.high))
   if assembly.home(pair.low) == assembly.home(pair.high) {
-    return Doubt { pair, pieces: first.pieces.size, rim: first.rim, hold: :already_together }
+    return Prospect { pair, pieces: first.pieces.size, rim: first.rim, hold: :already_together }
   }
 
   rim = first.rim + second.rim
@@ -21,19 +21,19 @@ fn weigh(assembly: Assembly, pair: Pair) -> Doubt {
     none
   }
 
-  Doubt { pair, pieces: first.pieces.size + second.pieces.size, rim, hold }
+  Prospect { pair, pieces: first.pieces.size + second.pieces.size, rim, hold }
 }
 
 // Every doubtful pair, with those that would unite the most pieces first. Between equals, the one
 // that gives more rim comes first, and then the one with the lower numbers.
-pub fn doubts(assembly: Assembly, fits: [Fit]) -> List<Doubt> {
+pub fn doubts(assembly: Assembly, fits: [Fit]) -> List<Prospect> {
   var found = fits.filter(fit => fit.status is :doubtful).map(fit => weigh(assembly, fit.pair))
   found.sort_by(doubt => (-doubt.pieces, -doubt.rim.units, doubt.pair.low, doubt.pair.high))
   found
 }
 
 // The doubtful pairs that are worth trying, best first.
-pub fn suggestions(assembly: Assembly, fits: [Fit]) -> List<Doubt> {
+pub fn suggestions(assembly: Assembly, fits: [Fit]) -> List<Prospect> {
   // Nothing is suggested for a flagged cluster.
   claim every it in result {
     not assembly.cluster_of(it.pair.low).is_flagged()

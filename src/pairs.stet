@@ -4,9 +4,11 @@ import server/backend { Tx, User }
 import ../share/fit { Finding, Pair, Status, Verdict }
 import ../share/sherd { Note, SherdNumber }
 import ./account
+import ./advice { Prospect }
 import ./evidence { Evidence, Report, Ruling }
 import ./roles { Role }
 import ./state { State, Viewer }
+import ./survey { Survey }
 
 // `position` is the report's place among its pair's, which never changes.
 pub data ShownReport {
@@ -20,7 +22,7 @@ pub data ShownReport {
   may_withdraw: Bool,
 }
 
-pub data ShownRuling { lead: Text, at: Moment, verdict: Verdict, reason: Text }
+pub data ShownRuling { lead: Text, at: Moment, verdict: Verdict, reason: Text, reports_seen: Size }
 
 // The evidence as the lead saw it when they ruled.
 pub data Docket { pair: Pair, revision: Int }
@@ -29,13 +31,25 @@ pub data History {
   docket: Docket,
   status: Status,
   is_questioned: Bool,
+  prospect: Prospect,
   reports: List<ShownReport>,
   rulings: List<ShownRuling>,
 }
 
+pub data Lookup { history: History? = none }
+
 export query history(user: User, db: State, first: SherdNumber, second: SherdNumber) -> History {
   viewer = state.viewer(user)
-  history_of(db, viewer, db.registered_pair(viewer, first, second))
+  pair = db.registered_pair(viewer, first, second)
+  history_of(db, viewer, Survey(db, viewer), pair)
+}
+
+// The same for a form that's being filled in, so it's none until there are two registered sherds.
+export query look_up(user: User, db: State, first: SherdNumber?, second: SherdNumber?) -> Lookup {
+  viewer = state.viewer(user)
+  (some(a), some(b)) = (first, second) else return Lookup {}
+  pair = db.registered_pair(viewer, a, b) catch _ { return Lookup {} }
+  Lookup { history: history_of(db, viewer, Survey(db, viewer), pair) }
 }
 
 // Returns where the report leaves the pair, which depends on what others have reported meanwhile.
@@ -75,12 +89,13 @@ export mutation rule(
   db.add_ruling(tx, pair, verdict, reason)
 }
 
-pub fn history_of(db: State, viewer: Viewer, pair: Pair) -> History {
+fn history_of(db: State, viewer: Viewer, found: Survey, pair: Pair) -> History {
   evidence = db.evidence_on(viewer, pair)
   History {
     docket: Docket { pair, revision: evidence.revision() },
     status: evidence.status(),
     is_questioned: evidence.is_questioned(),
+    prospect: advice.weigh(found.assembly, pair),
     reports: List.filled_by(evidence.reports.size, i => shown_report(db, viewer, evidence, i)),
     rulings: evidence.rulings.map(ruling => shown_ruling(db, ruling)),
   }
@@ -102,6 +117,6 @@ fn shown_report(db: State, viewer: Viewer, evidence: Evidence, position: Size) -
 }
 
 fn shown_ruling(db: State, ruling: Ruling) -> ShownRuling {
-  Ruling { lead_id, at, verdict, reason, .. } = ruling
-  ShownRuling { lead: account.name_of(db, lead_id), at, verdict, reason }
+  Ruling { lead_id, at, verdict, reason, reports_seen } = ruling
+  ShownRuling { lead: account.name_of(db, lead_id), at, verdict, reason, reports_seen }
 }

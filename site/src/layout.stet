@@ -44,6 +44,9 @@ pub view Shell(children: view()) in Layout {
         }
       </nav>
       <div class="row">
+        if @me.may.has(:report) {
+          <a class="button" href="/report"><Icon name={icons.plus}/>"Report a fit"</a>
+        }
         <a class="account-link" href="/account" aria-label="Your account">
           <Avatar name={@me.name}/>
         </a>

@@ -1,0 +1,45 @@
+// Small pieces that several screens show.
+import icons { Icon }
+import ../../share/fit { Pair, Status }
+import ../../share/sherd { SherdNumber, percent }
+import ../../src/sherds { SherdRow }
+
+pub view SherdTag(number: SherdNumber) {
+  <a class="sherd-tag" href="/sherds/{number}" aria-label="Sherd {number}">"{number}"</a>
+}
+
+pub view PairLink(pair: Pair) {
+  <a class="pair-link" href="/pairs/{pair.low}/{pair.high}">{pair.title()}</a>
+}
+
+// The icon is for those who can't tell the colors apart.
+pub view StatusBadge(status: Status) {
+  <span class="badge fit-status is-{status.name}">
+    match status {
+      :joined => <Icon name={icons.link}/>
+      :doubtful => <Icon name={icons.circle_dashed}/>
+      :failed => <Icon name={icons.ban}/>
+      :disputed => <Icon name={icons.scale}/>
+      :untried => <Icon name={icons.minus}/>
+    }
+    {status.label}
+  </span>
+}
+
+// What someone needs to fetch a sherd, and to be sure that it's the right one.
+pub view SherdCard(sherd: SherdRow) {
+  <div class="sherd-card">
+    <SherdTag number={sherd.number}/>
+    <div>
+      if not sherd.description.is_blank() { <p>{sherd.description}</p> }
+      <p class="muted">{particulars(sherd)}</p>
+    </div>
+  </div>
+}
+
+pub fn particulars(sherd: SherdRow) -> Text {
+  var found: List<Text> = [if sherd.rim > 0 { "{percent(sherd.rim)} rim" } else { "No rim" }]
+  if not sherd.context.is_blank() { found.push("from {sherd.context}") }
+  if not sherd.tray.is_blank() { found.push("kept in {sherd.tray}") }
+  found.join(" · ")
+}

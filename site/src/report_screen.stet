@@ -1,0 +1,122 @@
+// Reporting a trial fit. What's known about the pair shows as soon as both numbers are typed, so
+// this is also where to check before trying two edges together.
+import widgets/combobox { Combobox }
+import widgets/toasts
+import ../../share/fit { Finding, Pair }
+import ../../share/sherd { SherdNumber }
+import ../../src/pairs { History }
+import ../../src/sherds { SherdRow }
+import ./layout { Shell }
+import ./pair_history { Standing, Timeline }
+import ./parts { SherdCard, particulars }
+
+table hint(finding: Finding) -> Str {
+  :joins      => "The edges lock together."
+  :might_join => "It looks likely, but isn't certain."
+  :no_join    => "I tried them without success."
+}
+
+view ReportScreen(edit first: Text = "", edit second: Text = "") at "/report" in Shell {
+  live known = Server.pairs.look_up(number_in(@first), number_in(@second))
+  live history = @known?.history
+
+  <title>"Report a fit"</title>
+  <header>
+    <hgroup>
+      <h1>"Report a fit"</h1>
+      <p>"Enter both numbers before you try them, to see whether someone already has."</p>
+    </hgroup>
+  </header>
+  <form
+    class="report"
+    on.submit={
+      status = await Server.pairs.report(form)
+      form.reset()
+      toasts.show("Saved. The pair is now {status.name}.", kind: :success)
+    }
+  >
+    <div class="pickers">
+      <SherdPicker label="First sherd" name="first" text={edit @first}/>
+      <SherdPicker label="Second sherd" name="second" text={edit @second}/>
+    </div>
+    <aside class="known" aria-label="What's known">
+      if @history is some(found) {
+        <Standing history={found}/>
+        <Timeline history={found}/>
+      } else {
+        <p class="empty">"Choose two sherds to see what's known about them."</p>
+      }
+    </aside>
+    <FindingFields history={@history}/>
+  </form>
+}
+
+fn number_in(text: Str) -> SherdNumber? { SherdNumber.of(try text.trim().to_int()) }
+
+view SherdPicker(label: Str, name: HtmlName, edit text: Text) {
+  live matches = Server.sherds.search(@text)
+  live chosen = (@matches else []).first_where(it => it.number == number_in(@text))
+
+  <div>
+    <label for={name}>{label}</label>
+    <Combobox
+      id={name}
+      name={name}
+      placeholder="Number, or a word to search for"
+      required
+      text={@text}
+      options={@matches else []}
+      no_options={if @matches is none { "" } else { "No such sherd is registered." }}
+      on.input={@text = value}
+      on.pick={@text = "{value.number}"}
+    >
+      view row(sherd) {
+        <span class="match">
+          <b>"{sherd.number}"</b> " {sherd.description} " <small>{particulars(sherd)}</small>
+        </span>
+      }
+    </Combobox>
+    if @chosen is some(sherd) { <SherdCard sherd={sherd}/> }
+  </div>
+}
+
+view FindingFields(history: History?) {
+  var picked: Finding? = none
+
+  <div class="stack findings">
+    <fieldset name="finding">
+      <legend>"What did you find?"</legend>
+      for finding in Finding.all {
+        <label class="choice">
+          <input
+            type="radio"
+            name="finding"
+            value={finding.name}
+            aria-label={finding.label}
+            required
+            on.change={@picked = finding}
+            on.reset={@picked = none}
+          />
+          <span><b>{finding.label}</b> <small>{hint(finding)}</small></span>
+        </label>
+      }
+    </fieldset>
+    if history is some(known) and would_dispute(known, @picked) {
+      <p class="alert warning">
+        "This contradicts an earlier report, so the pair will be disputed until the lead rules. Check the numbers first."
+      </p>
+    }
+    <div>
+      <label>
+        "Note (optional)"
+        <textarea name="note" placeholder="Which edges, and how well they met"></textarea>
+      </label>
+    </div>
+    <div><button class="primary">"Save report"</button></div>
+  </div>
+}
+
+fn would_dispute(history: History, finding: Finding?) -> Bool {
+  history.rulings.is_empty()
+    and (history.status, finding) is (:joined, some(:no_join)) | (:failed, some(:joins))
+}

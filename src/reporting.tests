@@ -1,0 +1,123 @@
+// Reporting a fit through the page.
+import test_tabs { BrowserTab, becomes_true, css, wait }
+import server/scenarios
+import ../share/sherd { Details }
+import ./lab { Lab, busy_lab, lab_with, reports, status_of }
+import ./main { play }
+import ./pairs
+import ./sherds
+
+with scenarios, test_tabs
+
+fn choose(tab: BrowserTab, first: Str, second: Str) {
+  tab.type("First sherd", first)
+  tab.type("Second sherd", second)
+  tab.press("escape")
+}
+
+fn save(tab: BrowserTab, finding: Str) {
+  tab.click(finding)
+  tab.click("Save report")
+}
+
+test "a student reports a join, sees it on record, and withdraws it" {
+  play(() => {
+    sam = lab_with([30, 12.5]).sam
+    tab = sam.open_tab("/")
+    tab.click("Report a fit")
+    choose(tab, "2", "1")
+    expect tab.is_visible("Nobody has tried these two together.")
+    expect tab.is_visible("A join would make a cluster with 2 sherds and 42.5% of a rim.")
+    tab.type("Note (optional)", "Along the shoulder")
+    save(tab, "Joins")
+    expect tab.is_visible("Saved. The pair is now joined.")
+    expect tab.texts(css(".timeline li > div")) == ["Joins Along the shoulder sam, student · now"]
+    expect tab.value("Note (optional)") == "" and tab.value("First sherd") == "2"
+
+    tab.click("Withdraw “Joins”")
+    tab.click("Withdraw")
+    expect tab.has_text(css(".timeline"), "Joins (withdrawn)") and status_of(sam, 1, 2) == :untried
+  })
+}
+
+test "a failed trial is shown before anyone tries it again, and contradicting it is warned of" {
+  play(() => {
+    tab = busy_lab().sam.open_tab("/report?first=29&second=1")
+    expect tab.is_visible("These two were tried without success. Don't test their edges again.")
+    tab.click("Might join")
+    expect not tab.is_visible(css(".alert"))
+    tab.click("Joins")
+    expect tab.has_text(css(".alert"), "the pair will be disputed")
+    tab.click("Save report")
+    expect tab.is_visible("Saved. The pair is now disputed.")
+    expect not tab.is_visible("Withdraw “Joins”")
+  })
+}
+
+test "a join that makes too much rim is warned of, but can still be reported" {
+  play(() => {
+    tab = busy_lab().cora.open_tab("/report?first=1&second=20")
+    expect tab.texts(css(".consequence")) == [
+      "A join would make a cluster with 12 sherds and 117.5% of a rim. That's more than a whole rim.",
+    ]
+    save(tab, "Joins")
+    expect tab.texts(css(".consequence")) == [
+      "They're in one cluster, with 12 sherds and 117.5% of a rim. That's more than a whole rim.",
+    ]
+  })
+}
+
+test "a wrong number is explained, and the note stays" {
+  play(() => {
+    tab = lab_with([0, 0]).sam.open_tab("/report")
+    (second, message) =
+      each(("9", "Sherd 9 isn't registered."), ("1", "Choose two different sherds."))
+    choose(tab, "1", second)
+    tab.type("Note (optional)", "Same slip")
+    save(tab, "Might join")
+    expect tab.is_visible(message) and tab.value("Note (optional)") == "Same slip"
+  })
+}
+
+test "a sherd is found by a word, and its own number comes before those that start with it" {
+  play(() => {
+    Lab { lead, sam, .. } = lab_with([0])
+    lead.send(Server.sherds.register(12, Details {
+      rim: 5,
+      tray: "Tray C",
+      description: "Red slip",
+    }))
+
+    lead.send(Server.sherds.register(3, Details { rim: 0, description: "12 grooves" }))
+    expect sam.send(Server.sherds.search("12")).map(it => it.number) == [12, 3]
+    expect sam.send(Server.sherds.search("1")).map(it => it.number) == [1, 12, 3]
+    tab = sam.open_tab("/report")
+    tab.type("First sherd", "slip")
+    tab.click(css("[role=option]"))
+    expect tab.value("First sherd") == "12"
+    expect tab.texts(css(".sherd-card")) == ["12 Red slip 5% rim · kept in Tray C"]
+  })
+}
+
+test "someone whose report is overtaken by the opposite one is told of the dispute" {
+  play(() => {
+    Lab { cora, sam, .. } = lab_with([0, 0])
+    tab = sam.open_tab("/report?first=1&second=2")
+    tab.set_network(:late_request(2s))
+    save(tab, "Joins")
+    reports(cora, :no_join, [(1, 2)])
+    expect becomes_true(5s, () => tab.is_visible("Saved. The pair is now disputed."))
+  })
+}
+
+test "a report is saved once, whatever the network does" {
+  play(() => {
+    sam = lab_with([0, 0]).sam
+    tab = sam.open_tab("/report?first=1&second=2")
+    tab.set_network(each(:lost_request(1), :lost_reply(1), :repeat(5s)))
+    save(tab, "Doesn't join")
+    wait(45s)
+    expect sam.send(Server.pairs.history(1, 2)).reports.size == 1
+    expect not tab.is_visible(css(".form-error"))
+  })
+}
