@@ -38,4 +38,4 @@ fieldset[name=code] { display: contents }
 .sherd-card p { margin: 0; overflow-wrap: anywhere }
 .sherd-card .sherd-tag { flex: none }
 .pair-link { font-weight: 650; white-space: nowrap }
-.fit-status { background: color-mix(in srgb, var(--status-color) 14%, var(--card)); color: var(--status-color) }
+.fit-status, .dispute-count { background: color-mix(in srgb, var(--status-color) 14%, var(--card)); color: var(--status-color) }

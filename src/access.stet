@@ -40,6 +40,10 @@ pub fn State.all_sherds(self, _viewer: Viewer) -> List<(SherdNumber, Sherd)> {
   @sherds.all().to_list()
 }
 
+pub fn State.sherd(self, _viewer: Viewer, number: SherdNumber) -> Sherd {
+  @sherds.get(number) else fail calls.not_found(not_registered(number))
+}
+
 // Each pair that anyone has reported on, in order.
 pub fn State.all_pairs(self, _viewer: Viewer) -> List<(Pair, Evidence)> { @pairs.all().to_list() }
 

@@ -7,6 +7,7 @@ import ./account
 import ./advice { Prospect }
 import ./evidence { Evidence, Report, Ruling }
 import ./roles { Role }
+import ./sherds { SherdRow }
 import ./state { State, Viewer }
 import ./survey { Survey }
 
@@ -29,6 +30,8 @@ pub data Docket { pair: Pair, revision: Int }
 
 pub data History {
   docket: Docket,
+  low: SherdRow,
+  high: SherdRow,
   status: Status,
   is_questioned: Bool,
   prospect: Prospect,
@@ -50,6 +53,22 @@ export query look_up(user: User, db: State, first: SherdNumber?, second: SherdNu
   (some(a), some(b)) = (first, second) else return Lookup {}
   pair = db.registered_pair(viewer, a, b) catch _ { return Lookup {} }
   Lookup { history: history_of(db, viewer, Survey(db, viewer), pair) }
+}
+
+export query disputes(user: User, db: State) -> List<History> {
+  viewer = state.viewer(user)
+  found = Survey(db, viewer)
+  awaiting_ruling(db, viewer).map(pair => history_of(db, viewer, found, pair))
+}
+
+export query dispute_count(user: User, db: State) -> Size {
+  awaiting_ruling(db, state.viewer(user)).size
+}
+
+fn awaiting_ruling(db: State, viewer: Viewer) -> List<Pair> {
+  db.all_pairs(viewer)
+    .filter(((_, evidence)) => evidence.status() is :disputed or evidence.is_questioned())
+    .map(((pair, _)) => pair)
 }
 
 // Returns where the report leaves the pair, which depends on what others have reported meanwhile.
@@ -93,6 +112,8 @@ fn history_of(db: State, viewer: Viewer, found: Survey, pair: Pair) -> History {
   evidence = db.evidence_on(viewer, pair)
   History {
     docket: Docket { pair, revision: evidence.revision() },
+    low: SherdRow(pair.low, db.sherd(viewer, pair.low)),
+    high: SherdRow(pair.high, db.sherd(viewer, pair.high)),
     status: evidence.status(),
     is_questioned: evidence.is_questioned(),
     prospect: advice.weigh(found.assembly, pair),

@@ -5,6 +5,7 @@ import site
 import ./layout { Layout }
 import ./account_screen
 import ./bench_screen
+import ./dispute_screens
 import ./people_screen
 import ./report_screen
 import ./reset_screens

@@ -5,6 +5,7 @@ import router
 import widgets/dialog
 import widgets/toasts
 import ../../src/account
+import ../../src/pairs
 import ./sign_in { SignInAgain }
 
 // Goes around every screen.
@@ -37,6 +38,7 @@ pub view Shell(children: view()) in Layout {
       <nav>
         if @me.may.has(:look) {
           <a href="/" aria-current={current("")}><Icon name={icons.shapes}/>"Bench"</a>
+          <DisputesLink/>
           <a href="/sherds" aria-current={current("sherds")}><Icon name={icons.list}/>"Sherds"</a>
         }
         if @me.manages_people {
@@ -54,6 +56,18 @@ pub view Shell(children: view()) in Layout {
     </header>
     <main class="flow">children()</main>
   </div>
+}
+
+view DisputesLink() {
+  live count = Server.pairs.dispute_count()
+
+  <a href="/disputes" aria-current={current("disputes")}>
+    <Icon name={icons.scale}/>
+    "Disputes"
+    if @count is some(waiting) and waiting > 0 {
+      <span class="badge dispute-count is-disputed">"{waiting}"</span>
+    }
+  </a>
 }
 
 fn current(section: Str) -> Literal? {

@@ -1,0 +1,83 @@
+// One pair's whole record, and the list of those that are waiting for the lead.
+import calls
+import icons { Icon }
+import widgets/toasts
+import ../../share/sherd { SherdNumber }
+import ../../src/account
+import ../../src/pairs { Docket, History }
+import ./layout { Shell }
+import ./pair_history { Standing, Timeline }
+import ./parts { PairLink, SherdCard }
+
+view PairScreen(first: SherdNumber, second: SherdNumber) at "/pairs/{first}/{second}" in Shell {
+  live history = await Server.pairs.history(first, second)
+  live me = await Server.account.me()
+  live pair = @history.docket.pair
+
+  <title>"Sherds {@pair.title()}"</title>
+  <header>
+    <h1>"Sherds {@pair.title()}"</h1>
+    <a class="button" href="/report?first={@pair.low}&second={@pair.high}">"Report on this pair"</a>
+  </header>
+  <Case history={@history} may_rule={@me.may.has(:rule)}/>
+}
+
+view DisputesScreen() at "/disputes" in Shell {
+  live cases = await Server.pairs.disputes()
+  live me = await Server.account.me()
+
+  <title>"Disputes"</title>
+  <header>
+    <hgroup>
+      <h1>"Disputes"</h1>
+      <p>"Joins that were reported both ways, and rulings that have been contradicted since."</p>
+    </hgroup>
+  </header>
+  if @cases.is_empty() {
+    <div class="empty"><Icon name={icons.scale}/><p>"Nothing is waiting for a ruling."</p></div>
+  }
+  for history in @cases key history.docket.pair {
+    <section>
+      <h2><PairLink pair={history.docket.pair}/></h2>
+      <Case history={history} may_rule={@me.may.has(:rule)}/>
+    </section>
+  }
+}
+
+view Case(history: History, may_rule: Bool) {
+  <div class="columns case">
+    <div class="stack">
+      <SherdCard sherd={history.low}/>
+      <SherdCard sherd={history.high}/>
+      <Standing history={history}/>
+    </div>
+    <div class="stack">
+      <Timeline history={history}/>
+      if may_rule and not history.reports.is_empty() { <RulingForm docket={history.docket}/> }
+    </div>
+  </div>
+}
+
+view RulingForm(docket: Docket) {
+  live decision = calls.deciding_on(docket)
+
+  <form
+    class="card"
+    aria-label="Rule on {docket.pair.title()}"
+    on.submit={
+      title = docket.pair.title()
+      await Server.pairs.rule(@decision.seen, form)
+      form.reset()
+      toasts.show("Your ruling on {title} has been saved.", kind: :success)
+    }
+  >
+    // In a textarea, Enter can't press the first button and rule by accident.
+    <div>
+      <label>"Reason for your ruling (optional)" <textarea name="reason"></textarea></label>
+    </div>
+    <footer>
+      <button name="verdict" value="joins"><Icon name={icons.link}/>"Rule that they join"</button>
+      <button name="verdict" value="no_join"><Icon name={icons.ban}/>"Rule that they don't"</button>
+    </footer>
+  </form>
+}
