@@ -15,6 +15,7 @@ test "each route keeps users apart" with scenarios {
     :shared("/_calls/clusters/*"),
     :shared("/_calls/pairs/*"),
     :shared("/_calls/sherds/*"),
+    :shared("/_calls/suggestions/*"),
   ])
 }
 

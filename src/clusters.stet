@@ -1,7 +1,9 @@
 // The clusters that the joins make.
 import server/backend { User }
 import ../share/sherd { SherdNumber }
+import ./advice
 import ./state { State }
+import ./suggestions { Best }
 import ./survey { Sketch, Survey }
 
 const clusters_per_page = 12
@@ -15,6 +17,7 @@ pub data Bench {
   loose_count: Size,
   flagged_count: Size,
   disputed_count: Size,
+  best: Best?,
   page: Size,
   page_count: Size,
   clusters: List<Sketch>,
@@ -23,7 +26,8 @@ pub data Bench {
 
 // Flagged clusters come first, and then the largest.
 export query bench(user: User, db: State, page: Int) -> Bench {
-  found = Survey(db, state.viewer(user))
+  viewer = state.viewer(user)
+  found = Survey(db, viewer)
   all = found.assembly.clusters.keys().map(number => found.sketch(number))
   loose = all.filter(it => it.pieces.size == 1).map(it => it.number)
   joined =
@@ -37,6 +41,7 @@ export query bench(user: User, db: State, page: Int) -> Bench {
     loose_count: loose.size,
     flagged_count: joined.count(it => it.is_flagged),
     disputed_count: found.fits.count(fit => fit.status is :disputed),
+    best: suggestions.best_among(db, viewer, found, advice.suggestions(found.assembly, found.fits)),
     page: shown_page,
     page_count,
     clusters: joined[start..min(start + clusters_per_page, joined.size)],

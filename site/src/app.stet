@@ -6,6 +6,7 @@ import ./layout { Layout }
 import ./account_screen
 import ./bench_screen
 import ./dispute_screens
+import ./next_screen
 import ./people_screen
 import ./report_screen
 import ./reset_screens

@@ -4,6 +4,7 @@ import extra/data_table/pagination { Pagination }
 import ../../src/account
 import ../../src/clusters { Bench }
 import ../../src/survey { Sketch }
+import ./best_join { BestJoin }
 import ./drawing { Drawing, figure_of }
 import ./layout { Shell }
 import ./rim_gauge { RimGauge }
@@ -21,6 +22,7 @@ view BenchScreen(edit page: Int = 1) at "/" in Shell {
     <EmptyBench/>
   } else {
     <Totals bench={@bench}/>
+    if @bench.best is some(best) { <BestJoin best={best}/> }
     <section>
       <h2>"Clusters"</h2>
       if @bench.clusters.is_empty() {

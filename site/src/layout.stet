@@ -38,6 +38,9 @@ pub view Shell(children: view()) in Layout {
       <nav>
         if @me.may.has(:look) {
           <a href="/" aria-current={current("")}><Icon name={icons.shapes}/>"Bench"</a>
+          <a href="/next" aria-current={current("next")}>
+            <Icon name={icons.lightbulb}/>"Try next"
+          </a>
           <DisputesLink/>
           <a href="/sherds" aria-current={current("sherds")}><Icon name={icons.list}/>"Sherds"</a>
         }

@@ -1,0 +1,48 @@
+// Which doubtful join to try next.
+import fields
+import server/backend { User }
+import ../share/fit { Hold }
+import ../share/sherd { Percent, SherdNumber }
+import ./advice { Prospect }
+import ./sherds { SherdRow }
+import ./state { State, Viewer }
+import ./survey { Sketch, Survey }
+
+// One of the two sherds to fetch, and the cluster that it would bring along.
+pub data Side { sherd: SherdRow, cluster: Sketch }
+
+pub data Best { prospect: Prospect, low: Side, high: Side }
+
+pub data DoubtRow { low: SherdNumber, high: SherdNumber, pieces: Int, rim: Percent, hold: Hold? }
+
+pub DoubtRow is fields.Fields
+
+// Both lists have those that would unite the most pieces first.
+pub data Advice { best: Best?, suggested: List<DoubtRow>, held_back: List<DoubtRow> }
+
+export query next(user: User, db: State) -> Advice {
+  viewer = state.viewer(user)
+  found = Survey(db, viewer)
+  suggested = advice.suggestions(found.assembly, found.fits)
+  held_back = advice.doubts(found.assembly, found.fits).filter(doubt => doubt.hold is not none)
+  Advice {
+    best: best_among(db, viewer, found, suggested),
+    suggested: suggested.map(row_for),
+    held_back: held_back.map(row_for),
+  }
+}
+
+pub fn best_among(db: State, viewer: Viewer, found: Survey, suggested: [Prospect]) -> Best? {
+  prospect = try suggested.first()
+  (low, high) = (prospect.pair.low, prospect.pair.high)
+  Best {
+    prospect,
+    low: Side { sherd: SherdRow(low, db.sherd(viewer, low)), cluster: found.sketch(low) },
+    high: Side { sherd: SherdRow(high, db.sherd(viewer, high)), cluster: found.sketch(high) },
+  }
+}
+
+fn row_for(prospect: Prospect) -> DoubtRow {
+  Prospect { pair, pieces, rim, hold } = prospect
+  DoubtRow { low: pair.low, high: pair.high, pieces, rim, hold }
+}
