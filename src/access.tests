@@ -16,6 +16,7 @@ test "each route keeps users apart" with scenarios {
     :shared("/_calls/pairs/*"),
     :shared("/_calls/sherds/*"),
     :shared("/_calls/suggestions/*"),
+    :shared("/_calls/trials/*"),
   ])
 }
 

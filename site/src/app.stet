@@ -11,6 +11,7 @@ import ./people_screen
 import ./report_screen
 import ./reset_screens
 import ./sherds_screen
+import ./trials_screen
 import ./welcome { Refusal, Welcome }
 
 // The page's settings, which an ordinary app leaves as they are.

@@ -41,6 +41,9 @@ pub view Shell(children: view()) in Layout {
           <a href="/next" aria-current={current("next")}>
             <Icon name={icons.lightbulb}/>"Try next"
           </a>
+          <a href="/trials" aria-current={current("trials")}>
+            <Icon name={icons.history}/>"Trials"
+          </a>
           <DisputesLink/>
           <a href="/sherds" aria-current={current("sherds")}><Icon name={icons.list}/>"Sherds"</a>
         }

@@ -1,0 +1,66 @@
+// Every pair that has been tried, to search and filter.
+import extra/data_table { DataTable, Query }
+import widgets/relative_time { RelativeTime }
+import ../../share/fit { Pair, Status }
+import ../../src/trials
+import ./layout { Shell }
+import ./parts { PairLink, StatusBadge }
+
+const columns = [
+  data_table.column("low", "Pair", width: 160, also_shows: ["high"]),
+  data_table.column(
+    "status",
+    "Status",
+    options: Status.all.map(it => data_table.FilterOption { value: it.name, label: it.label }),
+    width: 140,
+    cell_class: "card-top",
+  ),
+  data_table.column("note", "Note", sortable: false, cell_class: "wrap"),
+  data_table.column("who", "By", filter: true, width: 200),
+  data_table.column("at", "When", width: 150, searchable: false),
+]
+
+view TrialsScreen(
+  edit search: Text = "",
+  edit filter: Text = "",
+  edit sort: Text = "",
+  edit page: Int = 1,
+  edit page_size: Int = 25,
+) at "/trials" in Shell {
+  live rows = await Server.trials.list()
+  live query = Query {
+    search: @search,
+    filter: @filter,
+    sort: @sort,
+    page: @page,
+    page_size: @page_size,
+  }
+
+  live table = data_table.table(
+    @rows,
+    row => "{row.low}+{row.high}",
+    columns,
+    @query,
+    default_sort: "-at",
+    on.query: (@search, @filter, @sort, @page, @page_size) = value.parts(),
+  )
+
+  <title>"Trials"</title>
+  <header>
+    <hgroup>
+      <h1>"Trials"</h1>
+      <p>"Failed trials stay here for good, so that fragile edges aren't tested twice."</p>
+    </hgroup>
+    <a class="button" href="/trials?filter=status:failed">"Only failed trials"</a>
+  </header>
+  <DataTable table={@table} label="Trials" empty="Nobody has reported a trial fit yet.">
+    view cell(row, field) {
+      match field {
+        "low" => <PairLink pair={Pair { low: row.low, high: row.high }}/>
+        "status" => <StatusBadge status={row.status}/>
+        "at" => <RelativeTime at={row.at} is_past={true}/>
+        else => "{@table.cell_text(row, field)}"
+      }
+    }
+  </DataTable>
+}

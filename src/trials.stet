@@ -1,0 +1,42 @@
+// The log of every pair that has been tried.
+import fields
+import server/backend { User }
+import ../share/fit { Pair, Status }
+import ../share/sherd { SherdNumber }
+import ./account
+import ./evidence { Evidence }
+import ./state { State }
+
+// `who`, `at` and `note` are those of the report or ruling that best explains the status.
+pub data Trial {
+  low: SherdNumber,
+  high: SherdNumber,
+  status: Status,
+  who: Text,
+  at: Moment,
+  note: Text,
+}
+
+pub Trial is fields.Fields
+
+export query list(user: User, db: State) -> List<Trial> {
+  db.all_pairs(state.viewer(user)).map(((pair, evidence)) => Trial(db, pair, evidence))
+}
+
+pub fn Trial.new(db: State, pair: Pair, evidence: Evidence) -> Trial {
+  (user_id, at, note) = deciding_entry(evidence)
+  who = account.name_of(db, user_id)
+  Trial { low: pair.low, high: pair.high, status: evidence.status(), who, at, note }
+}
+
+// The latest ruling, or else the latest of the firmest reports. So a later "might join" doesn't
+// hide who it was that failed.
+fn deciding_entry(evidence: Evidence) -> (Text, Moment, Text) {
+  if evidence.rulings.last() is some(ruling) { return (ruling.lead_id, ruling.at, ruling.reason) }
+  reports = evidence.reports
+  report = reports.last_where(it => it.says(:joins) or it.says(:no_join))
+    else reports.last_where(it => it.says(:might_join))
+    else reports.last()
+    else panic("a pair is saved with its first report")
+  (report.author_id, report.at, report.note)
+}
