@@ -1,4 +1,5 @@
 // The words for what's known about how two sherds fit.
+import fields
 import json { Json }
 import ./sherd { SherdNumber }
 
@@ -7,6 +8,7 @@ pub data Pair { low: SherdNumber, high: SherdNumber } where low < high
 
 pub Pair is Ordered
 pub Pair is Json
+pub Pair is fields.Fields
 
 pub fn Pair.between(a: SherdNumber, b: SherdNumber) -> Pair? {
   claim (result is none) == (a == b)

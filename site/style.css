@@ -15,6 +15,13 @@
 .is-failed { --status-color: var(--alarm) }
 .is-untried { --status-color: var(--muted-foreground) }
 
+/* The line across the crack between two sherds, in a drawing and in its key. */
+.bridge { fill: none; stroke: var(--status-color); stroke-width: 7; stroke-linecap: round; pointer-events: none }
+.bridge.is-doubtful { stroke-dasharray: 0 9.5 }
+.bridge.is-disputed { stroke-linecap: butt; stroke-width: 13; stroke-dasharray: 3.5 2.4 }
+.bridge.is-failed { stroke-width: 2.5; stroke-linecap: butt; stroke-dasharray: 7 7 }
+.bridge.is-joined.arch { stroke-width: 3 }
+
 /* The sand tray that a drawing lies in. */
 .tray { display: flex; padding: 0.75rem; border-radius: var(--radius); background: light-dark(#f4ece0, #2a231d) }
 
@@ -39,3 +46,5 @@ fieldset[name=code] { display: contents }
 .sherd-card .sherd-tag { flex: none }
 .pair-link { font-weight: 650; white-space: nowrap }
 .fit-status, .dispute-count { background: color-mix(in srgb, var(--status-color) 14%, var(--card)); color: var(--status-color) }
+.trials h2 { color: var(--status-color) }
+.trials li { overflow-wrap: anywhere }

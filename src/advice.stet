@@ -1,10 +1,13 @@
 // Which doubtful join to try next, and which join to distrust in a cluster that can't be right.
+import fields
 import ../share/fit { Fit, Hold, Pair }
 import ../share/sherd { Percent, whole_rim }
 import ./assembly { Assembly, Cluster }
 
 // The size and rim of the cluster that a pair would be in if they joined.
 pub data Prospect { pair: Pair, pieces: Int, rim: Percent, hold: Hold? }
+
+pub Prospect is fields.Fields
 
 pub fn weigh(assembly: Assembly, pair: Pair) -> Prospect {
   (first, second) = (assembly.cluster_of(pair.low), assembly.cluster_of(pair.high))

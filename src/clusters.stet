@@ -1,10 +1,12 @@
 // The clusters that the joins make.
 import server/backend { User }
-import ../share/sherd { SherdNumber }
-import ./advice
+import ../share/sherd { Piece, SherdNumber }
+import ./advice { Prospect, Suspect }
+import ./sherds { SherdRow }
 import ./state { State }
 import ./suggestions { Best }
 import ./survey { Sketch, Survey }
+import ./trials { Trial }
 
 const clusters_per_page = 12
 const most_loose_shown = 60
@@ -46,5 +48,34 @@ export query bench(user: User, db: State, page: Int) -> Bench {
     page_count,
     clusters: joined[start..min(start + clusters_per_page, joined.size)],
     loose: loose[..min(most_loose_shown, loose.size)],
+  }
+}
+
+// A cluster, with every trial that involves one of its sherds. `outsiders` are the other sherds in
+// those trials.
+pub data Vessel {
+  sketch: Sketch,
+  sherds: List<SherdRow>,
+  trials: List<Trial>,
+  outsiders: List<Piece>,
+  suggested: List<Prospect>,
+  suspects: List<Suspect>,
+}
+
+export query vessel(user: User, db: State, sherd: SherdNumber) -> Vessel {
+  viewer = state.viewer(user)
+  _ = db.sherd(viewer, sherd)  // This refuses a number that isn't registered.
+  found = Survey(db, viewer)
+  sketch = found.sketch(sherd)
+  inside = Set.of(sketch.pieces.map(piece => piece.number))
+  fits = found.fits.filter(fit => inside.has(fit.pair.low) or inside.has(fit.pair.high))
+  involved = Set.of(fits.flat_map(fit => [fit.pair.low, fit.pair.high]))
+  Vessel {
+    sketch,
+    sherds: sketch.pieces.map(piece => SherdRow(piece.number, db.sherd(viewer, piece.number))),
+    trials: fits.map(fit => Trial(db, fit.pair, db.evidence_on(viewer, fit.pair))),
+    outsiders: found.pieces.filter(it => involved.has(it.number) and not inside.has(it.number)),
+    suggested: advice.suggestions(found.assembly, fits),
+    suspects: advice.suspects(found.assembly.cluster_of(sherd), fits),
   }
 }

@@ -1,10 +1,13 @@
 // The register of sherds.
+import fields
 import text_search
 import server/backend { Tx, User }
 import ../share/sherd { Details, Label, Note, Rim, SherdNumber }
 import ./state { Sherd, State }
 
 pub data SherdRow { number: SherdNumber, rim: Rim, context: Label, tray: Label, description: Note }
+
+pub SherdRow is fields.Fields
 
 pub fn SherdRow.new(number: SherdNumber, sherd: Sherd) -> SherdRow {
   Details { rim, context, tray, description } = sherd.details

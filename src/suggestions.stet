@@ -1,8 +1,5 @@
 // Which doubtful join to try next.
-import fields
 import server/backend { User }
-import ../share/fit { Hold }
-import ../share/sherd { Percent, SherdNumber }
 import ./advice { Prospect }
 import ./sherds { SherdRow }
 import ./state { State, Viewer }
@@ -13,23 +10,15 @@ pub data Side { sherd: SherdRow, cluster: Sketch }
 
 pub data Best { prospect: Prospect, low: Side, high: Side }
 
-pub data DoubtRow { low: SherdNumber, high: SherdNumber, pieces: Int, rim: Percent, hold: Hold? }
-
-pub DoubtRow is fields.Fields
-
 // Both lists have those that would unite the most pieces first.
-pub data Advice { best: Best?, suggested: List<DoubtRow>, held_back: List<DoubtRow> }
+pub data Advice { best: Best?, suggested: List<Prospect>, held_back: List<Prospect> }
 
 export query next(user: User, db: State) -> Advice {
   viewer = state.viewer(user)
   found = Survey(db, viewer)
   suggested = advice.suggestions(found.assembly, found.fits)
   held_back = advice.doubts(found.assembly, found.fits).filter(doubt => doubt.hold is not none)
-  Advice {
-    best: best_among(db, viewer, found, suggested),
-    suggested: suggested.map(row_for),
-    held_back: held_back.map(row_for),
-  }
+  Advice { best: best_among(db, viewer, found, suggested), suggested, held_back }
 }
 
 pub fn best_among(db: State, viewer: Viewer, found: Survey, suggested: [Prospect]) -> Best? {
@@ -40,9 +29,4 @@ pub fn best_among(db: State, viewer: Viewer, found: Survey, suggested: [Prospect
     low: Side { sherd: SherdRow(low, db.sherd(viewer, low)), cluster: found.sketch(low) },
     high: Side { sherd: SherdRow(high, db.sherd(viewer, high)), cluster: found.sketch(high) },
   }
-}
-
-fn row_for(prospect: Prospect) -> DoubtRow {
-  Prospect { pair, pieces, rim, hold } = prospect
-  DoubtRow { low: pair.low, high: pair.high, pieces, rim, hold }
 }

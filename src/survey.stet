@@ -14,6 +14,7 @@ pub data Sketch {
 }
 
 pub type Survey {
+  pub readonly pieces: List<Piece>,
   pub readonly fits: List<Fit>,
   pub readonly assembly: Assembly,
   joins_by_cluster: Map<SherdNumber, List<Pair>>,
@@ -29,7 +30,7 @@ pub fn Survey.new(db: State, viewer: Viewer) -> Survey {
     joins_by_cluster.get_or_insert(assembled.home(fit.pair.low), []).push(copy fit.pair)
   }
 
-  Survey { fits, assembly: assembled, joins_by_cluster }
+  Survey { pieces, fits, assembly: assembled, joins_by_cluster }
 }
 
 // The cluster that this sherd is in.

@@ -2,20 +2,12 @@
 import fields
 import server/backend { User }
 import ../share/fit { Pair, Status }
-import ../share/sherd { SherdNumber }
 import ./account
 import ./evidence { Evidence }
 import ./state { State }
 
 // `who`, `at` and `note` are those of the report or ruling that best explains the status.
-pub data Trial {
-  low: SherdNumber,
-  high: SherdNumber,
-  status: Status,
-  who: Text,
-  at: Moment,
-  note: Text,
-}
+pub data Trial { pair: Pair, status: Status, who: Text, at: Moment, note: Text }
 
 pub Trial is fields.Fields
 
@@ -26,7 +18,7 @@ export query list(user: User, db: State) -> List<Trial> {
 pub fn Trial.new(db: State, pair: Pair, evidence: Evidence) -> Trial {
   (user_id, at, note) = deciding_entry(evidence)
   who = account.name_of(db, user_id)
-  Trial { low: pair.low, high: pair.high, status: evidence.status(), who, at, note }
+  Trial { pair, status: evidence.status(), who, at, note }
 }
 
 // The latest ruling, or else the latest of the firmest reports. So a later "might join" doesn't

@@ -5,6 +5,7 @@ import site
 import ./layout { Layout }
 import ./account_screen
 import ./bench_screen
+import ./cluster_screen
 import ./dispute_screens
 import ./next_screen
 import ./people_screen

@@ -16,9 +16,3 @@ text { fill: var(--ink); text-anchor: middle; font-variant-numeric: tabular-nums
 .sherd-number { font-size: 20px; font-weight: 650 }
 .sherd-number.long { font-size: 14px }
 .sherd-rim { font-size: 12.5px }
-
-.bridge { fill: none; stroke: var(--status-color); stroke-width: 7; stroke-linecap: round; pointer-events: none }
-.bridge.is-doubtful { stroke-dasharray: 0 9.5 }
-.bridge.is-disputed { stroke-linecap: butt; stroke-width: 13; stroke-dasharray: 3.5 2.4 }
-.bridge.is-failed { stroke-width: 2.5; stroke-linecap: butt; stroke-dasharray: 7 7 }
-.bridge.is-joined.arch { stroke-width: 3 }

@@ -30,7 +30,13 @@ fn cells_for(figure: Figure) -> Map<SherdNumber, Cell> {
     is_outlier: tile.tone is :outlier,
   })
 
-  mosaic.arrange(spots, figure.links.map(link => link.pair))
+  // Only a join may pull two of a cluster's own sherds together.
+  members = Set.of(figure.tiles.filter(tile => tile.tone is :member).map(tile => tile.piece.number))
+  pulling = figure.links.filter(link => {
+    link.status is :joined or not (members.has(link.pair.low) and members.has(link.pair.high))
+  })
+
+  mosaic.arrange(spots, pulling.map(link => link.pair))
 }
 
 fn shapes_for(figure: Figure, cells: Map<SherdNumber, Cell>) -> List<Shape> {

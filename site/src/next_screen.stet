@@ -1,15 +1,16 @@
 // The doubtful joins that are worth trying, and those that aren't.
 import icons { Icon }
 import extra/data_table
-import ../../share/fit { Hold, Pair }
+import ../../share/fit { Hold }
 import ../../share/sherd { percent }
-import ../../src/suggestions { DoubtRow }
+import ../../src/advice { Prospect }
+import ../../src/suggestions
 import ./best_join { BestJoin }
 import ./layout { Shell }
 import ./parts { PairLink }
 
 view NextScreen() at "/next" in Shell {
-  live advice = await Server.suggestions.next()
+  live next = await Server.suggestions.next()
 
   <title>"Try next"</title>
   <header>
@@ -17,11 +18,11 @@ view NextScreen() at "/next" in Shell {
       <h1>"Try next"</h1><p>"Doubtful joins, by how many sherds each would unite."</p>
     </hgroup>
   </header>
-  if @advice.best is some(best) {
+  if @next.best is some(best) {
     <BestJoin best={best}/>
     <section class="suggested">
       <h2>"Worth trying"</h2>
-      <Doubts rows={@advice.suggested} label="Worth trying"/>
+      <Doubts rows={@next.suggested} label="Worth trying"/>
     </section>
   } else {
     <div class="empty">
@@ -29,10 +30,10 @@ view NextScreen() at "/next" in Shell {
       <p>"There's nothing to suggest. When two sherds look as if they might join, report that."</p>
     </div>
   }
-  if not @advice.held_back.is_empty() {
+  if not @next.held_back.is_empty() {
     <section class="held-back">
       <hgroup><h2>"Held back"</h2><p>"Trying these would wear the edges for nothing."</p></hgroup>
-      <Doubts rows={@advice.held_back} label="Held back"/>
+      <Doubts rows={@next.held_back} label="Held back"/>
     </section>
   }
 }
@@ -44,20 +45,20 @@ table reason(hold: Hold) -> Str {
 }
 
 const columns = [
-  data_table.column("low", "Pair", sortable: false, width: 180),
+  data_table.column("pair.low", "Pair", sortable: false, width: 180),
   data_table.column("pieces", "Sherds in all", sortable: false, width: 140),
   data_table.column("rim", "Rim in all", sortable: false, width: 140),
   data_table.column("hold", "What to do", sortable: false, cell_class: "wrap"),
 ]
 
 // The server's order is the ranking, so the columns can't be sorted.
-view Doubts(rows: List<DoubtRow>, label: Str) {
-  live table = data_table.table(rows, row => "{row.low}+{row.high}", columns)
+view Doubts(rows: List<Prospect>, label: Str) {
+  live table = data_table.table(rows, row => row.pair.title(), columns)
 
   <data_table.Table table={@table} label={label}>
     view cell(row, field) {
       match field {
-        "low" => <PairLink pair={Pair { low: row.low, high: row.high }}/>
+        "pair.low" => <PairLink pair={row.pair}/>
         "rim" => "{percent(row.rim)}"
         "hold" => <WhatToDo row={row}/>
         else => "{@table.cell_text(row, field)}"
@@ -67,10 +68,10 @@ view Doubts(rows: List<DoubtRow>, label: Str) {
   if @table.page_count > 1 { <data_table.Footer table={@table} label={label}/> }
 }
 
-view WhatToDo(row: DoubtRow) {
+view WhatToDo(row: Prospect) {
   if row.hold is some(hold) {
     "Leave it: {reason(hold)}"
   } else {
-    <a href="/report?first={row.low}&second={row.high}">"Try it and report"</a>
+    <a href="/report?first={row.pair.low}&second={row.pair.high}">"Try it and report"</a>
   }
 }

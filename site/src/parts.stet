@@ -1,8 +1,10 @@
 // Small pieces that several screens show.
 import icons { Icon }
+import widgets/relative_time { RelativeTime }
 import ../../share/fit { Pair, Status }
 import ../../share/sherd { SherdNumber, percent }
 import ../../src/sherds { SherdRow }
+import ../../src/trials { Trial }
 
 pub view SherdTag(number: SherdNumber) {
   <a class="sherd-tag" href="/sherds/{number}" aria-label="Sherd {number}">"{number}"</a>
@@ -42,4 +44,32 @@ pub fn particulars(sherd: SherdRow) -> Text {
   if not sherd.context.is_blank() { found.push("from {sherd.context}") }
   if not sherd.tray.is_blank() { found.push("kept in {sherd.tray}") }
   found.join(" · ")
+}
+
+table heading(status: Status) -> Str {
+  :joined   => "Joins"
+  :doubtful => "Might join"
+  :failed   => "Don't try again"
+  :disputed => "In dispute"
+  :untried  => "Withdrawn"
+}
+
+// The trials that have this status, if there are any.
+pub view TrialGroup(status: Status, trials: [Trial]) {
+  if trials.any(trial => trial.status == status) {
+    <div class="trials is-{status.name}">
+      <h2>{heading(status)}</h2>
+      <ul class="list">
+        for trial in trials if trial.status == status key trial.pair {
+          <li>
+            <div>
+              <PairLink pair={trial.pair}/>
+              if not trial.note.is_blank() { " {trial.note}" }
+              <small>"{trial.who} · " <RelativeTime at={trial.at} is_past={true}/></small>
+            </div>
+          </li>
+        }
+      </ul>
+    </div>
+  }
 }

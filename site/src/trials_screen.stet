@@ -1,13 +1,13 @@
 // Every pair that has been tried, to search and filter.
 import extra/data_table { DataTable, Query }
 import widgets/relative_time { RelativeTime }
-import ../../share/fit { Pair, Status }
+import ../../share/fit { Status }
 import ../../src/trials
 import ./layout { Shell }
 import ./parts { PairLink, StatusBadge }
 
 const columns = [
-  data_table.column("low", "Pair", width: 160, also_shows: ["high"]),
+  data_table.column("pair.low", "Pair", width: 160, also_shows: ["pair.high"]),
   data_table.column(
     "status",
     "Status",
@@ -38,7 +38,7 @@ view TrialsScreen(
 
   live table = data_table.table(
     @rows,
-    row => "{row.low}+{row.high}",
+    row => row.pair.title(),
     columns,
     @query,
     default_sort: "-at",
@@ -56,7 +56,7 @@ view TrialsScreen(
   <DataTable table={@table} label="Trials" empty="Nobody has reported a trial fit yet.">
     view cell(row, field) {
       match field {
-        "low" => <PairLink pair={Pair { low: row.low, high: row.high }}/>
+        "pair.low" => <PairLink pair={row.pair}/>
         "status" => <StatusBadge status={row.status}/>
         "at" => <RelativeTime at={row.at} is_past={true}/>
         else => "{@table.cell_text(row, field)}"

@@ -1,0 +1,58 @@
+// A cluster's large drawing, with the sherds that might be added to it lying around it.
+import extra/zoomable { Zoomable }
+import ../../share/fit { Fit, Status }
+import ../../src/clusters { Vessel }
+import ./drawing { Drawing, Figure, Tile, figure_of }
+
+// A doubtful pair that's held back isn't drawn, since it would look like a suggestion.
+fn surroundings(vessel: Vessel, shows_failed: Bool) -> List<Fit> {
+  suggested = vessel.suggested.map(it => Fit { pair: it.pair, status: :doubtful })
+  others = vessel.trials
+    .filter(trial => trial.status is :disputed or (shows_failed and trial.status is :failed))
+    .map(trial => Fit { pair: trial.pair, status: trial.status })
+  suggested + others
+}
+
+fn with_surroundings(vessel: Vessel, shows_failed: Bool) -> Figure {
+  var figure = figure_of(vessel.sketch)
+  links = surroundings(vessel, shows_failed)
+  for piece in vessel.outsiders {
+    if links.any(link => link.pair.has(piece.number)) {
+      figure.tiles.push(Tile { piece, tone: :outlier })
+    }
+  }
+
+  figure.links.extend(links)
+  figure
+}
+
+const keyed_statuses = [Status.joined, Status.doubtful, Status.disputed, Status.failed]
+
+pub view ClusterDrawing(vessel: Vessel) {
+  var shows_failed = false
+  live figure = with_surroundings(vessel, @shows_failed)
+
+  <figure>
+    <div class="tray">
+      <Zoomable label="Cluster {vessel.sketch.number}" fills={true}>
+        <Drawing figure={@figure} label="The sherds and their joins" has_links={true}/>
+      </Zoomable>
+    </div>
+    <figcaption class="row">
+      for status in keyed_statuses if @figure.links.any(link => link.status == status) {
+        <span class="key">
+          <svg viewBox="-4 -8 30 16" aria-hidden="true">
+            <path class="bridge is-{status.name}" d="M0,0 h21"/>
+          </svg>
+          {status.label}
+        </span>
+      }
+      <label class="end">
+        <input type="checkbox" role="switch" checked={edit @shows_failed}/> "Draw failed trials"
+      </label>
+    </figcaption>
+    <small class="muted">
+      "This is a diagram of the joins. It doesn't show the sherds' real shapes or places."
+    </small>
+  </figure>
+}

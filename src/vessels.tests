@@ -1,0 +1,64 @@
+// A cluster's own screen.
+import test_tabs { BrowserTab, css }
+import server/scenarios
+import ./lab { busy_lab, lab_with, reports }
+import ./main { play }
+
+with scenarios, test_tabs
+
+fn has_bridge(tab: BrowserTab, label: Str) -> Bool {
+  tab.count(css(".drawing .bridge[aria-label='{label}']")) == 1
+}
+
+test "a cluster shows its sherds, its rim, and what to try and leave alone" {
+  play(() => {
+    tab = busy_lab().sam.open_tab("/clusters/6")
+    expect tab.texts(css("main > header")) == ["Cluster 1 9 sherds, 12 joins"]
+    expect tab.texts(css(".rim-total")) == ["62.5% 37.5% of the rim is missing 20% + 17.5% + 25%"]
+    expect tab.texts(css("tbody tr")) == ["1 20%", "2 17.5%", "3 25%", "4", "5", "6", "7", "8", "9"]
+    expect tab.texts(css(".additions li > div")) == [
+      "3 + 10 13 sherds and 87.5% of a rim in all",
+      "8 + 26 10 sherds and 62.5% of a rim in all",
+    ]
+    expect tab.texts(css(".trials.is-disputed .pair-link")) == ["7 + 28"]
+    expect tab.texts(css(".trials.is-failed .pair-link")) == ["1 + 29", "6 + 12"]
+    expect not tab.is_visible(css(".flag"))
+  })
+}
+
+test "the drawing has suggested and disputed neighbors, and failed ones on request" {
+  play(() => {
+    tab = busy_lab().sam.open_tab("/clusters/1")
+    expect tab.texts(css(".tone-outlier .sherd-number")) == ["10", "26", "28"]
+    expect tab.count(css(".drawing .bridge.is-joined")) == 12
+    expect has_bridge(tab, "7 + 28: disputed") and has_bridge(tab, "3 + 10: doubtful")
+    tab.click("Draw failed trials")
+    expect tab.texts(css(".tone-outlier .sherd-number")) == ["10", "12", "26", "28", "29"]
+    expect has_bridge(tab, "6 + 12: failed")
+    tab.click("Sherd 26")
+    expect tab.address() == "/sherds/26"
+  })
+}
+
+test "a flagged cluster names its suspect join, and neither side of a doubt is offered the other" {
+  play(() => {
+    tab = busy_lab().sam.open_tab("/clusters/14")
+    expect tab.has_text(css(".flag"), "Its rim adds up to 115%")
+    expect tab.texts(css(".flag li")) == ["16 + 18, which would leave 70% and 45%"]
+    expect tab.texts(css(".rim-total h2")) == ["15% too much rim"]
+    expect tab.count(css(".additions")) == 0 and tab.count(css(".tone-outlier")) == 0
+    tab.visit("/clusters/25")
+    expect tab.is_visible("No doubtful join could add to this cluster.")
+  })
+}
+
+test "exactly a whole rim is complete, and a sherd that isn't registered has no cluster" {
+  play(() => {
+    sam = lab_with([33.3, 66.7]).sam
+    reports(sam, :joins, [(1, 2)])
+    tab = sam.open_tab("/clusters/2")
+    expect tab.is_visible("The rim is complete") and not tab.is_visible(css(".flag"))
+    tab.visit("/clusters/3")
+    expect tab.is_visible("Sherd 3 isn't registered.")
+  })
+}
