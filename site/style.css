@@ -48,3 +48,6 @@ fieldset[name=code] { display: contents }
 .fit-status, .dispute-count { background: color-mix(in srgb, var(--status-color) 14%, var(--card)); color: var(--status-color) }
 .trials h2 { color: var(--status-color) }
 .trials li { overflow-wrap: anywhere }
+
+.field-pair { display: grid; grid-template-columns: 1fr 1fr; gap: 1rem }
+.description { font-size: 1.1rem; overflow-wrap: anywhere }

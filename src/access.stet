@@ -44,8 +44,18 @@ pub fn State.sherd(self, _viewer: Viewer, number: SherdNumber) -> Sherd {
   @sherds.get(number) else fail calls.not_found(not_registered(number))
 }
 
+// Only the screen for registering asks for this, so it's refused to anyone who can't use that.
+pub fn State.highest_number(self, user: User) -> SherdNumber? {
+  permit(user.role, :register)
+  @sherds.all().reversed().limit(1).keys().first()
+}
+
 // Each pair that anyone has reported on, in order.
 pub fn State.all_pairs(self, _viewer: Viewer) -> List<(Pair, Evidence)> { @pairs.all().to_list() }
+
+pub fn State.pairs_with(self, _viewer: Viewer, number: SherdNumber) -> List<Pair> {
+  @pairs.all_with_key(it => it.sherd, number).keys()
+}
 
 // A refusal names the field of the report form that's at fault.
 pub fn State.registered_pair(

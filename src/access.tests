@@ -1,9 +1,15 @@
+import calls { Edit, Seen }
 import server/access_test { Customer }
-import server/scenarios { anonymous }
+import server/scenarios { TestClient, anonymous }
 import server/two_worlds
+import ../share/fit { Pair }
+import ../share/sherd { Details }
 import ./account { joined, signed_in }
+import ./lab { Lab, lab_with, reports, rules }
 import ./main { play }
+import ./pairs
 import ./people { invited }
+import ./sherds
 
 // This finds each export by itself, and fails if someone can use one that their role may not. The
 // whole team works on one collection, so its routes are shared.
@@ -25,14 +31,40 @@ test "each route keeps users apart" with scenarios {
 test "only a lead can tell what a member's email address is" with scenarios {
   set_time_limit(5m)
   two_worlds.run(play, worlds => {
-    (admin, (bo, _)) = (signed_in("admin"), invited("bo"))
+    Lab { lead: admin, sam, .. } = lab_with([10, 20])
+    outsiders = [sam, anonymous()]
     _ = worlds.secretly_either(
       owner: admin,
-      outsiders: [bo, anonymous()],
+      outsiders: outsiders,
       () => admin.post_call(Server.people.invite("Ann", "ann@example.com", :student)),
       () => admin.post_call(Server.people.invite("Ann", "amy@example.com", :student)),
     )
+
+    for outsider in outsiders { ask_about_first_pair(outsider) }
   })
+}
+
+test "someone who hasn't been let in can't tell what's been registered or reported" with scenarios {
+  set_time_limit(5m)
+  two_worlds.run(play, worlds => {
+    Lab { lead, sam, .. } = lab_with([10])
+    outsiders = [joined("mal"), anonymous()]
+    _ = worlds.secretly(owner: lead, outsiders: outsiders, () => {
+      _ = lead.send(Server.sherds.register(2, Details { rim: 95, description: "Unpublished" }))
+      sam.post_call(Server.pairs.report(1, 2, :joins))
+    })
+
+    for outsider in outsiders { ask_about_first_pair(outsider) }
+  })
+}
+
+fn ask_about_first_pair(outsider: TestClient) {
+  docket = pairs.Docket { pair: Pair { low: 1, high: 2 }, revision: 1 }
+  _ = outsider.post_call(Server.pairs.history(1, 2))
+  _ = outsider.post_call(Server.pairs.look_up(1, 2))
+  _ = outsider.post_call(Server.pairs.report(1, 2, :joins))
+  _ = outsider.post_call(Server.pairs.withdraw(docket.pair, 0))
+  _ = outsider.post_call(Server.pairs.rule(Seen.of(docket), :joins))
 }
 
 // What a lower role may use comes after `except`, so that a route that's added later is refused
@@ -42,7 +74,8 @@ const closed_to_newcomers = """
   """
 
 const only_for_leads = """
-  /_calls/pairs/rule /_calls/sherds/* except /_calls/sherds/list /_calls/sherds/search
+  /_calls/pairs/rule /_calls/sherds/* except /_calls/sherds/list /_calls/sherds/one
+  /_calls/sherds/search
   """
 
 // This is called for each of two users, on one server.
@@ -51,6 +84,7 @@ fn set_up_users(name: Str) -> Customer {
   (newcomer, signed_out, lead) = (joined("new-{name}"), joined("old-{name}"), signed_in("admin"))
   expect signed_out.post("/_calls/sign_out", "").status() == 204
   (leaver, leaver_id) = invited("left-{name}", :lead)
+  try_some_sherds(lead, student, name.size * 10)
   Customer {
     people: [copy student],
     staff: [copy lead],
@@ -63,4 +97,17 @@ fn set_up_users(name: Str) -> Customer {
     ],
     leavers: [(leaver, lead.new_call(Server.people.set_disabled(leaver_id, true)))],
   }
+}
+
+// The test can't make up a call whose arguments have to agree with what's saved.
+fn try_some_sherds(lead: TestClient, student: TestClient, first: Int) {
+  for number in first..first + 3 {
+    _ = lead.send(Server.sherds.register(number, Details { rim: 5 }))
+  }
+
+  reports(student, :might_join, [(first, first + 1)])
+  rules(lead, first, first + 1, :joins)
+  student.send(Server.pairs.withdraw(Pair { low: first, high: first + 1 }, 0))
+  _ = lead.send(Server.sherds.correct(first, Edit.of(Details { rim: 5 }, Details { rim: 6 })))
+  lead.send(Server.sherds.remove(Seen.of(lead.send(Server.sherds.one(first + 2)).sherd)))
 }

@@ -11,6 +11,21 @@ pub fn State.register(edit self, tx: Tx, number: SherdNumber, details: Details) 
   @sherds.insert(number, Sherd { details, registered_at: tx.now })
 }
 
+pub fn State.correct(edit self, tx: Tx, number: SherdNumber, details: Details) {
+  permit(tx.role, :register)
+  is_found = @sherds.update(number, sherd => { sherd.details = copy details })
+  if not is_found { fail calls.not_found(not_registered(number)) }
+}
+
+pub fn State.remove_sherd(edit self, tx: Tx, number: SherdNumber) {
+  permit(tx.role, :register)
+  if @pairs.count_by(it => it.sherd, number) > 0 {
+    fail calls.invalid("Sherd {number} has been in a trial, so it has to stay in the register.")
+  }
+
+  @sherds.remove(number)
+}
+
 pub fn State.add_report(edit self, tx: Tx, pair: Pair, finding: Finding, note: Note) {
   permit(tx.role, :report)
   var evidence = @pairs.get(pair) else Evidence {}

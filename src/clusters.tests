@@ -72,6 +72,6 @@ test "an empty bench tells the lead where to begin" {
   play(() => {
     tab = signed_in("admin").open_tab("/")
     tab.click("Register the first sherds")
-    expect tab.address() == "/sherds"
+    expect tab.address() == "/register"
   })
 }

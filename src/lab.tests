@@ -13,7 +13,10 @@ pub data Lab { lead: TestClient, cora: TestClient, sam: TestClient }
 // Cora is a conservator and Sam is a student. The sherds are numbered from 1, and have these rims.
 pub fn lab_with(rims: [Rim]) -> Lab {
   lead = signed_in("admin")
-  for i, rim in rims { lead.send(Server.sherds.register(i + 1, Details { rim })) }
+  for i, rim in rims {
+    _ = lead.send(Server.sherds.register(i + 1, Details { rim }))
+  }
+
   Lab { lead, cora: invited("cora", :conservator).0, sam: invited("sam", :student).0 }
 }
 

@@ -82,13 +82,13 @@ test "a wrong number is explained, and the note stays" {
 test "a sherd is found by a word, and its own number comes before those that start with it" {
   play(() => {
     Lab { lead, sam, .. } = lab_with([0])
-    lead.send(Server.sherds.register(12, Details {
+    _ = lead.send(Server.sherds.register(12, Details {
       rim: 5,
       tray: "Tray C",
       description: "Red slip",
     }))
 
-    lead.send(Server.sherds.register(3, Details { rim: 0, description: "12 grooves" }))
+    _ = lead.send(Server.sherds.register(3, Details { rim: 0, description: "12 grooves" }))
     expect sam.send(Server.sherds.search("12")).map(it => it.number) == [12, 3]
     expect sam.send(Server.sherds.search("1")).map(it => it.number) == [1, 12, 3]
     tab = sam.open_tab("/report")

@@ -1,9 +1,12 @@
 // The register of sherds.
+import calls { Edit, Seen }
 import fields
 import text_search
 import server/backend { Tx, User }
 import ../share/sherd { Details, Label, Note, Rim, SherdNumber }
 import ./state { Sherd, State }
+import ./survey { Sketch, Survey }
+import ./trials { Trial }
 
 pub data SherdRow { number: SherdNumber, rim: Rim, context: Label, tray: Label, description: Note }
 
@@ -14,8 +17,41 @@ pub fn SherdRow.new(number: SherdNumber, sherd: Sherd) -> SherdRow {
   SherdRow { number, rim, context, tray, description }
 }
 
-export query list(user: User, db: State) -> List<SherdRow> {
-  db.all_sherds(state.viewer(user)).map(((number, sherd)) => SherdRow(number, sherd))
+// `cluster` is none for a sherd that's joined to nothing.
+pub data Listed { sherd: SherdRow, cluster: SherdNumber?, is_flagged: Bool }
+
+pub Listed is fields.Fields
+
+export query list(user: User, db: State) -> List<Listed> {
+  viewer = state.viewer(user)
+  assembly = Survey(db, viewer).assembly
+  db.all_sherds(viewer).map(((number, sherd)) => {
+    cluster = assembly.cluster_of(number)
+    Listed {
+      sherd: SherdRow(number, sherd),
+      cluster: if cluster.pieces.size > 1 { assembly.home(number) } else { none },
+      is_flagged: cluster.is_flagged(),
+    }
+  })
+}
+
+pub data SherdRecord {
+  sherd: SherdRow,
+  registered_at: Moment,
+  cluster: Sketch,
+  trials: List<Trial>,
+}
+
+export query one(user: User, db: State, number: SherdNumber) -> SherdRecord {
+  viewer = state.viewer(user)
+  sherd = db.sherd(viewer, number)
+  SherdRecord {
+    sherd: SherdRow(number, sherd),
+    registered_at: sherd.registered_at,
+    cluster: Survey(db, viewer).sketch(number),
+    trials: db.pairs_with(viewer, number)
+      .map(pair => Trial(db, pair, db.evidence_on(viewer, pair))),
+  }
 }
 
 const most_matches = 8
@@ -39,6 +75,35 @@ export query search(user: User, db: State, typed: Text) -> List<SherdRow> {
   found
 }
 
-export mutation register(edit db: State, edit tx: Tx, number: SherdNumber, details: Details) {
+// The number after the highest, if there's room for one.
+export query next_number(user: User, db: State) -> SherdNumber? {
+  SherdNumber.of((db.highest_number(user) else 0) + 1)
+}
+
+export mutation register(
+  edit db: State,
+  edit tx: Tx,
+  number: SherdNumber,
+  details: Details,
+) -> SherdNumber {
   db.register(tx, number, details)
+  number
+}
+
+export mutation correct(
+  user: User,
+  edit db: State,
+  edit tx: Tx,
+  number: SherdNumber,
+  change: Edit<Details>,
+) -> Details {
+  details = change.over(db.sherd(state.viewer(user), number).details)
+  db.correct(tx, number, details)
+  details
+}
+
+export mutation remove(user: User, edit db: State, edit tx: Tx, seen: Seen<SherdRow>) {
+  number = seen.value.number
+  seen.check_unchanged(SherdRow(number, db.sherd(state.viewer(user), number)))
+  db.remove_sherd(tx, number)
 }

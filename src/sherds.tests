@@ -1,42 +1,118 @@
 import test_tabs { css }
 import server/scenarios { anonymous, kill, start }
 import ./account { joined, signed_in }
+import ./lab { Lab, busy_lab, lab_with, reports }
 import ./main { play }
-import ./people { invited }
 
 with scenarios
 
-test "the lead registers sherds, which are listed by number" with test_tabs {
+test "the lead registers a run of sherds from one bag" with test_tabs {
   play(() => {
     tab = signed_in("admin").open_tab("/sherds")
-    for (number, rim) in [("10", "12.5"), ("9", "0")] {
-      tab.type("Sherd number", number)
-      tab.type("Rim (%)", rim)
-      tab.click(css("form button"))
-    }
+    expect tab.is_visible("No sherds have been registered yet.")
+    tab.click("Register sherds")
+    tab.type("Sherd number", "9")
+    tab.type("Rim (%)", "12.5")
+    tab.type("Found in", "Pit 4")
+    tab.type("Description", "Red slip")
+    tab.click("Register")
+    expect tab.is_visible("Sherd 9 is registered.") and tab.value("Sherd number") == "10"
+    tab.type("Rim (%)", "0")
+    tab.click("Register")
+    tab.click("See the register")
+    expect tab.texts(css("tbody tr")) == ["9 12.5% Red slip Pit 4 Loose", "10 Pit 4 Loose"]
+  })
+}
 
-    expect tab.texts(css("main li")) == ["9: 0%", "10: 12.5%"]
+test "a rim has to be from 0 to 100" with test_tabs {
+  play(() => {
+    tab = signed_in("admin").open_tab("/register")
+    tab.type("Rim (%)", each("100.1", "-1"))
+    tab.click("Register")
+    expect tab.is_visible("Enter a percentage from 0 to 100.")
+  })
+}
+
+test "the register gives each sherd's cluster" with test_tabs {
+  play(() => {
+    tab = busy_lab().sam.open_tab("/sherds")
+    rows = tab.texts(css("tbody tr"))
+    expect [2, 12, 16, 24].map(i => rows[i])
+      == ["3 25% Cluster 1", "13 Cluster 10", "17 45% Flagged Cluster 14", "25 Loose"]
+    expect not tab.is_visible("Register sherds")
+  })
+}
+
+test "a sherd's screen lists everything that it's been tried with" with test_tabs {
+  play(() => {
+    tab = busy_lab().sam.open_tab("/sherds/1")
+    expect tab.texts(css(".trials h2, .trials .pair-link"))
+      == ["Don't try again", "1 + 29", "Joins", "1 + 2", "1 + 4", "Might join", "1 + 20"]
+    expect not tab.is_visible("Correct")
+    tab.visit("/sherds/28")
+    expect tab.texts(css(".trials h2, .trials .pair-link")) == ["In dispute", "7 + 28"]
+    expect tab.texts(css(".caption")) == ["Cluster 28 1 sherd 0%"]
+  })
+}
+
+test "correcting a rim clears its cluster's flag" with test_tabs {
+  play(() => {
+    tab = busy_lab().lead.open_tab("/sherds/17")
+    expect not tab.is_visible("Remove")
+    tab.click("Correct")
+    tab.type("Rim (%)", "4.5")
+    tab.click("Save")
+    expect tab.texts(css(".caption")) == ["Cluster 14 6 sherds 74.5%"]
+  })
+}
+
+test "a correction or a removal from a screen that's out of date is refused" {
+  play(() => {
+    lead = lab_with([10]).lead
+    seen = lead.send(Server.sherds.one(1)).sherd
+    _ = lead.send(Server.sherds.correct(1, Edit.of(Details { rim: 10 }, Details { rim: 20 })))
+    late = Server.sherds.correct(1, Edit.of(Details { rim: 10 }, Details { rim: 30 }))
+    expect lead.send(late) fails e and e.code == "changed_elsewhere"
+    expect lead.send(Server.sherds.remove(Seen.of(seen))) fails e and e.code == "changed_elsewhere"
+  })
+}
+
+test "the lead removes a sherd, unless it has been in a trial" with test_tabs {
+  play(() => {
+    Lab { lead, sam, .. } = lab_with([0, 0, 0])
+    seen = lead.send(Server.sherds.one(2)).sherd
+    reports(sam, :no_join, [(1, 2)])
+    expect lead.send(Server.sherds.remove(Seen.of(seen))) fails e
+      and e.message == "Sherd 2 has been in a trial, so it has to stay in the register."
+    tab = lead.open_tab("/sherds/3")
+    tab.click("Remove")
+    tab.click("Remove it")
+    expect tab.address() == "/sherds" and tab.texts(css("tbody tr")) == ["1 Loose", "2 Loose"]
   })
 }
 
 test "a number is registered only once" {
   play(() => {
     lead = signed_in("admin")
-    lead.send(Server.sherds.register(7, Details { rim: 10 }))
+    _ = lead.send(Server.sherds.register(7, Details { rim: 10 }))
     expect lead.send(Server.sherds.register(7, Details { rim: 20 })) fails e
       and e.message == "Sherd 7 is already registered."
     kill()
     start([])
-    expect lead.send(Server.sherds.list()).map(row => row.rim) == [10]
+    expect lead.send(Server.sherds.list()).map(row => row.sherd.rim) == [10]
   })
 }
 
-test "only the lead registers a sherd" {
+test "only the lead registers, corrects or removes a sherd" {
   play(() => {
-    (member, _) = invited("ann", each(:student, :conservator))
-    expect member.send(Server.sherds.register(7, Details { rim: 10 })) fails e
-      and e.message == "Only a lead conservator can register, correct or remove a sherd."
-    expect member.send(Server.sherds.list()).is_empty()
+    Lab { cora, sam, .. } = lab_with([10])
+    member = each(cora, sam)
+    refusal = "Only a lead conservator can register, correct or remove a sherd."
+    (details, seen) = (Details { rim: 10 }, Seen.of(member.send(Server.sherds.one(1)).sherd))
+    change = Edit.of(details, Details { rim: 20 })
+    expect member.send(Server.sherds.register(7, details)) fails e and e.message == refusal
+    expect member.send(Server.sherds.correct(1, change)) fails e and e.message == refusal
+    expect member.send(Server.sherds.remove(seen)) fails e and e.message == refusal
   })
 }
 

@@ -9,8 +9,10 @@ import ./cluster_screen
 import ./dispute_screens
 import ./next_screen
 import ./people_screen
+import ./register_screen
 import ./report_screen
 import ./reset_screens
+import ./sherd_screen
 import ./sherds_screen
 import ./trials_screen
 import ./welcome { Refusal, Welcome }

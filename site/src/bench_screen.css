@@ -1,11 +1,4 @@
 .gallery { display: grid; grid-template-columns: repeat(auto-fill, minmax(min(16rem, 100%), 1fr)); gap: 1rem; margin: 0; padding: 0; list-style: none }
-.gallery > li { margin: 0 }
-
-.cluster-card { display: block; height: 100%; overflow: hidden; border: 1px solid var(--border); border-radius: var(--radius); background: var(--card); color: inherit; text-decoration: none }
-.cluster-card:hover { border-color: var(--primary-text) }
-.cluster-card.flagged { border-color: var(--alarm) }
-.cluster-card .tray { height: 12.5rem; border-radius: 0 }
-.caption { display: flex; align-items: center; justify-content: space-between; gap: 0.5rem; padding: 0.75rem 1rem }
-.caption :is(h3, p) { margin: 0 }
+.gallery > li { display: grid; margin: 0 }
 
 .loose { --gap: 0.4rem }

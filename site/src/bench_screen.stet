@@ -3,11 +3,9 @@ import icons { Icon }
 import extra/data_table/pagination { Pagination }
 import ../../src/account
 import ../../src/clusters { Bench }
-import ../../src/survey { Sketch }
 import ./best_join { BestJoin }
-import ./drawing { Drawing, figure_of }
+import ./cluster_card { ClusterCard }
 import ./layout { Shell }
-import ./rim_gauge { RimGauge }
 
 view BenchScreen(edit page: Int = 1) at "/" in Shell {
   live bench = await Server.clusters.bench(@page)
@@ -31,7 +29,7 @@ view BenchScreen(edit page: Int = 1) at "/" in Shell {
         </p>
       }
       <ul class="gallery">
-        for sketch in @bench.clusters { <ClusterCard sketch={sketch}/> }
+        for sketch in @bench.clusters { <li><ClusterCard sketch={sketch}/></li> }
       </ul>
       if @bench.page_count > 1 {
         <Pagination page={@bench.page} page_count={@bench.page_count} on.change={@page = value}/>
@@ -48,7 +46,7 @@ view EmptyBench() {
     <Icon name={icons.amphora}/>
     <p>"There are no sherds yet. A lead conservator registers them."</p>
     if @me is some(user) and user.may.has(:register) {
-      <a class="button primary" href="/sherds">"Register the first sherds"</a>
+      <a class="button primary" href="/register">"Register the first sherds"</a>
     }
   </div>
 }
@@ -63,29 +61,6 @@ view Totals(bench: Bench) {
     </div>
     <div><dt>"Disputed joins"</dt><dd>{bench.disputed_count.with_commas()}</dd></div>
   </dl>
-}
-
-view ClusterCard(sketch: Sketch) {
-  <li>
-    <a
-      class="cluster-card"
-      class.flagged={sketch.is_flagged}
-      href="/clusters/{sketch.number}"
-      aria-label="Cluster {sketch.number}"
-    >
-      <div class="tray">
-        <Drawing figure={figure_of(sketch)} label="The sherds of cluster {sketch.number}"/>
-      </div>
-      <div class="caption">
-        <div>
-          <h3>"Cluster {sketch.number}"</h3>
-          <p class="muted">{sketch.pieces.size.with_noun("sherd", "sherds")}</p>
-          if sketch.is_flagged { <span class="badge danger">"More than a whole rim"</span> }
-        </div>
-        <RimGauge pieces={sketch.pieces} rim={sketch.rim}/>
-      </div>
-    </a>
-  </li>
 }
 
 view LooseSherds(bench: Bench) {

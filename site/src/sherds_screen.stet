@@ -1,23 +1,73 @@
 // The register of sherds.
+import icons { Icon }
+import extra/data_table { DataTable, Query }
 import ../../share/sherd { percent }
-import ../../src/sherds
-import ./layout { Field, Shell }
+import ../../src/account
+import ../../src/sherds { Listed }
+import ./layout { Shell }
+import ./parts { SherdTag }
 
-view SherdsScreen() at "/sherds" in Shell {
+const columns = [
+  data_table.column("sherd.number", "Sherd", width: 100),
+  data_table.column("sherd.rim", "Rim", width: 90, searchable: false),
+  data_table.column("sherd.description", "Description", cell_class: "wrap"),
+  data_table.column("sherd.context", "Found in", filter: true),
+  data_table.column("sherd.tray", "Kept in", filter: true),
+  data_table.column("cluster", "Cluster", width: 170, searchable: false),
+]
+
+view SherdsScreen(
+  edit search: Text = "",
+  edit filter: Text = "",
+  edit sort: Text = "",
+  edit page: Int = 1,
+  edit page_size: Int = 25,
+) at "/sherds" in Shell {
   live rows = await Server.sherds.list()
+  live me = await Server.account.me()
+  live query = Query {
+    search: @search,
+    filter: @filter,
+    sort: @sort,
+    page: @page,
+    page_size: @page_size,
+  }
 
-  <h1>"Sherds"</h1>
-  <form
-    on.submit={
-      await Server.sherds.register(form)
-      form.reset()
+  live table = data_table.table(
+    @rows,
+    row => "{row.sherd.number}",
+    columns,
+    @query,
+    default_sort: "sherd.number",
+    on.query: (@search, @filter, @sort, @page, @page_size) = value.parts(),
+  )
+
+  <title>"Sherds"</title>
+  <header>
+    <hgroup>
+      <h1>"Sherds"</h1><p>"Every registered fragment, and the cluster that it's in."</p>
+    </hgroup>
+    if @me.may.has(:register) {
+      <a class="button primary" href="/register"><Icon name={icons.tag}/>"Register sherds"</a>
     }
-  >
-    <Field label="Sherd number" name="number" inputmode="numeric" required/>
-    <Field label="Rim (%)" name="rim" inputmode="decimal" required/>
-    <button class="primary">"Register"</button>
-  </form>
-  <ul class="list">
-    for row in @rows key row.number { <li>"{row.number}: {percent(row.rim)}"</li> }
-  </ul>
+  </header>
+  <DataTable table={@table} label="Sherds" empty="No sherds have been registered yet.">
+    view cell(row, field) {
+      match field {
+        "sherd.number" => <SherdTag number={row.sherd.number}/>
+        "sherd.rim" => if row.sherd.rim > 0 { "{percent(row.sherd.rim)}" }
+        "cluster" => <ClusterCell row={row}/>
+        else => "{@table.cell_text(row, field)}"
+      }
+    }
+  </DataTable>
+}
+
+view ClusterCell(row: Listed) {
+  if row.cluster is some(number) {
+    if row.is_flagged { <span class="badge danger">"Flagged"</span> " " }
+    <a href="/clusters/{number}">"Cluster {number}"</a>
+  } else {
+    <span class="muted">"Loose"</span>
+  }
 }
