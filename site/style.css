@@ -51,3 +51,4 @@ fieldset[name=code] { display: contents }
 
 .field-pair { display: grid; grid-template-columns: 1fr 1fr; gap: 1rem }
 .description { font-size: 1.1rem; overflow-wrap: anywhere }
+textarea.pasted { min-height: 8rem; max-height: 24rem; font-family: ui-monospace, monospace }

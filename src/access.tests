@@ -101,9 +101,8 @@ fn set_up_users(name: Str) -> Customer {
 
 // The test can't make up a call whose arguments have to agree with what's saved.
 fn try_some_sherds(lead: TestClient, student: TestClient, first: Int) {
-  for number in first..first + 3 {
-    _ = lead.send(Server.sherds.register(number, Details { rim: 5 }))
-  }
+  _ = lead.send(Server.sherds.register(first, Details { rim: 5 }))
+  _ = lead.send(Server.sherds.register_list("{first + 1},5\n{first + 2},5"))
 
   reports(student, :might_join, [(first, first + 1)])
   rules(lead, first, first + 1, :joins)

@@ -4,6 +4,7 @@ import fields
 import text_search
 import server/backend { Tx, User }
 import ../share/sherd { Details, Label, Note, Rim, SherdNumber }
+import ./pasted_list
 import ./state { Sherd, State }
 import ./survey { Sketch, Survey }
 import ./trials { Trial }
@@ -88,6 +89,19 @@ export mutation register(
 ) -> SherdNumber {
   db.register(tx, number, details)
   number
+}
+
+// Registers all of them or none, and returns how many.
+export mutation register_list(edit db: State, edit tx: Tx, list: Text) -> Size {
+  state.permit(tx.role, :register)
+  sherds = pasted_list.read(list)
+  for sherd in sherds {
+    db.register(tx, sherd.number, sherd.details) catch refusal {
+      fail calls.invalid("{refusal.message} Nothing was registered.", field: "list")
+    }
+  }
+
+  sherds.size
 }
 
 export mutation correct(

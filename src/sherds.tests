@@ -1,3 +1,4 @@
+import csv
 import test_tabs { css }
 import server/scenarios { anonymous, kill, start }
 import ./account { joined, signed_in }
@@ -21,6 +22,32 @@ test "the lead registers a run of sherds from one bag" with test_tabs {
     tab.click("Register")
     tab.click("See the register")
     expect tab.texts(css("tbody tr")) == ["9 12.5% Red slip Pit 4 Loose", "10 Pit 4 Loose"]
+  })
+}
+
+test "a pasted list is registered whole, or not at all" with test_tabs {
+  play(() => {
+    lead = lab_with([10]).lead
+    tab = lead.open_tab("/register")
+    tab.type("One sherd to a row", "2, 5\n1, 0")
+    tab.click("Register them all")
+    expect tab.is_visible("Sherd 1 is already registered. Nothing was registered.")
+    expect lead.send(Server.sherds.list()).size == 1
+    tab.type("One sherd to a row", "2, 5\n30, 0")
+    tab.click("Register them all")
+    expect tab.is_visible("Registered 2 sherds.") and tab.value("Sherd number") == "31"
+  })
+}
+
+test "the register downloads with each sherd's cluster, and nothing that would run" with test_tabs {
+  play(() => {
+    Lab { lead, sam, .. } = lab_with([60, 40.5])
+    _ = lead.send(Server.sherds.register(3, Details { rim: 0, tray: "A", description: "=1+1" }))
+    reports(sam, :joins, [(1, 2)])
+    tab = sam.open_tab("/sherds")
+    tab.click("Download")
+    expect csv.rows(tab.downloads()[0].text(), ',')[1..].map(row => row.join("|"))
+      == ["1|60.0||||1|yes", "2|40.5||||1|yes", "3|0.0||A|'=1+1|3|no"]
   })
 }
 
@@ -111,6 +138,7 @@ test "only the lead registers, corrects or removes a sherd" {
     (details, seen) = (Details { rim: 10 }, Seen.of(member.send(Server.sherds.one(1)).sherd))
     change = Edit.of(details, Details { rim: 20 })
     expect member.send(Server.sherds.register(7, details)) fails e and e.message == refusal
+    expect member.send(Server.sherds.register_list("7,10")) fails e and e.message == refusal
     expect member.send(Server.sherds.correct(1, change)) fails e and e.message == refusal
     expect member.send(Server.sherds.remove(seen)) fails e and e.message == refusal
   })

@@ -17,6 +17,7 @@ view RegisterScreen() at "/register" in Shell {
   </header>
   <div class="columns">
     <div><NewSherdForm next_number={@next_number}/></div>
+    <div><PastedListForm/></div>
   </div>
 }
 
@@ -50,5 +51,33 @@ view NewSherdForm(next_number: SherdNumber?) {
     </div>
     <Field label="Description" name="description" placeholder="Fabric, slip, decoration"/>
     <footer><button class="primary">"Register"</button></footer>
+  </form>
+}
+
+view PastedListForm() {
+  <form
+    class="card"
+    on.submit={
+      count = await Server.sherds.register_list(form)
+      form.reset()
+      toasts.show("Registered {count.with_noun("sherd", "sherds")}.", kind: :success)
+    }
+  >
+    <h2>"A whole list"</h2>
+    <p class="muted">
+      "Paste from a spreadsheet, or type with commas. The columns are number, rim, found in, kept in and description, and the last three are optional."
+    </p>
+    <div>
+      <label>
+        "One sherd to a row"
+        <textarea
+          name="list"
+          class="pasted"
+          placeholder="101, 12.5, Pit 4, Tray A, Red slip\n102, 0, Pit 4"
+          required
+        ></textarea>
+      </label>
+    </div>
+    <footer><button>"Register them all"</button></footer>
   </form>
 }

@@ -1,4 +1,5 @@
 // The register of sherds.
+import browser
 import icons { Icon }
 import extra/data_table { DataTable, Query }
 import ../../share/sherd { percent }
@@ -6,6 +7,7 @@ import ../../src/account
 import ../../src/sherds { Listed }
 import ./layout { Shell }
 import ./parts { SherdTag }
+import ./register_file
 
 const columns = [
   data_table.column("sherd.number", "Sherd", width: 100),
@@ -47,6 +49,12 @@ view SherdsScreen(
     <hgroup>
       <h1>"Sherds"</h1><p>"Every registered fragment, and the cluster that it's in."</p>
     </hgroup>
+    <button
+      class="ghost"
+      on.click={Files.download(File([register_file.as_csv(@rows)], "sherds.csv"))}
+    >
+      <Icon name={icons.download}/>"Download"
+    </button>
     if @me.may.has(:register) {
       <a class="button primary" href="/register"><Icon name={icons.tag}/>"Register sherds"</a>
     }

@@ -1,0 +1,42 @@
+fn summary(text: Str) -> List<Text> {
+  read(text).map(it => {
+    Details { rim, context, tray, description } = it.details
+    "{it.number}|{rim}|{context}|{tray}|{description}"
+  })
+}
+
+test "a spreadsheet's rows are read, without its heading or its blank rows" {
+  pasted =
+    "Sherd\tRim\tContext\r\n007\t12,5 %\tPit 4\tTray A\tRed, burnished\r\n\t\t\r\n8\t\tPit 5\r\n"
+  expect summary(pasted) == ["7|12.5|Pit 4|Tray A|Red, burnished", "8|0.0|Pit 5||"]
+}
+
+test "typed rows have commas, and quotes around a cell that has one" {
+  expect summary("1, 100\n\n2,0,,,\"Gray, sandy\"") == ["1|100.0|||", "2|0.0|||Gray, sandy"]
+}
+
+test "a row that's wrong is named" {
+  (second_row, start) = each(
+    ("2", "give a number and then a rim"),
+    ("0,5", "a sherd number is"),
+    ("2a,5", "a sherd number is"),
+    ("2,100.1", "a rim is"),
+    ("2,-1", "a rim is"),
+    ("2,1.25", "a rim is"),
+    ("2,%", "a rim is"),
+    ("2,5,a,b,c,d", "there are more than 5"),
+    ("2,5,\"a", "a quotation mark"),
+    ("01,5", "sherd 1 is listed twice"),
+  )
+  expect read("1,5\n{second_row}") fails e and e.message.starts_with("Row 2: {start}")
+}
+
+test "a mistyped first row isn't taken for a heading" {
+  expect read(each("1a,5\n2,5", "l,5\n2,5")) fails e and e.message.starts_with("Row 1:")
+}
+
+expect read(" \n") fails e and e.message == "Paste at least one sherd."
+
+test "no text makes it panic" (text: Text) {
+  _ = read(text) catch _ { return }
+}
