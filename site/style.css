@@ -16,11 +16,12 @@
 .is-untried { --status-color: var(--muted-foreground) }
 
 /* The line across the crack between two sherds, in a drawing and in its key. */
-.bridge { fill: none; stroke: var(--status-color); stroke-width: 7; stroke-linecap: round; pointer-events: none }
-.bridge.is-doubtful { stroke-dasharray: 0 9.5 }
+.bridge { fill: none; stroke: light-dark(var(--status-color), oklch(from var(--status-color) 0.52 0.15 h)); stroke-width: 7; stroke-linecap: round; pointer-events: none }
+.bridge.is-doubtful { stroke-width: 8; stroke-dasharray: 0 9.6 }
 .bridge.is-disputed { stroke-linecap: butt; stroke-width: 13; stroke-dasharray: 3.5 2.4 }
 .bridge.is-failed { stroke-width: 2.5; stroke-linecap: butt; stroke-dasharray: 7 7 }
 .bridge.is-joined.arch { stroke-width: 3 }
+.bridge.is-disputed.arch { stroke-width: 6 }
 
 /* The sand tray that a drawing lies in. */
 .tray { display: flex; padding: 0.75rem; border-radius: var(--radius); background: light-dark(#f4ece0, #2a231d) }
@@ -41,13 +42,13 @@ a.sherd-tag:hover { background: #dc9a6c }
 .sign-in-again::backdrop { background: var(--background) }
 fieldset[name=code] { display: contents }
 
-.sherd-card { display: flex; align-items: start; gap: 0.6rem; min-width: 0 }
+.sherd-card { display: flex; align-items: baseline; gap: 0.6rem; min-width: 0 }
 .sherd-card p { margin: 0; overflow-wrap: anywhere }
 .sherd-card .sherd-tag { flex: none }
 .pair-link { font-weight: 650; white-space: nowrap }
 .fit-status, .dispute-count { background: color-mix(in srgb, var(--status-color) 14%, var(--card)); color: var(--status-color) }
 .trials h2 { color: var(--status-color) }
-.trials li { overflow-wrap: anywhere }
+.trials li p { margin: 0; overflow-wrap: anywhere }
 
 .field-pair { display: grid; grid-template-columns: 1fr 1fr; gap: 1rem }
 .description { font-size: 1.1rem; overflow-wrap: anywhere }

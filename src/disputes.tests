@@ -40,6 +40,7 @@ test "a ruling that's been contradicted goes back on the list until the lead rul
     rules(lead, 1, 2, :no_join)
     reports(cora, :joins, [(1, 2)])
     tab = lead.open_tab("/disputes")
+    expect tab.has_text(css(".meaning"), "The lead has ruled that these two don't join.")
     expect tab.has_text(css(".standing"), "A later report contradicts the ruling")
     expect tab.texts(css(".fit-status")) == ["Failed"] and tab.texts(css("nav .badge")) == ["1"]
     tab.click("Rule that they join")

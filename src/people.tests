@@ -67,7 +67,7 @@ test "someone who signs up sees nothing until the lead lets them in" with scenar
     expect office.texts(css(".newcomers small")) == ["bo@example.com · waiting"]
     office.click("Make bo@example.com student")
     expect not office.is_visible("Waiting to be let in")
-    expect becomes_true(15s, () => newcomer.is_visible(css(".shell")))
+    expect becomes_true(15s, () => newcomer.is_visible("The bench"))
     expect not newcomer.is_visible("People")
   })
 }

@@ -16,10 +16,8 @@ test "a cluster shows its sherds, its rim, and what to try and leave alone" {
     expect tab.texts(css("main > header")) == ["Cluster 1 9 sherds, 12 joins"]
     expect tab.texts(css(".rim-total")) == ["62.5% 37.5% of the rim is missing 20% + 17.5% + 25%"]
     expect tab.texts(css("tbody tr")) == ["1 20%", "2 17.5%", "3 25%", "4", "5", "6", "7", "8", "9"]
-    expect tab.texts(css(".additions li > div")) == [
-      "3 + 10 13 sherds and 87.5% of a rim in all",
-      "8 + 26 10 sherds and 62.5% of a rim in all",
-    ]
+    expect tab.texts(css(".additions li > div"))
+      == ["3 + 10 Makes 13 sherds, 87.5% rim", "8 + 26 Makes 10 sherds, 62.5% rim"]
     expect tab.texts(css(".trials.is-disputed .pair-link")) == ["7 + 28"]
     expect tab.texts(css(".trials.is-failed .pair-link")) == ["1 + 29", "6 + 12"]
     expect not tab.is_visible(css(".flag"))

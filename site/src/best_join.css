@@ -1,5 +1,6 @@
-.best { display: grid; grid-template-columns: repeat(auto-fit, minmax(min(20rem, 100%), 1fr)); overflow: hidden; border: 1px solid var(--border); border-radius: var(--radius); background: var(--card) }
+.best { display: grid; margin-top: 1.75rem; grid-template-columns: repeat(auto-fit, minmax(min(20rem, 100%), 1fr)); overflow: hidden; border: 1px solid var(--border); border-radius: var(--radius); background: var(--card) }
 .stack { --gap: 0.8rem; justify-content: center; padding: 1.5rem }
 .eyebrow { color: var(--primary-text); font-size: 0.8rem; font-weight: 650; letter-spacing: 0.06em; text-transform: uppercase }
 h2 { font-family: var(--font-heading); font-size: 1.7rem }
-.tray { min-height: 100%; max-height: 20rem; border-radius: 0 }
+.tray { border-radius: 0 }
+.tray :global(.drawing) { max-height: 19rem }

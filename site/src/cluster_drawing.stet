@@ -35,7 +35,7 @@ pub view ClusterDrawing(vessel: Vessel) {
   <figure>
     <div class="tray">
       <Zoomable label="Cluster {vessel.sketch.number}" fills={true}>
-        <Drawing figure={@figure} label="The sherds and their joins" has_links={true}/>
+        <Drawing figure={@figure} label="The sherds and their joins" has_links={true} scale={1.6}/>
       </Zoomable>
     </div>
     <figcaption class="row">

@@ -24,18 +24,16 @@ view ClusterScreen(sherd: SherdNumber) at "/clusters/{sherd}" in Shell {
   </header>
   if @sketch.is_flagged { <Flag vessel={@vessel}/> }
   <div class="columns">
-    <div class="stack wide">
-      <ClusterDrawing vessel={@vessel}/>
-      <Members rows={@vessel.sherds}/>
-    </div>
+    <div class="wide"><ClusterDrawing vessel={@vessel}/></div>
     <div class="stack side">
       <RimTotal vessel={@vessel}/>
       if not @sketch.is_flagged { <Additions vessel={@vessel}/> }
       <TrialGroup status={:disputed} trials={@vessel.trials}/>
       <TrialGroup status={:failed} trials={@vessel.trials}/>
-      <Joins vessel={@vessel}/>
     </div>
   </div>
+  <Joins vessel={@vessel}/>
+  <section><h2>"Sherds"</h2><Members rows={@vessel.sherds}/></section>
 }
 
 view Flag(vessel: Vessel) {
@@ -92,7 +90,7 @@ view Additions(vessel: Vessel) {
         <li>
           <div>
             <PairLink pair={it.pair}/>
-            <small>"{it.pieces} sherds and {percent(it.rim)} of a rim in all"</small>
+            <small>"Makes {it.pieces} sherds, {percent(it.rim)} rim"</small>
           </div>
           <a class="button small" href="/report?first={it.pair.low}&second={it.pair.high}">
             "Report"
@@ -105,12 +103,12 @@ view Additions(vessel: Vessel) {
 
 view Joins(vessel: Vessel) {
   if not vessel.sketch.joins.is_empty() {
-    <div>
+    <section>
       <h2>"Joins"</h2>
       <p class="row joins">
         for pair in vessel.sketch.joins key pair { <PairLink pair={pair}/> }
       </p>
-    </div>
+    </section>
   }
 }
 

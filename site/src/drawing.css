@@ -16,3 +16,5 @@ text { fill: var(--ink); text-anchor: middle; font-variant-numeric: tabular-nums
 .sherd-number { font-size: 20px; font-weight: 650 }
 .sherd-number.long { font-size: 14px }
 .sherd-rim { font-size: 12.5px }
+
+.arch-end { fill: var(--status-color); stroke: var(--background); pointer-events: none }

@@ -55,6 +55,9 @@ fn bridges_for(figure: Figure, cells: Map<SherdNumber, Cell>) -> List<Bridge> {
   })
 }
 
+// An arch ends this far below a sherd's center, clear of its number.
+const arch_foot = 26
+
 // A short bridge covers the middle of the way between two centers, and a long one is an arch.
 fn Bridge.path(self) -> Text {
   (dx, dy) = (@to.x - @from.x, @to.y - @from.y)
@@ -62,7 +65,7 @@ fn Bridge.path(self) -> Text {
     return "M{@from.x + dx * 37 / 100},{@from.y + dy * 37 / 100} l{dx * 26 / 100},{dy * 26 / 100}"
   }
 
-  "M{@from.x},{@from.y + 26} q{dx / 2 - dy / 5},{dy / 2 + dx.abs() / 8} {dx},{dy}"
+  "M{@from.x},{@from.y + arch_foot} q{dx / 2 - dy / 5},{dy / 2 + dx.abs() / 8} {dx},{dy}"
 }
 
 // The smallest and largest of the coordinates, with room for the shapes around them.
@@ -70,8 +73,9 @@ fn extent(coordinates: [Int]) -> (Int, Int) {
   ((coordinates.min() else 0) - 54, (coordinates.max() else 0) + 54)
 }
 
-// With `has_links`, each sherd leads to its own screen.
-pub view Drawing(figure: Figure, label: Str, has_links: Bool = false) {
+// With `has_links`, each sherd leads to its own screen. `scale` is the most that the drawing is
+// enlarged by, and it shrinks to fit.
+pub view Drawing(figure: Figure, label: Str, has_links: Bool = false, scale: F64 = 1.0) {
   live cells = cells_for(figure)
   live shapes = shapes_for(figure, @cells)
   live bridges = bridges_for(figure, @cells)
@@ -83,8 +87,8 @@ pub view Drawing(figure: Figure, label: Str, has_links: Bool = false) {
   <svg
     class="drawing"
     viewBox="{@across.0} {@down.0} {@width} {@height}"
-    width={@width}
-    height={@height}
+    width={F64(@width) * scale}
+    height={F64(@height) * scale}
     role="group"
     aria-label={label}
   >
@@ -105,6 +109,16 @@ pub view Drawing(figure: Figure, label: Str, has_links: Bool = false) {
         role="img"
         aria-label="{bridge.fit.pair.title()}: {bridge.fit.status.name}"
       />
+      if not bridge.is_short {
+        for end in [bridge.from, bridge.to] key end {
+          <circle
+            class="arch-end is-{bridge.fit.status.name}"
+            cx={end.x}
+            cy={end.y + arch_foot}
+            r="5"
+          />
+        }
+      }
     }
   </svg>
 }

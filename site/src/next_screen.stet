@@ -45,7 +45,7 @@ table reason(hold: Hold) -> Str {
 }
 
 const columns = [
-  data_table.column("pair.low", "Pair", sortable: false, width: 180),
+  data_table.column("pair.low", "Pair", sortable: false, width: 130),
   data_table.column("pieces", "Sherds in all", sortable: false, width: 140),
   data_table.column("rim", "Rim in all", sortable: false, width: 140),
   data_table.column("hold", "What to do", sortable: false, cell_class: "wrap"),

@@ -7,18 +7,20 @@ import ../../share/sherd { percent, whole_rim }
 import ../../src/pairs { History, ShownReport, ShownRuling }
 import ./parts { StatusBadge }
 
-table meaning(status: Status) -> Str {
-  :untried  => "Nobody has tried these two together."
-  :doubtful => "These two might join. They link nothing until someone has tried them."
-  :joined   => "These two join."
-  :failed   => "These two were tried without success. Don't test their edges again."
-  :disputed => "These two were reported both ways. They link nothing until the lead rules."
+table meaning(status: Status, is_ruled: Bool) -> Str {
+  :untried  | _     => "Nobody has tried these two together."
+  :doubtful | _     => "These two might join. They link nothing until someone has tried them."
+  :disputed | _     => "These two were reported both ways. They link nothing until the lead rules."
+  :joined   | false => "These two join."
+  :joined   | true  => "The lead has ruled that these two join."
+  :failed   | false => "These two were tried without success. Don't test their edges again."
+  :failed   | true  => "The lead has ruled that these two don't join. Don't test their edges again."
 }
 
 pub view Standing(history: History) {
   <div class="standing is-{history.status.name}" role="status">
     <StatusBadge status={history.status}/>
-    <p class="meaning">{meaning(history.status)}</p>
+    <p class="meaning">{meaning(history.status, not history.rulings.is_empty())}</p>
     if history.is_questioned {
       <p>"A later report contradicts the ruling, which stands unless the lead changes it."</p>
     }

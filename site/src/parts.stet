@@ -64,7 +64,7 @@ pub view TrialGroup(status: Status, trials: [Trial]) {
           <li>
             <div>
               <PairLink pair={trial.pair}/>
-              if not trial.note.is_blank() { " {trial.note}" }
+              if not trial.note.is_blank() { <p>{trial.note}</p> }
               <small>"{trial.who} · " <RelativeTime at={trial.at} is_past={true}/></small>
             </div>
           </li>

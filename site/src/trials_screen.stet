@@ -7,7 +7,7 @@ import ./layout { Shell }
 import ./parts { PairLink, StatusBadge }
 
 const columns = [
-  data_table.column("pair.low", "Pair", width: 160, also_shows: ["pair.high"]),
+  data_table.column("pair.low", "Pair", width: 130, also_shows: ["pair.high"]),
   data_table.column(
     "status",
     "Status",

@@ -14,3 +14,4 @@
 
 .refusal { align-items: center; max-width: 34rem; margin: 22vh auto 0; padding: 1rem; text-align: center }
 .refusal > :global(svg) { width: 3.5rem; height: 3.5rem; color: var(--primary-text) }
+.emblem { width: fit-content; max-width: 100% }
