@@ -1,0 +1,108 @@
+#!/usr/bin/env python3
+# Puts a large collection through the built server, with several reports in flight at once. It then
+# kills the server, and compares what a new one shows with answers that are worked out here.
+import http.client
+import json
+import os
+import random
+import subprocess
+import time
+from concurrent.futures import ThreadPoolExecutor
+
+SHERDS = 10_000
+PAIRS = 5_000
+LEAD = {"email": "lead@example.com", "password": "a long password"}
+
+
+def start(**settings):
+    server = subprocess.Popen([os.environ["PROGRAM"]], env={**os.environ, **settings},
+                              stdout=subprocess.PIPE, stderr=subprocess.DEVNULL, text=True)
+    assert server.stdout.readline().startswith("ready"), "the server didn't start"
+    return server
+
+
+def post(export, arguments, cookie=""):
+    connection = http.client.HTTPConnection("127.0.0.1", int(os.environ["PORT"]), timeout=30)
+    headers = {"Content-Type": "application/json", "Origin": os.environ["URL"], "Cookie": cookie}
+    connection.request("POST", f"/_calls/{export}", json.dumps(arguments), headers)
+    answer = connection.getresponse()
+    body = answer.read()
+    connection.close()
+    assert answer.status == 200, (export, answer.status, body)
+    return answer, json.loads(body)
+
+
+def sign_in():
+    cookie = post("account/sign_in", LEAD)[0].getheader("Set-Cookie").split(";")[0]
+    return lambda export, **arguments: post(export, arguments, cookie)[1]
+
+
+def make_collection():
+    """Returns each sherd's rim, and the findings on each pair. Pairs stay within bags of 25."""
+    chance = random.Random(1)
+    rims = {number: chance.choice([0, 0, 0, 12.5, 30, 45]) for number in range(1, SHERDS + 1)}
+    outcomes = [["joins"]] * 6 + [["might_join"], ["no_join"]] * 2 + [["joins", "no_join"]]
+    findings = {}
+    while len(findings) < PAIRS:
+        bag = chance.randrange(SHERDS // 50) * 25
+        low, high = sorted(chance.sample(range(bag + 1, bag + 26), 2))
+        findings[low, high] = chance.choice(outcomes)
+    return rims, findings
+
+
+def clusters_by_sherd(rims, findings):
+    clusters = {number: {number} for number in rims}
+    for (low, high), found in findings.items():
+        if found == ["joins"]:
+            united = clusters[low] | clusters[high]
+            clusters.update((number, united) for number in united)
+    return clusters
+
+
+def check(call, rims, findings):
+    clusters = clusters_by_sherd(rims, findings)
+
+    def rim_of(sherds):
+        return sum(rims[number] for number in sherds)
+
+    listed = [(row.get("cluster"), row["is_flagged"]) for row in call("sherds/list")]
+    assert listed == [(min(it) if len(it) > 1 else None, rim_of(it) > 100) for it in clusters.values()]
+
+    unions = [clusters[low] | clusters[high] for (low, high), found in findings.items()
+              if found == ["might_join"] and high not in clusters[low]]
+    sizes = sorted((len(union) for union in unions if rim_of(union) <= 100), reverse=True)
+    assert [it["pieces"] for it in call("suggestions/next")["suggested"]] == sizes
+
+    assert len(call("trials/list")) == PAIRS
+    assert len(call("pairs/disputes")) == sum(len(found) == 2 for found in findings.values())
+
+    began = time.monotonic()
+    bench = call("clusters/bench", page=1)
+    print(f"The bench took {time.monotonic() - began:.3f} s.")
+    assert bench["flagged_count"] == len({min(it) for it in clusters.values() if rim_of(it) > 100})
+    flagged = bench["clusters"][0]["number"]
+    assert call("clusters/vessel", sherd=flagged)["suggested"] == []
+
+
+def main():
+    rims, findings = make_collection()
+    server = start(ADMIN_EMAIL=LEAD["email"], ADMIN_PASSWORD=LEAD["password"])
+    try:
+        call = sign_in()
+        rows = "\n".join(f"{number}\t{rim}\tPit 4\tTray A\tRed slip" for number, rim in rims.items())
+        assert call("sherds/register_list", list=rows) == SHERDS
+        reports = [{"first": high, "second": low, "finding": finding}
+                   for (low, high), found in findings.items() for finding in found]
+        with ThreadPoolExecutor(8) as pool:
+            list(pool.map(lambda report: call("pairs/report", **report), reports))
+
+        server.kill()
+        server.wait()
+        server = start()
+        check(sign_in(), rims, findings)
+    finally:
+        server.kill()
+        server.wait()
+
+
+main()
