@@ -13,7 +13,7 @@ table refusal(role: Role, action: Action) -> Str? {
   _        | :rule            => "Only a lead conservator can rule on a pair."
 }
 
-pub fn permit(rank: Int, action: Action) {
+fn permit(rank: Int, action: Action) {
   claim succeeds
     == (rank >= Role.lead.rank() or (rank >= Role.student.rank() and action is :look | :report))
 

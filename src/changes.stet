@@ -11,6 +11,29 @@ pub fn State.register(edit self, tx: Tx, number: SherdNumber, details: Details) 
   @sherds.insert(number, Sherd { details, registered_at: tx.now })
 }
 
+// Returns how many there were. A failure saves nothing, so they're all registered or none is.
+pub fn State.register_list(edit self, tx: Tx, list: Str) -> Size {
+  permit(tx.role, :register)
+  listed = pasted_list.read(list)
+  spec earlier = @sherds
+  for sherd in listed {
+    invariant every number: SherdNumber {
+      if earlier.row(number) is not none { @sherds.row(number) is not none }
+    }
+
+    if @sherds.has(sherd.number) {
+      fail calls.invalid(
+        "Sherd {sherd.number} is already registered. Nothing was registered.",
+        field: "list",
+      )
+    }
+
+    @sherds.insert(sherd.number, Sherd { details: sherd.details, registered_at: tx.now })
+  }
+
+  listed.size
+}
+
 pub fn State.correct(edit self, tx: Tx, number: SherdNumber, details: Details) {
   permit(tx.role, :register)
   is_found = @sherds.update(number, sherd => { sherd.details = copy details })

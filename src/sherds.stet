@@ -4,7 +4,6 @@ import fields
 import text_search
 import server/backend { Tx, User }
 import ../share/sherd { Details, Label, Note, Rim, SherdNumber }
-import ./pasted_list
 import ./state { Sherd, State }
 import ./survey { Sketch, Survey }
 import ./trials { Trial }
@@ -91,17 +90,8 @@ export mutation register(
   number
 }
 
-// Registers all of them or none, and returns how many.
 export mutation register_list(edit db: State, edit tx: Tx, list: Text) -> Size {
-  state.permit(tx.role, :register)
-  sherds = pasted_list.read(list)
-  for sherd in sherds {
-    db.register(tx, sherd.number, sherd.details) catch refusal {
-      fail calls.invalid("{refusal.message} Nothing was registered.", field: "list")
-    }
-  }
-
-  sherds.size
+  db.register_list(tx, list)
 }
 
 export mutation correct(

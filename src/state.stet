@@ -11,6 +11,7 @@ import server/store
 import ../share/fit { Finding, Pair, Verdict }
 import ../share/sherd { Details, Note, SherdNumber }
 import ./evidence { Evidence, Report, Ruling }
+import ./pasted_list
 import ./roles
 import ./roles { Role }
 

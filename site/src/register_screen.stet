@@ -29,6 +29,7 @@ view NewSherdForm(next_number: SherdNumber?) {
   <form
     class="card"
     on.submit={
+      // allow(unchecked-edit): this only adds a sherd, and the number is only a suggestion.
       number = await Server.sherds.register(form)
       form.reset()
       Window.focus("new-rim")

@@ -30,6 +30,7 @@ view ReportScreen(edit first: Text = "", edit second: Text = "") at "/report" in
   <form
     class="report"
     on.submit={
+      // allow(unchecked-edit): this only adds a report, and replaces nothing.
       status = await Server.pairs.report(form)
       form.reset()
       toasts.show("Saved. The pair is now {status.name}.", kind: :success)
