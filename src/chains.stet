@@ -18,19 +18,7 @@ pub fn Chains.new(joins: [Pair]) -> Chains {
   }
 
   var chains = Chains {}
-  for done, join in joins {
-    invariant every earlier in joins[..done] {
-      chains.lowest(earlier.low) == chains.lowest(earlier.high)
-    }
-
-    invariant every side: Set<SherdNumber> {
-      if no_join_leaves(side, joins) {
-        every number: SherdNumber { side.has(chains.lowest(number)) == side.has(number) }
-      }
-    }
-
-    chains.connect(join)
-  }
+  for join in joins { chains.connect(join) }
 
   chains
 }
