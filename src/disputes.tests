@@ -33,6 +33,13 @@ test "the rest of the team can read a dispute, but aren't offered a ruling" {
   })
 }
 
+test "a pair's screen describes each of its sherds" {
+  play(() => {
+    tab = busy_lab().sam.open_tab("/pairs/29/1")
+    expect tab.texts(css(".sherd-card")) == ["1 20% rim", "29 5% rim"]
+  })
+}
+
 test "a ruling that's been contradicted goes back on the list until the lead rules again" {
   play(() => {
     Lab { lead, cora, sam } = lab_with([0, 0])

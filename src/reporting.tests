@@ -2,7 +2,7 @@
 import test_tabs { BrowserTab, becomes_true, css, wait }
 import server/scenarios
 import ../share/sherd { Details }
-import ./lab { Lab, busy_lab, lab_with, reports, status_of }
+import ./lab { Lab, busy_lab, lab_with, reports, rules, status_of }
 import ./main { play }
 import ./pairs
 import ./sherds
@@ -51,6 +51,20 @@ test "a failed trial is shown before anyone tries it again, and contradicting it
     tab.click("Save report")
     expect tab.is_visible("Saved. The pair is now disputed.")
     expect not tab.is_visible("Withdraw “Joins”")
+  })
+}
+
+test "a report against a ruling is saved, with no warning of a dispute" {
+  play(() => {
+    Lab { lead, cora, sam } = lab_with([0, 0])
+    reports(cora, :joins, [(1, 2)])
+    rules(lead, 1, 2, :joins)
+    tab = sam.open_tab("/report?first=1&second=2")
+    tab.click("Doesn't join")
+    expect not tab.is_visible(css(".alert"))
+    tab.click("Save report")
+    expect tab.has_text(css(".standing"), "A later report contradicts the ruling")
+    expect status_of(sam, 1, 2) == :joined
   })
 }
 

@@ -30,6 +30,7 @@ test "the bench draws the best join, and moves on to the next once that has fail
     expect tab.texts(css(".best .summary")) == [
       "It would bring together the 9 sherds of cluster 1 and the 4 sherds of cluster 10, with 87.5% of a rim.",
     ]
+    expect tab.texts(css(".best .sherd-card")) == ["3 25% rim", "10 15% rim"]
     expect tab.texts(css(".best .tone-partner .sherd-number")) == ["10", "11", "12", "13"]
     expect tab.attribute(css(".best .bridge.is-doubtful"), "aria-label") == "3 + 10: doubtful"
 

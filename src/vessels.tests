@@ -38,6 +38,32 @@ test "the drawing has suggested and disputed neighbors, and failed ones on reque
   })
 }
 
+test "a trial shows on both of its clusters, whichever has the lower number" {
+  play(() => {
+    tab = busy_lab().sam.open_tab("/clusters/10")
+    expect tab.texts(css(".additions .pair-link")) == ["3 + 10"]
+    expect tab.texts(css(".trials.is-failed .pair-link")) == ["6 + 12"]
+    expect tab.texts(css(".tone-outlier .sherd-number")) == ["3"]
+  })
+}
+
+test "each bridge lies across its own two sherds, and the drawing fits a phone" {
+  play(() => {
+    tab = busy_lab().sam.open_tab("/clusters/14")
+    tab.resize(390, 800)
+    for (low, high) in [(14, 16), (15, 16), (17, 18), (17, 19)] {
+      bridge = tab.bounding_box(css(".drawing .bridge[aria-label='{low} + {high}: joined']"))
+      touched = [14, 15, 16, 17, 18, 19].filter(number => {
+        bridge.overlaps(tab.bounding_box(css(".drawing a[aria-label='Sherd {number}'] polygon")))
+      })
+
+      expect touched.has(low) and touched.has(high) and touched.size <= 4
+    }
+
+    expect not tab.overflows_horizontally(css("html"))
+  })
+}
+
 test "a flagged cluster names its suspect join, and neither side of a doubt is offered the other" {
   play(() => {
     tab = busy_lab().sam.open_tab("/clusters/14")
