@@ -35,3 +35,13 @@ Clusters:
 ## Other rules
 - The server holds one collection, which the whole team shares.
 - A sherd's number is a whole number from 1 to 999,999, and can't be changed. Its rim is given to a tenth of a percent.
+- A cluster is named after its lowest sherd number, so its name can change when it grows or splits.
+- A sherd can be removed only if it has never been in a report, even a withdrawn one.
+- Nobody has the same finding standing twice on one pair. Someone who reports both ways makes a dispute, as two people would.
+- A lead may rule on any pair that has a report, disputed or not, and may rule again. That's how a wrong join is undone.
+- A ruling is refused once if the pair's record has changed since the lead read it.
+- Among suggestions that unite as many pieces, more rim comes first, and then lower numbers.
+- A doubtful pair within one cluster is held back, since it would unite nothing.
+- Suspect joins aren't looked for in a flagged cluster of more than 500 joins.
+- A pasted list is registered whole or not at all. A blank rim in it means 0%, and a first row with no digits in its first two cells is taken for a heading.
+- A report shows the role that its author had at the time, and the name that they have now.
