@@ -40,7 +40,7 @@ test "only a lead can tell what a member's email address is" with scenarios {
       () => admin.post_call(Server.people.invite("Ann", "amy@example.com", :student)),
     )
 
-    for outsider in outsiders { ask_about_first_pair(outsider) }
+    for outsider in outsiders { try_first_two_sherds(outsider) }
   })
 }
 
@@ -54,12 +54,13 @@ test "someone who hasn't been let in can't tell what's been registered or report
       sam.post_call(Server.pairs.report(1, 2, :joins))
     })
 
-    for outsider in outsiders { ask_about_first_pair(outsider) }
+    for outsider in outsiders { try_first_two_sherds(outsider) }
   })
 }
 
-fn ask_about_first_pair(outsider: TestClient) {
+fn try_first_two_sherds(outsider: TestClient) {
   docket = pairs.Docket { pair: Pair { low: 1, high: 2 }, revision: 1 }
+  _ = outsider.post_call(Server.sherds.register_list("2,5"))
   _ = outsider.post_call(Server.pairs.history(1, 2))
   _ = outsider.post_call(Server.pairs.look_up(1, 2))
   _ = outsider.post_call(Server.pairs.report(1, 2, :joins))

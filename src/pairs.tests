@@ -113,6 +113,23 @@ test "opposite reports that arrive at once are both kept, and make a dispute" {
   })
 }
 
+test "a withdrawal that races the opposite report either comes first or is refused" {
+  play(() => {
+    Lab { lead, cora, sam } = lab_with([0, 0])
+    reports(sam, :joins, [(1, 2)])
+    replies = simulate(only: [], () => tasks.map_index(2, i => {
+      if i == 0 {
+        sam.post_call(Server.pairs.withdraw(one_and_two, 0))
+      } else {
+        cora.post_call(Server.pairs.report(1, 2, :no_join))
+      }
+    }))
+
+    statuses = (replies[0].status(), replies[1].body.trim(), status_of(lead, 1, 2))
+    expect statuses is (200, `"failed"`, :failed) | (403, `"disputed"`, :disputed)
+  })
+}
+
 test "a report is saved once, even if the server crashes or its disk fails" {
   play(() => {
     sam = lab_with([0, 0]).sam
