@@ -19,10 +19,6 @@ pub fn Pair.between(a: SherdNumber, b: SherdNumber) -> Pair? {
 
 pub fn Pair.has(self, number: SherdNumber) -> Bool { @low == number or @high == number }
 
-pub fn Pair.other_than(self, number: SherdNumber) -> SherdNumber {
-  if @low == number { @high } else { @low }
-}
-
 pub fn Pair.title(self) -> Text { "{@low} + {@high}" }
 
 // What one person found when they tried the two together.

@@ -87,7 +87,7 @@ view ReportRow(pair: Pair, report: ShownReport) {
   </li>
 }
 
-pub table ruled(verdict: Verdict) -> Str {
+table ruled(verdict: Verdict) -> Str {
   :joins   => "Ruled that they join"
   :no_join => "Ruled that they don't join"
 }
