@@ -79,12 +79,31 @@ pub State is saved_state.Stored {
     kept_reports = tx.keeps_rule("reports are signed, and never erased or reworded", reports_stay)
     proved require kept_reports
 
+    reports_are_true = pairs.all_changes(before.pairs, (_, was, now) => {
+      added(was?.reports else [], now?.reports else []).all(report => {
+        report.author_role == roles.with_rank(tx.role) and report.at == tx.now
+      })
+    })
+
+    kept_roles = tx.keeps_rule("a new report has its author's role and the time", reports_are_true)
+    proved require kept_roles
+
     rulings_stay = pairs.all_changes(before.pairs, (_, was, now) => {
       keeps_rulings(was else Evidence {}, now else Evidence {}, tx.user_id, is_lead)
     })
 
     kept_rulings = tx.keeps_rule("only a lead rules, and a ruling is never erased", rulings_stay)
     proved require kept_rulings
+
+    rulings_are_true = pairs.all_changes(before.pairs, (_, was, now) => {
+      added(was?.rulings else [], now?.rulings else []).all(ruling => {
+        ruling.reports_seen == now?.reports.size and ruling.at == tx.now
+      })
+    })
+
+    kept_seen =
+      tx.keeps_rule("a new ruling follows every report, and has the time", rulings_are_true)
+    proved require kept_seen
 
     disputes_stay = pairs.all_changes(before.pairs, (_, was, now) => {
       was?.status() != :disputed
@@ -136,4 +155,11 @@ fn keeps_rulings(was: Evidence, now: Evidence, user_id: Str, is_lead: Bool) -> B
   now.rulings.size >= count
     and now.rulings[..count] == was.rulings
     and now.rulings[count..].all(ruling => is_lead and ruling.lead_id == user_id)
+}
+
+// What a change has put at the end of a list.
+fn added<T>(was: [T], now: [T]) -> [T] {
+  from now
+
+  now[min(was.size, now.size)..]
 }

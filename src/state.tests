@@ -10,12 +10,13 @@ fn report_by(author_id: Str, finding: Finding) -> Report {
   Report { author_id, author_role: :student, at: Moment.epoch(), finding, note: "" }
 }
 
-fn ruling_by(lead_id: Str) -> Ruling {
-  Ruling { lead_id, at: Moment.epoch(), verdict: :joins, reason: "", reports_seen: 1 }
+fn ruling_by(lead_id: Str, reports_seen: Size = 2) -> Ruling {
+  Ruling { lead_id, at: Moment.epoch(), verdict: :joins, reason: "", reports_seen }
 }
 
 const disputed = Pair { low: 1, high: 2 }
 const ruled = Pair { low: 1, high: 3 }
+const untried = Pair { low: 2, high: 3 }
 
 // Ann and Bo disagree on one pair, and Lea has ruled on another. Sherd 4 has no reports.
 fn sample_state() -> State {
@@ -27,7 +28,7 @@ fn sample_state() -> State {
 
   sample.pairs.insert(ruled, Evidence {
     reports: [report_by("ann", :joins)],
-    rulings: [ruling_by("lea")],
+    rulings: [ruling_by("lea", reports_seen: 1)],
   })
 
   sample
@@ -78,6 +79,34 @@ test "reports are signed, and never erased or reworded" {
   expect broken_on(ruled, "ann", :lead, it => { it.reports[0].note = "Reworded" }) == rule
   expect broken_on(ruled, "ann", :lead, it => it.reports.clear()) == rule
   expect broken_rule("ann", :lead, db => db.pairs.remove(ruled)) == rule
+}
+
+test "a new report has its author's role and the time" {
+  rule = "a new report has its author's role and the time"
+  (role, written) = (each(Role.student, Role.conservator, Role.lead), each(Role.all))
+  report = Report { ..report_by("cy", :joins), author_role: written }
+  expected = if written == role { "" } else { rule }
+  expect broken_on(ruled, "cy", role, it => it.reports.push(copy report)) == expected
+  expect broken_on(untried, "cy", role, it => it.reports.push(copy report)) == expected
+
+  postdated = Report { ..report, at: Moment.epoch() + 1s }
+  expect broken_on(ruled, "cy", role, it => it.reports.push(copy postdated)) == rule
+}
+
+test "a promotion doesn't reach back to an old report" {
+  expect broken_on(ruled, "ann", :lead, it => { it.reports[0].is_withdrawn = true }) == ""
+  expect broken_on(ruled, "ann", :lead, it => { it.reports[0].author_role = :lead })
+    == "reports are signed, and never erased or reworded"
+}
+
+test "a new ruling follows every report, and has the time" {
+  rule = "a new ruling follows every report, and has the time"
+  reports_seen = each(0, 1, 2, 3)
+  expect broken_on(disputed, "lea", :lead, it => it.rulings.push(ruling_by("lea", reports_seen)))
+    == if reports_seen == 2 { "" } else { rule }
+
+  postdated = Ruling { ..ruling_by("lea"), at: Moment.epoch() + 1s }
+  expect broken_on(disputed, "lea", :lead, it => it.rulings.push(copy postdated)) == rule
 }
 
 test "only a lead rules, and a ruling is never erased" {
