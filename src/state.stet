@@ -114,10 +114,11 @@ pub State is saved_state.Stored {
     proved require kept_disputes
   }
 
-  // A reference takes two rules, since it can be broken by adding a pair or by removing a sherd.
+  // These also run when a new release starts, on all the rows that were saved before it.
   fn invariants(before: State, after: State, edit checks: saved_state.Checks) {
     State { sherds, pairs, .. } = after
 
+    // A reference takes two rules, since it can be broken by adding a pair or by removing a sherd.
     has_sherds = pairs.all_changes(before.pairs, (pair, was, _) => {
       was is not none or (sherds.has(pair.low) and sherds.has(pair.high))
     })
@@ -131,6 +132,21 @@ pub State is saved_state.Stored {
 
     kept_pairs = checks.keeps_rule("a sherd that has reports isn't removed", leaves_no_pairs)
     proved require kept_pairs
+
+    // A proof starts from any rows at all, so these two excuse a row that was already wrong. A
+    // start counts every row as new, and so excuses none.
+    no_repeats = pairs.all_changes(before.pairs, (_, was, now) => {
+      has_repeat(was else Evidence {}) or not has_repeat(now else Evidence {})
+    })
+
+    kept_once = checks.keeps_rule("nobody has the same finding standing twice", no_repeats)
+    proved require kept_once
+
+    all_shown =
+      pairs.all_changes(before.pairs, (_, was, now) => { has_gap(was) or not has_gap(now) })
+
+    kept_shown = checks.keeps_rule("a pair has a report, and each ruling follows one", all_shown)
+    proved require kept_shown
   }
 }
 
@@ -155,6 +171,25 @@ fn keeps_rulings(was: Evidence, now: Evidence, user_id: Str, is_lead: Bool) -> B
   now.rulings.size >= count
     and now.rulings[..count] == was.rulings
     and now.rulings[count..].all(ruling => is_lead and ruling.lead_id == user_id)
+}
+
+// This doesn't use `Report.says`, so that it can't share a mistake with `add_report`.
+fn has_repeat(evidence: Evidence) -> Bool {
+  reports = evidence.reports
+  any i in 0..reports.size {
+    not reports[i].is_withdrawn and reports[..i].any(earlier => {
+      not earlier.is_withdrawn
+        and earlier.author_id == reports[i].author_id
+        and earlier.finding == reports[i].finding
+    })
+  }
+}
+
+// The Trials log needs a report for each saved pair, and a ruling is shown after the last one that
+// it saw.
+fn has_gap(row: Evidence?) -> Bool {
+  Evidence { reports, rulings } = row else return false
+  reports.is_empty() or rulings.any(ruling => not (1 <= ruling.reports_seen <= reports.size))
 }
 
 // What a change has put at the end of a list.

@@ -131,3 +131,28 @@ test "a pair's sherds are registered, and stay so" {
   expect broken_rule("lea", :lead, db => db.sherds.remove(each(1, 3)))
     == "a sherd that has reports isn't removed"
 }
+
+test "nobody has the same finding standing twice" {
+  again = report_by("ann", :joins)
+  expect broken_on(ruled, "ann", :student, it => it.reports.push(copy again))
+    == "nobody has the same finding standing twice"
+  expect broken_on(ruled, "ann", :student, it => it.reports.push(report_by("ann", :no_join))) == ""
+  expect broken_on(ruled, "ann", :student, it => {
+    it.reports[0].is_withdrawn = true
+    it.reports.push(copy again)
+  }) == ""
+}
+
+test "a pair isn't saved without a report" {
+  expect broken_on(untried, "lea", :lead, _ => {})
+    == "a pair has a report, and each ruling follows one"
+  expect broken_on(untried, "lea", :lead, it => it.rulings.push(ruling_by("lea", reports_seen: 0)))
+    == "a pair has a report, and each ruling follows one"
+}
+
+// No change could save these, but another release might have.
+test has_gap {
+  Evidence { reports: [report_by("ann", :joins)], rulings: [ruling_by("lea", reports_seen: 0)] } => true
+  Evidence { reports: [report_by("ann", :joins)], rulings: [ruling_by("lea", reports_seen: 1)] } => false
+  Evidence { reports: [report_by("ann", :joins)], rulings: [ruling_by("lea", reports_seen: 2)] } => true
+}
