@@ -1,8 +1,16 @@
 // Every change to the collection. Each one refuses in words that a person would understand, before
-// `State.rules` has to.
+// `State.rules` has to. A server that refused everything would keep those rules too, so the claims
+// here say when a change is accepted, and what it saves.
 part of state
 
 pub fn State.register(edit self, tx: Tx, number: SherdNumber, details: Details) {
+  claim succeeds == (tx.role >= Role.lead.rank() and old @sherds.row(number) is none)
+  claim if succeeds {
+    @sherds.row(number) == Sherd { details, registered_at: tx.now }
+  }
+
+  claim @sherds.differs_only_at(old @sherds, number)
+
   permit(tx.role, :register)
   if @sherds.has(number) {
     fail calls.invalid("Sherd {number} is already registered.", field: "number")
@@ -35,12 +43,24 @@ pub fn State.register_list(edit self, tx: Tx, list: Str) -> Size {
 }
 
 pub fn State.correct(edit self, tx: Tx, number: SherdNumber, details: Details) {
+  claim succeeds == (tx.role >= Role.lead.rank() and old @sherds.row(number) is not none)
+  claim if succeeds and old @sherds.row(number) is some(was) {
+    @sherds.row(number) == Sherd { ..was, details }
+  }
+
+  claim @sherds.differs_only_at(old @sherds, number)
+
   permit(tx.role, :register)
   is_found = @sherds.update(number, sherd => { sherd.details = copy details })
   if not is_found { fail calls.not_found(not_registered(number)) }
 }
 
 pub fn State.remove_sherd(edit self, tx: Tx, number: SherdNumber) {
+  spec was_tried = any pair: Pair { pair.has(number) and old @pairs.row(pair) is not none }
+  claim succeeds == (tx.role >= Role.lead.rank() and not was_tried)
+  claim if succeeds { @sherds.row(number) is none }
+  claim @sherds.differs_only_at(old @sherds, number)
+
   permit(tx.role, :register)
   if @pairs.count_by(it => it.sherd, number) > 0 {
     fail calls.invalid("Sherd {number} has been in a trial, so it has to stay in the register.")
@@ -50,6 +70,25 @@ pub fn State.remove_sherd(edit self, tx: Tx, number: SherdNumber) {
 }
 
 pub fn State.add_report(edit self, tx: Tx, pair: Pair, finding: Finding, note: Note) {
+  spec was = old @pairs.row(pair) else Evidence {}
+  spec is_repeat = any it in was.reports {
+    it.author_id == tx.user_id and it.finding == finding and not it.is_withdrawn
+  }
+
+  claim succeeds == (tx.role >= Role.student.rank() and not is_repeat)
+  claim if succeeds {
+    @pairs.row(pair) is some(now)
+      and now.reports.size == was.reports.size + 1
+      and now.reports[..was.reports.size] == was.reports
+      and now.reports.last() is some(it)
+      and it.finding == finding
+      and it.note == note
+      and not it.is_withdrawn
+      and now.rulings == was.rulings
+  }
+
+  claim @pairs.differs_only_at(old @pairs, pair)
+
   permit(tx.role, :report)
   var evidence = @pairs.get(pair) else Evidence {}
   if evidence.reports.any(report => report.author_id == tx.user_id and report.says(finding)) {
@@ -62,6 +101,20 @@ pub fn State.add_report(edit self, tx: Tx, pair: Pair, finding: Finding, note: N
 }
 
 pub fn State.withdraw_report(edit self, tx: Tx, pair: Pair, position: Size) {
+  spec was = old @pairs.row(pair) else Evidence {}
+  spec is_own = was.reports.get(position) is some(it) and it.author_id == tx.user_id
+  claim succeeds == (tx.role >= Role.student.rank() and is_own and was.status() is not :disputed)
+  claim if succeeds {
+    @pairs.row(pair) is some(now)
+      and now.reports == was.reports.with_item_at(position, Report {
+        ..was.reports[position],
+        is_withdrawn: true,
+      })
+      and now.rulings == was.rulings
+  }
+
+  claim @pairs.differs_only_at(old @pairs, pair)
+
   permit(tx.role, :report)
   var evidence = @pairs.get(pair) else Evidence {}
   report = evidence.reports.get(position) else fail calls.not_found("There's no such report.")
@@ -74,6 +127,24 @@ pub fn State.withdraw_report(edit self, tx: Tx, pair: Pair, position: Size) {
 }
 
 pub fn State.add_ruling(edit self, tx: Tx, pair: Pair, verdict: Verdict, reason: Note) {
+  spec was = old @pairs.row(pair) else Evidence {}
+  claim succeeds == (tx.role >= Role.lead.rank() and old @pairs.row(pair) is not none)
+  claim if succeeds {
+    @pairs.row(pair) is some(now)
+      and now.rulings.size == was.rulings.size + 1
+      and now.rulings.last() is some(it)
+      and it.verdict == verdict
+      and it.reason == reason
+      and now.reports == was.reports
+  }
+
+  // A ruling settles the pair, and takes it off the lead's list.
+  claim if succeeds and @pairs.row(pair) is some(now) {
+    now.status() is not :disputed and not now.is_questioned()
+  }
+
+  claim @pairs.differs_only_at(old @pairs, pair)
+
   permit(tx.role, :rule)
   var evidence = @pairs.get(pair)
     else fail calls.invalid("Nobody has reported on {pair.title()}, so there's nothing to rule on.")
