@@ -35,6 +35,11 @@ pub fn viewer(user: User) -> Viewer {
   Viewer { id: user.id }
 }
 
+// What's really saved, for other modules' claims to compare their answers with.
+pub spec fn State.saved_rim(self, number: SherdNumber) -> Rim? { @sherds.row(number)?.details.rim }
+
+pub spec fn State.saved_status(self, pair: Pair) -> Status? { @pairs.row(pair)?.status() }
+
 // In the order of their numbers.
 pub fn State.all_sherds(self, _viewer: Viewer) -> List<(SherdNumber, Sherd)> {
   @sherds.all().to_list()

@@ -27,25 +27,29 @@ pub fn Assembly.cluster_of(self, number: SherdNumber) -> read Cluster {
   @clusters.get(@home(number)) else panic("only a registered sherd is asked about")
 }
 
-pub fn assemble(pieces: [Piece], fits: [Fit]) -> Assembly {
+pub spec fn Assembly.is_made_from(self, pieces: [Piece], fits: [Fit]) -> Bool {
   // Each sherd is in exactly one cluster, and a cluster holds nothing else.
-  claim every piece in pieces { result.clusters.has(result.home(piece.number)) }
-  claim every number, cluster in result.clusters {
-    cluster.pieces == pieces.filter(piece => result.home(piece.number) == number)
+  has_every_sherd = every piece in pieces { @clusters.has(@home(piece.number)) }
+  holds_its_own = every number, cluster in @clusters {
+    cluster.pieces == pieces.filter(piece => @home(piece.number) == number)
   }
 
   // Joined sherds are together.
-  claim every fit in fits {
-    if fit.status is :joined { result.home(fit.pair.low) == result.home(fit.pair.high) }
+  joins_link = every fit in fits {
+    if fit.status is :joined { @home(fit.pair.low) == @home(fit.pair.high) }
   }
 
   // Nothing else links two sherds. If the collection can be put on two sides with no join across,
   // then no cluster is on both sides, whatever disputed, doubtful or failed pairs there are.
-  claim every side: Set<SherdNumber>, a: SherdNumber, b: SherdNumber {
-    if no_join_crosses(side, fits) and result.home(a) == result.home(b) {
-      side.has(a) == side.has(b)
-    }
+  only_joins_link = every side: Set<SherdNumber>, a: SherdNumber, b: SherdNumber {
+    if no_join_crosses(side, fits) and @home(a) == @home(b) { side.has(a) == side.has(b) }
   }
+
+  has_every_sherd and holds_its_own and joins_link and only_joins_link
+}
+
+pub fn assemble(pieces: [Piece], fits: [Fit]) -> Assembly {
+  claim result.is_made_from(pieces, fits)
 
   chains = Chains(fits.filter(fit => fit.status is :joined).map(fit => fit.pair))
   var clusters = Map<SherdNumber, Cluster>()

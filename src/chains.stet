@@ -66,7 +66,7 @@ fn Chains.connect(edit self, join: Pair) {
 
 spec fn end_of(lower: Map<SherdNumber, SherdNumber>, number: SherdNumber) -> SherdNumber {
   decreases number
-  claim not (lower.get(result) is some(next) and next < result)
+  claim result <= number and not (lower.get(result) is some(next) and next < result)
 
   if lower.get(number) is some(next) and next < number { end_of(lower, next) } else { number }
 }

@@ -8,8 +8,8 @@ import server/backend { User }
 import server/members
 import server/saved_state { Tx }
 import server/store
-import ../share/fit { Finding, Pair, Verdict }
-import ../share/sherd { Details, Note, SherdNumber }
+import ../share/fit { Finding, Pair, Status, Verdict }
+import ../share/sherd { Details, Note, Rim, SherdNumber }
 import ./evidence { Evidence, Report, Ruling }
 import ./pasted_list
 import ./roles

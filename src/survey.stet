@@ -19,8 +19,34 @@ pub type Survey {
   pub readonly assembly: Assembly,
   joins_by_cluster: Map<SherdNumber, List<Pair>>,
 }
+  claim @assembly.is_made_from(@pieces, @fits)
+  claim every number: SherdNumber {
+    (@joins_by_cluster.get(number) else []) == joins_in(@assembly, @fits, number)
+  }
+
+spec fn joins_in(assembly: Assembly, fits: [Fit], cluster: SherdNumber) -> [Pair] {
+  fits
+    .filter(fit => fit.status is :joined and assembly.home(fit.pair.low) == cluster)
+    .map(fit => fit.pair)
+}
 
 pub fn Survey.new(db: State, viewer: Viewer) -> Survey {
+  // It has every saved sherd once, with its saved rim, and no other.
+  claim every piece: Piece {
+    result.pieces.has(piece) == (db.saved_rim(piece.number) == piece.rim)
+  }
+
+  claim every j in 0..result.pieces.size, i in 0..j {
+    result.pieces[i].number < result.pieces[j].number
+  }
+
+  // The same for every saved pair, with the status that its reports and rulings give it.
+  claim every fit: Fit {
+    result.fits.has(fit) == (db.saved_status(fit.pair) == fit.status)
+  }
+
+  claim every j in 0..result.fits.size, i in 0..j { result.fits[i].pair != result.fits[j].pair }
+
   pieces = db.all_sherds(viewer).map(((number, sherd)) => Piece { number, rim: sherd.details.rim })
   fits = db.all_pairs(viewer).map(((pair, evidence)) => Fit { pair, status: evidence.status() })
   assembled = assembly.assemble(pieces, fits)
@@ -35,6 +61,16 @@ pub fn Survey.new(db: State, viewer: Viewer) -> Survey {
 
 // The cluster that this sherd is in.
 pub fn Survey.sketch(self, sherd: SherdNumber) -> Sketch {
+  spec home = @assembly.home(sherd)
+
+  // It has the sherds that are in one cluster with this one, and just the joins between them.
+  claim result.pieces == @pieces.filter(piece => @assembly.home(piece.number) == home)
+  claim result.joins == joins_in(@assembly, @fits, home)
+
+  claim result.rim == result.pieces.sum(piece => piece.rim)
+  claim result.is_flagged == (result.rim > 100)
+  claim result.number == home and every piece in result.pieces { result.number <= piece.number }
+
   (number, cluster) = (@assembly.home(sherd), @assembly.cluster_of(sherd))
   Sketch {
     number,
