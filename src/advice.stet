@@ -10,6 +10,18 @@ pub data Prospect { pair: Pair, pieces: Int, rim: Percent, hold: Hold? }
 pub Prospect is fields.Fields
 
 pub fn weigh(assembly: Assembly, pair: Pair) -> Prospect {
+  spec low = assembly.cluster_of(pair.low)
+  spec high = assembly.cluster_of(pair.high)
+  spec are_apart = assembly.home(pair.low) != assembly.home(pair.high)
+  claim result.pair == pair and (result.hold is none) == could_unite(assembly, pair)
+  claim if are_apart {
+    result.rim == low.rim + high.rim and result.pieces == low.pieces.size + high.pieces.size
+  }
+
+  // The reason that's given for holding it back is the true one.
+  claim (result.hold is some(:already_together)) == not are_apart
+  claim (result.hold is some(:flagged_cluster)) == (are_apart and (low.rim > 100 or high.rim > 100))
+
   (first, second) = (assembly.cluster_of(pair.low), assembly.cluster_of(pair.high))
   if assembly.home(pair.low) == assembly.home(pair.high) {
     return Prospect { pair, pieces: first.pieces.size, rim: first.rim, hold: :already_together }
@@ -30,6 +42,10 @@ pub fn weigh(assembly: Assembly, pair: Pair) -> Prospect {
 // Every doubtful pair, with those that would unite the most pieces first. Between equals, the one
 // that gives more rim comes first, and then the one with the lower numbers.
 pub fn doubts(assembly: Assembly, fits: [Fit]) -> List<Prospect> {
+  claim every fit in fits {
+    if fit.status is :doubtful { result.has(weigh(assembly, fit.pair)) }
+  }
+
   var found = fits.filter(fit => fit.status is :doubtful).map(fit => weigh(assembly, fit.pair))
   found.sort_by(doubt => (-doubt.pieces, -doubt.rim.units, doubt.pair.low, doubt.pair.high))
   found
@@ -60,6 +76,10 @@ pub fn suggestions(assembly: Assembly, fits: [Fit]) -> List<Prospect> {
     it.pieces
       == assembly.cluster_of(it.pair.low).pieces.size
         + assembly.cluster_of(it.pair.high).pieces.size
+  }
+
+  claim every it in result {
+    it.rim == assembly.cluster_of(it.pair.low).rim + assembly.cluster_of(it.pair.high).rim
   }
 
   claim every i in 0..result.size, j in i..result.size { result[i].pieces >= result[j].pieces }

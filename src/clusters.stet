@@ -1,9 +1,10 @@
 // The clusters that the joins make.
 import server/backend { User }
+import ../share/fit { Fit, Pair }
 import ../share/sherd { Piece, SherdNumber }
 import ./advice { Prospect, Suspect }
 import ./sherds { SherdRow }
-import ./state { State }
+import ./state { State, Viewer }
 import ./suggestions { Best }
 import ./survey { Sketch, Survey }
 import ./trials { Trial }
@@ -63,19 +64,55 @@ pub data Vessel {
 }
 
 export query vessel(user: User, db: State, sherd: SherdNumber) -> Vessel {
+  claim if succeeds {
+    any piece in result.sketch.pieces { piece.number == sherd }
+  }
+
+  // A flagged cluster is offered nothing, and no cluster is offered a failed or disputed pair.
+  claim if succeeds and result.sketch.is_flagged { result.suggested.is_empty() }
+  claim if succeeds {
+    every it in result.suggested { db.saved_status(it.pair) == :doubtful }
+  }
+
+  // Every trial of one of its sherds is shown with it, so a failed one can't be missed.
+  claim if succeeds {
+    every piece in result.sketch.pieces, pair: Pair {
+      if pair.has(piece.number) and db.saved_status(pair) is some(status) {
+        any trial in result.trials { trial.pair == pair and trial.status == status }
+      }
+    }
+  }
+
   viewer = state.viewer(user)
-  _ = db.sherd(viewer, sherd)  // This refuses a number that isn't registered.
+  saved = db.sherd(viewer, sherd)  // This refuses a number that isn't registered.
   found = Survey(db, viewer)
+  prove found.pieces.has(Piece { number: sherd, rim: saved.details.rim })
   sketch = found.sketch(sherd)
   inside = Set.of(sketch.pieces.map(piece => piece.number))
-  fits = found.fits.filter(fit => inside.has(fit.pair.low) or inside.has(fit.pair.high))
+  fits = found.fits_around(sherd)
   involved = Set.of(fits.flat_map(fit => [fit.pair.low, fit.pair.high]))
+  prove every piece in sketch.pieces, pair: Pair {
+    if pair.has(piece.number) and db.saved_status(pair) is some(status) {
+      fits.has(Fit { pair, status })
+    }
+  }
+
   Vessel {
     sketch,
     sherds: sketch.pieces.map(piece => SherdRow(piece.number, db.sherd(viewer, piece.number))),
-    trials: fits.map(fit => Trial(db, fit.pair, db.evidence_on(viewer, fit.pair))),
+    trials: trials_for(db, viewer, fits),
     outsiders: found.pieces.filter(it => involved.has(it.number) and not inside.has(it.number)),
-    suggested: advice.suggestions(found.assembly, fits),
+    suggested: found.additions_to(sherd),
     suspects: advice.suspects(found.assembly.cluster_of(sherd), fits),
   }
+}
+
+fn trials_for(db: State, viewer: Viewer, fits: [Fit]) -> List<Trial> {
+  claim every fit in fits {
+    if db.saved_status(fit.pair) == fit.status {
+      any trial in result { trial.pair == fit.pair and trial.status == fit.status }
+    }
+  }
+
+  fits.map(fit => Trial(db, fit.pair, db.evidence_on(viewer, fit.pair)))
 }

@@ -49,6 +49,13 @@ export query history(user: User, db: State, first: SherdNumber, second: SherdNum
 
 // The same for a form that's being filled in, so it's none until there are two registered sherds.
 export query look_up(user: User, db: State, first: SherdNumber?, second: SherdNumber?) -> Lookup {
+  // Whoever is about to try two registered sherds is told where that pair stands.
+  claim if succeeds and (first, second) is (some(a), some(b)) and Pair.between(a, b) is some(pair) {
+    if db.saved_rim(a) is not none and db.saved_rim(b) is not none {
+      result.history?.status == (db.saved_status(pair) else :untried)
+    }
+  }
+
   viewer = state.viewer(user)
   (some(a), some(b)) = (first, second) else return Lookup {}
   pair = db.registered_pair(viewer, a, b) catch _ { return Lookup {} }
@@ -56,6 +63,15 @@ export query look_up(user: User, db: State, first: SherdNumber?, second: SherdNu
 }
 
 export query disputes(user: User, db: State) -> List<History> {
+  // No dispute is kept from the lead.
+  claim if succeeds {
+    every pair: Pair {
+      if db.saved_status(pair) == :disputed {
+        any it in result { it.docket.pair == pair }
+      }
+    }
+  }
+
   viewer = state.viewer(user)
   found = Survey(db, viewer)
   awaiting_ruling(db, viewer).map(pair => history_of(db, viewer, found, pair))
@@ -66,6 +82,10 @@ export query dispute_count(user: User, db: State) -> Size {
 }
 
 fn awaiting_ruling(db: State, viewer: Viewer) -> List<Pair> {
+  claim every pair: Pair {
+    if db.saved_status(pair) == :disputed { result.has(pair) }
+  }
+
   db.all_pairs(viewer)
     .filter(((_, evidence)) => evidence.status() is :disputed or evidence.is_questioned())
     .map(((pair, _)) => pair)
@@ -109,6 +129,10 @@ export mutation rule(
 }
 
 fn history_of(db: State, viewer: Viewer, found: Survey, pair: Pair) -> History {
+  claim if succeeds {
+    result.docket.pair == pair and result.status == (db.saved_status(pair) else :untried)
+  }
+
   evidence = db.evidence_on(viewer, pair)
   History {
     docket: Docket { pair, revision: evidence.revision() },

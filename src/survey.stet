@@ -1,6 +1,7 @@
 // The whole collection as it stands, which each query works out afresh.
 import ../share/fit { Fit, Pair }
 import ../share/sherd { Percent, Piece, SherdNumber }
+import ./advice { Prospect }
 import ./assembly { Assembly }
 import ./state { State, Viewer }
 
@@ -79,4 +80,20 @@ pub fn Survey.sketch(self, sherd: SherdNumber) -> Sketch {
     rim: cluster.rim,
     is_flagged: cluster.is_flagged(),
   }
+}
+
+// The pairs that involve this sherd's cluster.
+pub fn Survey.fits_around(self, sherd: SherdNumber) -> List<Fit> {
+  home = @assembly.home(sherd)
+  @fits.filter(fit => @assembly.home(fit.pair.low) == home or @assembly.home(fit.pair.high) == home)
+}
+
+// What's worth trying for this sherd's cluster, best first.
+pub fn Survey.additions_to(self, sherd: SherdNumber) -> List<Prospect> {
+  claim every it in result {
+    @fits.has(Fit { pair: it.pair, status: :doubtful })
+      and not @assembly.cluster_of(sherd).is_flagged()
+  }
+
+  advice.suggestions(@assembly, @fits_around(sherd))
 }

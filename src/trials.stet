@@ -12,6 +12,13 @@ pub data Trial { pair: Pair, status: Status, who: Text, at: Moment, note: Text }
 pub Trial is fields.Fields
 
 export query list(user: User, db: State) -> List<Trial> {
+  // No trial drops out of the log, or is shown with another status.
+  claim if succeeds {
+    every pair: Pair, status: Status {
+      (db.saved_status(pair) == status) == result.any(it => it.pair == pair and it.status == status)
+    }
+  }
+
   db.all_pairs(state.viewer(user)).map(((pair, evidence)) => Trial(db, pair, evidence))
 }
 
