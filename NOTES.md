@@ -8,6 +8,7 @@ The brief leaves these open. Each has the answer that the app gives today.
 3. **Is "might join" one side of a dispute?** No. Only "joins" against "doesn't join" is. A doubt gives way to either of those.
 4. **Does a student's report count for less than a conservator's?** No. One "joins" from either is enough to link two sherds. The reporter's role is shown, for the lead to weigh.
 5. **What does "unite the most pieces" count?** The sherds in the cluster that the join would make. So 6 + 1 comes before 3 + 3.
+6. **May two people have the same name?** No, since the name is what tells their reports apart. The second is asked to add a surname or an initial. The price is that anyone who signs up can hold a name, and can find out whether one is in use.
 
 ## Rules that always hold
 
@@ -18,6 +19,7 @@ Who may do what:
 - Only a lead rules on a pair.
 - Only a lead lets people in, gives roles, or sees email addresses.
 - Nobody reports or rules in someone else's name, or withdraws someone else's report.
+- Nobody takes a name that's like someone else's, whether they sign up, are invited or change it.
 
 Sherds and reports:
 - No two sherds have the same number, and a sherd carries from 0% to 100% of a rim.
@@ -45,3 +47,5 @@ Clusters:
 - Suspect joins aren't looked for in a flagged cluster of more than 500 joins.
 - A pasted list is registered whole or not at all. A blank rim in it means 0%, and a first row with no digits in its first two cells is taken for a heading.
 - A report shows the role that its author had at the time, and the name that they have now.
+- Names are alike if they differ only in case, spacing, styled letters, l or 1 for i, 0 for o, or the common Cyrillic and Greek look-alikes. A name with hidden characters is refused. Two people whose names were saved alike before this rule keep them until one changes.
+- A lead who's added by ADMIN_EMAIL is called "Lead conservator", with a number after it if that's taken.

@@ -21,7 +21,7 @@ export query me(user: User, db: State) -> Me {
 
 export mutation rename(user: User, edit db: State, name: Edit<UserName>) -> UserName {
   new_name = name.over(db.names.get(user.id) else panic("every account is given a name"))
-  db.names.put(user.id, new_name)
+  db.set_name(user.id, new_name)
   new_name
 }
 
@@ -41,7 +41,7 @@ export mutation join(
   if not anyone_may_join { fail calls.forbidden("You need an invitation to join.") }
   account_mail.check_can_send()
   backend.sign_up_with_code(edit session, email, password, code, database, (draft, user) => {
-    draft.state.names.insert(user.id, name)
+    draft.state.set_name(user.id, name)
   })
 }
 

@@ -4,6 +4,7 @@ part access
 part changes
 
 import calls
+import error
 import server/backend { User }
 import server/members
 import server/saved_state { Tx }
@@ -11,6 +12,7 @@ import server/store
 import ../share/fit { Finding, Pair, Status, Verdict }
 import ../share/sherd { Details, Note, Rim, SherdNumber }
 import ./evidence { Evidence, Report, Ruling }
+import ./likeness { has_hidden_characters, likeness_of }
 import ./pasted_list
 import ./roles
 import ./roles { Role }
@@ -19,6 +21,13 @@ pub type UserName = Text
   where not it.is_blank() and it.char_count() <= 100, "Enter a name of up to 100 characters."
 
 pub data Sherd { details: Details, registered_at: Moment }
+
+data NameIndexes { likeness: store.Index<Text> }
+
+// This isn't a unique index, which would stop a server from starting if it had two alike already.
+NameIndexes is store.Indexes<Text, UserName> {
+  fn add_keys(edit self, _user_id: Text, name: UserName) { @likeness.add(likeness_of(name)) }
+}
 
 data PairIndexes { sherd: store.Index<SherdNumber> }
 
@@ -32,7 +41,7 @@ PairIndexes is store.Indexes<Pair, Evidence> {
 // Clusters aren't saved. They're worked out from these rows, so they can't fall out of step.
 pub type State {
   // By user id. Show these to others, and not email addresses.
-  pub names: store.Table<Text, UserName> = store.Table(),
+  pub readonly names: store.Table<Text, UserName, store.InMemory, NameIndexes> = store.Table(),
   sherds: store.Table<SherdNumber, Sherd> = store.Table(),
   pairs: store.Table<Pair, Evidence, store.InMemory, PairIndexes> = store.Table(),
 }
@@ -63,6 +72,15 @@ pub State is saved_state.Stored {
 
     only_own_name = names.all_changes(before.names, (member_id, _, _) => member_id == tx.user_id)
     tx.guard_rule("only a lead can set someone else's name", only_own_name or is_lead)
+
+    names_differ = names.all_new_values(
+      before.names,
+      name => likeness_of(name),
+      likeness => names.count_by(it => it.likeness, likeness) <= 1,
+    )
+
+    kept_names = tx.keeps_rule("nobody takes a name that's like someone else's", names_differ)
+    proved require kept_names
 
     lead_keeps_register = sherds.all_changes(before.sherds, (_, _, _) => is_lead)
     kept_register = tx.keeps_rule("only a lead can change the register", lead_keeps_register)

@@ -18,9 +18,11 @@ const disputed = Pair { low: 1, high: 2 }
 const ruled = Pair { low: 1, high: 3 }
 const untried = Pair { low: 2, high: 3 }
 
-// Ann and Bo disagree on one pair, and Lea has ruled on another. Sherd 4 has no reports.
+// Ann and Bo disagree on one pair, and Lea has ruled on another. Sherd 4 has no reports. An
+// earlier release let two people be called Cy.
 fn sample_state() -> State {
   var sample = State {}
+  for (id, name) in [("bo", "Bo"), ("cy", "Cy"), ("cy2", "Cy")] { sample.names.insert(id, name) }
   for number in 1..=4 { sample.sherds.insert(number, sherd_with(10)) }
   sample.pairs.insert(disputed, Evidence {
     reports: [report_by("ann", :joins), report_by("bo", :no_join)],
@@ -48,6 +50,20 @@ test "only a lead can set someone else's name" {
   expect broken_rule("lea", :lead, db => db.names.put("ann", "Ann")) == ""
   expect broken_rule("bo", :conservator, db => db.names.put("ann", "Ann"))
     == "only a lead can set someone else's name"
+}
+
+test "nobody takes a name that's like someone else's" {
+  rule = "nobody takes a name that's like someone else's"
+  expect broken_rule("ann", each(:waiting, :lead), db => db.names.put("ann", "cy")) == rule
+  expect broken_rule("bo", :student, db => db.names.put("bo", "C Y")) == rule
+  expect broken_rule("bo", :student, db => db.names.put("bo", "Cy B")) == ""
+}
+
+test "two who were saved with one name before that rule may keep it, or leave it" {
+  name = each("CY", "Cy B")
+  expect broken_rule("cy", :student, db => {
+    _ = db.set_name("cy", name) catch _ { panic("refused") }
+  }) == ""
 }
 
 test "only a lead can change the register" {
