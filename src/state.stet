@@ -71,7 +71,8 @@ pub State is saved_state.Stored {
     is_lead = tx.role >= Role.lead.rank()
 
     only_own_name = names.all_changes(before.names, (member_id, _, _) => member_id == tx.user_id)
-    tx.guard_rule("only a lead can set someone else's name", only_own_name or is_lead)
+    kept_own = tx.keeps_rule("only a lead can set someone else's name", only_own_name or is_lead)
+    proved require kept_own
 
     names_differ = names.all_new_values(
       before.names,
