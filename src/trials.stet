@@ -4,10 +4,11 @@ import server/backend { User }
 import ../share/fit { Pair, Status }
 import ./account
 import ./evidence { Evidence }
+import ./roles { Role }
 import ./state { State }
 
-// `who`, `at` and `note` are those of the report or ruling that best explains the status.
-pub data Trial { pair: Pair, status: Status, who: Text, at: Moment, note: Text }
+// `who`, `role`, `at` and `note` are those of the report or ruling that best explains the status.
+pub data Trial { pair: Pair, status: Status, who: Text, role: Role, at: Moment, note: Text }
 
 pub Trial is fields.Fields
 
@@ -23,19 +24,22 @@ export query list(user: User, db: State) -> List<Trial> {
 }
 
 pub fn Trial.new(db: State, pair: Pair, evidence: Evidence) -> Trial {
-  (user_id, at, note) = deciding_entry(evidence)
+  (user_id, role, at, note) = deciding_entry(evidence)
   who = account.name_of(db, user_id)
-  Trial { pair, status: evidence.status(), who, at, note }
+  Trial { pair, status: evidence.status(), who, role, at, note }
 }
 
 // The latest ruling, or else the latest of the firmest reports. So a later "might join" doesn't
 // hide who it was that failed.
-fn deciding_entry(evidence: Evidence) -> (Text, Moment, Text) {
-  if evidence.rulings.last() is some(ruling) { return (ruling.lead_id, ruling.at, ruling.reason) }
+fn deciding_entry(evidence: Evidence) -> (Text, Role, Moment, Text) {
+  if evidence.rulings.last() is some(ruling) {
+    return (ruling.lead_id, :lead, ruling.at, ruling.reason)
+  }
+
   reports = evidence.reports
   report = reports.last_where(it => it.says(:joins) or it.says(:no_join))
     else reports.last_where(it => it.says(:might_join))
     else reports.last()
     else panic("a pair is saved with its first report")
-  (report.author_id, report.at, report.note)
+  (report.author_id, report.author_role, report.at, report.note)
 }

@@ -18,8 +18,8 @@ test "the log is newest first, and a later doubt doesn't hide who failed and why
     rules(lead, 2, 3, :joins)
     tab.reload()
     expect tab.texts(css("tbody tr")) == [
-      "2 + 3 Joined Lead conservator now",
-      "1 + 2 Failed The edge is crumbling cora 3 hours ago",
+      "2 + 3 Joined Lead conservator Lead now",
+      "1 + 2 Failed The edge is crumbling cora Conservator 3 hours ago",
     ]
   })
 }

@@ -65,7 +65,9 @@ pub view TrialGroup(status: Status, trials: [Trial]) {
             <div>
               <PairLink pair={trial.pair}/>
               if not trial.note.is_blank() { <p>{trial.note}</p> }
-              <small>"{trial.who} · " <RelativeTime at={trial.at} is_past={true}/></small>
+              <small>
+                "{trial.who}, {trial.role.name} · " <RelativeTime at={trial.at} is_past={true}/>
+              </small>
             </div>
           </li>
         }

@@ -17,6 +17,7 @@ const columns = [
   ),
   data_table.column("note", "Note", sortable: false, cell_class: "wrap"),
   data_table.column("who", "By", filter: true, width: 200),
+  data_table.column("role", "Role", width: 130),
   data_table.column("at", "When", width: 150, searchable: false),
 ]
 
