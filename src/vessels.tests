@@ -1,5 +1,5 @@
 // A cluster's own screen.
-import test_tabs { BrowserTab, css }
+import test_tabs { BoundingBox, BrowserTab, css }
 import server/scenarios
 import ./lab { busy_lab, lab_with, reports }
 import ./main { play }
@@ -62,6 +62,29 @@ test "each bridge lies across its own two sherds, and the drawing fits a phone" 
 
     expect not tab.overflows_horizontally(css("html"))
   })
+}
+
+// Rim sherds are drawn in a row, so one of a closed ring's joins has to arch back over the rest.
+test "the join that closes a ring is an arch between its own two sherds, and isn't cut off" {
+  play(() => {
+    sam = lab_with(List.filled(20, 5)).sam
+    reports(sam, :joins, List.filled_by(20, i => (i + 1, (i + 1) % 20 + 1)))
+    tab = sam.open_tab("/clusters/1")
+    expect tab.count(css(".drawing .bridge.is-joined")) == 20
+    expect tab.attribute(css(".drawing .arch"), "aria-label") == "2 + 3: joined"
+
+    sherds = List.filled_by(20, i => tab.bounding_box(css("a[aria-label='Sherd {i + 1}'] polygon")))
+    ends = tab.bounding_boxes(css(".drawing .arch-end"))
+    expect ends.map(end => sherds.find_where(it => is_within(end, it))) == [some(1), some(2)]
+    arch = tab.bounding_box(css(".drawing .arch"))
+    expect ends.all(end => end.overlaps(arch))
+    expect is_within(arch, tab.bounding_box(css(".drawing")))
+  })
+}
+
+fn is_within(inner: BoundingBox, outer: BoundingBox) -> Bool {
+  outer.x <= inner.x <= outer.x + outer.width - inner.width
+    and outer.y <= inner.y <= outer.y + outer.height - inner.height
 }
 
 test "a flagged cluster names its suspect join, and neither side of a doubt is offered the other" {

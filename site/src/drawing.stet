@@ -65,12 +65,38 @@ fn Bridge.path(self) -> Text {
     return "M{@from.x + dx * 37 / 100},{@from.y + dy * 37 / 100} l{dx * 26 / 100},{dy * 26 / 100}"
   }
 
-  "M{@from.x},{@from.y + arch_foot} q{dx / 2 - dy / 5},{dy / 2 + dx.abs() / 8} {dx},{dy}"
+  bend = @bend()
+  "M{@from.x},{@from.y + arch_foot} Q{bend.x},{bend.y} {@to.x},{@to.y + arch_foot}"
 }
 
-// The smallest and largest of the coordinates, with room for the shapes around them.
-fn extent(coordinates: [Int]) -> (Int, Int) {
-  ((coordinates.min() else 0) - 54, (coordinates.max() else 0) + 54)
+// The point that an arch curves toward.
+fn Bridge.bend(self) -> Point {
+  (dx, dy) = (@to.x - @from.x, @to.y - @from.y)
+  Point { x: @from.x + dx / 2 - dy / 5, y: @from.y + arch_foot + dy / 2 + dx.abs() / 8 }
+}
+
+data Frame { left: Int, top: Int, width: Int, height: Int }
+
+// This has room for every shape and every arch. An arch gets at most halfway from its feet to its
+// bend.
+fn frame_for(shapes: [Shape], bridges: [Bridge]) -> Frame {
+  var corners = shapes.flat_map(shape => corners_around(shape.center, 54))
+  for bridge in bridges {
+    if bridge.is_short { continue }
+    bend = bridge.bend()
+    for end in [bridge.from, bridge.to] {
+      halfway = Point { x: (end.x + bend.x) / 2, y: (end.y + arch_foot + bend.y) / 2 }
+      corners.extend(corners_around(halfway, 6))
+    }
+  }
+
+  (xs, ys) = (corners.map(it => it.x), corners.map(it => it.y))
+  (left, top) = (xs.min() else 0, ys.min() else 0)
+  Frame { left, top, width: (xs.max() else 0) - left, height: (ys.max() else 0) - top }
+}
+
+fn corners_around(point: Point, room: Int) -> List<Point> {
+  [Point { x: point.x - room, y: point.y - room }, Point { x: point.x + room, y: point.y + room }]
 }
 
 // With `has_links`, each sherd leads to its own screen. `scale` is the most that the drawing is
@@ -79,16 +105,13 @@ pub view Drawing(figure: Figure, label: Str, has_links: Bool = false, scale: F64
   live cells = cells_for(figure)
   live shapes = shapes_for(figure, @cells)
   live bridges = bridges_for(figure, @cells)
-  live across = extent(@shapes.map(shape => shape.center.x))
-  live down = extent(@shapes.map(shape => shape.center.y))
-  live width = @across.1 - @across.0
-  live height = @down.1 - @down.0
+  live frame = frame_for(@shapes, @bridges)
 
   <svg
     class="drawing"
-    viewBox="{@across.0} {@down.0} {@width} {@height}"
-    width={F64(@width) * scale}
-    height={F64(@height) * scale}
+    viewBox="{@frame.left} {@frame.top} {@frame.width} {@frame.height}"
+    width={F64(@frame.width) * scale}
+    height={F64(@frame.height) * scale}
     role="group"
     aria-label={label}
   >
