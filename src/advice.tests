@@ -67,3 +67,40 @@ test "a suspect is a join that holds two possible vessels together" {
   expect suspected([70, 70, 70, 0], chain).is_empty()
   expect suspected([10, 60, 50, 0], chain + [(1, 4)]).is_empty()
 }
+
+// A chain of joins with 150% of a rim, of which only the last join is suspect.
+fn suspected_in_chain(join_count: Int, others: [Fit] = []) -> List<Text> {
+  rims = [40] + List<Rim>.filled(join_count - 2, 0) + [40, 70]
+  fits = List.filled_by(join_count, i => fit_of(i + 1, i + 2, :joined)) + others
+  cluster = assemble(pieces_with(rims), fits).cluster_of(1)
+  expect cluster.is_flagged() and cluster.pieces.size == join_count + 1
+  suspects(cluster, fits).map(it => "{it.pair.title()}: {it.low_side_rim} and {it.high_side_rim}")
+}
+
+test "suspects are looked for among 500 joins, however many other trials there are, but not 501" {
+  others = [fit_of(1, 3, :failed), fit_of(1, 4, :doubtful), fit_of(1, 5, :disputed)]
+  expect suspected_in_chain(500, others: others) == ["500 + 501: 80.0 and 70.0"]
+  expect suspected_in_chain(501).is_empty()
+}
+
+test "the suspects are those that a slow search finds" (
+  drawn: List<(FewNumbers, FewNumbers)>,
+  rims: [Rim; 8],
+) {
+  joins = fits_from(drawn.map(((a, b)) => (a, b, Status.joined)))
+  inside = found_from(1, joins)
+  own = joins.filter(join => inside.has(join.pair.low))
+  var expected = List<Suspect>()
+  for Fit { pair, .. } in own {
+    rest = own.filter(other => other.pair != pair)
+    low_side_rim = found_from(pair.low, rest).sum(number => rims[number - 1])
+    high_side_rim = found_from(pair.high, rest).sum(number => rims[number - 1])
+    if inside.sum(number => rims[number - 1]) > 100
+        and low_side_rim <= 100
+        and high_side_rim <= 100 {
+      expected.push(Suspect { pair, low_side_rim, high_side_rim })
+    }
+  }
+
+  expect suspects(assemble(pieces_with(rims), joins).cluster_of(1), own) == expected
+}

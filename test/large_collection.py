@@ -84,6 +84,27 @@ def check(call, rims, findings):
     assert call("clusters/vessel", sherd=flagged)["suggested"] == []
 
 
+def check_suspects_at_their_limit(call):
+    """Joins 501 new sherds in a chain, in an order that makes the server's search for suspects slow."""
+    first = SHERDS + 1
+    rims = [70] + [0] * 248 + [40] + [0] * 250 + [40, 0]
+    call("sherds/register_list", list="\n".join(f"{first + i},{rim}" for i, rim in enumerate(rims)))
+    hooks = [(i, 500 - i) for i in range(250)]
+    spine = [(i, i + 1) for i in range(250, 500)]
+    for low, high in hooks + spine:
+        call("pairs/report", first=first + low, second=first + high, finding="joins")
+
+    began = time.monotonic()
+    vessel = call("clusters/vessel", sherd=first)
+    print(f"The suspects among 500 joins took {time.monotonic() - began:.3f} s.")
+    assert len(vessel["sketch"]["joins"]) == 500
+    assert [it["pair"] for it in vessel["suspects"]] == [{"low": first, "high": first + 500}]
+
+    call("pairs/report", first=first + 500, second=first + 501, finding="joins")
+    vessel = call("clusters/vessel", sherd=first)
+    assert vessel["sketch"]["is_flagged"] and vessel["suspects"] == [] and vessel["suggested"] == []
+
+
 def main():
     rims, findings = make_collection()
     server = start(ADMIN_EMAIL=LEAD["email"], ADMIN_PASSWORD=LEAD["password"])
@@ -99,7 +120,9 @@ def main():
         server.kill()
         server.wait()
         server = start()
-        check(sign_in(), rims, findings)
+        call = sign_in()
+        check(call, rims, findings)
+        check_suspects_at_their_limit(call)
     finally:
         server.kill()
         server.wait()
