@@ -40,6 +40,8 @@ pub spec fn State.saved_rim(self, number: SherdNumber) -> Rim? { @sherds.row(num
 
 pub spec fn State.saved_status(self, pair: Pair) -> Status? { @pairs.row(pair)?.status() }
 
+pub spec fn State.saved_evidence(self, pair: Pair) -> Evidence { @pairs.row(pair) else Evidence {} }
+
 // In the order of their numbers.
 pub fn State.all_sherds(self, _viewer: Viewer) -> List<(SherdNumber, Sherd)> {
   @sherds.all().to_list()

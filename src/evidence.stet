@@ -65,6 +65,12 @@ pub fn Report.says(self, finding: Finding) -> Bool { @finding == finding and not
 // Whether someone has contradicted the latest ruling since it was made. The ruling stands, but the
 // lead should look again.
 pub fn Evidence.is_questioned(self) -> Bool {
+  claim result
+    == (@rulings.last() is some(latest) and any i in latest.reports_seen..@reports.size {
+      not @reports[i].is_withdrawn
+        and (latest.verdict, @reports[i].finding) is (:joins, :no_join) | (:no_join, :joins)
+    })
+
   ruling = @rulings.last() else return false
   contrary: Finding = if ruling.verdict is :joins { :no_join } else { :joins }
   @reports.find_last_where(report => report.says(contrary)) is some(position)

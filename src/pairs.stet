@@ -101,6 +101,15 @@ export mutation report(
   finding: Finding,
   note: Note = "",
 ) -> Status {
+  // What's saved is what they typed, about the pair that they named.
+  claim if succeeds {
+    Pair.between(first, second) is some(named)
+      and db.saved_status(named) == result
+      and db.saved_evidence(named).reports.last() is some(it)
+      and it.finding == finding
+      and it.note == note
+  }
+
   viewer = state.viewer(user)
   pair = db.registered_pair(viewer, first, second)
   db.add_report(tx, pair, finding, note)
@@ -121,6 +130,16 @@ export mutation rule(
   verdict: Verdict,
   reason: Note = "",
 ) {
+  // It's made on the record that the lead read, and decides the pair as they asked.
+  claim if succeeds {
+    (old db).saved_evidence(seen.value.pair).revision() == seen.value.revision
+  }
+
+  claim if succeeds {
+    db.saved_status(seen.value.pair)
+      == if verdict is :joins { Status.joined } else { Status.failed }
+  }
+
   pair = seen.value.pair
   revision = db.evidence_on(state.viewer(user), pair).revision()
   message = "This pair's record has changed since you read it. Read it again before you rule."
@@ -130,7 +149,8 @@ export mutation rule(
 
 fn history_of(db: State, viewer: Viewer, found: Survey, pair: Pair) -> History {
   claim if succeeds {
-    result.docket.pair == pair and result.status == (db.saved_status(pair) else :untried)
+    result.docket == Docket { pair, revision: db.saved_evidence(pair).revision() }
+      and result.status == (db.saved_status(pair) else :untried)
   }
 
   evidence = db.evidence_on(viewer, pair)

@@ -192,6 +192,31 @@ fn keeps_rulings(was: Evidence, now: Evidence, user_id: Str, is_lead: Bool) -> B
     and now.rulings[count..].all(ruling => is_lead and ruling.lead_id == user_id)
 }
 
+// A lead who rules sends back the revision that they read. Nothing that the rules allow can change
+// the record and leave that as it was.
+pub proof fn any_change_raises_the_revision(
+  was: Evidence,
+  now: Evidence,
+  user_id: Str,
+  is_lead: Bool,
+) {
+  require keeps_reports(was, now, user_id) and keeps_rulings(was, now, user_id, is_lead)
+  claim was == now or now.revision() > was.revision()
+
+  withdrawals_add_up(was.reports, now.reports[..was.reports.size])
+}
+
+proof fn withdrawals_add_up(was: [Report], now: [Report]) {
+  require was.size == now.size
+  require every i in 0..was.size {
+    now[i] == was[i] or now[i] == Report { ..was[i], is_withdrawn: true }
+  }
+
+  claim was == now or now.count(it => it.is_withdrawn) > was.count(it => it.is_withdrawn)
+
+  if was.size > 0 { withdrawals_add_up(was[1..], now[1..]) }
+}
+
 // This doesn't use `Report.says`, so that it can't share a mistake with `add_report`.
 fn has_repeat(evidence: Evidence) -> Bool {
   reports = evidence.reports
