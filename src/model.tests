@@ -1,0 +1,180 @@
+// Runs generated steps on the server and on a plain list of entries, and compares what they show.
+// The model is written from SPEC.md and NOTES.md, and calls none of the server's code.
+import calls { Edit, Seen }
+import server/scenarios { TestClient, kill, start }
+import ../share/fit { Finding, Fit, Pair, Status, Verdict }
+import ../share/sherd { Details, Rim }
+import ./assembly { found_from }
+import ./clusters
+import ./lab { Lab, lab_with, rules }
+import ./main { play }
+import ./pairs
+import ./sherds
+import ./suggestions
+import ./trials
+
+type Member = lead | cora | sam
+
+// With so few pairs, steps often meet. The first three make a ring.
+table Edge | low: Int | high: Int {
+  a        | 1        | 2
+  b        | 1        | 3
+  c        | 2        | 3
+  d        | 3        | 4
+  e        | 4        | 5
+}
+
+fn Edge.pair(self) -> Pair { Pair { low: @low, high: @high } }
+
+type Position = Int where 0 <= it <= 1
+
+type Step =
+  | report(Member, Edge, Finding)
+  | withdraw(Member, Edge, Position)
+  | rule(Member, Edge, Verdict)
+  | correct_first_rim(Rim)
+  | crash
+
+type Steps = List<Step> where it.size <= 12
+
+data Entry { by: Member, edge: Edge, finding: Finding, is_withdrawn: Bool = false }
+data Decision { edge: Edge, verdict: Verdict, entries_before: Size }
+data Model { rims: List<Rim>, entries: List<Entry> = [], decisions: List<Decision> = [] }
+
+fn Model.says(self, edge: Edge, finding: Finding, since: Size = 0) -> Bool {
+  @entries[since..].any(it => it.edge == edge and it.finding == finding and not it.is_withdrawn)
+}
+
+fn Model.status(self, edge: Edge) -> Status {
+  if @decisions.last_where(it => it.edge == edge) is some(latest) {
+    return if latest.verdict is :joins { :joined } else { :failed }
+  }
+
+  if @says(edge, :joins) and @says(edge, :no_join) { return :disputed }
+  if @says(edge, :joins) { return :joined }
+  if @says(edge, :no_join) { return :failed }
+  if @says(edge, :might_join) { :doubtful } else { :untried }
+}
+
+fn Model.needs_the_lead(self, edge: Edge) -> Bool {
+  latest = @decisions.last_where(it => it.edge == edge) else return @status(edge) is :disputed
+  contrary: Finding = if latest.verdict is :joins { :no_join } else { :joins }
+  @says(edge, contrary, since: latest.entries_before)
+}
+
+fn Model.fits(self) -> List<Fit> {
+  Edge.all
+    .filter(edge => @entries.any(it => it.edge == edge))
+    .map(edge => Fit { pair: edge.pair(), status: @status(edge) })
+}
+
+fn Model.rim_of(self, numbers: [Int]) -> Int { numbers.sum(number => @rims[number - 1].units) }
+
+// Returns whether the step is allowed.
+fn Model.apply(edit self, step: Step) -> Bool {
+  match step {
+    :report(by, edge, finding) => {
+      if @entries.has(Entry { by, edge, finding }) { return false }
+      @entries.push(Entry { by, edge, finding })
+    }
+    :withdraw(by, edge, position) => {
+      places = List.filled_by(@entries.size, i => i).filter(i => @entries[i].edge == edge)
+      place = places.get(position) else return false
+      if @entries[place].by != by or @status(edge) is :disputed { return false }
+      @entries[place].is_withdrawn = true
+    }
+    :rule(by, edge, verdict) => {
+      if by is not :lead or not @entries.any(it => it.edge == edge) { return false }
+      @decisions.push(Decision { edge, verdict, entries_before: @entries.size })
+    }
+    :correct_first_rim(rim) => @rims[0] = rim
+    :crash => {}
+  }
+
+  true
+}
+
+fn take_step(team: [TestClient], step: Step) {
+  match step {
+    :report(by, edge, finding) =>
+      _ = team[Int(by)].send(Server.pairs.report(edge.high, edge.low, finding))
+    :withdraw(by, edge, position) =>
+      team[Int(by)].send(Server.pairs.withdraw(edge.pair(), position))
+    :rule(by, edge, verdict) => rules(team[Int(by)], edge.low, edge.high, verdict)
+    :correct_first_rim(rim) => {
+      was = Details { rim: team[0].send(Server.sherds.one(1)).sherd.rim }
+      _ = team[0].send(Server.sherds.correct(1, Edit.of(was, Details { rim })))
+    }
+    :crash => {
+      kill()
+      start([])
+    }
+  }
+}
+
+// Each pair that's worth trying, with the pieces and rim that it would unite, best first.
+fn Model.suggested(self) -> List<(Pair, Int, Int)> {
+  var found = List<(Pair, Int, Int)>()
+  for Fit { pair, status } in @fits() {
+    (low, high) = (found_from(pair.low, @fits()), found_from(pair.high, @fits()))
+    if status is :doubtful and low != high and @rim_of(low + high) <= 1000 {
+      found.push((pair, low.size + high.size, @rim_of(low + high)))
+    }
+  }
+
+  found.sorted_by(((_, pieces, rim)) => (-pieces, -rim))
+}
+
+fn compare(reader: TestClient, model: Model) {
+  (fits, suggested) = (model.fits(), model.suggested())
+  expect reader.send(Server.trials.list()).map(it => Fit { pair: it.pair, status: it.status })
+    == fits
+
+  waiting = Edge.all.filter(edge => model.needs_the_lead(edge)).map(edge => edge.pair())
+  expect reader.send(Server.pairs.disputes()).map(it => it.docket.pair) == waiting
+  expect reader.send(Server.pairs.dispute_count()) == waiting.size
+
+  advice = reader.send(Server.suggestions.next())
+  expect advice.suggested.map(it => (it.pair, it.pieces, it.rim.units)) == suggested
+  expect advice.held_back.size == fits.count(it => it.status is :doubtful) - suggested.size
+
+  (bench, listed) = (reader.send(Server.clusters.bench(1)), reader.send(Server.sherds.list()))
+  expect bench.best?.prospect.pair == suggested.first()?.0
+  expect bench.disputed_count == fits.count(it => it.status is :disputed)
+  expect bench.loose.size + bench.clusters.sum(it => it.pieces.size) == model.rims.size
+  for number in 1..=model.rims.size {
+    inside = found_from(number, fits)
+    vessel = reader.send(Server.clusters.vessel(number))
+    sketch = vessel.sketch
+    expect sketch.number == inside[0] and sketch.pieces.map(it => Int(it.number)) == inside
+    expect sketch.rim.units == model.rim_of(inside)
+    expect sketch.is_flagged == (model.rim_of(inside) > 1000)
+    expect sketch.joins
+      == fits.filter(it => it.status is :joined and inside.has(it.pair.low)).map(it => it.pair)
+    expect vessel.suggested.map(it => it.pair)
+      == suggested.map(it => it.0).filter(pair => inside.has(pair.low) or inside.has(pair.high))
+    expect if inside.size == 1 { bench.loose.has(number) } else { bench.clusters.has(sketch) }
+    expect listed[number - 1].is_flagged == sketch.is_flagged
+    expect listed[number - 1].cluster == if inside.size == 1 { none } else { some(sketch.number) }
+  }
+}
+
+// Each pair starts with one of Sam's findings or with none, so that a few steps go a long way.
+test "the server agrees with a plain list" (first: [Finding?; 5], steps: Steps) with scenarios {
+  set_time_limit(5m)
+  play(() => {
+    var model = Model { rims: [20, 40, 40, 0.1, 0] }
+    Lab { lead, cora, sam } = lab_with(model.rims)
+    team = [copy lead, copy cora, copy sam]
+    opening = Edge.all.filter_map(edge => Step.report(:sam, edge, try first[Int(edge)]))
+    for i, step in opening + steps {
+      if model.apply(step) {
+        take_step(team, step)
+      } else {
+        expect take_step(team, step) fails e and e.kind is :invalid | :forbidden | :not_found
+      }
+
+      if i + 1 >= opening.size { compare(sam, model) }
+    }
+  })
+}
