@@ -159,22 +159,40 @@ fn compare(reader: TestClient, model: Model) {
   }
 }
 
-// Each pair starts with one of Sam's findings or with none, so that a few steps go a long way.
-test "the server agrees with a plain list" (first: [Finding?; 5], steps: Steps) with scenarios {
+// Random steps seldom get as far as a dispute or a contradicted ruling, so each pair begins with
+// some of these.
+data Past {
+  by_sam: Finding,
+  is_withdrawn: Bool,
+  by_cora: Finding?,
+  verdict: Verdict?,
+  later: Finding?,
+}
+
+fn Past.steps(self, edge: Edge) -> List<Step> {
+  var steps: List<Step> = [:report(:sam, edge, @by_sam)]
+  if @is_withdrawn { steps.push(:withdraw(:sam, edge, 0)) }
+  if @by_cora is some(finding) { steps.push(:report(:cora, edge, finding)) }
+  if @verdict is some(verdict) { steps.push(:rule(:lead, edge, verdict)) }
+  if @later is some(finding) { steps.push(:report(:lead, edge, finding)) }
+  steps
+}
+
+test "the server agrees with a plain list" (pasts: [Past; 5], steps: Steps) with scenarios {
   set_time_limit(5m)
   play(() => {
     var model = Model { rims: [20, 40, 40, 0.1, 0] }
     Lab { lead, cora, sam } = lab_with(model.rims)
     team = [copy lead, copy cora, copy sam]
-    opening = Edge.all.filter_map(edge => Step.report(:sam, edge, try first[Int(edge)]))
-    for i, step in opening + steps {
+    opening = Edge.all.flat_map(edge => pasts[Int(edge)].steps(edge))
+    for step in opening + steps {
       if model.apply(step) {
         take_step(team, step)
       } else {
         expect take_step(team, step) fails e and e.kind is :invalid | :forbidden | :not_found
       }
 
-      if i + 1 >= opening.size { compare(sam, model) }
+      compare(sam, model)
     }
   })
 }
