@@ -10,25 +10,40 @@ That account is the first lead. Others are invited from the People screen, or si
 `stet run --watch` serves it while you work, and `.ci/run` runs every proof and test. Those need Node 22.15 or later, Python 3 and Chromium.
 
 ## What's proved
-Of every change that the server can save (src/state.stet):
-- Only a lead changes the register or rules on a pair, and only someone who has been let in reports.
-- A report or ruling is saved in its author's name, and is never erased or reworded. Only its author withdraws a report.
+Of every change that the server can save (src/state.stet). Each of these is also checked when a change runs.
+- Only a lead changes the register, rules on a pair or sets someone else's name, and only someone who has been let in reports.
+- A report or ruling is saved under its author's account, with the time, and is never erased or reworded. A report has the role that its author had then, and only its author withdraws it.
+- A ruling is placed after all the reports that the pair had by then.
+- Nobody has the same finding standing twice on one pair.
 - A disputed pair stays disputed until it has a ruling.
 - A report is about registered sherds, and a sherd that has reports isn't removed.
+- Nobody takes a name that's like someone else's. Which names count as alike is only tested.
 
-Of the functions that work things out, for any input that they return on:
-- A pair is disputed exactly when it's reported both ways and has no ruling, and the latest ruling decides (src/evidence.stet).
-- Each sherd is in exactly one cluster. Joined sherds are together, and nothing but joins puts two together. A cluster's rim is the sum of its sherds', and it's flagged exactly when that's over 100% (src/assembly.stet).
-- The suggestions are exactly the doubtful pairs that would unite two clusters into no more than a whole rim, with the most pieces first. None involves a flagged cluster (src/advice.stet).
+Of each change (src/changes.stet, src/pairs.stet):
+- Registering, correcting or removing one sherd, and adding a report, a withdrawal or a ruling, is accepted exactly when NOTES.md allows it, and saves what it was given. The exports first refuse an unknown sherd or a stale screen, and that they refuse nothing more is only tested.
+- A ruling is saved only if the lead sent the pair's current revision, and every change to a pair's record raises that.
 
-The proofs take Stet's store and sign-in on trust.
+Of what's worked out from the saved rows:
+- A pair is disputed exactly when it's reported both ways and has no ruling, and the latest ruling decides. A ruling is in question exactly when a later, standing report contradicts it (src/evidence.stet).
+- Clusters are made from every saved sherd, once each, and every saved pair with its true status (src/survey.stet).
+- Each sherd is in exactly one cluster. Joined sherds are together, and nothing but joins puts two together (src/assembly.stet).
+- A cluster's sketch, which the page draws, has just its own sherds and joins. Its rim is the sum of theirs, and it's flagged exactly when that's over 100% (src/survey.stet).
+- The suggestions are exactly the doubtful pairs that would unite two clusters into no more than a whole rim, with the most pieces first. None involves a flagged cluster, and a pair is held back for its true reason (src/advice.stet).
+
+Of what the queries answer:
+- Try next and a cluster's screen suggest only pairs that are saved as doubtful, and a flagged cluster's screen suggests none. Try next lists every doubtful pair, as suggested or held back, and draws a suggestion that unites the most pieces.
+- The Trials log has every saved pair with its true status, and a cluster's screen has every one that involves a sherd that it shows. The report form is given the pair's true status, and Disputes has every disputed pair.
+- Someone who's waiting to be let in gets the same refusal from each export about the collection, whatever is saved. That covers the exports that src/privacy.stet lists, which is all of them today, and says nothing of timing.
+
+The proofs are about calls that return, so they don't rule out a panic. They take Stet's store and sign-in on trust, and stop at what an export returns. Of the rows that an earlier release saved, a start checks just that their sherds are registered, that no finding stands twice, and that each pair has a report and each ruling follows one.
 
 ## What's only tested
-- That a valid report or ruling is accepted and saved as it was given, once, through races, lost replies and crashes.
-- That the queries give those functions the saved rows, and pass on their answers. test/large_collection.py compares the built server with a plain model on 10,000 sherds and 5,000 pairs.
-- That visitors and newcomers learn nothing of the collection, and that only leads see email addresses or manage accounts.
-- How ties are broken, why a pair is held back, which joins are suspect, which rulings need another look, and reading a pasted list.
-- All of the page, including the drawings.
+- That a report is saved once, through races, lost replies and crashes, and that a new role applies from the next request.
+- The rest of each answer, such as the bench's counts and pages, the register, a cluster's number, and the names, roles and notes in a pair's record. src/model.tests compares the clusters, suggestions and lists with a plain model after each generated step, and test/large_collection.py does so for the built server on 10,000 sherds and 5,000 pairs.
+- That visitors learn nothing of the collection, and that only leads see email addresses or manage accounts.
+- That a free name is accepted. The look-alike letters are a short list, so a rarer one can get past it. A report also shows its author's role, which they can't choose.
+- How ties are broken, which joins are suspect (up to the limit of 500 and past it), and reading and registering a pasted list.
+- All of the page, including the drawings and their arches.
 
 ## Finding your way
 - src/ is the server. Start at state.stet, whose tables are private to it, access.stet and changes.stet. survey.stet turns the rows into clusters for the queries.
