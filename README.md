@@ -20,7 +20,7 @@ Of every change that the server can save (src/state.stet). Each of these is also
 - Nobody takes a name that's like someone else's. Which names count as alike is only tested.
 
 Of each change (src/changes.stet, src/pairs.stet):
-- Registering, correcting or removing one sherd, and adding a report, a withdrawal or a ruling, is accepted exactly when NOTES.md allows it, and saves what it was given. The exports first refuse an unknown sherd or a stale screen, and that they refuse nothing more is only tested.
+- Registering, correcting or removing one sherd, and adding a report, a withdrawal or a ruling, is accepted exactly when NOTES.md allows it, and saves what it was given. The exports that call these also refuse an unknown sherd or a stale screen. That they refuse nothing more is only tested, and so is that those for sherds and withdrawals pass on their arguments.
 - A ruling is saved only if the lead sent the pair's current revision, and every change to a pair's record raises that.
 
 Of what's worked out from the saved rows:
@@ -32,7 +32,7 @@ Of what's worked out from the saved rows:
 
 Of what the queries answer:
 - Try next and a cluster's screen suggest only pairs that are saved as doubtful, and a flagged cluster's screen suggests none. Try next lists every doubtful pair, as suggested or held back, and draws a suggestion that unites the most pieces.
-- The Trials log has every saved pair with its true status, and a cluster's screen has every one that involves a sherd that it shows. The report form is given the pair's true status, and Disputes has every disputed pair.
+- The Trials log has every saved pair with its true status, and a cluster's screen is sent every one that involves one of its sherds. The report form is given the pair's true status, and Disputes has every disputed pair.
 - Someone who's waiting to be let in gets the same refusal from each export about the collection, whatever is saved. That covers the exports that src/privacy.stet lists, which is all of them today, and says nothing of timing.
 
 The proofs are about calls that return, so they don't rule out a panic. They take Stet's store and sign-in on trust, and stop at what an export returns. Of the rows that an earlier release saved, a start checks just that their sherds are registered, that no finding stands twice, and that each pair has a report and each ruling follows one.
