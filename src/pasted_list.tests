@@ -35,6 +35,22 @@ test "a mistyped first row isn't taken for a heading" {
   expect read(each("1a,5\n2,5", "l,5\n2,5")) fails e and e.message.starts_with("Row 1:")
 }
 
+test "a first row that has lost its number, or has other digits, isn't taken for a heading" {
+  first_row = each("\t\tPit 4", "l\t\tPit 4", "１\t５")
+  expect read("{first_row}\n2\t5") fails e and e.message.starts_with("Row 1:")
+}
+
+test "two ditto marks don't swallow what's between them" {
+  dittos = each("2\t6\tPit 4\tTray A\t\"\n3\t7\tPit 4\tTray A\t\"", "2\t6\t\"\t\"\tGray")
+  expect read("1\t5\tPit 4\tTray A\tRed\n{dittos}\n4\t8") fails e
+    and e.message.starts_with("Row 2: a quotation mark")
+}
+
+test "a comma inside a typed number doesn't start a new cell" {
+  expect read(each("101, 12,5, Pit 4", "101, 12,5", "1,001, 12.5, Pit 4")) fails e
+    and e.message.starts_with("Row 1: a comma")
+}
+
 expect read(" \n") fails e and e.message == "Paste at least one sherd."
 
 test "no text makes it panic" (text: Text) {
