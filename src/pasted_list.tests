@@ -56,3 +56,70 @@ expect read(" \n") fails e and e.message == "Paste at least one sherd."
 test "no text makes it panic" (text: Text) {
   _ = read(text) catch _ { return }
 }
+
+// What people put in a cell of words. A spreadsheet copies a quotation mark just as it is.
+table Words | text: Str {
+  plain     | "Pit 4"
+  blank     | ""
+  numbered  | "5"
+  ditto     | "\""
+  opening   | "\"Samian"
+  closing   | "wide 5\""
+  quoting   | "\"Samian\" ware"
+}
+
+type NumberStyle = plain | padded | with_commas | mistyped | missing
+type RimStyle = plain | with_comma | with_sign | blank
+
+data Written { number: NumberStyle, rim: Rim, rim_style: RimStyle, words: [Words; 3] }
+
+type Sheet = List<Written> where 1 <= it.size <= 4
+
+fn Written.meant_rim(self) -> Rim {
+  if @rim_style is :blank { 0 } else { @rim }
+}
+
+fn Written.cells(self, number: Int) -> List<Text> {
+  number_cell: Text = match @number {
+    :plain => "{number}"
+    :padded => number.zero_pad(6)
+    :with_commas => number.with_commas()
+    :mistyped => "l"
+    :missing => ""
+  }
+
+  rim_cell: Text = match @rim_style {
+    :plain => "{@rim}"
+    :with_comma => "{@rim}".replace(".", ",")
+    :with_sign => "{@rim}%"
+    :blank => ""
+  }
+
+  [number_cell, rim_cell] + @words.map(it => Text(it.text))
+}
+
+fn Written.is_clear(self) -> Bool {
+  @number is :plain | :padded
+    and @rim_style is not :with_comma
+    and not @words.any(it => it.text.has('"'))
+}
+
+test "a list is read just as it was meant or is refused, and a clear one isn't refused" (
+  sheet: Sheet,
+  is_typed: Bool,
+) {
+  var lines = List<Text>(), meant = List<Text>()
+  for i, row in sheet {
+    cells = row.cells(1001 + i)
+    lines.push(cells.join(if is_typed { ", " } else { "\t" }))
+    if cells.all(cell => cell.is_empty()) { continue }
+    meant.push("{1001 + i}|{row.meant_rim()}|{cells[2..].join("|")}")
+  }
+
+  found = summary(lines.join("\n")) catch _ {
+    expect not sheet.all(row => row.is_clear())
+    return
+  }
+
+  expect found == meant
+}
