@@ -45,7 +45,8 @@ Clusters:
 - Among suggestions that unite as many pieces, more rim comes first, and then lower numbers.
 - A doubtful pair within one cluster is held back, since it would unite nothing.
 - Suspect joins aren't looked for in a flagged cluster of more than 500 joins.
-- A pasted list is registered whole or not at all. A blank rim in it means 0%, and a first row with no digits in its first two cells is taken for a heading.
+- A pasted list is registered whole or not at all. A blank rim in it means 0%, and a first row whose first two cells are words with no digits is taken for a heading.
+- A pasted list is refused if a quotation mark or ditto mark would run cells together, or if a typed row has a comma inside its number or rim, as in `101, 12,5`. A row with no spaces after its commas is read as CSV, so `101,12,5` is 12%, found in 5.
 - A report shows the role that its author had at the time, and the name that they have now.
 - Names are alike if they differ only in case, spacing, styled letters, l or 1 for i, 0 for o, or the common Cyrillic and Greek look-alikes. A name with hidden characters is refused. Two people whose names were saved alike before this rule keep them until one changes.
 - A lead who's added by ADMIN_EMAIL is called "Lead conservator", with a number after it if that's taken.

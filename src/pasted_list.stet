@@ -29,19 +29,61 @@ pub fn read(text: Str) -> List<NewSherd> {
 }
 
 fn rows_in(text: Str) -> List<List<Text>> {
-  if text.has('\t') { return clipboard_text.read(text) }
-  var rows = List<List<Text>>()
-  for i, line in text.lines() {
-    parsed = csv.rows(line, ',') catch _ { fail problem(i + 1, "a quotation mark is out of place") }
-    rows.push(parsed.first() else [])
+  if text.has('\t') { copied_rows(text) } else { typed_rows(text) }
+}
+
+// A spreadsheet puts quotes around a cell of several lines, but copies a ditto mark as it is. So
+// two of those look like one cell, which then has the tabs that were between them.
+fn copied_rows(text: Str) -> List<List<Text>> {
+  rows = clipboard_text.read(text)
+  if rows.find_where(row => row.any(cell => cell.has('\t'))) is some(i) {
+    fail problem(i + 1, "a quotation mark or ditto mark runs into the next cell, so take it out")
   }
 
   rows
 }
 
-// A row with a digit in its first two cells is a sherd, even if it's mistyped, so it isn't skipped.
+fn typed_rows(text: Str) -> List<List<Text>> {
+  var rows = List<List<Text>>()
+  for i, line in text.lines() {
+    parsed = csv.rows(line, ',') catch _ { fail problem(i + 1, "a quotation mark is out of place") }
+    cells = parsed.first() else []
+    if splits_a_number(cells) {
+      fail problem(
+        i + 1,
+        "a comma is inside a number, so write 1001 or 12.5, or put a space after it",
+      )
+    }
+
+    rows.push(cells)
+  }
+
+  rows
+}
+
+// Whether a row with spaces after its other commas has none in a number such as 1,001 or 12,5.
+fn splits_a_number(cells: [Text]) -> Bool {
+  [_, second, third, ..] = cells else return false
+  has_thousands = second.size == 3 and is_digits(second)
+  has_tenths = is_digits(second.trim_start()) and is_digits(third.first_bytes(1))
+  (has_thousands or has_tenths) and cells[1..].any(cell => cell.starts_with(" "))
+}
+
+fn is_digits(text: Str) -> Bool {
+  not text.is_empty() and text.bytes.all(byte => byte.is_digit())
+}
+
+// Any other first row is a sherd, even if it's mistyped, so it isn't skipped.
 fn is_heading(cells: [Text]) -> Bool {
-  cells.size >= 2 and not cells[..2].any(cell => cell.bytes.any(byte => byte.is_digit()))
+  cells.size >= 2 and cells[..2].all(cell => not cell.is_empty() and not has_digit(cell))
+}
+
+fn has_digit(cell: Str) -> Bool {
+  for letter in cell.chars {
+    if unicode.is_digit(letter) { return true }
+  }
+
+  false
 }
 
 fn read_row(row: Int, cells: [Text]) -> NewSherd {

@@ -46,6 +46,12 @@ test "two ditto marks don't swallow what's between them" {
     and e.message.starts_with("Row 2: a quotation mark")
 }
 
+expect summary("1\t5\t\t\t\"Red\nslip\"\n2\t6") == ["1|5.0|||Red\nslip", "2|6.0|||"]
+
+test "a context may be a number, whether or not the commas have spaces" {
+  expect summary(each("101, 12, 5", "101,12,5")) == ["101|12.0|5||"]
+}
+
 test "a comma inside a typed number doesn't start a new cell" {
   expect read(each("101, 12,5, Pit 4", "101, 12,5", "1,001, 12.5, Pit 4")) fails e
     and e.message.starts_with("Row 1: a comma")
