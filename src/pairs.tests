@@ -49,6 +49,27 @@ test "only its author withdraws a report, which stays on record" {
   })
 }
 
+test "someone can withdraw ten reports on a pair and no more, but can still report a failed trial" {
+  play(() => {
+    Lab { cora, sam, .. } = lab_with([0, 0, 0])
+    for position in 0..10 {
+      reports(sam, :might_join, [(1, 2)])
+      sam.send(Server.pairs.withdraw(one_and_two, position))
+    }
+
+    reports(sam, :might_join, [(1, 2), (1, 3)])
+    expect sam.send(Server.pairs.withdraw(one_and_two, 10)) fails e
+      and e.message.starts_with("You've withdrawn 10 reports on this pair")
+    expect not sam.send(Server.pairs.history(1, 2)).reports[10].may_withdraw
+
+    // The limit is on one person and one pair.
+    reports(cora, :joins, [(1, 2)])
+    expect cora.send(Server.pairs.withdraw(one_and_two, 11)) succeeds
+    expect sam.send(Server.pairs.withdraw(Pair { low: 1, high: 3 }, 0)) succeeds
+    expect sam.send(Server.pairs.report(1, 2, :no_join)) == :failed
+  })
+}
+
 test "a dispute outlasts withdrawals and more reports, and ends with the lead's ruling" {
   play(() => {
     Lab { lead, cora, sam } = lab_with([0, 0])
