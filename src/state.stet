@@ -98,6 +98,15 @@ pub State is saved_state.Stored {
     kept_reports = tx.keeps_rule("reports are signed, and never erased or reworded", reports_stay)
     proved require kept_reports
 
+    // An earlier release had no limit, so this excuses what was withdrawn before.
+    few_withdrawn = pairs.all_changes(before.pairs, (_, was, now) => {
+      withdrawn_by(now?.reports else [], tx.user_id)
+        <= max(10, withdrawn_by(was?.reports else [], tx.user_id))
+    })
+
+    kept_few = tx.keeps_rule("nobody has more than ten withdrawn reports on a pair", few_withdrawn)
+    proved require kept_few
+
     reports_are_true = pairs.all_changes(before.pairs, (_, was, now) => {
       added(was?.reports else [], now?.reports else []).all(report => {
         report.author_role == roles.with_rank(tx.role) and report.at == tx.now
@@ -215,6 +224,37 @@ proof fn withdrawals_add_up(was: [Report], now: [Report]) {
   claim was == now or now.count(it => it.is_withdrawn) > was.count(it => it.is_withdrawn)
 
   if was.size > 0 { withdrawals_add_up(was[1..], now[1..]) }
+}
+
+fn withdrawn_by(reports: [Report], user_id: Str) -> Size {
+  reports.count(it => it.author_id == user_id and it.is_withdrawn)
+}
+
+// Each change writes out a pair's whole record, so one that could grow for ever would soon fill the
+// disk. The rules on withdrawals and repeats leave nobody a way to do that with reports.
+pub proof fn nobody_has_many_reports(evidence: Evidence, user_id: Str) {
+  require withdrawn_by(evidence.reports, user_id) <= 10 and not has_repeat(evidence)
+  claim evidence.reports.count(it => it.author_id == user_id) <= 13
+
+  each_finding_stands_once(evidence, user_id, evidence.reports.size)
+}
+
+proof fn each_finding_stands_once(evidence: Evidence, user_id: Str, count: Size) {
+  require count <= evidence.reports.size and not has_repeat(evidence)
+  decreases count
+
+  spec first = evidence.reports[..count]
+  claim first.count(it => it.author_id == user_id)
+    == withdrawn_by(first, user_id)
+      + stands(first, user_id, :joins)
+      + stands(first, user_id, :might_join)
+      + stands(first, user_id, :no_join)
+
+  if count > 0 { each_finding_stands_once(evidence, user_id, count - 1) }
+}
+
+spec fn stands(reports: [Report], user_id: Str, finding: Finding) -> Int {
+  if reports.any(it => it.author_id == user_id and it.says(finding)) { 1 } else { 0 }
 }
 
 // This doesn't use `Report.says`, so that it can't share a mistake with `add_report`.

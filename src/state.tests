@@ -97,6 +97,13 @@ test "reports are signed, and never erased or reworded" {
   expect broken_rule("ann", :lead, db => db.pairs.remove(ruled)) == rule
 }
 
+test "nobody has more than ten withdrawn reports on a pair" {
+  count = each(10, 11)
+  withdrawn = Report { ..report_by("ann", :joins), is_withdrawn: true }
+  expect broken_on(ruled, "ann", :student, it => it.reports.grow_by(count, withdrawn))
+    == if count == 10 { "" } else { "nobody has more than ten withdrawn reports on a pair" }
+}
+
 test "a new report has its author's role and the time" {
   rule = "a new report has its author's role and the time"
   (role, written) = (each(Role.student, Role.conservator, Role.lead), each(Role.all))
