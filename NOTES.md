@@ -40,6 +40,7 @@ Clusters:
 - A cluster is named after its lowest sherd number, so its name can change when it grows or splits.
 - A sherd can be removed only if it has never been in a report, even a withdrawn one.
 - Nobody has the same finding standing twice on one pair. Someone who reports both ways makes a dispute, as two people would.
+- A person can withdraw ten reports on one pair, which keeps its record small. They can still report on it after that, and a lead's ruling puts right a further mistake.
 - A lead may rule on any pair that has a report, disputed or not, and may rule again. That's how a wrong join is undone.
 - A ruling is refused once if the pair's record has changed since the lead read it.
 - Among suggestions that unite as many pieces, more rim comes first, and then lower numbers.

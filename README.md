@@ -14,7 +14,7 @@ Of every change that the server can save (src/state.stet). Each of these is also
 - Only a lead changes the register, rules on a pair or sets someone else's name, and only someone who has been let in reports.
 - A report or ruling is saved under its author's account, with the time, and is never erased or reworded. A report has the role that its author had then, and only its author withdraws it.
 - A ruling is placed after all the reports that the pair had by then.
-- Nobody has the same finding standing twice on one pair.
+- Nobody has the same finding standing twice on one pair, or withdraws more than ten reports there. So one person adds at most 13 reports to its record.
 - A disputed pair stays disputed until it has a ruling.
 - A report is about registered sherds, and a sherd that has reports isn't removed.
 - Nobody takes a name that's like someone else's. Which names count as alike is only tested.

@@ -84,11 +84,18 @@ pub fn State.evidence_on(self, _viewer: Viewer, pair: Pair) -> Evidence {
   @pairs.get(pair) else Evidence {}
 }
 
+// This bounds a pair's record. A limit on reports would too, but could keep a failed trial off it.
+const most_withdrawals = 10
+
 // Returns why this user may not withdraw the report, or none if they may.
 pub fn withdrawal_refusal(user_id: Str, evidence: Evidence, report: Report) -> Str? {
   if report.author_id != user_id { return "Only its author can withdraw a report." }
   if evidence.status() is :disputed {
     return "This pair is disputed, so its reports stand until the lead conservator has ruled."
+  }
+
+  if withdrawn_by(evidence.reports, user_id) >= most_withdrawals {
+    return "You've withdrawn 10 reports on this pair. Ask the lead conservator to rule on it."
   }
 
   none

@@ -140,7 +140,11 @@ pub fn State.add_report(edit self, tx: Tx, pair: Pair, finding: Finding, note: N
 pub fn State.withdraw_report(edit self, tx: Tx, pair: Pair, position: Size) {
   spec was = old @pairs.row(pair) else Evidence {}
   spec is_own = was.reports.get(position) is some(it) and it.author_id == tx.user_id
-  claim succeeds == (tx.role >= Role.student.rank() and is_own and was.status() is not :disputed)
+  claim succeeds
+    == (tx.role >= Role.student.rank()
+      and is_own
+      and was.status() is not :disputed
+      and withdrawn_by(was.reports, tx.user_id) < 10)
   claim if succeeds {
     @pairs.row(pair) is some(now)
       and now.reports == was.reports.with_item_at(position, Report {
