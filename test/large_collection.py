@@ -105,6 +105,13 @@ def check_suspects_at_their_limit(call):
     assert vessel["sketch"]["is_flagged"] and vessel["suspects"] == [] and vessel["suggested"] == []
 
 
+def check_a_long_search(call):
+    began = time.monotonic()
+    assert call("sherds/search", typed="é" * 300_000) == []
+    seconds = time.monotonic() - began
+    assert seconds < 5, f"A long search took {seconds:.1f} s."
+
+
 def main():
     rims, findings = make_collection()
     server = start(ADMIN_EMAIL=LEAD["email"], ADMIN_PASSWORD=LEAD["password"])
@@ -123,6 +130,7 @@ def main():
         call = sign_in()
         check(call, rims, findings)
         check_suspects_at_their_limit(call)
+        check_a_long_search(call)
     finally:
         server.kill()
         server.wait()
