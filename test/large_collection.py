@@ -21,19 +21,23 @@ def start(**settings):
     return server
 
 
-def post(export, arguments, cookie=""):
+def post(export, arguments, cookie="", status=200):
     connection = http.client.HTTPConnection("127.0.0.1", int(os.environ["PORT"]), timeout=30)
     headers = {"Content-Type": "application/json", "Origin": os.environ["URL"], "Cookie": cookie}
     connection.request("POST", f"/_calls/{export}", json.dumps(arguments), headers)
     answer = connection.getresponse()
     body = answer.read()
     connection.close()
-    assert answer.status == 200, (export, answer.status, body)
+    assert answer.status == status, (export, answer.status, body)
     return answer, json.loads(body)
 
 
+def lead_cookie():
+    return post("account/sign_in", LEAD)[0].getheader("Set-Cookie").split(";")[0]
+
+
 def sign_in():
-    cookie = post("account/sign_in", LEAD)[0].getheader("Set-Cookie").split(";")[0]
+    cookie = lead_cookie()
     return lambda export, **arguments: post(export, arguments, cookie)[1]
 
 
@@ -105,11 +109,19 @@ def check_suspects_at_their_limit(call):
     assert vessel["sketch"]["is_flagged"] and vessel["suspects"] == [] and vessel["suggested"] == []
 
 
-def check_a_long_search(call):
-    began = time.monotonic()
-    assert call("sherds/search", typed="é" * 300_000) == []
-    seconds = time.monotonic() - began
-    assert seconds < 5, f"A long search took {seconds:.1f} s."
+def check_long_texts(cookie):
+    """No export may be kept busy by the longest text that a request can hold, whatever is in it."""
+    exports = [("sherds/search", "typed", {}), ("sherds/register_list", "list", {}),
+               ("pairs/report", "note", {"first": 1, "second": 2, "finding": "joins"}),
+               ("people/invite", "name", {"email": "ann@example.com", "role": "student"})]
+    for export, field, others in exports:
+        for unit in ["é", "\u0301", "\ufdfa", "x", "1", " x", ",", '"\t', "\n"]:
+            text = unit * (1_800_000 // len(json.dumps(unit)[1:-1]))
+            began = time.monotonic()
+            post(export, {field: text, **others}, cookie, 200 if export == "sherds/search" else 400)
+            seconds = time.monotonic() - began
+            assert seconds < 5, f"{export} took {seconds:.1f} s for many of {unit!r}."
+    assert post("sherds/search", {"typed": "é" * 300_000}, cookie)[1] == []
 
 
 def main():
@@ -130,7 +142,7 @@ def main():
         call = sign_in()
         check(call, rims, findings)
         check_suspects_at_their_limit(call)
-        check_a_long_search(call)
+        check_long_texts(lead_cookie())
     finally:
         server.kill()
         server.wait()
