@@ -105,6 +105,7 @@ test "a sherd is found by a word, and its own number comes before those that sta
     _ = lead.send(Server.sherds.register(3, Details { rim: 0, description: "12 grooves" }))
     expect sam.send(Server.sherds.search("12")).map(it => it.number) == [12, 3]
     expect sam.send(Server.sherds.search("1")).map(it => it.number) == [1, 12, 3]
+    expect sam.send(Server.sherds.search("RÉD S")).map(it => it.number) == [12]
     tab = sam.open_tab("/report")
     tab.type("First sherd", "slip")
     tab.click(css("[role=option]"))

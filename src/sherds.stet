@@ -65,10 +65,11 @@ export query search(user: User, db: State, typed: Text) -> List<SherdRow> {
   // A sherd that's marked 007 is number 7.
   digits: Text = if wanted.to_int() is some(number) { "{number}" } else { Text(wanted) }
   var found = rows.filter(row => "{row.number}".starts_with(digits))
+  folded = text_search.fold(wanted)  // once and not for each row, since it may be very long
   for row in rows {
     if found.size >= most_matches { break }
-    words: Text = "{row.description} {row.context} {row.tray}"
-    if text_search.contains(words, wanted) and not found.has(row) { found.push(copy row) }
+    words = text_search.fold("{row.description} {row.context} {row.tray}")
+    if words.contains(folded) and not found.has(row) { found.push(copy row) }
   }
 
   found.truncate(most_matches)
