@@ -54,6 +54,17 @@ test "a failed trial is shown before anyone tries it again, and contradicting it
   })
 }
 
+test "a failed trial is shown when a number is typed with a comma" {
+  play(() => {
+    Lab { lead, cora, sam } = lab_with([0])
+    _ = lead.send(Server.sherds.register(1234, Details { rim: 0 }))
+    reports(cora, :no_join, [(1, 1234)])
+    tab = sam.open_tab("/report")
+    choose(tab, "1", "1,234")
+    expect tab.is_visible("These two were tried without success. Don't test their edges again.")
+  })
+}
+
 test "a report against a ruling is saved, with no warning of a dispute" {
   play(() => {
     Lab { lead, cora, sam } = lab_with([0, 0])

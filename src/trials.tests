@@ -34,3 +34,12 @@ test "the failed trials can be listed alone, and searched by either sherd" {
     expect tab.texts(css("tbody .pair-link")) == ["21 + 30"]
   })
 }
+
+test "a failed trial is found by its pair, typed just as the log shows it" {
+  play(() => {
+    tab = busy_lab().sam.open_tab("/trials")
+    tab.type("Search", "1 + 29")
+    wait(1s)
+    expect tab.texts(css("tbody .pair-link")) == ["1 + 29"]
+  })
+}
