@@ -5,6 +5,7 @@ import csv
 import unicode
 import extra/data_table/clipboard_text
 import ../share/sherd { Details, Label, Note, Percent, Rim, SherdNumber }
+import ../share/spelling { number_in }
 
 pub data NewSherd { number: SherdNumber, details: Details }
 
@@ -103,8 +104,6 @@ fn read_row(row: Int, cells: [Text]) -> NewSherd {
   description = Note.of(padded[4]) else fail problem(row, "keep the description to 500 characters")
   NewSherd { number, details: Details { rim, context, tray, description } }
 }
-
-fn number_in(cell: Str) -> SherdNumber? { SherdNumber.of(try cell.to_int()) }
 
 // Spreadsheets leave a body sherd's rim blank, and may write "12,5 %".
 fn rim_in(cell: Str) -> Rim? {

@@ -95,8 +95,11 @@ test "a join that makes too much rim is warned of, but can still be reported" {
 test "a wrong number is explained, and the note stays" {
   play(() => {
     tab = lab_with([0, 0]).sam.open_tab("/report")
-    (second, message) =
-      each(("9", "Sherd 9 isn't registered."), ("1", "Choose two different sherds."))
+    (second, message) = each(
+      ("9", "Sherd 9 isn't registered."),
+      ("1", "Choose two different sherds."),
+      ("slip", "Enter a sherd number from 1 to 999,999."),
+    )
     choose(tab, "1", second)
     tab.type("Note (optional)", "Same slip")
     save(tab, "Might join")

@@ -4,6 +4,7 @@ import fields
 import text_search
 import server/backend { Tx, User }
 import ../share/sherd { Details, Label, Note, Rim, SherdNumber }
+import ../share/spelling { number_in }
 import ./state { Sherd, State }
 import ./survey { Sketch, Survey }
 import ./trials { Trial }
@@ -19,8 +20,6 @@ pub fn SherdRow.new(number: SherdNumber, sherd: Sherd) -> SherdRow {
 
 // `cluster` is none for a sherd that's joined to nothing.
 pub data Listed { sherd: SherdRow, cluster: SherdNumber?, is_flagged: Bool }
-
-pub Listed is fields.Fields
 
 export query list(user: User, db: State) -> List<Listed> {
   viewer = state.viewer(user)
@@ -63,7 +62,7 @@ export query search(user: User, db: State, typed: Text) -> List<SherdRow> {
   if wanted.is_empty() { return [] }
 
   // A sherd that's marked 007 is number 7.
-  digits: Text = if wanted.to_int() is some(number) { "{number}" } else { Text(wanted) }
+  digits: Text = if number_in(wanted) is some(number) { "{number}" } else { Text(wanted) }
   var found = rows.filter(row => "{row.number}".starts_with(digits))
   folded = text_search.fold(wanted)  // once and not for each row, since it may be very long
   for row in rows {

@@ -1,5 +1,4 @@
 // The log of every pair that has been tried.
-import fields
 import server/backend { User }
 import ../share/fit { Pair, Status }
 import ./account
@@ -9,8 +8,6 @@ import ./state { State }
 
 // `who`, `role`, `at` and `note` are those of the report or ruling that best explains the status.
 pub data Trial { pair: Pair, status: Status, who: Text, role: Role, at: Moment, note: Text }
-
-pub Trial is fields.Fields
 
 export query list(user: User, db: State) -> List<Trial> {
   // No trial drops out of the log, or is shown with another status.

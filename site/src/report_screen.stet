@@ -1,9 +1,11 @@
 // Reporting a trial fit. What's known about the pair shows as soon as both numbers are typed, so
 // this is also where to check before trying two edges together.
+import calls
 import widgets/combobox { Combobox }
 import widgets/toasts
 import ../../share/fit { Finding, Pair }
 import ../../share/sherd { SherdNumber }
+import ../../share/spelling { number_in }
 import ../../src/pairs { History }
 import ../../src/sherds { SherdRow }
 import ./layout { Shell }
@@ -30,8 +32,10 @@ view ReportScreen(edit first: Text = "", edit second: Text = "") at "/report" in
   <form
     class="report"
     on.submit={
+      numbers = (required_number(@first, "first"), required_number(@second, "second"))
+
       // allow(unchecked-edit): this only adds a report, and replaces nothing.
-      status = await Server.pairs.report(form)
+      status = await Server.pairs.report(numbers.0, numbers.1, form)
       form.reset()
       toasts.show("Saved. The pair is now {status.name}.", kind: :success)
     }
@@ -52,7 +56,10 @@ view ReportScreen(edit first: Text = "", edit second: Text = "") at "/report" in
   </form>
 }
 
-fn number_in(text: Str) -> SherdNumber? { SherdNumber.of(try text.trim().to_int()) }
+// The form could read the field itself, but then might save a pair that wasn't looked up.
+fn required_number(text: Str, field: Literal) -> SherdNumber {
+  number_in(text) else fail calls.invalid("Enter a sherd number from 1 to 999,999.", field: field)
+}
 
 view SherdPicker(label: Str, name: HtmlName, edit text: Text) {
   live matches = Server.sherds.search(@text)

@@ -1,16 +1,28 @@
 // The register of sherds.
 import browser
+import fields
 import icons { Icon }
 import extra/data_table { DataTable, Query }
-import ../../share/sherd { percent }
+import ../../share/sherd { SherdNumber, percent }
+import ../../share/spelling
 import ../../src/account
-import ../../src/sherds { Listed }
+import ../../src/sherds { Listed, SherdRow }
 import ./layout { Shell }
 import ./parts { SherdTag }
 import ./register_file
 
+// `spellings` is only there to be searched.
+data Row { sherd: SherdRow, spellings: Text, cluster: SherdNumber?, is_flagged: Bool }
+
+Row is fields.Fields
+
+fn row_for(listed: Listed) -> Row {
+  Listed { sherd, cluster, is_flagged } = listed
+  Row { sherd, spellings: spelling.of_number(sherd.number), cluster, is_flagged }
+}
+
 const columns = [
-  data_table.column("sherd.number", "Sherd", width: 100),
+  data_table.column("sherd.number", "Sherd", width: 100, also_shows: ["spellings"]),
   data_table.column("sherd.rim", "Rim", width: 90, searchable: false),
   data_table.column("sherd.description", "Description", cell_class: "wrap"),
   data_table.column("sherd.context", "Found in", filter: true),
@@ -25,7 +37,8 @@ view SherdsScreen(
   edit page: Int = 1,
   edit page_size: Int = 25,
 ) at "/sherds" in Shell {
-  live rows = await Server.sherds.list()
+  live register = await Server.sherds.list()
+  live rows = @register.map(row_for)
   live me = await Server.account.me()
   live query = Query {
     search: @search,
@@ -51,7 +64,7 @@ view SherdsScreen(
     </hgroup>
     <button
       class="ghost"
-      on.click={Files.download(File([register_file.as_csv(@rows)], "sherds.csv"))}
+      on.click={Files.download(File([register_file.as_csv(@register)], "sherds.csv"))}
     >
       <Icon name={icons.download}/>"Download"
     </button>
@@ -71,7 +84,7 @@ view SherdsScreen(
   </DataTable>
 }
 
-view ClusterCell(row: Listed) {
+view ClusterCell(row: Row) {
   if row.cluster is some(number) {
     if row.is_flagged { <span class="badge danger">"Flagged"</span> " " }
     <a href="/clusters/{number}">"Cluster {number}"</a>

@@ -1,13 +1,26 @@
 // Every pair that has been tried, to search and filter.
+import fields
 import extra/data_table { DataTable, Query }
 import widgets/relative_time { RelativeTime }
-import ../../share/fit { Status }
-import ../../src/trials
+import ../../share/fit { Pair, Status }
+import ../../share/spelling
+import ../../src/roles { Role }
+import ../../src/trials { Trial }
 import ./layout { Shell }
 import ./parts { PairLink, StatusBadge }
 
+// `spellings` is only there to be searched.
+data Row { pair: Pair, spellings: Text, status: Status, who: Text, role: Role, at: Moment, note: Text }
+
+Row is fields.Fields
+
+fn row_for(trial: Trial) -> Row {
+  Trial { pair, status, who, role, at, note } = trial
+  Row { pair, spellings: spelling.of_pair(pair), status, who, role, at, note }
+}
+
 const columns = [
-  data_table.column("pair.low", "Pair", width: 130, also_shows: ["pair.high"]),
+  data_table.column("pair.low", "Pair", width: 130, also_shows: ["spellings"]),
   data_table.column(
     "status",
     "Status",
@@ -28,7 +41,8 @@ view TrialsScreen(
   edit page: Int = 1,
   edit page_size: Int = 25,
 ) at "/trials" in Shell {
-  live rows = await Server.trials.list()
+  live tried = await Server.trials.list()
+  live rows = @tried.map(row_for)
   live query = Query {
     search: @search,
     filter: @filter,
