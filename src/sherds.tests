@@ -1,9 +1,10 @@
 import csv
-import test_tabs { css }
+import test_tabs { css, wait }
 import server/scenarios { anonymous, kill, start }
 import ./account { joined, signed_in }
 import ./lab { Lab, busy_lab, lab_with, reports }
 import ./main { play }
+import ./people { invited }
 
 with scenarios
 
@@ -22,6 +23,18 @@ test "the lead registers a run of sherds from one bag" with test_tabs {
     tab.click("Register")
     tab.click("See the register")
     expect tab.texts(css("tbody tr")) == ["9 12.5% Red slip Pit 4 Loose", "10 Pit 4 Loose"]
+  })
+}
+
+test "a sherd keeps the number that its form showed, while another lead registers" with test_tabs {
+  play(() => {
+    (lead, other) = (lab_with([0]).lead, invited("lea", :lead).0)
+    tab = lead.open_tab("/register")
+    tab.type("Rim (%)", "12.5")
+    _ = other.send(Server.sherds.register(500, Details { rim: 0 }))
+    wait(20s)
+    tab.click("Register")
+    expect tab.is_visible("Sherd 2 is registered.")
   })
 }
 
