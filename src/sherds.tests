@@ -38,6 +38,32 @@ test "a sherd keeps the number that its form showed, while another lead register
   })
 }
 
+test "whatever another lead does, and whenever, only the number shown is saved" with test_tabs {
+  (change, has_typed) = (each("higher", "same", "list", "removal"), each(true, false))
+  play(() => {
+    (lead, other) = (lab_with([0, 0]).lead, invited("lea", :lead).0)
+    tab = lead.open_tab("/register")
+    expect tab.value("Sherd number") == "3"
+    if has_typed { tab.type("Rim (%)", "12.5") }
+    match change {
+      "higher" => _ = other.send(Server.sherds.register(500, Details { rim: 0 }))
+      "same" => _ = other.send(Server.sherds.register(3, Details { rim: 0 }))
+      "list" => _ = other.send(Server.sherds.register_list("4,0\n5,0"))
+      else => other.send(Server.sherds.remove(Seen.of(other.send(Server.sherds.one(2)).sherd)))
+    }
+
+    wait(20s)
+    if not has_typed { tab.type("Rim (%)", "12.5") }
+    tab.click("Register")
+    saved = lead.send(Server.sherds.list()).filter(it => it.sherd.rim == 12.5)
+    if change == "same" {
+      expect saved.is_empty() and tab.is_visible("Sherd 3 is already registered.")
+    } else {
+      expect saved.map(it => it.sherd.number) == [3]
+    }
+  })
+}
+
 test "a pasted list is registered whole, or not at all" with test_tabs {
   play(() => {
     lead = lab_with([10]).lead
