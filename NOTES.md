@@ -37,6 +37,7 @@ Clusters:
 ## Other rules
 - The server holds one collection, which the whole team shares.
 - A sherd's number is a whole number from 1 to 999,999, and can't be changed. Its rim is given to a tenth of a percent.
+- The form for one sherd suggests the number after the highest. That moves on when its own lead saves, and not when another does.
 - A number can be typed or searched for as 1234, 001234 or 1,234. The Trials log finds a pair as `12 + 47`, `47+12` or `12 47`, along with any whose numbers contain those digits.
 - A cluster is named after its lowest sherd number, so its name can change when it grows or splits.
 - A sherd can be removed only if it has never been in a report, even a withdrawn one.

@@ -7,6 +7,9 @@ import ./layout { Field, Shell }
 view RegisterScreen() at "/register" in Shell {
   live next_number = await Server.sherds.next_number()
 
+  // Only this lead's own saves move it on, so that it can't change while they measure a sherd.
+  var suggested = @next_number
+
   <title>"Register sherds"</title>
   <header>
     <hgroup>
@@ -16,12 +19,12 @@ view RegisterScreen() at "/register" in Shell {
     <a class="button ghost" href="/sherds">"See the register"</a>
   </header>
   <div class="columns">
-    <div><NewSherdForm next_number={@next_number}/></div>
-    <div><PastedListForm/></div>
+    <div><NewSherdForm next_number={@suggested} on.save={@suggested = @next_number}/></div>
+    <div><PastedListForm on.save={@suggested = @next_number}/></div>
   </div>
 }
 
-view NewSherdForm(next_number: SherdNumber?) {
+view NewSherdForm(next_number: SherdNumber?, on.save) {
   // Sherds come by the bag, so these two carry over to the next one.
   var context = ""
   var tray = ""
@@ -31,6 +34,7 @@ view NewSherdForm(next_number: SherdNumber?) {
     on.submit={
       // allow(unchecked-edit): this only adds a sherd, and the number is only a suggestion.
       number = await Server.sherds.register(form)
+      await on.save()
       form.reset()
       Window.focus("new-rim")
       toasts.show("Sherd {number} is registered.", kind: :success)
@@ -55,11 +59,12 @@ view NewSherdForm(next_number: SherdNumber?) {
   </form>
 }
 
-view PastedListForm() {
+view PastedListForm(on.save) {
   <form
     class="card"
     on.submit={
       count = await Server.sherds.register_list(form)
+      await on.save()
       form.reset()
       toasts.show("Registered {count.with_noun("sherd", "sherds")}.", kind: :success)
     }
