@@ -10,7 +10,15 @@ import ./layout { Shell }
 import ./parts { PairLink, StatusBadge }
 
 // `spellings` is only there to be searched.
-data Row { pair: Pair, spellings: Text, status: Status, who: Text, role: Role, at: Moment, note: Text }
+data Row {
+  pair: Pair,
+  spellings: Text,
+  status: Status,
+  who: Text,
+  role: Role,
+  at: Moment,
+  note: Text,
+}
 
 Row is fields.Fields
 
