@@ -140,6 +140,10 @@ export mutation rule(
       == if verdict is :joins { Status.joined } else { Status.failed }
   }
 
+  claim if succeeds {
+    db.saved_evidence(seen.value.pair).rulings.last()?.reason == reason
+  }
+
   pair = seen.value.pair
   revision = db.evidence_on(state.viewer(user), pair).revision()
   message = "This pair's record has changed since you read it. Read it again before you rule."
