@@ -4,11 +4,14 @@
 The brief leaves these open. Each has the answer that the app gives today.
 
 1. **Should a doubtful join be suggested if it would itself make more than a whole rim?** No. It can't be right, and trying it wears two edges. It's listed as held back, with the reason.
-2. **Does a report that comes after a ruling reopen the dispute?** No. It's saved, and the ruling stands. If it contradicts the ruling, the pair goes back on the lead's list for another look.
+2. **Does a report that comes after a ruling reopen the dispute?** No. It's saved, and the ruling stands. If it contradicts the ruling, the pair goes back on the lead's list for another look. Until then the Trials log shows the ruling, so a failed trial of a pair that's ruled to join isn't listed as failed.
 3. **Is "might join" one side of a dispute?** No. Only "joins" against "doesn't join" is. A doubt gives way to either of those.
 4. **Does a student's report count for less than a conservator's?** No. One "joins" from either is enough to link two sherds. The reporter's role is shown, for the lead to weigh.
 5. **What does "unite the most pieces" count?** The sherds in the cluster that the join would make. So 6 + 1 comes before 3 + 3.
-6. **May two people have the same name?** No, since the name is what tells their reports apart. The second is asked to add a surname or an initial. The price is that anyone who signs up can hold a name, and can find out whether one is in use.
+6. **May two people have the same name?** No, since the name is what tells their reports apart. The second is asked to add a surname or an initial. The price is that anyone who signs up can hold a name, and can find out whether one is in use. A lead can't free the name, even by disabling its account.
+7. **Must it be impossible to pass for someone else?** No, only harder. "cora." and "Eνa" with a Greek ν are accepted beside "cora" and "Eva", while a real "Lan" is refused beside "Ian". The alternative is for a lead to approve each new name.
+8. **May a failed trial be withdrawn?** Yes, by its author, in case it was a wrong number. It stays on the pair's record, struck out, but the pair then counts as untried, or is suggested again if someone thinks that it might join. The alternative is to leave that to a lead.
+9. **Is the team trusted not to flood the collection?** Yes. Anyone who's let in can report on any number of pairs, and their joins still count once they're disabled, until a lead rules on each. Ten thousand joins in the worst order make each screen take about a second. A lead can rule on one pair without limit, and thousands of rulings there would write gigabytes. The alternative is a daily quota.
 
 ## Rules that always hold
 
@@ -51,5 +54,5 @@ Clusters:
 - A pasted list is registered whole or not at all. A blank rim in it means 0%, and a first row whose first two cells are words with no digits is taken for a heading.
 - A pasted list is refused if a quotation mark or ditto mark would run cells together, or if a typed row has a comma inside its number or rim, as in `101, 12,5`. A row with no spaces after its commas is read as CSV, so `101,12,5` is 12%, found in 5.
 - A report shows the role that its author had at the time, and the name that they have now.
-- Names are alike if they differ only in case, spacing, styled letters, l or 1 for i, 0 for o, or the common Cyrillic and Greek look-alikes. A name with hidden characters is refused. Two people whose names were saved alike before this rule keep them until one changes.
+- Names are alike if they differ only in case, spacing, styled letters, l or 1 for i, 0 for o, or the Cyrillic and Greek look-alikes that src/likeness.stet lists. A name with hidden characters is refused. Two people whose names were saved alike before this rule keep them until one changes.
 - A lead who's added by ADMIN_EMAIL is called "Lead conservator", with a number after it if that's taken.

@@ -31,7 +31,7 @@ Of what's worked out from the saved rows:
 - The suggestions are exactly the doubtful pairs that would unite two clusters into no more than a whole rim, with the most pieces first. None involves a flagged cluster, and a pair is held back for its true reason (src/advice.stet).
 
 Of what the queries answer:
-- Try next and a cluster's screen suggest only pairs that are saved as doubtful, and a flagged cluster's screen suggests none. Try next lists every doubtful pair, as suggested or held back, and draws a suggestion that unites the most pieces.
+- Try next and a cluster's screen suggest only pairs that are saved as doubtful, and a flagged cluster's screen suggests none. Try next lists every doubtful pair, as suggested or held back, and draws the one of its suggestions that unites the most pieces. That it and a cluster's screen leave out no pair that's worth trying is only tested.
 - The Trials log has every saved pair with its true status, and a cluster's screen is sent every one that involves one of its sherds. The report form is given the pair's true status, and Disputes has every disputed pair.
 - Someone who's waiting to be let in gets the same refusal from each export about the collection, whatever is saved. That covers the exports that src/privacy.stet lists, which is all of them today, and says nothing of timing.
 
@@ -42,13 +42,15 @@ The proofs are about calls that return, so they don't rule out a panic. They tak
 - The rest of each answer, such as the bench's counts and pages, the register, a cluster's number, and the names, roles and notes in a pair's record. src/model.tests compares the clusters, suggestions and lists with a plain model after each generated step, and test/large_collection.py does so for the built server on 10,000 sherds and 5,000 pairs.
 - That visitors learn nothing of the collection, and that only leads see email addresses or manage accounts.
 - That a free name is accepted. The look-alike letters are a short list, so a rarer one can get past it. A report also shows its author's role, which they can't choose.
-- How ties are broken, which joins are suspect (up to the limit of 500 and past it), and reading and registering a pasted list.
+- How ties are broken, and which joins are suspect (up to the limit of 500 and past it).
+- That a pasted list is registered as it was meant or is refused, and that a number or a pair is found however it's written.
+- That the longest search, list, note or name is answered or refused within seconds.
 - All of the page, including the drawings and their arches.
 
 ## Finding your way
 - src/ is the server. Start at state.stet, whose tables are private to it, access.stet and changes.stet. survey.stet turns the rows into clusters for the queries.
 - site/src/ is the page, with a file for each screen or two. mosaic.stet and outline.stet lay out the drawings.
-- share/ has the types that both use, and the .tests files are the tests. src/lab.tests has their sample collection.
+- share/ has the types that both use and the ways to write a sherd's number, and the .tests files are the tests. src/lab.tests has their sample collection.
 
 The page uses Stet's look, data_table, zoomable, combobox, dialog, toasts, avatars and icons. It leaves out menus, since no row has more than five actions and they fit as buttons, and tree_view, since joins make rings and not a tree. The Sherds and Trials tables fetch all their rows, which suits some thousands. Far more would need data_table's paging on the server.
 
