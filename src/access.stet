@@ -94,7 +94,8 @@ pub fn withdrawal_refusal(user_id: Str, evidence: Evidence, report: Report) -> S
     return "This pair is disputed, so its reports stand until the lead conservator has ruled."
   }
 
-  if withdrawn_by(evidence.reports, user_id) >= most_withdrawals {
+  withdrawals = evidence.reports.count(it => it.author_id == user_id and it.is_withdrawn)
+  if withdrawals >= most_withdrawals {
     return "You've withdrawn 10 reports on this pair. Ask the lead conservator to rule on it."
   }
 

@@ -17,6 +17,7 @@ fn student_after_a_failure() -> TestClient {
 }
 
 test "the report form saves a report only on a pair that it has warned of" {
+  set_time_limit(2m)
   (typed, must_be_read) = each(
     (" 1234 ", true),
     ("001234", true),

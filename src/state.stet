@@ -226,6 +226,7 @@ proof fn withdrawals_add_up(was: [Report], now: [Report]) {
   if was.size > 0 { withdrawals_add_up(was[1..], now[1..]) }
 }
 
+// `withdrawal_refusal` counts for itself, so that it can't share a mistake with the rule.
 fn withdrawn_by(reports: [Report], user_id: Str) -> Size {
   reports.count(it => it.author_id == user_id and it.is_withdrawn)
 }
