@@ -1,17 +1,7 @@
 # Notes
 
 ## Open questions
-The brief leaves these open. Each has the answer that the app gives today.
-
-1. **Should a doubtful join be suggested if it would itself make more than a whole rim?** No. It can't be right, and trying it wears two edges. It's listed as held back, with the reason.
-2. **Does a report that comes after a ruling reopen the dispute?** No. It's saved, and the ruling stands. If it contradicts the ruling, the pair goes back on the lead's list for another look. Until then the Trials log shows the ruling, so a failed trial of a pair that's ruled to join isn't listed as failed.
-3. **Is "might join" one side of a dispute?** No. Only "joins" against "doesn't join" is. A doubt gives way to either of those.
-4. **Does a student's report count for less than a conservator's?** No. One "joins" from either is enough to link two sherds. The reporter's role is shown, for the lead to weigh.
-5. **What does "unite the most pieces" count?** The sherds in the cluster that the join would make. So 6 + 1 comes before 3 + 3.
-6. **May two people have the same name?** No, since the name is what tells their reports apart. The second is asked to add a surname or an initial. The price is that anyone who signs up can hold a name, and can find out whether one is in use. A lead can't free the name, even by disabling its account.
-7. **Must it be impossible to pass for someone else?** No, only harder. "cora." and "Eνa" with a Greek ν are accepted beside "cora" and "Eva", while a real "Lan" is refused beside "Ian". The alternative is for a lead to approve each new name.
-8. **May a failed trial be withdrawn?** Yes, by its author, in case it was a wrong number. It stays on the pair's record, struck out, but the pair then counts as untried, or is suggested again if someone thinks that it might join. The alternative is to leave that to a lead.
-9. **Is the team trusted not to flood the collection?** Yes. Anyone who's let in can report on any number of pairs, and their joins still count once they're disabled, until a lead rules on each. Ten thousand joins in the worst order make each screen take about a second. A lead can rule on one pair without limit, and thousands of rulings there would write gigabytes. The alternative is a daily quota.
+None.
 
 ## Rules that always hold
 
@@ -44,15 +34,23 @@ Clusters:
 - A number can be typed or searched for as 1234, 001234 or 1,234. The Trials log finds a pair as `12 + 47`, `47+12` or `12 47`, along with any whose numbers contain those digits.
 - A cluster is named after its lowest sherd number, so its name can change when it grows or splits.
 - A sherd can be removed only if it has never been in a report, even a withdrawn one.
+- A student's report counts as much as a conservator's, so one "joins" from either links two sherds.
+- Only "joins" against "doesn't join" is a dispute. A "might join" gives way to either.
 - Nobody has the same finding standing twice on one pair. Someone who reports both ways makes a dispute, as two people would.
+- A failed trial may be withdrawn by its author, like any other report. The pair then counts as untried, or is suggested again if someone thinks that it might join.
 - A person can withdraw ten reports on one pair, which keeps its record small. They can still report on it after that, and a lead's ruling puts right a further mistake.
 - A lead may rule on any pair that has a report, disputed or not, and may rule again. That's how a wrong join is undone.
+- A report that comes after a ruling is saved, and the ruling stands. If it contradicts the ruling, the pair goes back on the lead's list.
 - A ruling is refused once if the pair's record has changed since the lead read it.
+- The team is trusted, so there's no quota on reports or rulings. A disabled member's reports still count.
+- The pieces that a join would unite are the sherds in the cluster that it would make, so 6 + 1 comes before 3 + 3.
 - Among suggestions that unite as many pieces, more rim comes first, and then lower numbers.
-- A doubtful pair within one cluster is held back, since it would unite nothing.
+- A doubtful pair within one cluster is held back, since it would unite nothing. So is one that would make more than a whole rim. Each is listed with its reason.
 - Suspect joins aren't looked for in a flagged cluster of more than 500 joins.
 - A pasted list is registered whole or not at all. A blank rim in it means 0%, and a first row whose first two cells are words with no digits is taken for a heading.
 - A pasted list is refused if a quotation mark or ditto mark would run cells together, or if a typed row has a comma inside its number or rim, as in `101, 12,5`. A row with no spaces after its commas is read as CSV, so `101,12,5` is 12%, found in 5.
 - A report shows the role that its author had at the time, and the name that they have now.
 - Names are alike if they differ only in case, spacing, styled letters, l or 1 for i, 0 for o, or the Cyrillic and Greek look-alikes that src/likeness.stet lists. A name with hidden characters is refused. Two people whose names were saved alike before this rule keep them until one changes.
+- That check only makes it harder to pass for someone else. "cora." and "Eνa" with a Greek ν are accepted beside "cora" and "Eva", while "Lan" is refused beside "Ian".
+- Someone whose name is taken is asked to add a surname or an initial. Anyone who signs up can hold a name, or find out that it's in use, and disabling an account doesn't free its name.
 - A lead who's added by ADMIN_EMAIL is called "Lead conservator", with a number after it if that's taken.

@@ -5,7 +5,7 @@ A web app for a pottery lab. The lead conservator registers numbered sherds, wit
     stet build
     ADMIN_EMAIL=you@example.com ADMIN_PASSWORD=… SMTP=log tmp/main    # then open http://127.0.0.1:8080
 
-That account is the first lead. Others are invited from the People screen, or sign up and wait there to be let in. `SMTP=log` prints their mail in place of sending it. Any lead can demote or disable another. NOTES.md has the rules, and the questions that the brief leaves open.
+That account is the first lead. Others are invited from the People screen, or sign up and wait there to be let in. `SMTP=log` prints their mail in place of sending it. Any lead can demote or disable another. NOTES.md has the rules.
 
 `stet run --watch` serves it while you work, and `.ci/run` runs every proof and test. Those need Node 22.15 or later, Python 3 and Chromium.
 
