@@ -1,5 +1,6 @@
-import test_tabs { css }
+import test_tabs { BrowserTab, css }
 import server/scenarios { wait }
+import ../share/fit { Pair }
 import ./lab { Lab, busy_lab, lab_with, reports, rules }
 import ./main { play }
 import ./pairs
@@ -41,5 +42,79 @@ test "a failed trial is found by its pair, typed just as the log shows it" {
     tab.type("Search", "1 + 29")
     wait(1s)
     expect tab.texts(css("tbody .pair-link")) == ["1 + 29"]
+  })
+}
+
+// The lead has ruled that 1 and 2 join, and Sam has then tried them without success.
+fn lab_with_a_contradicted_join() -> Lab {
+  lab = lab_with([10, 10])
+  reports(lab.cora, :joins, [(1, 2)])
+  rules(lab.lead, 1, 2, :joins)
+  _ = lab.sam.send(Server.pairs.report(1, 2, :no_join, "edge flaked"))
+  lab
+}
+
+// Each screen that lists 1 + 2, and where it says that they're joined.
+const screens = [
+  ("/trials", "tbody tr:has(.fit-status.is-joined)"),
+  ("/sherds/1", ".trials.is-joined"),
+  ("/sherds/2", ".trials.is-joined"),
+  ("/clusters/1", ".trials.is-joined"),
+]
+
+fn only_failed(tab: BrowserTab) -> List<Text> {
+  tab.visit("/trials")
+  tab.click("Only failed trials")
+  (titles, statuses) = (tab.texts(css("tbody .pair-link")), tab.texts(css("tbody .fit-status")))
+  List.filled_by(titles.size, i => "{titles[i]} {statuses[i]}").sorted()
+}
+
+test "a failed trial after a ruling puts the join in question, and the ruling stands" {
+  play(() => {
+    tab = lab_with_a_contradicted_join().cora.open_tab("/")
+    expect tab.texts(css(".caption")) == ["Cluster 1 2 sherds 20%"]
+    for (address, joined) in screens {
+      tab.visit(address)
+      expect tab.texts(css("{joined} .pair-link")) == ["1 + 2"]
+      expect tab.texts(css("{joined} .question"))
+        == ["In question sam, student, has since reported “Doesn't join”: edge flaked"]
+    }
+
+    expect only_failed(tab) == ["1 + 2 Joined"]
+  })
+}
+
+test "a new ruling clears the mark but leaves the failure listed, and a withdrawal clears both" {
+  is_withdrawn = each(false, true)
+  play(() => {
+    Lab { lead, cora, sam } = lab_with_a_contradicted_join()
+    if is_withdrawn {
+      sam.send(Server.pairs.withdraw(Pair { low: 1, high: 2 }, 1))
+    } else {
+      rules(lead, 1, 2, :joins)
+    }
+
+    tab = cora.open_tab("/")
+    for (address, _) in screens {
+      tab.visit(address)
+      expect tab.has_text(css("main"), "1 + 2") and not tab.has_text(css("main"), "n question")
+    }
+
+    expect only_failed(tab).join(", ") == if is_withdrawn { "" } else { "1 + 2 Joined" }
+    expect not tab.is_visible("Nobody has reported a trial fit yet.")
+  })
+}
+
+test "the failed trials are listed with their true statuses, and only one is in question" {
+  play(() => {
+    Lab { lead, cora, sam } = lab_with(List.filled(8, 0))
+    reports(sam, :no_join, [(1, 2), (3, 4)])
+    reports(cora, :joins, [(3, 4), (5, 6), (7, 8)])
+    rules(lead, 5, 6, :no_join)
+    reports(sam, :joins, [(5, 6)])
+    tab = cora.open_tab("/trials")
+    expect tab.texts(css("tbody tr:has(.question) .pair-link")) == ["5 + 6"]
+    expect tab.texts(css(".question")) == ["In question sam, student, has since reported “Joins”"]
+    expect only_failed(tab) == ["1 + 2 Failed", "3 + 4 Disputed", "5 + 6 Failed"]
   })
 }
