@@ -18,6 +18,7 @@ Sherds and reports:
 - No two sherds have the same number, and a sherd carries from 0% to 100% of a rim.
 - A report is about two different sherds that are both registered. 12 with 47 is the same pair as 47 with 12.
 - No report or ruling is ever erased or reworded, so a failed trial stays visible. A withdrawn report is still shown, struck out.
+- A pair with a standing failed trial is always under "Only failed trials", whatever has been ruled.
 - A pair that's reported both ways stays disputed until a lead rules on it. Neither more reports nor a withdrawal can settle it.
 
 Clusters:
@@ -41,6 +42,8 @@ Clusters:
 - A person can withdraw ten reports on one pair, which keeps its record small. They can still report on it after that, and a lead's ruling puts right a further mistake.
 - A lead may rule on any pair that has a report, disputed or not, and may rule again. That's how a wrong join is undone.
 - A report that comes after a ruling is saved, and the ruling stands. If it contradicts the ruling, the pair goes back on the lead's list.
+- While such a report stands and the lead hasn't ruled again, the Trials log, both sherds' screens and their clusters' screens mark the pair "In question", with the author, finding and note of the latest one.
+- "Only failed trials" lists every pair that's failed or has a standing "doesn't join", each with its true status.
 - A ruling is refused once if the pair's record has changed since the lead read it.
 - The team is trusted, so there's no quota on reports or rulings. A disabled member's reports still count.
 - The pieces that a join would unite are the sherds in the cluster that it would make, so 6 + 1 comes before 3 + 3.

@@ -83,6 +83,10 @@ export query vessel(user: User, db: State, sherd: SherdNumber) -> Vessel {
     }
   }
 
+  claim if succeeds {
+    every it in result.trials { it.warns_truly(db) }
+  }
+
   viewer = state.viewer(user)
   saved = db.sherd(viewer, sherd)  // This refuses a number that isn't registered.
   found = Survey(db, viewer)
@@ -113,6 +117,8 @@ fn trials_for(db: State, viewer: Viewer, fits: [Fit]) -> List<Trial> {
       any trial in result { trial.pair == fit.pair and trial.status == fit.status }
     }
   }
+
+  claim every it in result { it.warns_truly(db) }
 
   fits.map(fit => Trial(db, fit.pair, db.evidence_on(viewer, fit.pair)))
 }

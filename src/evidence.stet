@@ -71,10 +71,40 @@ pub fn Evidence.is_questioned(self) -> Bool {
         and (latest.verdict, @reports[i].finding) is (:joins, :no_join) | (:no_join, :joins)
     })
 
-  ruling = @rulings.last() else return false
+  @objection() is not none
+}
+
+// The latest of the reports that put the ruling in question.
+pub fn Evidence.objection(self) -> Report? {
+  claim if result is some(report) {
+    any i in 0..@reports.size {
+      @reports[i] == report
+        and @objects_at(i)
+        and every later in i + 1..@reports.size { not @objects_at(later) }
+    }
+  }
+
+  ruling = try @rulings.last()
   contrary: Finding = if ruling.verdict is :joins { :no_join } else { :joins }
-  @reports.find_last_where(report => report.says(contrary)) is some(position)
-    and position >= ruling.reports_seen
+  position = try @reports.find_last_where(report => report.says(contrary))
+  if position >= ruling.reports_seen { @reports[position] } else { none }
+}
+
+spec fn Evidence.objects_at(self, position: Int) -> Bool {
+  @rulings.last() is some(latest)
+    and position >= latest.reports_seen
+    and @reports.get(position) is some(report)
+    and not report.is_withdrawn
+    and (latest.verdict, report.finding) is (:joins, :no_join) | (:no_join, :joins)
+}
+
+// Whether the pair belongs among the failed trials, which no ruling can take it out of.
+pub fn Evidence.has_failed(self) -> Bool {
+  claim result
+    == (@status() is :failed
+      or any it in @reports { it.finding is :no_join and not it.is_withdrawn })
+
+  @status() is :failed or @says(:no_join)
 }
 
 // This goes up with every report, withdrawal and ruling.

@@ -13,7 +13,11 @@ import ./sherds
 import ./suggestions
 import ./trials
 
-type Member = lead | cora | sam
+table Member | shown_name: Str {
+  lead       | "Lead conservator"
+  cora       | "cora"
+  sam        | "sam"
+}
 
 // With so few pairs, steps often meet. The first three make a ring.
 table Edge | low: Int | high: Int {
@@ -41,8 +45,8 @@ data Entry { by: Member, edge: Edge, finding: Finding, is_withdrawn: Bool = fals
 data Decision { edge: Edge, verdict: Verdict, entries_before: Size }
 data Model { rims: List<Rim>, entries: List<Entry> = [], decisions: List<Decision> = [] }
 
-fn Model.says(self, edge: Edge, finding: Finding, since: Size = 0) -> Bool {
-  @entries[since..].any(it => it.edge == edge and it.finding == finding and not it.is_withdrawn)
+fn Model.says(self, edge: Edge, finding: Finding) -> Bool {
+  @entries.any(it => it.edge == edge and it.finding == finding and not it.is_withdrawn)
 }
 
 fn Model.status(self, edge: Edge) -> Status {
@@ -57,9 +61,16 @@ fn Model.status(self, edge: Edge) -> Status {
 }
 
 fn Model.needs_the_lead(self, edge: Edge) -> Bool {
-  latest = @decisions.last_where(it => it.edge == edge) else return @status(edge) is :disputed
+  @status(edge) is :disputed or @objector(edge) is not none
+}
+
+// Who last contradicted the latest ruling, and hasn't withdrawn that.
+fn Model.objector(self, edge: Edge) -> Member? {
+  latest = try @decisions.last_where(it => it.edge == edge)
   contrary: Finding = if latest.verdict is :joins { :no_join } else { :joins }
-  @says(edge, contrary, since: latest.entries_before)
+  @entries[latest.entries_before..].last_where(
+    it => it.edge == edge and it.finding == contrary and not it.is_withdrawn
+  )?.by
 }
 
 fn Model.fits(self) -> List<Fit> {
@@ -127,8 +138,15 @@ fn Model.suggested(self) -> List<(Pair, Int, Int)> {
 
 fn compare(reader: TestClient, model: Model) {
   (fits, suggested) = (model.fits(), model.suggested())
-  expect reader.send(Server.trials.list()).map(it => Fit { pair: it.pair, status: it.status })
-    == fits
+  log = reader.send(Server.trials.list())
+  expect log.map(it => Fit { pair: it.pair, status: it.status }) == fits
+
+  failed = Edge.all.filter(edge => model.status(edge) is :failed or model.says(edge, :no_join))
+  expect log.filter(it => it.has_failed).map(it => it.pair) == failed.map(edge => edge.pair())
+  for edge in Edge.all {
+    expect log.first_where(it => it.pair == edge.pair())?.question?.who
+      == model.objector(edge)?.shown_name
+  }
 
   waiting = Edge.all.filter(edge => model.needs_the_lead(edge)).map(edge => edge.pair())
   expect reader.send(Server.pairs.disputes()).map(it => it.docket.pair) == waiting

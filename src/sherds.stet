@@ -42,6 +42,10 @@ pub data SherdRecord {
 }
 
 export query one(user: User, db: State, number: SherdNumber) -> SherdRecord {
+  claim if succeeds {
+    every it in result.trials { it.warns_truly(db) }
+  }
+
   viewer = state.viewer(user)
   sherd = db.sherd(viewer, number)
   SherdRecord {

@@ -29,7 +29,7 @@ test "the failed trials can be listed alone, and searched by either sherd" {
   play(() => {
     tab = busy_lab().sam.open_tab("/trials")
     tab.click("Only failed trials")
-    expect tab.texts(css("tbody .pair-link")).sorted() == ["1 + 29", "21 + 30", "6 + 12"]
+    expect tab.texts(css("tbody .pair-link")).sorted() == ["1 + 29", "21 + 30", "6 + 12", "7 + 28"]
     tab.type("Search", "30")
     wait(1s)
     expect tab.texts(css("tbody .pair-link")) == ["21 + 30"]
@@ -80,7 +80,11 @@ test "a failed trial after a ruling puts the join in question, and the ruling st
         == ["In question sam, student, has since reported “Doesn't join”: edge flaked"]
     }
 
+    expect tab.texts(css(".joins")) == ["1 + 2 In question"]
     expect only_failed(tab) == ["1 + 2 Joined"]
+    tab.type("Search", "sam flaked")
+    wait(1s)
+    expect tab.texts(css("tbody .pair-link")) == ["1 + 2"]
   })
 }
 
@@ -116,5 +120,7 @@ test "the failed trials are listed with their true statuses, and only one is in 
     expect tab.texts(css("tbody tr:has(.question) .pair-link")) == ["5 + 6"]
     expect tab.texts(css(".question")) == ["In question sam, student, has since reported “Joins”"]
     expect only_failed(tab) == ["1 + 2 Failed", "3 + 4 Disputed", "5 + 6 Failed"]
+    tab.click("Reset")
+    expect tab.count(css("tbody tr")) == 4
   })
 }

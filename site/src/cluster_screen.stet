@@ -5,13 +5,14 @@ import ../../src/clusters { Vessel }
 import ../../src/sherds { SherdRow }
 import ./cluster_drawing { ClusterDrawing }
 import ./layout { Shell }
-import ./parts { PairLink, SherdTag, TrialGroup }
+import ./parts { PairLink, QuestionBadge, SherdTag, TrialGroup }
 import ./rim_gauge { RimGauge }
 
 // The address can name any of the cluster's sherds, so a link outlasts joins and splits.
 view ClusterScreen(sherd: SherdNumber) at "/clusters/{sherd}" in Shell {
   live vessel = await Server.clusters.vessel(sherd)
   live sketch = @vessel.sketch
+  live questioned = @vessel.trials.filter(trial => trial.question is not none)
 
   <title>"Cluster {@sketch.number}"</title>
   <header>
@@ -27,6 +28,7 @@ view ClusterScreen(sherd: SherdNumber) at "/clusters/{sherd}" in Shell {
     <div class="wide"><ClusterDrawing vessel={@vessel}/></div>
     <div class="stack side">
       <RimTotal vessel={@vessel}/>
+      <TrialGroup status={:joined} trials={@questioned} title="Joined, but in question"/>
       if not @sketch.is_flagged { <Additions vessel={@vessel}/> }
       <TrialGroup status={:disputed} trials={@vessel.trials}/>
       <TrialGroup status={:failed} trials={@vessel.trials}/>
@@ -106,7 +108,12 @@ view Joins(vessel: Vessel) {
     <section>
       <h2>"Joins"</h2>
       <p class="row joins">
-        for pair in vessel.sketch.joins key pair { <PairLink pair={pair}/> }
+        for trial in vessel.trials if trial.status is :joined key trial.pair {
+          <span>
+            <PairLink pair={trial.pair}/>
+            if trial.question is not none { " " <QuestionBadge/> }
+          </span>
+        }
       </p>
     </section>
   }

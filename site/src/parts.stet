@@ -4,7 +4,7 @@ import widgets/relative_time { RelativeTime }
 import ../../share/fit { Pair, Status }
 import ../../share/sherd { SherdNumber, percent }
 import ../../src/sherds { SherdRow }
-import ../../src/trials { Trial }
+import ../../src/trials { Question, Trial }
 
 pub view SherdTag(number: SherdNumber) {
   <a class="sherd-tag" href="/sherds/{number}" aria-label="Sherd {number}">"{number}"</a>
@@ -26,6 +26,20 @@ pub view StatusBadge(status: Status) {
     }
     {status.label}
   </span>
+}
+
+pub view QuestionBadge() {
+  <span class="badge warning"><Icon name={icons.triangle_alert}/>"In question"</span>
+}
+
+pub view QuestionNote(question: Question) {
+  <div class="question">
+    <QuestionBadge/>
+    <p>
+      "{question.who}, {question.role.name}, has since reported “{question.finding.label}”"
+      if not question.note.is_blank() { ": {question.note}" }
+    </p>
+  </div>
 }
 
 // What someone needs to fetch a sherd, and to be sure that it's the right one.
@@ -55,10 +69,10 @@ table heading(status: Status) -> Str {
 }
 
 // The trials that have this status, if there are any.
-pub view TrialGroup(status: Status, trials: [Trial]) {
+pub view TrialGroup(status: Status, trials: [Trial], title: Str? = none) {
   if trials.any(trial => trial.status == status) {
     <div class="trials is-{status.name}">
-      <h2>{heading(status)}</h2>
+      <h2>{title else heading(status)}</h2>
       <ul class="list">
         for trial in trials if trial.status == status key trial.pair {
           <li>
@@ -68,6 +82,7 @@ pub view TrialGroup(status: Status, trials: [Trial]) {
               <small>
                 "{trial.who}, {trial.role.name} · " <RelativeTime at={trial.at} is_past={true}/>
               </small>
+              if trial.question is some(question) { <QuestionNote question={question}/> }
             </div>
           </li>
         }
