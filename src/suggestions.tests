@@ -1,7 +1,9 @@
 import test_tabs { BrowserTab, becomes_true, css }
 import server/scenarios
+import ../share/fit { Pair }
 import ./lab { Lab, busy_lab, lab_with, reports, rules }
 import ./main { play }
+import ./pairs
 
 with scenarios, test_tabs
 
@@ -52,5 +54,29 @@ test "a flagged cluster gets suggestions again once the lead has undone its wron
     expect best(tab).is_empty() and tab.has_text(css("main"), "There's nothing to suggest.")
     rules(lead, 1, 2, :no_join)
     expect becomes_true(15s, () => best(tab) == ["2 + 3 would unite 2 sherds"])
+  })
+}
+
+test "a pair keeps its place when its failed trial is withdrawn, and each suggestion says so" {
+  play(() => {
+    Lab { cora, sam, .. } = lab_with([10, 10, 10, 10])
+    reports(cora, :might_join, [(1, 2), (3, 4)])
+    reports(sam, :no_join, [(1, 2)])
+    reports(sam, :joins, [(3, 4)])
+    for low in [1, 3] {
+      sam.send(Server.pairs.withdraw(Pair { low, high: low + 1 }, 1))
+    }
+
+    warning = "sam's failed trial of 1 + 2 was withdrawn."
+    tab = cora.open_tab("/next")
+    expect tab.texts(css(".suggested tbody tr"))
+      == ["1 + 2 2 20% Try it and report {warning}", "3 + 4 2 20% Try it and report"]
+    for (address, place) in [("/next", ".best"), ("/", ".best"), ("/clusters/1", ".additions")] {
+      tab.visit(address)
+      expect tab.texts(css("{place} .withdrawn-failure")) == [warning]
+    }
+
+    tab.visit("/clusters/3")
+    expect tab.has_text(css(".additions"), "3 + 4") and not tab.has_text(css("main"), "withdrawn")
   })
 }
