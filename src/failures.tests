@@ -44,28 +44,33 @@ fn Record.add(edit self, lab: Lab, said: Said) {
 }
 
 // Generated lists are mostly too short to contradict a ruling, so the steps are drawn from a seed.
-fn drawn_record(lab: Lab, pair: Pair, edit rng: random.Rng) -> Record {
+// A record that `stays_doubtful` has a standing doubt, no ruling, and all else withdrawn.
+fn drawn_record(lab: Lab, pair: Pair, stays_doubtful: Bool, edit rng: random.Rng) -> Record {
   var record = Record { pair }
+  if stays_doubtful {
+    record.add(lab, Said { by: :cora, finding: :might_join, is_withdrawn: false })
+  }
+
   for _ in 0..2 + rng.below(7) {
-    if rng.below(5) == 0 and not record.all.is_empty() {
+    if rng.below(5) == 0 and not record.all.is_empty() and not stays_doubtful {
       verdict = Verdict.all[rng.below(2)]
       rules(lab.lead, pair.low, pair.high, verdict)
       (record.verdict, record.since_ruling) = (verdict, [])
     } else {
       (by, finding) = (Author.all[rng.below(2)], Finding.all[rng.below(3)])
-      record.add(lab, Said { by, finding, is_withdrawn: rng.below(3) == 0 })
+      record.add(lab, Said { by, finding, is_withdrawn: stays_doubtful or rng.below(3) == 0 })
     }
   }
 
   record
 }
 
-// Sherd 1 is tried with each of 24 others, which fit on one page of a table.
-fn drawn_lab(seed: u64) -> (Lab, List<Record>) {
-  lab = lab_with(List.filled(25, 0))
+// Sherd 1 is tried with each of the others. Up to 25 pairs fit on one page of a table.
+fn drawn_lab(seed: u64, sherd_count: Int, stays_doubtful: Bool = false) -> (Lab, List<Record>) {
+  lab = lab_with(List.filled(sherd_count, 0))
   var rng = random.new(seed), records = List<Record>()
-  for high in 2..=25 {
-    records.push(drawn_record(lab, Pair { low: 1, high }, edit rng))
+  for high in 2..=sherd_count {
+    records.push(drawn_record(lab, Pair { low: 1, high }, stays_doubtful, edit rng))
   }
 
   (lab, records)
@@ -81,6 +86,11 @@ fn Record.question(self) -> Text? {
   "In question {said.by.name}, {said.by.role}, has since reported “{contrary.label}”: {said.note()}"
 }
 
+fn Record.withdrawal(self) -> Text? {
+  said = try @all.last_where(it => it.finding is :no_join and it.is_withdrawn)
+  "{said.by.name}'s failed trial of {@pair.title()} was withdrawn."
+}
+
 // What the table rows and list items of this pair have that fits the selector.
 fn beside(tab: BrowserTab, pair: Pair, selector: Str) -> List<Text> {
   tab.texts(css(":is(tr, li):has(a[href='/pairs/{pair.low}/{pair.high}']) {selector}"))
@@ -89,7 +99,7 @@ fn beside(tab: BrowserTab, pair: Pair, selector: Str) -> List<Text> {
 test "whatever has been ruled, a failed trial is listed and a contradiction is marked" (seed: u64) {
   set_time_limit(5m)
   play(() => {
-    (lab, records) = drawn_lab(seed)
+    (lab, records) = drawn_lab(seed, 25)
     tab = lab.sam.open_tab("/")
     for address in ["/sherds/1", "/clusters/1", "/trials"] {
       tab.visit(address)
@@ -104,6 +114,27 @@ test "whatever has been ruled, a failed trial is listed and a contradiction is m
       status = status_of(lab.sam, it.pair.low, it.pair.high)
       expect beside(tab, it.pair, ".fit-status").join(", ")
         == if it.has_failed() { status.label } else { "" }
+    }
+  })
+}
+
+test "wherever a pair is suggested, the last failed trial to be reported and withdrawn is named" (
+  seed: u64,
+) {
+  set_time_limit(5m)
+  play(() => {
+    (lab, records) = drawn_lab(seed, 9, stays_doubtful: true)
+    tab = lab.sam.open_tab("/")
+    for address in ["/", "/next"] {
+      tab.visit(address)
+      expect tab.texts(css(".best .withdrawn-failure")).first() == records[0].withdrawal()
+    }
+
+    for address in ["/next", "/clusters/1"] {
+      tab.visit(address)
+      expect tab.texts(css("main :is(tr, li) .pair-link")) == records.map(it => it.pair.title())
+      expect tab.texts(css(":is(tr, li) .withdrawn-failure"))
+        == records.filter_map(it => it.withdrawal())
     }
   })
 }
