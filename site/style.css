@@ -49,6 +49,8 @@ fieldset[name=code] { display: contents }
 .fit-status, .dispute-count { background: color-mix(in srgb, var(--status-color) 14%, var(--card)); color: var(--status-color) }
 .trials h2 { color: var(--status-color) }
 .trials li p { margin: 0; overflow-wrap: anywhere }
+.withdrawn-failure { margin: 0; overflow-wrap: anywhere }
+.withdrawn-failure svg { display: inline; margin-inline-end: 0.3em; vertical-align: -0.15em }
 .question { margin-block: 0.3rem }
 .question p { margin: 0.15rem 0 0; overflow-wrap: anywhere }
 

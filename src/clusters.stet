@@ -2,10 +2,10 @@
 import server/backend { User }
 import ../share/fit { Fit, Pair }
 import ../share/sherd { Piece, SherdNumber }
-import ./advice { Prospect, Suspect }
+import ./advice { Suspect }
 import ./sherds { SherdRow }
 import ./state { State, Viewer }
-import ./suggestions { Best }
+import ./suggestions { Best, Doubt }
 import ./survey { Sketch, Survey }
 import ./trials { Trial }
 
@@ -29,6 +29,8 @@ pub data Bench {
 
 // Flagged clusters come first, and then the largest.
 export query bench(user: User, db: State, page: Int) -> Bench {
+  claim if succeeds and result.best is some(best) { best.prospect.warns_truly(db) }
+
   viewer = state.viewer(user)
   found = Survey(db, viewer)
   all = found.assembly.clusters.keys().map(number => found.sketch(number))
@@ -59,7 +61,7 @@ pub data Vessel {
   sherds: List<SherdRow>,
   trials: List<Trial>,
   outsiders: List<Piece>,
-  suggested: List<Prospect>,
+  suggested: List<Doubt>,
   suspects: List<Suspect>,
 }
 
@@ -71,7 +73,7 @@ export query vessel(user: User, db: State, sherd: SherdNumber) -> Vessel {
   // A flagged cluster is offered nothing, and no cluster is offered a failed or disputed pair.
   claim if succeeds and result.sketch.is_flagged { result.suggested.is_empty() }
   claim if succeeds {
-    every it in result.suggested { db.saved_status(it.pair) == :doubtful }
+    every it in result.suggested { db.saved_status(it.pair) == :doubtful and it.warns_truly(db) }
   }
 
   // Every trial of one of its sherds is shown with it, so a failed one can't be missed.
@@ -106,7 +108,7 @@ export query vessel(user: User, db: State, sherd: SherdNumber) -> Vessel {
     sherds: sketch.pieces.map(piece => SherdRow(piece.number, db.sherd(viewer, piece.number))),
     trials: trials_for(db, viewer, fits),
     outsiders: found.pieces.filter(it => involved.has(it.number) and not inside.has(it.number)),
-    suggested: found.additions_to(sherd),
+    suggested: found.additions_to(sherd).map(it => Doubt(db, viewer, it)),
     suspects: advice.suspects(found.assembly.cluster_of(sherd), fits),
   }
 }

@@ -107,6 +107,19 @@ pub fn Evidence.has_failed(self) -> Bool {
   @status() is :failed or @says(:no_join)
 }
 
+// Of the failed trials that have been withdrawn, the one that was reported last.
+pub fn Evidence.withdrawn_failure(self) -> Report? {
+  spec is_one = @reports.map(it => it.finding is :no_join and it.is_withdrawn)
+  claim (result is none) == not is_one.has(true)
+  claim if result is some(report) {
+    any i in 0..@reports.size {
+      @reports[i] == report and is_one[i] and not is_one[i + 1..].has(true)
+    }
+  }
+
+  @reports.last_where(report => report.finding is :no_join and report.is_withdrawn)
+}
+
 // This goes up with every report, withdrawal and ruling.
 pub fn Evidence.revision(self) -> Int {
   @reports.size + @reports.count(report => report.is_withdrawn) + @rulings.size

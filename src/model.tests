@@ -154,6 +154,11 @@ fn compare(reader: TestClient, model: Model) {
 
   advice = reader.send(Server.suggestions.next())
   expect advice.suggested.map(it => (it.pair, it.pieces, it.rim.units)) == suggested
+  for doubt in advice.suggested {
+    last = model.entries.last_where(it => it.edge.pair() == doubt.pair and it.finding is :no_join)
+    expect doubt.withdrawn_failure_by == last?.by.shown_name
+  }
+
   expect advice.held_back.size == fits.count(it => it.status is :doubtful) - suggested.size
 
   (bench, listed) = (reader.send(Server.clusters.bench(1)), reader.send(Server.sherds.list()))

@@ -1,23 +1,56 @@
 // Which doubtful join to try next.
+import fields
 import server/backend { User }
-import ../share/fit { Fit, Pair }
+import ../share/fit { Fit, Hold, Pair }
+import ../share/sherd { Percent }
+import ./account
 import ./advice { Prospect }
 import ./sherds { SherdRow }
 import ./state { State, Viewer }
 import ./survey { Sketch, Survey }
 
+// A doubtful pair's prospect as the page is sent it, with who withdrew a failed trial of it.
+pub data Doubt { pair: Pair, pieces: Int, rim: Percent, hold: Hold?, withdrawn_failure_by: Text? }
+
+pub Doubt is fields.Fields
+
+pub fn Doubt.new(db: State, viewer: Viewer, prospect: Prospect) -> Doubt {
+  Prospect { pair, pieces, rim, hold } = prospect
+  failure = db.evidence_on(viewer, pair).withdrawn_failure()
+  Doubt {
+    pair,
+    pieces,
+    rim,
+    hold,
+    withdrawn_failure_by: failure.map(it => account.name_of(db, it.author_id)),
+  }
+}
+
+pub spec fn Doubt.warns_truly(self, db: State) -> Bool {
+  if db.saved_evidence(@pair).withdrawn_failure() is some(report) {
+    @withdrawn_failure_by == account.name_of(db, report.author_id)
+  } else {
+    @withdrawn_failure_by is none
+  }
+}
+
 // One of the two sherds to fetch, and the cluster that it would bring along.
 pub data Side { sherd: SherdRow, cluster: Sketch }
 
-pub data Best { prospect: Prospect, low: Side, high: Side }
+pub data Best { prospect: Doubt, low: Side, high: Side }
 
 // Both lists have those that would unite the most pieces first.
-pub data Advice { best: Best?, suggested: List<Prospect>, held_back: List<Prospect> }
+pub data Advice { best: Best?, suggested: List<Doubt>, held_back: List<Doubt> }
 
 export query next(user: User, db: State) -> Advice {
   // Nobody is sent to try a pair that's saved as failed or disputed, or to overfill a rim.
   claim if succeeds {
     every it in result.suggested { db.saved_status(it.pair) == :doubtful and it.rim <= 100 }
+  }
+
+  // Edges that may have been tried aren't offered as fresh.
+  claim if succeeds {
+    every it in result.suggested { it.warns_truly(db) }
   }
 
   // No doubt is lost.
@@ -40,27 +73,36 @@ export query next(user: User, db: State) -> Advice {
 
   viewer = state.viewer(user)
   found = Survey(db, viewer)
-  suggested = advice.suggestions(found.assembly, found.fits)
-  held_back = advice.doubts(found.assembly, found.fits).filter(doubt => doubt.hold is not none)
+  prospects = advice.suggestions(found.assembly, found.fits)
+  held = advice.doubts(found.assembly, found.fits).filter(doubt => doubt.hold is not none)
+  suggested = prospects.map(it => Doubt(db, viewer, it))
+  held_back = held.map(it => Doubt(db, viewer, it))
   prove every fit in found.fits {
     if fit.status is :doubtful {
-      suggested.any(it => it.pair == fit.pair)
-        or held_back.has(advice.weigh(found.assembly, fit.pair))
+      prospects.any(it => it.pair == fit.pair) or held.has(advice.weigh(found.assembly, fit.pair))
     }
+  }
+
+  prove every it in prospects {
+    any doubt in suggested { doubt.pair == it.pair }
+  }
+
+  prove every it in held {
+    any doubt in held_back { doubt.pair == it.pair }
   }
 
   prove every pair: Pair {
     if db.saved_status(pair) == :doubtful { found.fits.has(Fit { pair, status: :doubtful }) }
   }
 
-  Advice { best: best_among(db, viewer, found, suggested), suggested, held_back }
+  Advice { best: best_among(db, viewer, found, prospects), suggested, held_back }
 }
 
 pub fn best_among(db: State, viewer: Viewer, found: Survey, suggested: [Prospect]) -> Best? {
   prospect = try suggested.first()
   (low, high) = (prospect.pair.low, prospect.pair.high)
   Best {
-    prospect,
+    prospect: Doubt(db, viewer, prospect),
     low: Side { sherd: SherdRow(low, db.sherd(viewer, low)), cluster: found.sketch(low) },
     high: Side { sherd: SherdRow(high, db.sherd(viewer, high)), cluster: found.sketch(high) },
   }

@@ -3,7 +3,7 @@ import ../../share/fit { Fit }
 import ../../share/sherd { percent }
 import ../../src/suggestions { Best, Side }
 import ./drawing { Drawing, Figure, figure_of }
-import ./parts { SherdCard }
+import ./parts { SherdCard, WithdrawnFailure }
 
 fn united(best: Best) -> Figure {
   (low, high) = (figure_of(best.low.cluster), figure_of(best.high.cluster, tone: :partner))
@@ -34,6 +34,7 @@ pub view BestJoin(best: Best) {
       <p class="summary">
         "It would bring together {origin(best.low)} and {origin(best.high)}, with {percent(best.prospect.rim)} of a rim."
       </p>
+      <WithdrawnFailure doubt={best.prospect}/>
       <SherdCard sherd={best.low.sherd}/>
       <SherdCard sherd={best.high.sherd}/>
       <div>

@@ -5,7 +5,7 @@ import ../../src/clusters { Vessel }
 import ../../src/sherds { SherdRow }
 import ./cluster_drawing { ClusterDrawing }
 import ./layout { Shell }
-import ./parts { PairLink, QuestionBadge, SherdTag, TrialGroup }
+import ./parts { PairLink, QuestionBadge, SherdTag, TrialGroup, WithdrawnFailure }
 import ./rim_gauge { RimGauge }
 
 // The address can name any of the cluster's sherds, so a link outlasts joins and splits.
@@ -93,6 +93,7 @@ view Additions(vessel: Vessel) {
           <div>
             <PairLink pair={it.pair}/>
             <small>"Makes {it.pieces} sherds, {percent(it.rim)} rim"</small>
+            <WithdrawnFailure doubt={it}/>
           </div>
           <a class="button small" href="/report?first={it.pair.low}&second={it.pair.high}">
             "Report"

@@ -3,11 +3,10 @@ import icons { Icon }
 import extra/data_table
 import ../../share/fit { Hold }
 import ../../share/sherd { percent }
-import ../../src/advice { Prospect }
-import ../../src/suggestions
+import ../../src/suggestions { Doubt }
 import ./best_join { BestJoin }
 import ./layout { Shell }
-import ./parts { PairLink }
+import ./parts { PairLink, WithdrawnFailure }
 
 view NextScreen() at "/next" in Shell {
   live next = await Server.suggestions.next()
@@ -52,7 +51,7 @@ const columns = [
 ]
 
 // The server's order is the ranking, so the columns can't be sorted.
-view Doubts(rows: List<Prospect>, label: Str) {
+view Doubts(rows: List<Doubt>, label: Str) {
   live table = data_table.table(rows, row => row.pair.title(), columns)
 
   <data_table.Table table={@table} label={label}>
@@ -68,10 +67,11 @@ view Doubts(rows: List<Prospect>, label: Str) {
   if @table.page_count > 1 { <data_table.Footer table={@table} label={label}/> }
 }
 
-view WhatToDo(row: Prospect) {
+view WhatToDo(row: Doubt) {
   if row.hold is some(hold) {
     "Leave it: {reason(hold)}"
   } else {
     <a href="/report?first={row.pair.low}&second={row.pair.high}">"Try it and report"</a>
+    <WithdrawnFailure doubt={row}/>
   }
 }

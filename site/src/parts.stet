@@ -4,6 +4,7 @@ import widgets/relative_time { RelativeTime }
 import ../../share/fit { Pair, Status }
 import ../../share/sherd { SherdNumber, percent }
 import ../../src/sherds { SherdRow }
+import ../../src/suggestions { Doubt }
 import ../../src/trials { Question, Trial }
 
 pub view SherdTag(number: SherdNumber) {
@@ -40,6 +41,16 @@ pub view QuestionNote(question: Question) {
       if not question.note.is_blank() { ": {question.note}" }
     </p>
   </div>
+}
+
+// This goes wherever a pair is suggested.
+pub view WithdrawnFailure(doubt: Doubt) {
+  if doubt.withdrawn_failure_by is some(who) {
+    <p class="withdrawn-failure warning">
+      <Icon name={icons.triangle_alert}/>
+      "{who}'s failed trial of {doubt.pair.title()} was withdrawn."
+    </p>
+  }
 }
 
 // What someone needs to fetch a sherd, and to be sure that it's the right one.
