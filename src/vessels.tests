@@ -71,11 +71,11 @@ test "the join that closes a ring is an arch between its own two sherds, and isn
     reports(sam, :joins, List.filled_by(20, i => (i + 1, (i + 1) % 20 + 1)))
     tab = sam.open_tab("/clusters/1")
     expect tab.count(css(".drawing .bridge.is-joined")) == 20
-    expect tab.attribute(css(".drawing .arch"), "aria-label") == "2 + 3: joined"
+    expect tab.attribute(css(".drawing .arch"), "aria-label") == "1 + 20: joined"
 
     sherds = List.filled_by(20, i => tab.bounding_box(css("a[aria-label='Sherd {i + 1}'] polygon")))
     ends = tab.bounding_boxes(css(".drawing .arch-end"))
-    expect ends.map(end => sherds.find_where(it => is_within(end, it))) == [some(1), some(2)]
+    expect ends.map(end => sherds.find_where(it => is_within(end, it))) == [some(0), some(19)]
     arch = tab.bounding_box(css(".drawing .arch"))
     expect ends.all(end => end.overlaps(arch))
     expect is_within(arch, tab.bounding_box(css(".drawing")))

@@ -36,7 +36,13 @@ fn cells_for(figure: Figure) -> Map<SherdNumber, Cell> {
     link.status is :joined or not (members.has(link.pair.low) and members.has(link.pair.high))
   })
 
-  mosaic.arrange(spots, pulling.map(link => link.pair))
+  joins = figure.links.filter(link => link.status is :joined).map(link => link.pair)
+  rims = [Tone.member, :partner].filter_map(tone => {
+    on_rim = figure.tiles.filter(tile => tile.tone == tone and tile.piece.rim > 0)
+    mosaic.rim_order(on_rim.map(tile => tile.piece.number), joins)
+  })
+
+  mosaic.arrange(spots, pulling.map(link => link.pair), rims)
 }
 
 fn shapes_for(figure: Figure, cells: Map<SherdNumber, Cell>) -> List<Shape> {

@@ -27,3 +27,14 @@ test "every sherd gets a cell of its own" (
   cells = arranged(rims, links.map(((a, b)) => (Int(a), Int(b))))
   expect cells.size == 12 and Set.of(cells.values()).size == 12
 }
+
+fn ordered(rim: [SherdNumber], joins: [(Int, Int)]) -> List<SherdNumber>? {
+  rim_order(rim, joins.filter_map(((a, b)) => Pair.between(a, b)))
+}
+
+test "a rim has an order if it's one chain or ring, and not if it forks or is in parts" {
+  expect ordered([1, 2, 3], [(1, 2), (1, 3), (1, 9)]) == some([2, 1, 3])
+  expect ordered([1, 2, 3, 4], [(1, 3), (1, 4), (2, 3), (2, 4)]) == some([1, 3, 2, 4])
+  expect ordered([1, 2, 3, 4], [(1, 2), (1, 3), (1, 4)]) is none
+  expect ordered([1, 2, 3], [(1, 2), (2, 9), (3, 9)]) is none
+}
