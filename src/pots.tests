@@ -2,6 +2,7 @@
 import test_tabs { BoundingBox, BrowserTab, css }
 import server/scenarios
 import ../share/sherd { Rim }
+import ../share/strokes { Dot, dots_along }
 import ./lab { Lab, lab_with, reports }
 import ./main { play }
 import ./sherds
@@ -61,5 +62,63 @@ test "a pot's rim is drawn in one row, in its order, with the body below" {
     }
 
     expect tab.texts(css(".gauge")) == [if pot is :bowl { "96%" } else { "100%" }]
+  })
+}
+
+fn center_of(box: BoundingBox) -> Dot {
+  Dot { x: box.x + box.width / 2.0, y: box.y + box.height / 2.0 }
+}
+
+// Where the drawing's own origin is on the screen, and how much it's enlarged by.
+data Placement { origin: Dot, scale: F64 }
+
+fn placement_of(tab: BrowserTab) -> Placement {
+  frame = (tab.attribute(css(".drawing"), "viewBox") else "").words()
+    .list()
+    .filter_map(it => it.to_float())
+  [left, top, width, height] = frame else panic("it has a frame")
+  numbers = numbers_in(tab)
+  ends = [numbers[0], numbers[numbers.size - 1]]
+  drawn = ends.map(
+    ((number, _)) => tab.attribute(css(".sherd-number", text: "{number}"), "x")?.to_float()
+      else panic("it has an x")
+  )
+  scale = (center_of(ends[1].1).x - center_of(ends[0].1).x) / (drawn[1] - drawn[0])
+  middle = center_of(tab.bounding_box(css(".drawing")))
+  Placement {
+    origin: Dot {
+      x: middle.x - (left + width / 2.0) * scale,
+      y: middle.y - (top + height / 2.0) * scale,
+    },
+    scale,
+  }
+}
+
+test "each of a pot's joins is drawn between its own sherds, and covers no number or share" {
+  pot = each(Pot.all)
+  set_time_limit(2m)
+  play(() => {
+    tab = lab_of(pot).sam.open_tab("/clusters/{pot.first}")
+    expect tab.count(css(".drawing .bridge")) == pot.join_count
+    (Placement { origin, scale }, numbers) = (placement_of(tab), numbers_in(tab))
+    labels = tab.bounding_boxes(css(".drawing text"))
+    expect labels.size == pot.size() + pot.around
+    for (low, high) in pot.joins() {
+      path = tab.attribute(css(".bridge[aria-label='{low} + {high}: joined']"), "d") else ""
+      dots =
+        dots_along(path).map(it => Dot { x: origin.x + it.x * scale, y: origin.y + it.y * scale })
+      covered = labels.count(box => {
+        (near, far) =
+          (Dot { x: box.x, y: box.y }, Dot { x: box.x + box.width, y: box.y + box.height })
+        dots.any(dot => dot.distance_to_box(near, far) < 3.5 * scale)
+      })
+
+      expect (low, high, covered) == (low, high, 0)
+      for (end, own) in [(dots[0], low), (dots[dots.size - 1], high)] {
+        expect numbers.min_by(
+          ((_, box)) => end.distance_to(center_of(box)).to_int_clamped(0, 99_999)
+        )?.0 == own
+      }
+    }
   })
 }
