@@ -1,6 +1,7 @@
 import random
 import ../../share/fit { Pair, Status }
 import ../../share/sherd { Rim }
+import ../../share/strokes { Dot, dots_along }
 
 type RingSize = Int where 3 <= it <= 30
 
@@ -24,37 +25,87 @@ fn ring_of(size: RingSize, has_rim: Bool, trials: [(RingSize, RingSize)]) -> Fig
   }
 }
 
-// Eleven points along a path such as "M0,26 Q80,46 160,26", worked out as a browser would.
-fn points_along(path: Str) -> List<Point> {
-  numbers = path.replace("M", "").replace("Q", "").replace(",", " ").words().list()
-  [x0, y0, x1, y1, x2, y2] = numbers.filter_map(it => it.to_int()) else panic("it isn't an arch")
-  List.filled_by(11, t => {
-    (a, b, c) = ((10 - t) * (10 - t), 2 * t * (10 - t), t * t)
-    Point { x: (a * x0 + b * x1 + c * x2) / 100, y: (a * y0 + b * y1 + c * y2) / 100 }
-  })
+fn dot_at(point: Point) -> Dot { Dot { x: F64(point.x), y: F64(point.y) } }
+
+// Half the width, the top and the bottom of what can be written on a sherd, in a font as wide as
+// DejaVu Sans: three large digits, six small ones, and a share such as 88.8%.
+const writing = [(21, -19, 12), (29, -13, 11), (23, 4, 19)]
+
+fn square_of(dot: Dot) -> (Int, Int) {
+  (
+    (dot.x / 100.0).floor().to_int_clamped(-999, 999),
+    (dot.y / 100.0).floor().to_int_clamped(-999, 999),
+  )
 }
 
-// Returns how many arches there are.
-fn check_arches(figure: Figure) -> Int {
+// The sherds' centers, filed under each square of a grid that their writing comes near.
+type Writing { centers: Map<(Int, Int), List<Point>> = Map() }
+
+fn Writing.new(shapes: [Shape]) -> Writing {
+  var found = Writing {}
+  for Shape { center, .. } in shapes {
+    for (dx, dy) in [(-45, -45), (-45, 45), (45, -45), (45, 45)] {
+      found.centers.get_or_insert(
+        square_of(dot_at(Point { x: center.x + dx, y: center.y + dy })),
+        [],
+      ).push(copy center)
+    }
+  }
+
+  found
+}
+
+fn Writing.is_clear_of(self, dots: [Dot], half_width: F64) -> Bool {
+  for dot in dots {
+    for Point { x, y } in @centers.get(square_of(dot)) else [] {
+      if (dot.x - F64(x)).abs() > 45.0 or (dot.y - F64(y)).abs() > 45.0 { continue }
+      for (side, top, bottom) in writing {
+        (low, high) = (Point { x: x - side, y: y + top }, Point { x: x + side, y: y + bottom })
+        if dot.distance_to_box(dot_at(low), dot_at(high)) < half_width { return false }
+      }
+    }
+  }
+
+  true
+}
+
+fn dots_through(points: [Point]) -> List<Dot> { dots_along("M{listed(points).replace(" ", " L")}") }
+
+// Returns how many arches there are. The half widths are those of the style sheets.
+fn check_lines(figure: Figure) -> Int {
   cells = cells_for(figure)
   (shapes, bridges) = (shapes_for(figure, cells), bridges_for(figure, cells))
   Frame { left, top, width, height } = frame_for(shapes, bridges)
-  arches = bridges.filter(bridge => not bridge.is_short)
-  for arch in arches {
-    points = points_along(arch.path())
-    for (end, number) in [(points[0], arch.fit.pair.low), (points[10], arch.fit.pair.high)] {
-      nearest = shapes.min_by(it => (it.center.x - end.x).pow(2) + (it.center.y - end.y).pow(2))
-      expect nearest?.number == number
+  (low, high) = (
+    dot_at(Point { x: left + 4, y: top + 4 }),
+    dot_at(Point { x: left + width - 4, y: top + height - 4 }),
+  )
+  written = Writing(shapes)
+  expect bridges.map(bridge => bridge.fit) == figure.links
+  for bridge in bridges {
+    dots = dots_along(bridge.path())
+    for (end, number) in [
+      (dots[0], bridge.fit.pair.low),
+      (dots[dots.size - 1], bridge.fit.pair.high),
+    ] {
+      expect shapes.filter(it => end.distance_to(dot_at(it.center)) < 40.0).map(it => it.number)
+        == [number]
     }
 
-    expect points.all(it => left < it.x < left + width and top < it.y < top + height)
+    expect written.is_clear_of(dots, 4.5)
+    expect dots.all(dot => dot.distance_to_box(low, high) == 0.0)
   }
 
-  arches.size
+  for Shape { outline, .. } in shapes {
+    expect written.is_clear_of(dots_through(outline + outline[..1]), 1.5)
+    expect written.is_clear_of(dots_through(top_edge(outline)), 3.0)
+  }
+
+  bridges.count(bridge => not bridge.is_short)
 }
 
 test "a long ring of rim sherds closes with one arch, which stays in the picture" {
-  expect check_arches(ring_of(each(6, 20, 30), true, [])) == 1
+  expect check_lines(ring_of(each(6, 20, 30), true, [])) == 1
 }
 
 test "an arch ends on its own two sherds, and stays in the picture" (
@@ -62,7 +113,7 @@ test "an arch ends on its own two sherds, and stays in the picture" (
   has_rim: Bool,
   trials: List<(RingSize, RingSize)>,
 ) {
-  _ = check_arches(ring_of(size, has_rim, trials))
+  _ = check_lines(ring_of(size, has_rim, trials))
 }
 
 // Up to twelve sherds of the rim in a chain or a ring, and a body that's joined to them anyhow.
@@ -141,4 +192,19 @@ test "a rim that's one chain or ring is one row, in order, above the rest of its
       expect cells[rim[places[i]]].distance_to(cells[rim[places[i - 1]]]) == 1
     }
   }
+}
+
+test "no line covers a number or a share, and each link is between its own sherds" (
+  seed: u64,
+  forks: [(RingSize, RingSize); 2],
+) {
+  var figure = drawn_figure(seed).0
+  _ = check_lines(figure)
+
+  // Wrong joins can leave a rim in no order.
+  for (a, b) in forks {
+    link(edit figure, a % figure.tiles.size + 1, b % figure.tiles.size + 1, :joined)
+  }
+
+  _ = check_lines(figure)
 }
