@@ -26,6 +26,7 @@ Clusters:
 - Two sherds are in the same cluster exactly when a chain of joins connects them. A disputed, doubtful or failed pair links nothing.
 - A cluster's rim is the sum of its sherds' rims. It's flagged if that's more than 100%, and exactly 100% is fine.
 - A flagged cluster gets no suggested additions, and no suggestion would make a flagged cluster.
+- Every sherd's number and rim share can be read in every drawing. No line covers one, and each join is drawn between its own two sherds.
 - Only doubtful pairs are suggested, so a failed trial never is. The first suggestion unites the most pieces.
 
 ## Other rules

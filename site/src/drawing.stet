@@ -2,8 +2,9 @@
 import ../../share/fit { Fit }
 import ../../share/sherd { Piece, SherdNumber, percent }
 import ../../src/survey { Sketch }
+import ./arches
 import ./mosaic { Cell, Spot }
-import ./outline { Point, center_of, listed, outline_of, top_edge }
+import ./outline { Point, center_of, listed, outline_of, sherd_reach, top_edge }
 
 // A `partner` is in a second cluster that would be added, and an `outlier` is only near this one.
 pub type Tone = member | partner | outlier
@@ -20,8 +21,8 @@ pub fn figure_of(sketch: Sketch, tone: Tone = :member) -> Figure {
 
 data Shape { key number: SherdNumber, tile: Tile, center: Point, outline: List<Point> }
 
-// `is_short` says that the two sherds touch. Otherwise the link has to arch over others.
-data Bridge { fit: Fit, from: Point, to: Point, is_short: Bool }
+// `is_short` says that the two sherds touch. Otherwise the link is an arch, which passes others.
+data Bridge { fit: Fit, corners: List<Point>, is_short: Bool }
 
 fn cells_for(figure: Figure) -> Map<SherdNumber, Cell> {
   spots = figure.tiles.map(tile => Spot {
@@ -55,47 +56,35 @@ fn shapes_for(figure: Figure, cells: Map<SherdNumber, Cell>) -> List<Shape> {
 }
 
 fn bridges_for(figure: Figure, cells: Map<SherdNumber, Cell>) -> List<Bridge> {
-  figure.links.map(fit => {
-    (from, to) = (cells[fit.pair.low], cells[fit.pair.high])
-    Bridge { fit, from: center_of(from), to: center_of(to), is_short: from.distance_to(to) == 1 }
+  far = figure.links
+    .map(fit => fit.pair)
+    .filter(it => cells[it.low].distance_to(cells[it.high]) > 1)
+  routes = arches.route(far.map(it => (cells[it.low], cells[it.high])), cells.values())
+  positions = Map.of(List.filled_by(far.size, i => i), i => (far[i], i))
+  figure.links.map(fit => if positions.get(fit.pair) is some(i) {
+    Bridge { fit, corners: routes[i], is_short: false }
+  } else {
+    // A short bridge covers the middle of the way between two centers.
+    (from, to) = (center_of(cells[fit.pair.low]), center_of(cells[fit.pair.high]))
+    Bridge { fit, corners: [part_way(from, to, 37), part_way(to, from, 37)], is_short: true }
   })
 }
 
-// An arch ends this far below a sherd's center, clear of its number.
-const arch_foot = 26
-
-// A short bridge covers the middle of the way between two centers, and a long one is an arch.
-fn Bridge.path(self) -> Text {
-  (dx, dy) = (@to.x - @from.x, @to.y - @from.y)
-  if @is_short {
-    return "M{@from.x + dx * 37 / 100},{@from.y + dy * 37 / 100} l{dx * 26 / 100},{dy * 26 / 100}"
+fn part_way(from: Point, to: Point, hundredths: Int) -> Point {
+  Point {
+    x: from.x + (to.x - from.x) * hundredths / 100,
+    y: from.y + (to.y - from.y) * hundredths / 100,
   }
-
-  bend = @bend()
-  "M{@from.x},{@from.y + arch_foot} Q{bend.x},{bend.y} {@to.x},{@to.y + arch_foot}"
 }
 
-// The point that an arch curves toward.
-fn Bridge.bend(self) -> Point {
-  (dx, dy) = (@to.x - @from.x, @to.y - @from.y)
-  Point { x: @from.x + dx / 2 - dy / 5, y: @from.y + arch_foot + dy / 2 + dx.abs() / 8 }
-}
+fn Bridge.path(self) -> Text { arches.path_through(@corners) }
 
 data Frame { left: Int, top: Int, width: Int, height: Int }
 
-// This has room for every shape and every arch. An arch gets at most halfway from its feet to its
-// bend.
+// This has room for every shape and every arch.
 fn frame_for(shapes: [Shape], bridges: [Bridge]) -> Frame {
-  var corners = shapes.flat_map(shape => corners_around(shape.center, 54))
-  for bridge in bridges {
-    if bridge.is_short { continue }
-    bend = bridge.bend()
-    for end in [bridge.from, bridge.to] {
-      halfway = Point { x: (end.x + bend.x) / 2, y: (end.y + arch_foot + bend.y) / 2 }
-      corners.extend(corners_around(halfway, 6))
-    }
-  }
-
+  corners = shapes.flat_map(shape => corners_around(shape.center, sherd_reach))
+    + bridges.flat_map(bridge => bridge.corners.flat_map(it => corners_around(it, 12)))
   (xs, ys) = (corners.map(it => it.x), corners.map(it => it.y))
   (left, top) = (xs.min() else 0, ys.min() else 0)
   Frame { left, top, width: (xs.max() else 0) - left, height: (ys.max() else 0) - top }
@@ -130,7 +119,8 @@ pub view Drawing(figure: Figure, label: Str, has_links: Bool = false, scale: F64
         <SherdShape shape={shape}/>
       }
     }
-    for bridge in @bridges key bridge.fit.pair {
+    // Arches pass under the short bridges.
+    for bridge in @bridges.sorted_by(it => it.is_short) key bridge.fit.pair {
       <path
         class="bridge is-{bridge.fit.status.name}"
         class.arch={not bridge.is_short}
@@ -139,13 +129,8 @@ pub view Drawing(figure: Figure, label: Str, has_links: Bool = false, scale: F64
         aria-label="{bridge.fit.pair.title()}: {bridge.fit.status.name}"
       />
       if not bridge.is_short {
-        for end in [bridge.from, bridge.to] key end {
-          <circle
-            class="arch-end is-{bridge.fit.status.name}"
-            cx={end.x}
-            cy={end.y + arch_foot}
-            r="5"
-          />
+        for end in [bridge.corners[0], bridge.corners[bridge.corners.size - 1]] key end {
+          <circle class="arch-end is-{bridge.fit.status.name}" cx={end.x} cy={end.y} r="4"/>
         }
       }
     }

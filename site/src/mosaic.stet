@@ -81,8 +81,8 @@ pub fn arrange(
       none
     }
 
-    is_below_rim = depth is not none and not spot.has_rim
-    cell = free_cells_near(anchors, taken, is_below_rim).min_by(it => cost(it, row, anchors, taken))
+    highest: Int? = if top_row.is_empty() { none } else if spot.has_rim { 0 } else { 1 }
+    cell = free_cells_near(anchors, taken, highest).min_by(it => cost(it, row, anchors, taken))
       else panic("there's always a free cell")
     cells[spot.number] = cell
     taken.add(cell)
@@ -147,7 +147,8 @@ fn placing_order(spots: [Spot], linked: Linked) -> List<Spot> {
 }
 
 // The nearest ring of free cells around the anchors, or around the first cell if there are none.
-fn free_cells_near(anchors: [Cell], taken: Set<Cell>, is_below_rim: Bool) -> List<Cell> {
+// None is above the `highest` row.
+fn free_cells_near(anchors: [Cell], taken: Set<Cell>, highest: Int?) -> List<Cell> {
   var ring: List<Cell> = if anchors.is_empty() {
     [Cell { column: 0, row: 0 }]
   } else {
@@ -155,16 +156,20 @@ fn free_cells_near(anchors: [Cell], taken: Set<Cell>, is_below_rim: Bool) -> Lis
   }
 
   var seen = Set.of(ring)
-  while ring.all(cell => taken.has(cell)) {
+  while not ring.any(cell => is_free(cell, taken, highest)) {
     var wider = List<Cell>()
     for cell in ring.flat_map(it => it.neighbors()) {
-      if (cell.row > 0 or not is_below_rim) and seen.add(cell) { wider.push(cell) }
+      if seen.add(cell) { wider.push(cell) }
     }
 
     ring = wider
   }
 
-  ring.filter(cell => not taken.has(cell))
+  ring.filter(cell => is_free(cell, taken, highest))
+}
+
+fn is_free(cell: Cell, taken: Set<Cell>, highest: Int?) -> Bool {
+  not taken.has(cell) and not (highest is some(row) and cell.row < row)
 }
 
 // Touching every linked sherd matters most, then keeping to its row or else below the rim, and then

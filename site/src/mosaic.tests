@@ -38,3 +38,12 @@ test "a rim has an order if it's one chain or ring, and not if it forks or is in
   expect ordered([1, 2, 3, 4], [(1, 2), (1, 3), (1, 4)]) is none
   expect ordered([1, 2, 3], [(1, 2), (2, 9), (3, 9)]) is none
 }
+
+test "nothing is put above a rim, even to touch it" {
+  spots =
+    List.filled_by(7, i => Spot { number: i + 1, has_rim: i < 3 or i == 5, is_outlier: i > 4 })
+  links =
+    [(1, 2), (2, 3), (2, 4), (2, 5), (2, 6), (2, 7)].filter_map(((a, b)) => Pair.between(a, b))
+  cells = arrange(spots, links, [[1, 2, 3]])
+  expect cells[6].row == 0 and [4, 5, 7].all(number => cells[number].row > 0)
+}

@@ -7,14 +7,23 @@ pub data Point { x: Int, y: Int }
 
 // Clockwise from the upper left. The first five are the top edge, if the cell has a rim.
 const corners = [
-  (-40, -23), (-20, -34), (0, -46), (20, -34), (40, -23), (40, 0),
-  (40, 23), (20, 35), (0, 46), (-20, 35), (-40, 23), (-40, 0),
+  (-46, -27), (-23, -40), (0, -53), (23, -40), (46, -27), (46, 0),
+  (46, 27), (23, 40), (0, 53), (-23, 40), (-46, 27), (-46, 0),
 ]
 
 const top_corners = 5
-const rim_height = -36
+const rim_height = -40
 
-pub fn center_of(cell: Cell) -> Point { Point { x: cell.column * 40, y: cell.row * 69 } }
+// These leave room for an arch between the widest numbers, and between a share and the row below.
+pub const column_width = 46
+pub const row_height = 80
+
+// No part of a sherd is this far to one side of its center, or this far above or below.
+pub const sherd_reach = 60
+
+pub fn center_of(cell: Cell) -> Point {
+  Point { x: cell.column * column_width, y: cell.row * row_height }
+}
 
 // `seed` makes one cluster's breaks differ from another's. With `is_flat`, the top is a level rim.
 pub fn outline_of(cell: Cell, seed: Int, is_flat: Bool) -> List<Point> {
@@ -27,7 +36,7 @@ pub fn outline_of(cell: Cell, seed: Int, is_flat: Bool) -> List<Point> {
     dy = if is_flat and i < top_corners { rim_height } else { down + wobble(y, x, seed, reach) }
 
     // Each piece shrinks a little, which opens the cracks that the joins are drawn across.
-    Point { x: center.x + dx * 88 / 100, y: center.y + dy * 88 / 100 }
+    Point { x: center.x + dx * 90 / 100, y: center.y + dy * 90 / 100 }
   })
 }
 
