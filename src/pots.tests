@@ -122,3 +122,23 @@ test "each of a pot's joins is drawn between its own sherds, and covers no numbe
     }
   })
 }
+
+// The height of the smallest number or share in this part of the screen, in pixels.
+fn smallest_writing(tab: BrowserTab, part: Str) -> Int {
+  tab.bounding_boxes(css("{part} .drawing text"))
+      .map(it => it.height.round().to_int_clamped(0, 999))
+      .min()
+    else 0
+}
+
+test "a whole pot's card is large enough to read, and shows all of it" {
+  pot = each(Pot.all)
+  play(() => {
+    tab = lab_of(pot).sam.open_tab("/")
+    for address in ["/", "/sherds/{pot.first}"] {
+      tab.visit(address)
+      expect smallest_writing(tab, ".cluster-card") >= 8
+      expect not tab.overflows_horizontally(css(".cluster-card .tray"))
+    }
+  })
+}
