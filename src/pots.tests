@@ -1,6 +1,6 @@
 // Whole pots, whose joins close into rings, as a browser draws them.
 import test_tabs { BoundingBox, BrowserTab, css }
-import server/scenarios
+import server/scenarios { wait }
 import ../share/sherd { Rim }
 import ../share/strokes { Dot, dots_along }
 import ./lab { Lab, lab_with, reports }
@@ -140,5 +140,40 @@ test "a whole pot's card is large enough to read, and shows all of it" {
       expect smallest_writing(tab, ".cluster-card") >= 8
       expect not tab.overflows_horizontally(css(".cluster-card .tray"))
     }
+  })
+}
+
+test "however wide or tall a cluster is, and on any screen, each of its drawings can be read" {
+  (rim, width) = (each(0.5, 0), each(1280, 390))
+  set_time_limit(2m)
+  play(() => {
+    // A chain of 90 sherds, with one more that might join it.
+    lab = lab_with([])
+    _ = lab.lead.send(
+      Server.sherds.register_list(
+        List.filled_by(91, i => "{i + 1}, {if i == 0 { 0.5 } else { rim }}").join("\n")
+      )
+    )
+    reports(lab.cora, :joins, List.filled_by(89, i => (i + 1, i + 2)))
+    reports(lab.cora, :might_join, [(90, 91)])
+    tab = lab.sam.open_tab("/")
+    tab.resize(width, 800)
+    for (address, part) in [("/", ".best"), ("/", ".gallery"), ("/sherds/1", "main")] {
+      tab.visit(address)
+      expect smallest_writing(tab, part) >= 8 and not tab.overflows_horizontally(css("html"))
+
+      // What doesn't fit is to the right or below, where it can be scrolled to.
+      (tray, drawing) =
+        (tab.bounding_box(css("{part} .tray")), tab.bounding_box(css("{part} .drawing")))
+      expect drawing.x >= tray.x and drawing.y >= tray.y
+    }
+
+    tab.visit("/clusters/1")
+    for _ in 0..6 {
+      if tab.is_enabled("Zoom in") { tab.click("Zoom in") }
+      wait(1s)
+    }
+
+    expect smallest_writing(tab, "figure") >= 8
   })
 }
