@@ -36,6 +36,7 @@ Clusters:
 - A number can be typed or searched for as 1234, 001234 or 1,234. The Trials log finds a pair as `12 + 47`, `47+12` or `12 47`, along with any whose numbers contain those digits.
 - A cluster is named after its lowest sherd number, so its name can change when it grows or splits.
 - When a cluster's rim sherds join one another in a single chain or ring, its drawing has them in one row, in that order, with its other sherds below.
+- A drawing doesn't shrink until it can't be read. A broad one gets a wider card, and one that still doesn't fit scrolls. On a cluster's own screen it's shown whole, and can be zoomed.
 - A sherd can be removed only if it has never been in a report, even a withdrawn one.
 - A student's report counts as much as a conservator's, so one "joins" from either links two sherds.
 - Only "joins" against "doesn't join" is a dispute. A "might join" gives way to either.

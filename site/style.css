@@ -25,7 +25,8 @@
 .bridge.is-disputed.arch { stroke-width: 6 }
 
 /* The sand tray that a drawing lies in. */
-.tray { display: flex; padding: 0.75rem; border-radius: var(--radius); background: light-dark(#f4ece0, #2a231d) }
+.tray { display: flex; overflow: auto; padding: 0.75rem; border-radius: var(--radius); background: light-dark(#f4ece0, #2a231d) }
+.columns > div:has(> .cluster-card .broad) { flex-basis: 100% }
 
 .sherd-tag { min-width: 2.4rem; padding: 0.2rem 0.55rem; border-radius: 0.6rem 0.25rem 0.7rem 0.3rem; background: #e9bd9b; color: #35180a; font-weight: 650; text-align: center; text-decoration: none }
 a.sherd-tag:hover { background: #dc9a6c }

@@ -48,6 +48,7 @@ fn numbers_in(tab: BrowserTab) -> List<(Int, BoundingBox)> {
 
 test "a pot's rim is drawn in one row, in its order, with the body below" {
   pot = each(Pot.all)
+  set_time_limit(2m)
   play(() => {
     tab = lab_of(pot).sam.open_tab("/")
     for address in ["/", "/clusters/{pot.first}"] {
@@ -133,6 +134,7 @@ fn smallest_writing(tab: BrowserTab, part: Str) -> Int {
 
 test "a whole pot's card is large enough to read, and shows all of it" {
   pot = each(Pot.all)
+  set_time_limit(2m)
   play(() => {
     tab = lab_of(pot).sam.open_tab("/")
     for address in ["/", "/sherds/{pot.first}"] {

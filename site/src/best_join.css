@@ -2,5 +2,6 @@
 .stack { --gap: 0.8rem; justify-content: center; padding: 1.5rem }
 .eyebrow { color: var(--primary-text); font-size: 0.8rem; font-weight: 650; letter-spacing: 0.06em; text-transform: uppercase }
 h2 { font-family: var(--font-heading); font-size: 1.7rem }
-.tray { border-radius: 0 }
+.best:has(:global(.very-broad)) { grid-template-columns: minmax(0, 1fr) }
+.tray { max-height: 32rem; border-radius: 0 }
 .tray :global(.drawing) { max-height: 19rem }

@@ -32,10 +32,19 @@ pub view ClusterDrawing(vessel: Vessel) {
   var shows_failed = false
   live figure = with_surroundings(vessel, @shows_failed)
 
+  // This is enough to read them on a phone, even if they're all in one row.
+  live most_zoom = F64(max(8, @figure.tiles.size / 4))
+
   <figure>
     <div class="tray">
-      <Zoomable label="Cluster {vessel.sketch.number}" fills={true}>
-        <Drawing figure={@figure} label="The sherds and their joins" has_links={true} scale={1.6}/>
+      <Zoomable label="Cluster {vessel.sketch.number}" fills={true} most={@most_zoom}>
+        <Drawing
+          figure={@figure}
+          label="The sherds and their joins"
+          has_links={true}
+          scale={1.6}
+          is_zoomable={true}
+        />
       </Zoomable>
     </div>
     <figcaption class="row">

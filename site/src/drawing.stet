@@ -94,16 +94,31 @@ fn corners_around(point: Point, room: Int) -> List<Point> {
   [Point { x: point.x - room, y: point.y - room }, Point { x: point.x + room, y: point.y + room }]
 }
 
+// Any smaller, and a share couldn't be read.
+const readable_scale = 0.6
+
 // With `has_links`, each sherd leads to its own screen. `scale` is the most that the drawing is
-// enlarged by, and it shrinks to fit.
-pub view Drawing(figure: Figure, label: Str, has_links: Bool = false, scale: F64 = 1.0) {
+// enlarged by. It shrinks to fit, but unless it `is_zoomable`, only so far, and its tray scrolls.
+// One that's `broad` or `very-broad` is given more room by the style sheets.
+pub view Drawing(
+  figure: Figure,
+  label: Str,
+  has_links: Bool = false,
+  scale: F64 = 1.0,
+  is_zoomable: Bool = false,
+) {
   live cells = cells_for(figure)
   live shapes = shapes_for(figure, @cells)
   live bridges = bridges_for(figure, @cells)
   live frame = frame_for(@shapes, @bridges)
+  live least_scale = if is_zoomable { 0.0 } else { readable_scale }
 
   <svg
     class="drawing"
+    class.broad={@frame.width > 380}
+    class.very-broad={@frame.width > 820}
+    style.min-width="{F64(@frame.width) * @least_scale}px"
+    style.min-height="{F64(@frame.height) * @least_scale}px"
     viewBox="{@frame.left} {@frame.top} {@frame.width} {@frame.height}"
     width={F64(@frame.width) * scale}
     height={F64(@frame.height) * scale}
