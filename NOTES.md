@@ -53,6 +53,7 @@ Clusters:
 - The pieces that a join would unite are the sherds in the cluster that it would make, so 6 + 1 comes before 3 + 3.
 - Among suggestions that unite as many pieces, more rim comes first, and then lower numbers.
 - A doubtful pair within one cluster is held back, since it would unite nothing. So is one that would make more than a whole rim. Each is listed with its reason.
+- On a flagged cluster's screen, the drawing marks each suspect join with an exclamation mark, which its key explains.
 - Suspect joins aren't looked for in a flagged cluster of more than 500 joins.
 - A pasted list is registered whole or not at all. A blank rim in it means 0%, and a first row whose first two cells are words with no digits is taken for a heading.
 - A pasted list is refused if a quotation mark or ditto mark would run cells together, or if a typed row has a comma inside its number or rim, as in `101, 12,5`. A row with no spaces after its commas is read as CSV, so `101,12,5` is 12%, found in 5.

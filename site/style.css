@@ -20,6 +20,7 @@
 .bridge.is-doubtful { stroke-width: 8; stroke-dasharray: 0 9.6 }
 .bridge.is-disputed { stroke-linecap: butt; stroke-width: 13; stroke-dasharray: 3.5 2.4 }
 .bridge.is-failed { stroke-width: 2.5; stroke-linecap: butt; stroke-dasharray: 7 7 }
+.bridge.suspect { --status-color: var(--alarm) }
 .bridge.is-joined.arch { stroke-width: 3 }
 .bridge.is-doubtful.arch { stroke-width: 5.5; stroke-dasharray: 0 8 }
 .bridge.is-disputed.arch { stroke-width: 6 }

@@ -99,6 +99,34 @@ test "a flagged cluster names its suspect join, and neither side of a doubt is o
   })
 }
 
+test "the drawing marks just the suspect join, and explains the mark, until the rim is put right" {
+  play(() => {
+    tab = busy_lab().lead.open_tab("/clusters/14")
+    expect tab.count(css(".drawing .suspect-mark")) == 1
+    expect tab.attribute(css(".drawing .suspect"), "aria-label") == "16 + 18: joined"
+    mark = tab.bounding_box(css("[aria-label='16 + 18: suspect']"))
+    line = tab.bounding_box(css(".drawing .suspect"))
+    expect is_within(
+      BoundingBox {
+        x: line.x + line.width / 2.0,
+        y: line.y + line.height / 2.0,
+        width: 0.0,
+        height: 0.0,
+      },
+      mark,
+    )
+    expect tab.texts(css(".key:has(.suspect-mark)"))
+      == ["Suspect: undoing this join would clear the flag"]
+
+    tab.visit("/sherds/17")
+    tab.click("Correct")
+    tab.type("Rim (%)", "30")
+    tab.click("Save")
+    tab.visit("/clusters/14")
+    expect tab.count(css(".suspect, .suspect-mark")) == 0 and tab.texts(css(".key")).has("Joined")
+  })
+}
+
 test "exactly a whole rim is complete, and a sherd that isn't registered has no cluster" {
   play(() => {
     sam = lab_with([33.3, 66.7]).sam

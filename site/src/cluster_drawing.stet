@@ -2,7 +2,8 @@
 import extra/zoomable { Zoomable }
 import ../../share/fit { Fit, Status }
 import ../../src/clusters { Vessel }
-import ./drawing { Drawing, Figure, Tile, figure_of }
+import ./drawing { Drawing, Figure, SuspectMark, Tile, figure_of }
+import ./outline { Point }
 
 // A doubtful pair that's held back isn't drawn, since it would look like a suggestion.
 fn surroundings(vessel: Vessel, shows_failed: Bool) -> List<Fit> {
@@ -23,6 +24,7 @@ fn with_surroundings(vessel: Vessel, shows_failed: Bool) -> Figure {
   }
 
   figure.links.extend(links)
+  figure.suspects = vessel.suspects.map(suspect => suspect.pair)
   figure
 }
 
@@ -54,6 +56,15 @@ pub view ClusterDrawing(vessel: Vessel) {
             <path class="bridge is-{status.name}" d="M0,0 h21"/>
           </svg>
           {status.label}
+        </span>
+      }
+      if not @figure.suspects.is_empty() {
+        <span class="key">
+          <svg viewBox="-4 -10 30 20" aria-hidden="true">
+            <path class="bridge suspect" d="M0,0 h22"/>
+            <SuspectMark at={Point { x: 11, y: 0 }}/>
+          </svg>
+          "Suspect: undoing this join would clear the flag"
         </span>
       }
       <label class="end">

@@ -18,3 +18,5 @@ text { fill: var(--ink); text-anchor: middle; font-variant-numeric: tabular-nums
 .sherd-rim { font-size: 12.5px }
 
 .arch-end { fill: var(--status-color); stroke: var(--background); pointer-events: none }
+.suspect-mark { stroke: #b91c2c; stroke-width: 2; fill: white; pointer-events: none }
+.suspect-mark path { stroke-width: 2.4; stroke-linecap: round }

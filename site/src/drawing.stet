@@ -1,5 +1,5 @@
 // Draws sherds as a mosaic, with a bridge across the crack for each join.
-import ../../share/fit { Fit }
+import ../../share/fit { Fit, Pair }
 import ../../share/sherd { Piece, SherdNumber, percent }
 import ../../src/survey { Sketch }
 import ./arches
@@ -10,7 +10,7 @@ import ./outline { Point, center_of, listed, outline_of, sherd_reach, top_edge }
 pub type Tone = member | partner | outlier
 
 pub data Tile { piece: Piece, tone: Tone }
-pub data Figure { tiles: List<Tile> = [], links: List<Fit> = [] }
+pub data Figure { tiles: List<Tile> = [], links: List<Fit> = [], suspects: List<Pair> = [] }
 
 pub fn figure_of(sketch: Sketch, tone: Tone = :member) -> Figure {
   Figure {
@@ -77,6 +77,11 @@ fn part_way(from: Point, to: Point, hundredths: Int) -> Point {
   }
 }
 
+// Where a suspect join's mark goes. An arch's corners are clear of the short bridges.
+fn Bridge.middle(self) -> Point {
+  if @is_short { part_way(@corners[0], @corners[1], 50) } else { @corners[@corners.size / 2] }
+}
+
 fn Bridge.path(self) -> Text { arches.path_through(@corners) }
 
 data Frame { left: Int, top: Int, width: Int, height: Int }
@@ -139,6 +144,7 @@ pub view Drawing(
       <path
         class="bridge is-{bridge.fit.status.name}"
         class.arch={not bridge.is_short}
+        class.suspect={figure.suspects.has(bridge.fit.pair)}
         d={bridge.path()}
         role="img"
         aria-label="{bridge.fit.pair.title()}: {bridge.fit.status.name}"
@@ -149,7 +155,20 @@ pub view Drawing(
         }
       }
     }
+    for bridge in @bridges if figure.suspects.has(bridge.fit.pair) key bridge.fit.pair {
+      <g role="img" aria-label="{bridge.fit.pair.title()}: suspect">
+        <SuspectMark at={bridge.middle()}/>
+      </g>
+    }
   </svg>
+}
+
+// An exclamation mark in a ring, for those who can't tell the colors apart.
+pub view SuspectMark(at: Point) {
+  <g class="suspect-mark" transform="translate({at.x} {at.y})">
+    <circle r="8"/>
+    <path d="M0,-4.3 V0.6 M0,4.2 V4.3"/>
+  </g>
 }
 
 view SherdShape(shape: Shape) {

@@ -93,6 +93,7 @@ fn check_lines(figure: Figure) -> Int {
     }
 
     expect written.is_clear_of(dots, 4.5)
+    expect written.is_clear_of([dot_at(bridge.middle())], 9.0)  // if it were marked as suspect
     expect dots.all(dot => dot.distance_to_box(low, high) == 0.0)
   }
 
