@@ -53,6 +53,7 @@ Clusters:
 - The pieces that a join would unite are the sherds in the cluster that it would make, so 6 + 1 comes before 3 + 3.
 - Among suggestions that unite as many pieces, more rim comes first, and then lower numbers.
 - A doubtful pair within one cluster is held back, since it would unite nothing. So is one that would make more than a whole rim. Each is listed with its reason.
+- A cluster's screen says which sherd gives each share of its rim.
 - On a flagged cluster's screen, the drawing marks each suspect join with an exclamation mark, which its key explains.
 - Suspect joins aren't looked for in a flagged cluster of more than 500 joins.
 - A pasted list is registered whole or not at all. A blank rim in it means 0%, and a first row whose first two cells are words with no digits is taken for a heading.

@@ -14,7 +14,8 @@ test "a cluster shows its sherds, its rim, and what to try and leave alone" {
   play(() => {
     tab = busy_lab().sam.open_tab("/clusters/6")
     expect tab.texts(css("main > header")) == ["Cluster 1 9 sherds, 12 joins"]
-    expect tab.texts(css(".rim-total")) == ["62.5% 37.5% of the rim is missing 20% + 17.5% + 25%"]
+    expect tab.texts(css(".rim-total"))
+      == ["62.5% 37.5% of the rim is missing 20% from 1, 17.5% from 2, 25% from 3"]
     expect tab.texts(css("tbody tr")) == ["1 20%", "2 17.5%", "3 25%", "4", "5", "6", "7", "8", "9"]
     expect tab.texts(css(".additions li > div"))
       == ["3 + 10 Makes 13 sherds, 87.5% rim", "8 + 26 Makes 10 sherds, 62.5% rim"]
@@ -93,6 +94,7 @@ test "a flagged cluster names its suspect join, and neither side of a doubt is o
     expect tab.has_text(css(".flag"), "Its rim adds up to 115%")
     expect tab.texts(css(".flag li")) == ["16 + 18, which would leave 70% and 45%"]
     expect tab.texts(css(".rim-total h2")) == ["15% too much rim"]
+    expect tab.texts(css(".rim-total p")) == ["40% from 14, 30% from 15, 45% from 17"]
     expect tab.count(css(".additions")) == 0 and tab.count(css(".tone-outlier")) == 0
     tab.visit("/clusters/25")
     expect tab.is_visible("No doubtful join could add to this cluster.")

@@ -7,4 +7,5 @@
 .flag :is(h2, p, ul) { margin: 0 }
 
 .rim-total { --gauge-size: 6.5rem; display: flex; align-items: center; gap: 1rem }
+.share { white-space: nowrap }
 .joins { max-width: none; --gap: 0.4rem 1.1rem }

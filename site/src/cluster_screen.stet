@@ -76,7 +76,12 @@ view RimTotal(vessel: Vessel) {
           "{percent(whole_rim - @rim)} of the rim is missing"
         }
       </h2>
-      <p class="muted">{@shares.map(piece => percent(piece.rim)).join(" + ")}</p>
+      <p class="muted">
+        for i, piece in @shares key piece.number {
+          if i > 0 { ", " }
+          <span class="share">"{percent(piece.rim)} from {piece.number}"</span>
+        }
+      </p>
     </div>
   </div>
 }
