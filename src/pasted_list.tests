@@ -15,6 +15,24 @@ test "typed rows have commas, and quotes around a cell that has one" {
   expect summary("1, 100\n\n2,0,,,\"Gray, sandy\"") == ["1|100.0|||", "2|0.0|||Gray, sandy"]
 }
 
+test "spaces around a quoted cell are ignored" {
+  expect summary(`17, 5, Pit, Tray, "red, burnished"`) == ["17|5.0|Pit|Tray|red, burnished"]
+  expect summary(`17, 5, "Pit 4, north" , Tray A, "red, burnished"`)
+    == ["17|5.0|Pit 4, north|Tray A|red, burnished"]
+}
+
+test "a typed ditto mark is refused, even if two look like one quoted cell" {
+  second_row = each(`19, 5, ", ", grey`, `19, 5, ", Tray B, "`, `19, 5, "`, `19,5,",",grey`)
+  expect read("18, 5, Pit 4, Tray A\n{second_row}") fails e
+    and e.message.starts_with("Row 2: a quotation mark")
+}
+
+test "curly quotation marks around a comma don't split a cell in two" {
+  expect read("17, 5, “Pit 4, north”, Tray A") fails e
+    and e.message.starts_with("Row 1: a quotation mark")
+  expect summary("17, 5, “Old” pit, Tray A, 5” wide") == ["17|5.0|“Old” pit|Tray A|5” wide"]
+}
+
 test "a row that's wrong is named" {
   (second_row, start) = each(
     ("2", "give a number and then a rim"),

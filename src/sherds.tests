@@ -78,6 +78,31 @@ test "a pasted list is registered whole, or not at all" with test_tabs {
   })
 }
 
+test "a typed list may quote its commas, and one with ditto marks registers nothing"
+    with test_tabs {
+  play(() => {
+    lead = signed_in("admin")
+    tab = lead.open_tab("/register")
+    tab.type("One sherd to a row", `17, 5, "Pit 4, north" , Tray A, "red, burnished"`)
+    tab.click("Register them all")
+    for second_row in [`19, 5, ", ", grey`, `19, 5, ", Tray B, "`] {
+      tab.type("One sherd to a row", "18, 5, Pit 4, Tray A\n{second_row}")
+      tab.click("Register them all")
+      expect tab.has_text(css("main"), "Row 2: a quotation mark")
+    }
+
+    expect lead.send(Server.sherds.list()).map(it => it.sherd) == [
+      SherdRow {
+        number: 17,
+        rim: 5,
+        context: "Pit 4, north",
+        tray: "Tray A",
+        description: "red, burnished",
+      },
+    ]
+  })
+}
+
 test "the register downloads with each sherd's cluster, and nothing that would run" with test_tabs {
   play(() => {
     Lab { lead, sam, .. } = lab_with([60, 40.5])
