@@ -147,3 +147,71 @@ test "a list is read just as it was meant or is refused, and a clear one isn't r
 
   expect found == meant
 }
+
+// A typist doubles a quotation mark inside a quoted cell, and never quotes a ditto mark.
+table Phrase | text: Str {
+  plain      | "Pit 4"
+  blank      | ""
+  numbered   | "5"
+  listing    | "red, burnished"
+  counting   | "4, north,2"
+  quoting    | "\"Samian\", wide 5\""
+  ditto      | "\""
+}
+
+type Spaces = Int where 0 <= it <= 2
+type Quotes = bare | straight(before: Spaces, after: Spaces) | curly
+
+data Typed {
+  has_thousands: Bool,
+  rim: Rim,
+  has_comma: Bool,
+  phrases: [Phrase; 3],
+  quotes: [Quotes; 5],
+}
+
+fn Typed.cells(self) -> List<Text> {
+  number: Text = if @has_thousands { "1,001" } else { "1001" }
+  rim: Text = if @has_comma { "{@rim}".replace(".", ",") } else { "{@rim}" }
+  [number, rim] + @phrases.map(it => Text(it.text))
+}
+
+// Nothing can tell a bare comma from the end of a cell, except in a number in a row with spaces.
+fn quotes_for(cell: Str, wanted: Quotes, is_number: Bool, has_spaces: Bool) -> Quotes {
+  if cell == "\"" { return :bare }
+  match wanted {
+    :bare if not cell.has(',') or (is_number and has_spaces) => :bare
+    :curly if cell.has(',') and not cell.has('"') => :curly
+    :straight(_, _) if has_spaces => wanted
+    else => :straight(0, 0)
+  }
+}
+
+test "a typed row is read as it was meant or is refused, and its quoted cells never get it refused" (
+  row: Typed,
+  has_spaces: Bool,
+) {
+  var written = List<Text>(), is_clear = true
+  for i, cell in row.cells() {
+    match quotes_for(cell, row.quotes[i], i < 2, has_spaces) {
+      :straight(before, after) =>
+        written.push("{" ".repeat(before)}\"{cell.replace("\"", "\"\"")}\"{" ".repeat(after)}")
+      :curly => {
+        written.push("“{cell}”")
+        is_clear = false
+      }
+      :bare => {
+        written.push(copy cell)
+        is_clear = is_clear and not cell.has(',') and cell != "\""
+      }
+    }
+  }
+
+  found = summary(written.join(if has_spaces { ", " } else { "," })) catch _ {
+    expect not is_clear
+    return
+  }
+
+  expect not row.phrases.has(:ditto)
+  expect found == ["1001|{row.rim}|{row.cells()[2..].join("|")}"]
+}
