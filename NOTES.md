@@ -16,6 +16,7 @@ Who may do what:
 
 Sherds and reports:
 - No two sherds have the same number, and a sherd carries from 0% to 100% of a rim.
+- A pasted list is registered as it was meant, or is refused whole. README.md gives the limits of what can be told.
 - A report is about two different sherds that are both registered. 12 with 47 is the same pair as 47 with 12.
 - No report or ruling is ever erased or reworded, so a failed trial stays visible. A withdrawn report is still shown, struck out.
 - A pair with a standing failed trial is always under "Only failed trials", whatever has been ruled.
@@ -56,7 +57,9 @@ Clusters:
 - A cluster's screen says which sherd gives each share of its rim.
 - On a flagged cluster's screen, the drawing marks each suspect join with an exclamation mark, which its key explains.
 - Suspect joins aren't looked for in a flagged cluster of more than 500 joins.
-- A pasted list is registered whole or not at all. A blank rim in it means 0%, and a first row whose first two cells are words with no digits is taken for a heading.
+- A blank rim in a pasted list means 0%, and a first row whose first two cells are words with no digits is taken for a heading.
+- In a typed row, straight quotation marks go around a cell that has a comma, and spaces before or after them are ignored. Curly ones around a comma are refused.
+- A quotation mark that stands alone as a cell in a typed row is a ditto mark, and is refused. So a quoted cell can't begin or end with a comma, or in a row with no spaces, do both.
 - A pasted list is refused if a quotation mark or ditto mark would run cells together, or if a typed row has a comma inside its number or rim, as in `101, 12,5`. A row with no spaces after its commas is read as CSV, so `101,12,5` is 12%, found in 5.
 - A report shows the role that its author had at the time, and the name that they have now.
 - Names are alike if they differ only in case, spacing, styled letters, l or 1 for i, 0 for o, or the Cyrillic and Greek look-alikes that src/likeness.stet lists. A name with hidden characters is refused. Two people whose names were saved alike before this rule keep them until one changes.

@@ -9,6 +9,10 @@ That account is the first lead. Others are invited from the People screen, or si
 
 `stet run --watch` serves it while you work, and `.ci/run` runs every proof and test. Those need Node 22.15 or later, Python 3 and Chromium.
 
+A typed list of sherds has two limits, where nothing can tell what was meant:
+- A row with no spaces after its commas is read as CSV, so `101,12,5` is 12%, found in 5. For 12.5%, write `101,12.5`.
+- A comma among words starts a new cell unless it's between quotation marks, and then it never does. So `"Samian, wide 5"` is one cell, even if the last mark stood for inches.
+
 ## What's proved
 Of every change that the server can save (src/state.stet). Each of these is also checked when a change runs.
 - Only a lead changes the register, rules on a pair or sets someone else's name, and only someone who has been let in reports.

@@ -44,30 +44,77 @@ fn copied_rows(text: Str) -> List<List<Text>> {
   rows
 }
 
+const spaces = ascii_set(" ")
+
 fn typed_rows(text: Str) -> List<List<Text>> {
   var rows = List<List<Text>>()
   for i, line in text.lines() {
-    parsed = csv.rows(line, ',') catch _ { fail problem(i + 1, "a quotation mark is out of place") }
-    cells = parsed.first() else []
-    if splits_a_number(cells) {
+    typed = typed_cells(line)
+    has_spaces = typed[1..].any(cell => cell.starts_with(" "))
+    if typed.any(cell => has_ditto(cell, has_spaces)) {
+      fail problem(
+        i + 1,
+        "a quotation mark stands alone, like a ditto mark, so write the words out",
+      )
+    }
+
+    if splits_curly_quotes(typed) {
+      fail problem(
+        i + 1,
+        "a quotation mark is curly, so put straight ones around a cell with a comma",
+      )
+    }
+
+    // CSV allows no spaces around a quoted cell.
+    strict = typed.map(cell => Text(cell.trim_chars(spaces))).join(",")
+    parsed = csv.rows(strict, ',') catch _ {
+      fail problem(i + 1, "a quotation mark is out of place")
+    }
+
+    if has_spaces and splits_a_number(typed) {
       fail problem(
         i + 1,
         "a comma is inside a number, so write 1001 or 12.5, or put a space after it",
       )
     }
 
-    rows.push(cells)
+    rows.push(parsed.first() else [])
   }
 
   rows
 }
 
-// Whether a row with spaces after its other commas has none in a number such as 1,001 or 12,5.
+// Cuts at each comma that's outside quotes. The cells keep their quotes and spaces, which are the
+// only signs of what was meant.
+fn typed_cells(line: Str) -> List<Text> {
+  var cells = List<Text>(), is_in_quotes = false
+  for part in line.split(',') {
+    if is_in_quotes { cells[cells.size - 1].add(",{part}") } else { cells.push(part) }
+    if part.bytes.count(byte => byte == '"') % 2 == 1 { is_in_quotes = not is_in_quotes }
+  }
+
+  cells
+}
+
+// Two ditto marks look like the ends of a quoted cell. A row with no spaces may be a spreadsheet's
+// CSV, whose cell can begin or end with a comma, so there it takes both.
+fn has_ditto(cell: Str, has_spaces: Bool) -> Bool {
+  alone = cell.split(',').list().count(part => unicode.trim(part) == "\"")
+  alone >= if has_spaces { 1 } else { 2 }
+}
+
+// A phone types “ and ” for quotation marks, and those don't hold a cell together.
+fn splits_curly_quotes(cells: [Text]) -> Bool {
+  cells.find_where(cell => cell.trim_start().starts_with("“") and not cell.contains("”")) is some(i)
+    and cells[i + 1..].any(cell => cell.contains("”"))
+}
+
+// Whether a comma with no space after it is in a number such as 1,001 or 12,5.
 fn splits_a_number(cells: [Text]) -> Bool {
   [_, second, third, ..] = cells else return false
   has_thousands = second.size == 3 and is_digits(second)
   has_tenths = is_digits(second.trim_start()) and is_digits(third.first_bytes(1))
-  (has_thousands or has_tenths) and cells[1..].any(cell => cell.starts_with(" "))
+  has_thousands or has_tenths
 }
 
 fn is_digits(text: Str) -> Bool {

@@ -27,6 +27,17 @@ test "a typed ditto mark is refused, even if two look like one quoted cell" {
     and e.message.starts_with("Row 2: a quotation mark")
 }
 
+test "quotes neither hide a comma inside a number nor make one up" {
+  expect read(each(`1,001, "12.5", "Pit 4"`, `101,12,5, "Pit 4, north"`)) fails e
+    and e.message.starts_with("Row 1: a comma")
+  expect summary(each(`101, 100, "4, north"`, `101,100,"4, north"`)) == ["101|100.0|4, north||"]
+}
+
+expect summary(`1,5,"Pit 4,",", left"`) == ["1|5.0|Pit 4,|, left|"]
+
+// Lines that end as on an old Mac aren't read as one row, or cut short.
+expect read(each("1, 5\r2, 6", "1, 5,\r\"2\", 6")) fails e and e.message.starts_with("Row 1:")
+
 test "curly quotation marks around a comma don't split a cell in two" {
   expect read("17, 5, “Pit 4, north”, Tray A") fails e
     and e.message.starts_with("Row 1: a quotation mark")
@@ -122,6 +133,19 @@ fn Written.cells(self, number: Int) -> List<Text> {
   [number_cell, rim_cell] + @words.map(it => Text(it.text))
 }
 
+// Typed, `"Samian, wide 5"` is one quoted cell, just as `"red, burnished"` is.
+fn Written.meant_words(self, is_typed: Bool) -> List<Text> {
+  texts = @words.map(it => Text(it.text))
+  if is_typed
+      and @words.find(:opening) is some(first)
+      and @words[first..].find(:closing) is some(more) {
+    quoted = texts[first..=first + more].join(", ").replace("\"", "")
+    return texts[..first] + [quoted] + texts[first + more + 1..] + List<Text>.filled(more, "")
+  }
+
+  texts
+}
+
 fn Written.is_clear(self) -> Bool {
   @number is :plain | :padded
     and @rim_style is not :with_comma
@@ -137,7 +161,7 @@ test "a list is read just as it was meant or is refused, and a clear one isn't r
     cells = row.cells(1001 + i)
     lines.push(cells.join(if is_typed { ", " } else { "\t" }))
     if cells.all(cell => cell.is_empty()) { continue }
-    meant.push("{1001 + i}|{row.meant_rim()}|{cells[2..].join("|")}")
+    meant.push("{1001 + i}|{row.meant_rim()}|{row.meant_words(is_typed).join("|")}")
   }
 
   found = summary(lines.join("\n")) catch _ {
