@@ -77,7 +77,10 @@ def check(call, rims, findings):
     sizes = sorted((len(union) for union in unions if rim_of(union) <= 100), reverse=True)
     assert [it["pieces"] for it in call("suggestions/next")["suggested"]] == sizes
 
-    assert len(call("trials/list")) == PAIRS
+    trials = call("trials/list")
+    assert len(trials) == PAIRS
+    assert {(it["pair"]["low"], it["pair"]["high"]) for it in trials if it["has_failed"]} == {
+        pair for pair, found in findings.items() if "no_join" in found}
     assert len(call("pairs/disputes")) == sum(len(found) == 2 for found in findings.values())
 
     began = time.monotonic()
@@ -115,7 +118,7 @@ def check_long_texts(cookie):
                ("pairs/report", "note", {"first": 1, "second": 2, "finding": "joins"}),
                ("people/invite", "name", {"email": "ann@example.com", "role": "student"})]
     for export, field, others in exports:
-        for unit in ["é", "\u0301", "\ufdfa", "x", "1", " x", ",", '"\t', "\n"]:
+        for unit in ["é", "\u0301", "\ufdfa", "x", "1", " x", ",", '"\t', "\n", '",', ', "a"', ", “"]:
             text = unit * (1_800_000 // len(json.dumps(unit)[1:-1]))
             began = time.monotonic()
             post(export, {field: text, **others}, cookie, 200 if export == "sherds/search" else 400)
