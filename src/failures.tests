@@ -66,9 +66,9 @@ fn drawn_record(lab: Lab, pair: Pair, stays_doubtful: Bool, edit rng: random.Rng
 }
 
 // Sherd 1 is tried with each of the others. Up to 25 pairs fit on one page of a table.
-fn drawn_lab(seed: u64, sherd_count: Int, stays_doubtful: Bool = false) -> (Lab, List<Record>) {
+fn drawn_lab(seed: Int, sherd_count: Int, stays_doubtful: Bool = false) -> (Lab, List<Record>) {
   lab = lab_with(List.filled(sherd_count, 0))
-  var rng = random.new(seed), records = List<Record>()
+  var rng = random.new(u64(seed)), records = List<Record>()
   for high in 2..=sherd_count {
     records.push(drawn_record(lab, Pair { low: 1, high }, stays_doubtful, edit rng))
   }
@@ -96,7 +96,8 @@ fn beside(tab: BrowserTab, pair: Pair, selector: Str) -> List<Text> {
   tab.texts(css(":is(tr, li):has(a[href='/pairs/{pair.low}/{pair.high}']) {selector}"))
 }
 
-test "whatever has been ruled, a failed trial is listed and a contradiction is marked" (seed: u64) {
+test "whatever has been ruled, a failed trial is listed and a contradiction is marked" {
+  seed = each(0..6)
   set_time_limit(5m)
   play(() => {
     (lab, records) = drawn_lab(seed, 25)
@@ -118,9 +119,8 @@ test "whatever has been ruled, a failed trial is listed and a contradiction is m
   })
 }
 
-test "wherever a pair is suggested, the last failed trial to be reported and withdrawn is named" (
-  seed: u64,
-) {
+test "wherever a pair is suggested, the last failed trial to be reported and withdrawn is named" {
+  seed = each(0..6)
   set_time_limit(5m)
   play(() => {
     (lab, records) = drawn_lab(seed, 9, stays_doubtful: true)
