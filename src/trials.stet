@@ -24,13 +24,20 @@ pub data Trial {
   question: Question?,
 }
 
-// It's among the failed trials, and in question, just when its saved record is.
+// It's among the failed trials, and in question, just when its saved record is, and it quotes the
+// right report.
 pub spec fn Trial.warns_truly(self, db: State) -> Bool {
   saved = db.saved_evidence(@pair)
   @has_failed == saved.has_failed()
     and (@question is not none) == saved.is_questioned()
-    and @question?.finding == saved.objection()?.finding
-    and @question?.note == saved.objection()?.note
+    and if (@question, saved.objection()) is (some(shown), some(report)) {
+      shown.who == account.name_of(db, report.author_id)
+        and shown.role == report.author_role
+        and shown.finding == report.finding
+        and shown.note == report.note
+    } else {
+      @question is none
+    }
 }
 
 export query list(user: User, db: State) -> List<Trial> {
