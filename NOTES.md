@@ -42,7 +42,7 @@ Clusters:
 - A student's report counts as much as a conservator's, so one "joins" from either links two sherds.
 - Only "joins" against "doesn't join" is a dispute. A "might join" gives way to either.
 - Nobody has the same finding standing twice on one pair. Someone who reports both ways makes a dispute, as two people would.
-- A failed trial may be withdrawn by its author, like any other report. The pair then counts as untried, or is suggested again if someone thinks that it might join.
+- A failed trial may be withdrawn by its author, like any other report. It then no longer counts, so the pair is suggested again if someone thinks that it might join.
 - Such a pair keeps its place among the suggestions, but wherever it's suggested, the app says whose failed trial was withdrawn. Of several, it names the one that was reported last.
 - A person can withdraw ten reports on one pair, which keeps its record small. They can still report on it after that, and a lead's ruling puts right a further mistake.
 - A lead may rule on any pair that has a report, disputed or not, and may rule again. That's how a wrong join is undone.

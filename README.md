@@ -28,7 +28,7 @@ Of each change (src/changes.stet, src/pairs.stet):
 - A ruling is saved only if the lead sent the pair's current revision, and every change to a pair's record raises that.
 
 Of what's worked out from the saved rows:
-- A pair is disputed exactly when it's reported both ways and has no ruling, and the latest ruling decides. A ruling is in question exactly when a later, standing report contradicts it (src/evidence.stet).
+- A pair is disputed exactly when it's reported both ways and has no ruling, and the latest ruling decides. A ruling is in question exactly when a later, standing report contradicts it. A pair is among the failed trials exactly when it's failed or has a standing "doesn't join" (src/evidence.stet).
 - Clusters are made from every saved sherd, once each, and every saved pair with its true status (src/survey.stet).
 - Each sherd is in exactly one cluster. Joined sherds are together, and nothing but joins puts two together (src/assembly.stet).
 - A cluster's sketch, which the page draws, has just its own sherds and joins. Its rim is the sum of theirs, and it's flagged exactly when that's over 100% (src/survey.stet).
@@ -37,6 +37,8 @@ Of what's worked out from the saved rows:
 Of what the queries answer:
 - Try next and a cluster's screen suggest only pairs that are saved as doubtful, and a flagged cluster's screen suggests none. Try next lists every doubtful pair, as suggested or held back, and draws the one of its suggestions that unites the most pieces. That it and a cluster's screen leave out no pair that's worth trying is only tested.
 - The Trials log has every saved pair with its true status, and a cluster's screen is sent every one that involves one of its sherds. The report form is given the pair's true status, and Disputes has every disputed pair.
+- Each pair that the Trials log, a sherd's screen or a cluster's screen is sent says truly whether it's among the failed trials and whether it's in question. If it's in question, it comes with the author, finding and note of the latest report against the ruling. That a sherd's screen is sent all of its pairs is only tested, and so is the page's "Only failed trials".
+- Each suggestion that the bench, Try next or a cluster's screen is sent names an author exactly when a failed trial of it was withdrawn, and that's the author of the one reported last. Looking up a person's name is only tested.
 - Someone who's waiting to be let in gets the same refusal from each export about the collection, whatever is saved. That covers the exports that src/privacy.stet lists, which is all of them today, and says nothing of timing.
 
 The proofs are about calls that return, so they don't rule out a panic. They take Stet's store and sign-in on trust, and stop at what an export returns. Of the rows that an earlier release saved, a start checks just that their sherds are registered, that no finding stands twice, and that each pair has a report and each ruling follows one.
@@ -49,11 +51,11 @@ The proofs are about calls that return, so they don't rule out a panic. They tak
 - How ties are broken, and which joins are suspect (up to the limit of 500 and past it).
 - That a pasted list is registered as it was meant or is refused, and that a number or a pair is found however it's written.
 - That the longest search, list, note or name is answered or refused within seconds.
-- All of the page, including the drawings and their arches.
+- All of the page. src/failures.tests reads its warnings back for generated records. site/src/drawing.tests checks on generated clusters that a rim is one row and that no line covers a number or a share, and src/pots.tests measures whole pots in a browser. Where more than five long links pass between the same two rows, some may lie on one another.
 
 ## Finding your way
 - src/ is the server. Start at state.stet, whose tables are private to it, access.stet and changes.stet. survey.stet turns the rows into clusters for the queries.
-- site/src/ is the page, with a file for each screen or two. mosaic.stet and outline.stet lay out the drawings.
+- site/src/ is the page, with a file for each screen or two. mosaic.stet, outline.stet and arches.stet lay out the drawings.
 - share/ has the types that both use and the ways to write a sherd's number, and the .tests files are the tests. src/lab.tests has their sample collection.
 
 The page uses Stet's look, data_table, zoomable, combobox, dialog, toasts, avatars and icons. It leaves out menus, since no row has more than five actions and they fit as buttons, and tree_view, since joins make rings and not a tree. The Sherds and Trials tables fetch all their rows, which suits some thousands. Far more would need data_table's paging on the server.
