@@ -6,10 +6,10 @@ None.
 ## Rules that always hold
 
 Who may do what:
-- A visitor, or someone who has signed up and hasn't been let in, sees no sherd and no report, and changes none.
-- Students, conservators and leads see every sherd, report and ruling, and may report a trial fit.
+- A visitor, or someone who has signed up and hasn't been let in, sees no sherd, report or vessel, and changes none.
+- Students, conservators and leads see every sherd, report, ruling and vessel, and may report a trial fit.
 - Only a lead registers, corrects or removes a sherd.
-- Only a lead rules on a pair.
+- Only a lead rules on a pair, or accepts or reopens a vessel.
 - Only a lead lets people in, gives roles, or sees email addresses.
 - Nobody reports or rules in someone else's name, or withdraws someone else's report.
 - Nobody takes a name that's like someone else's, whether they sign up, are invited or change it.
@@ -25,10 +25,15 @@ Sherds and reports:
 Clusters:
 - Each sherd belongs to exactly one cluster, which may be that sherd alone.
 - Two sherds are in the same cluster exactly when a chain of joins connects them. A disputed, doubtful or failed pair links nothing.
-- A cluster's rim is the sum of its sherds' rims. It's flagged if that's more than 100%, and exactly 100% is fine.
-- A flagged cluster gets no suggested additions, and no suggestion would make a flagged cluster.
-- Every sherd's number and rim share can be read in every drawing. No line covers one, and each join is drawn between its own two sherds.
+- A cluster's rim is the sum of its sherds' rims. It's flagged if that's more than 100%, and exactly 100% is fine. It's also flagged if it holds sherds of two or more vessels.
+- A flagged cluster gets no suggested additions, and no suggestion would make a flagged cluster. So none would bring two vessels together.
+- Every sherd's number and rim share can be read in every drawing. No line or mark covers one, and each join is drawn between its own two sherds.
 - Only doubtful pairs are suggested, so a failed trial never is. The first suggestion unites the most pieces.
+
+Vessels:
+- A vessel's sherds and joins change only when a lead accepts or reopens it. Its name and address never change, and its history is never erased.
+- A standing vessel's sherds are all in one cluster, carry no more than a whole rim, and are in no other vessel. A ruling against one of its joins is refused, and so is a correction that would overfill its own rim, each naming the vessel.
+- No two vessels have the same name, ignoring case and outer spaces.
 
 ## Other rules
 - The server holds one collection, which the whole team shares.
@@ -53,9 +58,10 @@ Clusters:
 - The team is trusted, so there's no quota on reports or rulings. A disabled member's reports still count.
 - The pieces that a join would unite are the sherds in the cluster that it would make, so 6 + 1 comes before 3 + 3.
 - Among suggestions that unite as many pieces, more rim comes first, and then lower numbers.
-- A doubtful pair within one cluster is held back, since it would unite nothing. So is one that would make more than a whole rim. Each is listed with its reason.
+- A doubtful pair within one cluster is held back, since it would unite nothing. So is one that involves a flagged cluster, would make more than a whole rim, or would bring two vessels together. Each is listed with the first of those reasons that applies.
 - A cluster's screen says which sherd gives each share of its rim.
-- On a flagged cluster's screen, the drawing marks each suspect join with an exclamation mark, which its key explains.
+- A flagged cluster's suspects are the joins whose undoing alone would leave neither part flagged. A standing vessel's joins are never among them.
+- On a cluster's screen, the drawing marks a suspect join with "!", a join in question with "?", and a sherd that awaits acceptance with "+". Its key explains each.
 - Suspect joins aren't looked for in a flagged cluster of more than 500 joins.
 - A blank rim in a pasted list means 0%, and a first row whose first two cells are words with no digits is taken for a heading.
 - In a typed row, straight quotation marks go around a cell that has a comma, and spaces before or after them are ignored. Curly ones around a comma are refused.
@@ -66,3 +72,13 @@ Clusters:
 - That check only makes it harder to pass for someone else. "cora." and "Eνa" with a Greek ν are accepted beside "cora" and "Eva", while "Lan" is refused beside "Ian".
 - Someone whose name is taken is asked to add a surname or an initial. Anyone who signs up can hold a name, or find out that it's in use, and disabling an account doesn't free its name.
 - A lead who's added by ADMIN_EMAIL is called "Lead conservator", with a number after it if that's taken.
+- A lead accepts a cluster as a vessel, under a name of up to 60 characters, whose outer spaces are dropped. Each of its joins that has no ruling gets that lead's, with a reason that names the vessel.
+- Accepting is refused for a loose sherd or a flagged cluster, while a pair between two of its own sherds is disputed or in question, or if the name is blank or another standing vessel's.
+- It's refused once if the cluster's sherds or joins, or the vessel that it holds, have changed since the lead read them. So is a reopening, if the vessel has been accepted or reopened since.
+- Sherds in a vessel's cluster that are in no vessel await acceptance. If the cluster holds several vessels, they're counted for each.
+- Accepting again takes in those sherds and any new joins, and is refused if there are none. It can't give the vessel another name.
+- Reopening takes a reason, of up to 500 characters like any note. The vessel then has no sherds and protects nothing, and its rulings stay.
+- Accepting a cluster that holds no vessel under a reopened vessel's name makes that vessel stand again, whichever sherds it had before.
+- Vessels are listed by name without regard to case, with "Jar 2" before "Jar 10". Reopened ones are listed apart, and aren't in the download.
+- A vessel's places leave out blanks, and count as one those that differ only in case or outer spaces.
+- The Sherds table and its download name a vessel only for its own sherds, and not for those that await acceptance. A search there for a vessel's whole name doesn't match other vessels' names, so "Jar A" doesn't find Jar B.
