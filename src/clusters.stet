@@ -56,7 +56,7 @@ export query bench(user: User, db: State, page: Int) -> Bench {
 
 // A cluster, with every trial that involves one of its sherds. `outsiders` are the other sherds in
 // those trials.
-pub data Vessel {
+pub data ClusterRecord {
   sketch: Sketch,
   sherds: List<SherdRow>,
   trials: List<Trial>,
@@ -65,7 +65,7 @@ pub data Vessel {
   suspects: List<Suspect>,
 }
 
-export query vessel(user: User, db: State, sherd: SherdNumber) -> Vessel {
+export query vessel(user: User, db: State, sherd: SherdNumber) -> ClusterRecord {
   claim if succeeds {
     any piece in result.sketch.pieces { piece.number == sherd }
   }
@@ -103,7 +103,7 @@ export query vessel(user: User, db: State, sherd: SherdNumber) -> Vessel {
     }
   }
 
-  Vessel {
+  ClusterRecord {
     sketch,
     sherds: sketch.pieces.map(piece => SherdRow(piece.number, db.sherd(viewer, piece.number))),
     trials: trials_for(db, viewer, fits),

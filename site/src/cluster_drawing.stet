@@ -1,45 +1,45 @@
 // A cluster's large drawing, with the sherds that might be added to it lying around it.
 import extra/zoomable { Zoomable }
 import ../../share/fit { Fit, Status }
-import ../../src/clusters { Vessel }
+import ../../src/clusters { ClusterRecord }
 import ./drawing { Drawing, Figure, SuspectMark, Tile, figure_of }
 import ./outline { Point }
 
 // A doubtful pair that's held back isn't drawn, since it would look like a suggestion.
-fn surroundings(vessel: Vessel, shows_failed: Bool) -> List<Fit> {
-  suggested = vessel.suggested.map(it => Fit { pair: it.pair, status: :doubtful })
-  others = vessel.trials
+fn surroundings(record: ClusterRecord, shows_failed: Bool) -> List<Fit> {
+  suggested = record.suggested.map(it => Fit { pair: it.pair, status: :doubtful })
+  others = record.trials
     .filter(trial => trial.status is :disputed or (shows_failed and trial.status is :failed))
     .map(trial => Fit { pair: trial.pair, status: trial.status })
   suggested + others
 }
 
-fn with_surroundings(vessel: Vessel, shows_failed: Bool) -> Figure {
-  var figure = figure_of(vessel.sketch)
-  links = surroundings(vessel, shows_failed)
-  for piece in vessel.outsiders {
+fn with_surroundings(record: ClusterRecord, shows_failed: Bool) -> Figure {
+  var figure = figure_of(record.sketch)
+  links = surroundings(record, shows_failed)
+  for piece in record.outsiders {
     if links.any(link => link.pair.has(piece.number)) {
       figure.tiles.push(Tile { piece, tone: :outlier })
     }
   }
 
   figure.links.extend(links)
-  figure.suspects = vessel.suspects.map(suspect => suspect.pair)
+  figure.suspects = record.suspects.map(suspect => suspect.pair)
   figure
 }
 
 const keyed_statuses = [Status.joined, Status.doubtful, Status.disputed, Status.failed]
 
-pub view ClusterDrawing(vessel: Vessel) {
+pub view ClusterDrawing(record: ClusterRecord) {
   var shows_failed = false
-  live figure = with_surroundings(vessel, @shows_failed)
+  live figure = with_surroundings(record, @shows_failed)
 
   // This is enough to read them on a phone, even if they're all in one row.
   live most_zoom = F64(max(8, @figure.tiles.size / 4))
 
   <figure>
     <div class="tray">
-      <Zoomable label="Cluster {vessel.sketch.number}" fills={true} most={@most_zoom}>
+      <Zoomable label="Cluster {record.sketch.number}" fills={true} most={@most_zoom}>
         <Drawing
           figure={@figure}
           label="The sherds and their joins"

@@ -1,7 +1,7 @@
 // One cluster: its drawing, its rim, and what to try or leave alone.
 import extra/data_table
 import ../../share/sherd { SherdNumber, percent, whole_rim }
-import ../../src/clusters { Vessel }
+import ../../src/clusters { ClusterRecord }
 import ../../src/sherds { SherdRow }
 import ./cluster_drawing { ClusterDrawing }
 import ./layout { Shell }
@@ -10,9 +10,9 @@ import ./rim_gauge { RimGauge }
 
 // The address can name any of the cluster's sherds, so a link outlasts joins and splits.
 view ClusterScreen(sherd: SherdNumber) at "/clusters/{sherd}" in Shell {
-  live vessel = await Server.clusters.vessel(sherd)
-  live sketch = @vessel.sketch
-  live questioned = @vessel.trials.filter(trial => trial.question is not none)
+  live record = await Server.clusters.vessel(sherd)
+  live sketch = @record.sketch
+  live questioned = @record.trials.filter(trial => trial.question is not none)
 
   <title>"Cluster {@sketch.number}"</title>
   <header>
@@ -23,31 +23,31 @@ view ClusterScreen(sherd: SherdNumber) at "/clusters/{sherd}" in Shell {
       </p>
     </hgroup>
   </header>
-  if @sketch.is_flagged { <Flag vessel={@vessel}/> }
+  if @sketch.is_flagged { <Flag record={@record}/> }
   <div class="columns">
-    <div class="wide"><ClusterDrawing vessel={@vessel}/></div>
+    <div class="wide"><ClusterDrawing record={@record}/></div>
     <div class="stack side">
-      <RimTotal vessel={@vessel}/>
+      <RimTotal record={@record}/>
       <TrialGroup status={:joined} trials={@questioned} title="Joined, but in question"/>
-      if not @sketch.is_flagged { <Additions vessel={@vessel}/> }
-      <TrialGroup status={:disputed} trials={@vessel.trials}/>
-      <TrialGroup status={:failed} trials={@vessel.trials}/>
+      if not @sketch.is_flagged { <Additions record={@record}/> }
+      <TrialGroup status={:disputed} trials={@record.trials}/>
+      <TrialGroup status={:failed} trials={@record.trials}/>
     </div>
   </div>
-  <Joins vessel={@vessel}/>
-  <section><h2>"Sherds"</h2><Members rows={@vessel.sherds}/></section>
+  <Joins record={@record}/>
+  <section><h2>"Sherds"</h2><Members rows={@record.sherds}/></section>
 }
 
-view Flag(vessel: Vessel) {
+view Flag(record: ClusterRecord) {
   <div class="flag" role="alert">
     <h2>"This can't be one vessel"</h2>
     <p>
-      "Its rim adds up to {percent(vessel.sketch.rim)}, so a join or a rim measurement is wrong. Nothing is suggested for it until that's put right."
+      "Its rim adds up to {percent(record.sketch.rim)}, so a join or a rim measurement is wrong. Nothing is suggested for it until that's put right."
     </p>
-    if not vessel.suspects.is_empty() {
+    if not record.suspects.is_empty() {
       <p>"Undoing just one join would be enough. Look first at:"</p>
       <ul>
-        for suspect in vessel.suspects key suspect.pair {
+        for suspect in record.suspects key suspect.pair {
           <li>
             <PairLink pair={suspect.pair}/>
             ", which would leave {percent(suspect.low_side_rim)} and {percent(suspect.high_side_rim)}"
@@ -58,12 +58,12 @@ view Flag(vessel: Vessel) {
   </div>
 }
 
-view RimTotal(vessel: Vessel) {
-  live rim = vessel.sketch.rim
-  live shares = vessel.sketch.pieces.filter(piece => piece.rim > 0)
+view RimTotal(record: ClusterRecord) {
+  live rim = record.sketch.rim
+  live shares = record.sketch.pieces.filter(piece => piece.rim > 0)
 
   <div class="rim-total">
-    <RimGauge pieces={vessel.sketch.pieces} rim={@rim}/>
+    <RimGauge pieces={record.sketch.pieces} rim={@rim}/>
     <div>
       <h2>
         if @rim > whole_rim {
@@ -86,14 +86,14 @@ view RimTotal(vessel: Vessel) {
   </div>
 }
 
-view Additions(vessel: Vessel) {
+view Additions(record: ClusterRecord) {
   <div class="additions">
     <h2>"Worth trying"</h2>
-    if vessel.suggested.is_empty() {
+    if record.suggested.is_empty() {
       <p class="muted">"No doubtful join could add to this cluster."</p>
     }
     <ul class="list">
-      for it in vessel.suggested key it.pair {
+      for it in record.suggested key it.pair {
         <li>
           <div>
             <PairLink pair={it.pair}/>
@@ -109,12 +109,12 @@ view Additions(vessel: Vessel) {
   </div>
 }
 
-view Joins(vessel: Vessel) {
-  if not vessel.sketch.joins.is_empty() {
+view Joins(record: ClusterRecord) {
+  if not record.sketch.joins.is_empty() {
     <section>
       <h2>"Joins"</h2>
       <p class="row joins">
-        for trial in vessel.trials if trial.status is :joined key trial.pair {
+        for trial in record.trials if trial.status is :joined key trial.pair {
           <span>
             <PairLink pair={trial.pair}/>
             if trial.question is not none { " " <QuestionBadge/> }
