@@ -2,7 +2,7 @@
 // here, and every change in changes.stet begins by asking `permit`.
 part of state
 
-pub type Action = look | report | register | rule
+pub type Action = look | report | register | rule | accept
 
 // The first row that matches wins.
 table refusal(role: Role, action: Action) -> Str? {
@@ -11,6 +11,7 @@ table refusal(role: Role, action: Action) -> Str? {
   _        | :look or :report => none
   _        | :register        => "Only a lead conservator can register, correct or remove a sherd."
   _        | :rule            => "Only a lead conservator can rule on a pair."
+  _        | :accept          => "Only a lead conservator can accept or reopen a vessel."
 }
 
 fn permit(rank: Int, action: Action) {
@@ -82,6 +83,10 @@ fn not_registered(number: SherdNumber) -> Text { "Sherd {number} isn't registere
 // It's empty for a pair that nobody has reported.
 pub fn State.evidence_on(self, _viewer: Viewer, pair: Pair) -> Evidence {
   @pairs.get(pair) else Evidence {}
+}
+
+pub fn State.all_vessels(self, _viewer: Viewer) -> List<(VesselId, Vessel)> {
+  @vessels.all().to_list()
 }
 
 // This bounds a pair's record. A limit on reports would too, but could keep a failed trial off it.

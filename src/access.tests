@@ -5,7 +5,7 @@ import server/two_worlds
 import ../share/fit { Pair }
 import ../share/sherd { Details }
 import ./account { joined, signed_in }
-import ./lab { Lab, lab_with, reports, rules }
+import ./lab { Lab, accepts, lab_with, reports, rules }
 import ./main { play }
 import ./pairs
 import ./people { invited }
@@ -23,6 +23,7 @@ test "each route keeps users apart" with scenarios {
     :shared("/_calls/sherds/*"),
     :shared("/_calls/suggestions/*"),
     :shared("/_calls/trials/*"),
+    :shared("/_calls/vessels/*"),
   ])
 }
 
@@ -75,8 +76,8 @@ const closed_to_newcomers = """
   """
 
 const only_for_leads = """
-  /_calls/pairs/rule /_calls/sherds/* except /_calls/sherds/list /_calls/sherds/one
-  /_calls/sherds/search
+  /_calls/pairs/rule /_calls/sherds/* /_calls/vessels/* except /_calls/sherds/list
+  /_calls/sherds/one /_calls/sherds/search /_calls/vessels/list
   """
 
 // This is called for each of two users, on one server.
@@ -110,4 +111,5 @@ fn try_some_sherds(lead: TestClient, student: TestClient, first: Int) {
   student.send(Server.pairs.withdraw(Pair { low: first, high: first + 1 }, 0))
   _ = lead.send(Server.sherds.correct(first, Edit.of(Details { rim: 5 }, Details { rim: 6 })))
   lead.send(Server.sherds.remove(Seen.of(lead.send(Server.sherds.one(first + 2)).sherd)))
+  accepts(lead, first, "Jar {first}")
 }

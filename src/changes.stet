@@ -194,3 +194,59 @@ pub fn State.add_ruling(edit self, tx: Tx, pair: Pair, verdict: Verdict, reason:
   evidence.rulings.push(Ruling { lead_id: tx.user_id, at: tx.now, verdict, reason, reports_seen })
   @pairs.put(pair, evidence)
 }
+
+pub fn State.accept(edit self, tx: Tx, seen: Seen<Proposal>, typed_name: Str) -> VesselTag {
+  permit(tx.role, :accept)
+  sketch = @acceptable_cluster(Viewer { id: tx.user_id }, seen)
+  name = vessel_name(typed_name)
+  if @vessels.find(it => it.name, unicode.name_key(name)) is some((_, other)) {
+    fail calls.invalid("Another vessel is called {other.name}.", field: "name")
+  }
+
+  Proposal { sherds, joins, .. } = sketch.proposal()
+  for join in joins {
+    if @pairs.get(join)?.rulings.size == 0 {
+      @add_ruling(tx, join, :joins, "Accepted as part of {name}")
+    }
+  }
+
+  id = @vessels.size() + 1
+  @vessels.insert(id, Vessel { name, sherds, joins, revision: 1 })
+  @history.insert((id, 1), Entry { lead_id: tx.user_id, at: tx.now, act: :accepted(sherds) })
+  VesselTag { id, name }
+}
+
+// Refuses a cluster that isn't as the lead saw it, or that can't be a vessel as it stands.
+fn State.acceptable_cluster(self, lead: Viewer, seen: Seen<Proposal>) -> Sketch {
+  number = seen.value.cluster
+  _ = @sherd(lead, number)  // This refuses a number that isn't registered.
+  sketch = Survey(self, lead).sketch(number)
+  message = "This cluster has changed since you read it. Look again before you accept it."
+  seen.check_unchanged(sketch.proposal(), message: message)
+  if sketch.pieces.size < 2 { fail calls.invalid("A loose sherd can't be a vessel.") }
+  if sketch.is_flagged { fail calls.invalid("A flagged cluster can't be accepted.") }
+
+  inside = Set.of(seen.value.sherds)
+  for (pair, evidence) in @all_pairs(lead) {
+    if not (inside.has(pair.low) and inside.has(pair.high)) { continue }
+    if evidence.status() is :disputed {
+      fail calls.invalid("{pair.title()} is disputed. Rule on it first.")
+    }
+
+    if evidence.is_questioned() {
+      fail calls.invalid("{pair.title()} is in question. Rule on it first.")
+    }
+  }
+
+  sketch
+}
+
+// A name with nothing that can be seen is blank too.
+fn vessel_name(typed: Str) -> VesselName {
+  if not looks_blank(typed) and VesselName.of(unicode.trim(typed)) is some(name) { return name }
+  fail calls.invalid("Enter a name of up to 60 characters.", field: "name")
+}
+
+fn looks_blank(text: Str) -> Bool {
+  unicode.trim_where(text, it => it.is_space() or unicode.is_default_ignorable(it)).is_empty()
+}

@@ -3,6 +3,7 @@ import server/backend { User }
 import ../share/fit { Fit, Pair }
 import ../share/sherd { Piece, SherdNumber }
 import ./advice { Suspect }
+import ./catalog { Proposal }
 import ./sherds { SherdRow }
 import ./state { State, Viewer }
 import ./suggestions { Best, Doubt }
@@ -63,6 +64,7 @@ pub data ClusterRecord {
   outsiders: List<Piece>,
   suggested: List<Doubt>,
   suspects: List<Suspect>,
+  proposal: Proposal,
 }
 
 export query vessel(user: User, db: State, sherd: SherdNumber) -> ClusterRecord {
@@ -110,6 +112,7 @@ export query vessel(user: User, db: State, sherd: SherdNumber) -> ClusterRecord 
     outsiders: found.pieces.filter(it => involved.has(it.number) and not inside.has(it.number)),
     suggested: found.additions_to(sherd).map(it => Doubt(db, viewer, it)),
     suspects: advice.suspects(found.assembly.cluster_of(sherd), fits),
+    proposal: sketch.proposal(),
   }
 }
 

@@ -4,9 +4,12 @@ import server/scenarios { TestClient }
 import ../share/fit { Finding, Status, Verdict }
 import ../share/sherd { Details, Rim }
 import ./account { signed_in }
+import ./catalog { Proposal }
+import ./clusters
 import ./pairs
 import ./people { invited }
 import ./sherds
+import ./vessels
 
 pub data Lab { lead: TestClient, cora: TestClient, sam: TestClient }
 
@@ -31,6 +34,25 @@ pub fn rules(lead: TestClient, first: Int, second: Int, verdict: Verdict) {
 
 pub fn status_of(member: TestClient, first: Int, second: Int) -> Status {
   member.send(Server.pairs.history(first, second)).status
+}
+
+pub fn proposal_for(member: TestClient, sherd: Int) -> Seen<Proposal> {
+  Seen.of(member.send(Server.clusters.vessel(sherd)).proposal)
+}
+
+pub fn accepts(lead: TestClient, sherd: Int, name: Str) {
+  _ = lead.send(Server.vessels.accept(proposal_for(lead, sherd), name))
+}
+
+// Sherds 11, 12 and 13 are joined in a chain and accepted as Jar A, and sherd 5 is loose.
+pub fn lab_with_jar() -> Lab {
+  lab = lab_with([])
+  _ = lab.lead.send(
+    Server.sherds.register_list("5,10,Pit 4\n11,30,Pit 4\n12,20,Pit 4\n13,0,Ditch 2")
+  )
+  reports(lab.cora, :joins, [(11, 12), (12, 13)])
+  accepts(lab.lead, 11, "Jar A")
+  lab
 }
 
 // Thirty sherds, of which 25 to 30 are loose.

@@ -4,17 +4,19 @@ import calls { CallError, Edit, Seen }
 import server/backend { Tx, User }
 import ../share/fit { Finding, Pair, Verdict }
 import ../share/sherd { Details, Note, SherdNumber }
+import ./catalog { Proposal }
 import ./clusters
 import ./pairs { Docket }
 import ./sherds { SherdRow }
 import ./state { State }
 import ./suggestions
 import ./trials
+import ./vessels
 
 // Every export that touches the collection, with what the page passes. Add a case for a new one.
 pub type Request =
   | bench(page: Int)
-  | vessel(SherdNumber)
+  | cluster(SherdNumber)
   | next
   | trials
   | history(SherdNumber, SherdNumber)
@@ -32,11 +34,13 @@ pub type Request =
   | register_list(Text)
   | correct(SherdNumber, Edit<Details>)
   | remove(Seen<SherdRow>)
+  | vessels
+  | accept(Seen<Proposal>, name: Text)
 
 fn carry_out(user: User, edit db: State, edit tx: Tx, request: Request) {
   match request {
     :bench(page) => _ = clusters.bench(user, db, page)
-    :vessel(number) => _ = clusters.vessel(user, db, number)
+    :cluster(number) => _ = clusters.vessel(user, db, number)
     :next => _ = suggestions.next(user, db)
     :trials => _ = trials.list(user, db)
     :history(a, b) => _ = pairs.history(user, db, a, b)
@@ -56,6 +60,8 @@ fn carry_out(user: User, edit db: State, edit tx: Tx, request: Request) {
     :register_list(list) => _ = sherds.register_list(edit db, edit tx, list)
     :correct(number, change) => _ = sherds.correct(user, edit db, edit tx, number, change)
     :remove(seen) => sherds.remove(user, edit db, edit tx, seen)
+    :vessels => _ = vessels.list(user, db)
+    :accept(seen, name) => _ = vessels.accept(edit db, edit tx, seen, name)
   }
 }
 

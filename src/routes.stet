@@ -11,6 +11,7 @@ import ./sherds
 import ./state { database }
 import ./suggestions
 import ./trials
+import ./vessels
 
 // To keep one user from filling the server, add `calls_per_tenant` (`stet doc OVERLOAD`).
 pub fn config() -> http.Config {
@@ -29,6 +30,7 @@ pub fn add(edit router: backend.Router) {
   sherds.add_routes(edit router)
   suggestions.add_routes(edit router)
   trials.add_routes(edit router)
+  vessels.add_routes(edit router)
   backend.add_sign_out(edit router, database)
   router.background(() => account_mail.send_codes(database))
   router.background(() => account_mail.send_links(database))

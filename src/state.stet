@@ -3,19 +3,23 @@
 part access
 part changes
 
-import calls
+import calls { Seen }
 import error
+import unicode
 import server/backend { User }
 import server/members
 import server/saved_state { Tx }
 import server/store
 import ../share/fit { Finding, Pair, Status, Verdict }
 import ../share/sherd { Details, Note, Rim, SherdNumber }
+import ../share/vessel { VesselId, VesselName, VesselTag }
+import ./catalog { Act, Entry, Proposal, Vessel }
 import ./evidence { Evidence, Report, Ruling }
 import ./likeness { has_hidden_characters, likeness_of }
 import ./pasted_list
 import ./roles
 import ./roles { Role }
+import ./survey { Sketch, Survey }
 
 pub type UserName = Text
   where not it.is_blank() and it.char_count() <= 100, "Enter a name of up to 100 characters."
@@ -38,12 +42,24 @@ PairIndexes is store.Indexes<Pair, Evidence> {
   }
 }
 
+data VesselIndexes { name: store.Index<Text>, sherd: store.Index<SherdNumber> }
+
+// Both are unique, so the store refuses to give a name or a sherd to a second vessel.
+VesselIndexes is store.Indexes<VesselId, Vessel> {
+  fn add_keys(edit self, _id: VesselId, saved: Vessel) {
+    @name.add_unique(unicode.name_key(saved.name))
+    for number in saved.sherds { @sherd.add_unique(number) }
+  }
+}
+
 // Clusters aren't saved. They're worked out from these rows, so they can't fall out of step.
 pub type State {
   // By user id. Show these to others, and not email addresses.
   pub readonly names: store.Table<Text, UserName, store.InMemory, NameIndexes> = store.Table(),
   sherds: store.Table<SherdNumber, Sherd> = store.Table(),
   pairs: store.Table<Pair, Evidence, store.InMemory, PairIndexes> = store.Table(),
+  vessels: store.Table<VesselId, Vessel, store.InMemory, VesselIndexes> = store.Table(),
+  history: store.Table<(VesselId, Int), Entry> = store.Table(),  // by vessel and revision
 }
 
 pub State is store.Tables
@@ -67,7 +83,7 @@ pub State is saved_state.Stored {
   // This runs after every change, and nothing is saved if a rule is broken. Each `proved require`
   // shows that no mutation can break its rule.
   fn rules(before: State, after: State, edit tx: Tx) {
-    State { names, sherds, pairs } = after
+    State { names, sherds, pairs, vessels, history } = after
     is_lead = tx.role >= Role.lead.rank()
 
     only_own_name = names.all_changes(before.names, (member_id, _, _) => member_id == tx.user_id)
@@ -140,6 +156,32 @@ pub State is saved_state.Stored {
 
     kept_disputes = tx.keeps_rule("only a ruling ends a dispute", disputes_stay)
     proved require kept_disputes
+
+    lead_keeps_catalog = vessels.all_changes(before.vessels, (_, _, _) => is_lead)
+      and history.all_changes(before.history, (_, _, _) => is_lead)
+    kept_catalog = tx.keeps_rule("only a lead can change a vessel", lead_keeps_catalog)
+    proved require kept_catalog
+
+    vessels_stay =
+      vessels.all_changes(before.vessels, (_, was, now) => was is none or now?.name == was?.name)
+    kept_vessels = tx.keeps_rule("a vessel keeps its name and its address", vessels_stay)
+    proved require kept_vessels
+
+    all_recorded = vessels.all_changes(before.vessels, (id, _, now) => {
+      now is some(it)
+        and not before.history.has((id, it.revision))
+        and history.get((id, it.revision))?.act.sherds_after() == it.sherds
+    })
+
+    kept_record = tx.keeps_rule("each change to a vessel is in its history", all_recorded)
+    proved require kept_record
+
+    history_stays = history.all_changes(before.history, (_, was, now) => {
+      was is none and now is some(it) and it.lead_id == tx.user_id and it.at == tx.now
+    })
+
+    kept_history = tx.keeps_rule("a vessel's history is signed, and never erased", history_stays)
+    proved require kept_history
   }
 
   // These also run when a new release starts, on all the rows that were saved before it.

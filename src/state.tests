@@ -17,9 +17,22 @@ fn ruling_by(lead_id: Str, reports_seen: Size = 2) -> Ruling {
 const disputed = Pair { low: 1, high: 2 }
 const ruled = Pair { low: 1, high: 3 }
 const untried = Pair { low: 2, high: 3 }
+const in_jar = Pair { low: 11, high: 12 }
+const jar = Vessel { name: "Jar A", sherds: [11, 12], joins: [in_jar], revision: 1 }
+const bowl = Vessel { name: "Bowl B", sherds: [1, 3], joins: [ruled], revision: 1 }
+
+fn entry_for(saved: Vessel) -> Entry {
+  Entry { lead_id: "lea", at: Moment.epoch(), act: :accepted(saved.sherds) }
+}
+
+// Saves a vessel along with Lea's entry in its history.
+fn State.put_vessel(edit self, id: VesselId, saved: Vessel) {
+  @vessels.put(id, saved)
+  @history.put((id, saved.revision), entry_for(saved))
+}
 
 // Ann and Bo disagree on one pair, and Lea has ruled on another. Sherd 4 has no reports. An
-// earlier release let two people be called Cy.
+// earlier release let two people be called Cy. Sherds 11 and 12 are Jar A.
 fn sample_state() -> State {
   var sample = State {}
   for (id, name) in [("bo", "Bo"), ("cy", "Cy"), ("cy2", "Cy")] { sample.names.insert(id, name) }
@@ -33,6 +46,13 @@ fn sample_state() -> State {
     rulings: [ruling_by("lea", reports_seen: 1)],
   })
 
+  for number in jar.sherds { sample.sherds.insert(number, sherd_with(50)) }
+  sample.pairs.insert(in_jar, Evidence {
+    reports: [report_by("ann", :joins)],
+    rulings: [ruling_by("lea", reports_seen: 1)],
+  })
+
+  sample.put_vessel(1, jar)
   sample
 }
 
@@ -178,4 +198,40 @@ test has_gap {
   Evidence { reports: [report_by("ann", :joins)], rulings: [ruling_by("lea", reports_seen: 0)] } => true
   Evidence { reports: [report_by("ann", :joins)], rulings: [ruling_by("lea", reports_seen: 1)] } => false
   Evidence { reports: [report_by("ann", :joins)], rulings: [ruling_by("lea", reports_seen: 2)] } => true
+}
+
+test "only a lead can change a vessel" {
+  role = each(Role.all)
+  expect broken_rule("lea", role, db => db.put_vessel(2, bowl))
+    == if role is :lead { "" } else { "only a lead can change a vessel" }
+}
+
+test "a vessel keeps its name and its address" {
+  rule = "a vessel keeps its name and its address"
+  expect broken_rule("lea", :lead, db => db.vessels.remove(1)) == rule
+  expect broken_rule("lea", :lead, db => db.put_vessel(1, Vessel {
+    ..jar,
+    name: "jar a",
+    revision: 2,
+  })) == rule
+}
+
+test "each change to a vessel is in its history" {
+  rule = "each change to a vessel is in its history"
+  expect broken_rule("lea", :lead, db => db.vessels.put(2, bowl)) == rule
+  expect broken_rule("lea", :lead, db => db.vessels.put(1, Vessel { ..jar, joins: [] })) == rule
+  expect broken_rule("lea", :lead, db => {
+    db.vessels.put(2, bowl)
+    db.history.put((2, 1), entry_for(jar))
+  }) == rule
+}
+
+test "a vessel's history is signed, and never erased" {
+  rule = "a vessel's history is signed, and never erased"
+  expect broken_rule("max", :lead, db => db.put_vessel(2, bowl)) == rule
+  expect broken_rule("lea", :lead, db => db.history.remove((1, 1))) == rule
+  expect broken_rule("lea", :lead, db => db.history.put((1, 1), entry_for(bowl))) == rule
+
+  postdated = Entry { ..entry_for(jar), at: Moment.epoch() + 1s }
+  expect broken_rule("lea", :lead, db => db.history.put((1, 2), postdated)) == rule
 }

@@ -3,6 +3,7 @@ import ../share/fit { Fit, Pair }
 import ../share/sherd { Percent, Piece, SherdNumber }
 import ./advice { Prospect }
 import ./assembly { Assembly }
+import ./catalog { Proposal }
 import ./state { State, Viewer }
 
 // What the page needs to draw a cluster. `number` is the lowest among its sherds.
@@ -12,6 +13,10 @@ pub data Sketch {
   joins: List<Pair>,
   rim: Percent,
   is_flagged: Bool,
+}
+
+pub fn Sketch.proposal(self) -> Proposal {
+  Proposal { cluster: @number, sherds: @pieces.map(piece => piece.number), joins: @joins }
 }
 
 pub type Survey {

@@ -1,0 +1,8 @@
+// How a vessel is known, wherever it's mentioned.
+
+// Vessels are numbered as they're first accepted, and that's their address for good.
+pub type VesselId = Int
+
+pub type VesselName = Text where not it.is_empty() and it.char_count() <= 60
+
+pub data VesselTag { key id: VesselId, name: Text }

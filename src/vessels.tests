@@ -1,0 +1,122 @@
+// Accepting and reopening vessels, through the server's exports.
+import server/scenarios { TestClient, anonymous }
+import ./account { joined }
+import ./lab { Lab, accepts, lab_with, lab_with_jar, proposal_for, reports, rules, status_of }
+import ./main { play }
+import ./pairs
+
+with scenarios
+
+fn standing(member: TestClient) -> List<Text> {
+  member.send(Server.vessels.list()).standing
+    .map(it => "{it.name}: {it.sherds.map(number => "{number}").join(" ")}, {it.rim}")
+}
+
+fn ruling_counts(member: TestClient, numbers: [(Int, Int)]) -> List<Int> {
+  numbers.map(
+    ((first, second)) => Int(member.send(Server.pairs.history(first, second)).rulings.size)
+  )
+}
+
+test "a vessel has its cluster's sherds, and each of its joins gets the lead's ruling" {
+  play(() => {
+    sam = lab_with_jar().sam
+    expect standing(sam) == ["Jar A: 11 12 13, 50.0"]
+    expect sam.send(Server.vessels.list()).standing[0].places == ["Ditch 2", "Pit 4"]
+    for first in [11, 12] {
+      expect sam.send(Server.pairs.history(first, first + 1)).rulings
+          .map(it => (it.lead, it.verdict, it.reason))
+        == [("Lead conservator", :joins, "Accepted as part of Jar A")]
+    }
+  })
+}
+
+expect different_places(["Pit 10", "", "pit 4", "Pit 4", "Ditch"]) == ["Ditch", "pit 4", "Pit 10"]
+
+test "vessels are in order of name" {
+  play(() => {
+    Lab { lead, sam, .. } = lab_with([0, 0, 0, 0, 0, 0])
+    reports(sam, :joins, [(1, 2), (3, 4), (5, 6)])
+    for (sherd, name) in [(1, "Jar 10"), (3, " Jar 2 "), (5, "bowl")] { accepts(lead, sherd, name) }
+    expect standing(sam) == ["bowl: 5 6, 0.0", "Jar 2: 3 4, 0.0", "Jar 10: 1 2, 0.0"]
+  })
+}
+
+const nine_joins = [(1, 2), (3, 4), (4, 5), (6, 7)]
+
+// Nine sherds with no rim, of which 1 and 2 are Jar A.
+fn lab_of_nine() -> Lab {
+  lab = lab_with(List.filled(9, 0))
+  reports(lab.cora, :joins, nine_joins + [(3, 5), (7, 9)])
+  reports(lab.sam, :no_join, [(3, 5), (7, 9)])
+  accepts(lab.lead, 1, "Jar A")
+  lab
+}
+
+test "an acceptance that's refused gives the reason, and saves no vessel and no ruling" {
+  play(() => {
+    Lab { lead, cora, sam } = lab_of_nine()
+    expect accepts(lead, 3, "Bowl B") fails e
+      and e.message == "3 + 5 is disputed. Rule on it first."
+    expect accepts(lead, 8, "Bowl B") fails e and e.message == "A loose sherd can't be a vessel."
+    for name in [Text(""), " ", "\u{a0}\t", "\u{200b}", "é".repeat(61)] {
+      expect accepts(lead, 6, name) fails e and e.message == "Enter a name of up to 60 characters."
+    }
+
+    expect accepts(lead, 6, " JAR a ") fails e and e.message == "Another vessel is called Jar A."
+    for member in [copy cora, copy sam] {
+      expect accepts(member, 6, "Bowl B") fails e
+        and e.message == "Only a lead conservator can accept or reopen a vessel."
+    }
+
+    expect standing(sam) == ["Jar A: 1 2, 0.0"] and ruling_counts(sam, nine_joins) == [1, 0, 0, 0]
+    expect accepts(lead, 6, " {"é".repeat(60)} ") succeeds
+  })
+}
+
+test "a cluster isn't accepted if its sherds or joins have changed since the lead read them" {
+  play(() => {
+    Lab { lead, sam, .. } = lab_of_nine()
+    for join in [(7, 8), (6, 8)] {
+      seen = proposal_for(lead, 6)
+      reports(sam, :joins, [join])
+      expect lead.send(Server.vessels.accept(seen, "Bowl B")) fails e
+        and e.code == "changed_elsewhere"
+      expect standing(sam).size == 1 and ruling_counts(sam, [(6, 7), (7, 8)]) == [0, 0]
+    }
+
+    // A dispute with a sherd outside the cluster doesn't stop it, and isn't settled by it.
+    accepts(lead, 6, "Bowl B")
+    expect standing(sam) == ["Bowl B: 6 7 8, 0.0", "Jar A: 1 2, 0.0"]
+    expect status_of(sam, 7, 9) == :disputed
+  })
+}
+
+test "a cluster isn't accepted while it's flagged, or a ruling between its sherds is in question" {
+  play(() => {
+    Lab { lead, cora, sam } = lab_with([60, 40, 0, 0.1])
+    reports(cora, :joins, [(1, 2), (2, 3), (1, 3), (3, 4)])
+    expect accepts(lead, 1, "Jar A") fails e and e.message == "A flagged cluster can't be accepted."
+    rules(lead, 3, 4, :no_join)
+    rules(lead, 1, 3, :no_join)
+    reports(sam, :joins, [(1, 3)])
+    expect accepts(lead, 1, "Jar A") fails e
+      and e.message == "1 + 3 is in question. Rule on it first."
+    rules(lead, 1, 3, :no_join)
+    rules(lead, 1, 2, :joins)
+    accepts(lead, 1, "Jar A")
+    expect standing(sam) == ["Jar A: 1 2 3, 100.0"] and status_of(sam, 1, 3) == :failed
+    expect ruling_counts(sam, [(1, 2), (2, 3), (1, 3)]) == [1, 1, 2]
+  })
+}
+
+test "a stranger sees no vessel" {
+  play(() => {
+    _ = lab_with_jar()
+    (stranger, kind) = each(
+      (joined("mal"), calls.CallErrorKind.forbidden),
+      (anonymous(), calls.CallErrorKind.signed_out),
+    )
+    expect stranger.send(Server.vessels.list()) fails e and e.kind == kind
+  })
+}
