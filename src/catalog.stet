@@ -2,9 +2,17 @@
 import ../share/fit { Pair }
 import ../share/sherd { SherdNumber }
 import ../share/vessel { VesselName }
+import ./chains { Chains }
 
 // `revision` is the number of the latest entry in its history, which counts from 1.
 pub data Vessel { name: VesselName, sherds: List<SherdNumber>, joins: List<Pair>, revision: Int }
+
+// Whether each join is between two of its sherds, and together they connect them all.
+pub fn Vessel.is_connected(self) -> Bool {
+  (own, chains) = (Set.of(@sherds), Chains(@joins))
+  @joins.all(join => own.has(join.low) and own.has(join.high))
+    and @sherds.all(number => chains.lowest(number) == chains.lowest(@sherds[0]))
+}
 
 pub type Act = accepted(sherds: List<SherdNumber>)
 

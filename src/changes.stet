@@ -80,7 +80,15 @@ pub fn State.register_list(edit self, tx: Tx, list: Str) -> Size {
 }
 
 pub fn State.correct(edit self, tx: Tx, number: SherdNumber, details: Details) {
-  claim succeeds == (tx.role >= Role.lead.rank() and old @sherds.row(number) is not none)
+  spec overfills = old @vessel_with(number) is some(holder)
+    and holder.sherds.sum(it => if it == number {
+      details.rim
+    } else {
+      (old self).saved_rim(it) else 0
+    }) > 100
+
+  claim succeeds
+    == (tx.role >= Role.lead.rank() and old @sherds.row(number) is not none and not overfills)
   claim if succeeds and old @sherds.row(number) is some(was) {
     @sherds.row(number) == Sherd { ..was, details }
   }
@@ -90,6 +98,15 @@ pub fn State.correct(edit self, tx: Tx, number: SherdNumber, details: Details) {
   permit(tx.role, :register)
   is_found = @sherds.update(number, sherd => { sherd.details = copy details })
   if not is_found { fail calls.not_found(not_registered(number)) }
+
+  // A failure saves nothing, so this can look at the rim as it would be.
+  holder = @vessel_with(number) else return
+  rim = @rim_of(holder.sherds)
+  if rim > whole_rim {
+    fail calls.invalid(
+      "That would give {holder.name} {percent(rim)} of a rim. Reopen the vessel first."
+    )
+  }
 }
 
 pub fn State.remove_sherd(edit self, tx: Tx, number: SherdNumber) {
@@ -169,7 +186,9 @@ pub fn State.withdraw_report(edit self, tx: Tx, pair: Pair, position: Size) {
 
 pub fn State.add_ruling(edit self, tx: Tx, pair: Pair, verdict: Verdict, reason: Note) {
   spec was = old @pairs.row(pair) else Evidence {}
-  claim succeeds == (tx.role >= Role.lead.rank() and old @pairs.row(pair) is not none)
+  spec is_protected = verdict is :no_join and old @vessel_with(pair.low)?.joins.has(pair) == true
+  claim succeeds
+    == (tx.role >= Role.lead.rank() and old @pairs.row(pair) is not none and not is_protected)
   claim if succeeds {
     @pairs.row(pair) is some(now)
       and now.rulings.size == was.rulings.size + 1
@@ -189,6 +208,12 @@ pub fn State.add_ruling(edit self, tx: Tx, pair: Pair, verdict: Verdict, reason:
   permit(tx.role, :rule)
   var evidence = @pairs.get(pair)
     else fail calls.invalid("Nobody has reported on {pair.title()}, so there's nothing to rule on.")
+
+  if verdict is :no_join and @vessel_with(pair.low) is some(holder) and holder.joins.has(pair) {
+    fail calls.invalid(
+      "{pair.title()} is one of the joins of {holder.name}. Reopen the vessel first."
+    )
+  }
 
   reports_seen = evidence.reports.size
   evidence.rulings.push(Ruling { lead_id: tx.user_id, at: tx.now, verdict, reason, reports_seen })

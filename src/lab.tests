@@ -1,5 +1,5 @@
 // What the scenes share: a lab with a lead, a conservator and a student.
-import calls { Seen }
+import calls { Edit, Seen }
 import server/scenarios { TestClient }
 import ../share/fit { Finding, Status, Verdict }
 import ../share/sherd { Details, Rim }
@@ -34,6 +34,12 @@ pub fn rules(lead: TestClient, first: Int, second: Int, verdict: Verdict) {
 
 pub fn status_of(member: TestClient, first: Int, second: Int) -> Status {
   member.send(Server.pairs.history(first, second)).status
+}
+
+pub fn corrects(lead: TestClient, number: Int, rim: Rim) {
+  row = lead.send(Server.sherds.one(number)).sherd
+  was = Details { rim: row.rim, context: row.context, tray: row.tray, description: row.description }
+  _ = lead.send(Server.sherds.correct(number, Edit.of(was, Details { ..was, rim })))
 }
 
 pub fn proposal_for(member: TestClient, sherd: Int) -> Seen<Proposal> {

@@ -11,7 +11,7 @@ import server/members
 import server/saved_state { Tx }
 import server/store
 import ../share/fit { Finding, Pair, Status, Verdict }
-import ../share/sherd { Details, Note, Rim, SherdNumber }
+import ../share/sherd { Details, Note, Percent, Rim, SherdNumber, percent, whole_rim }
 import ../share/vessel { VesselId, VesselName, VesselTag }
 import ./catalog { Act, Entry, Proposal, Vessel }
 import ./evidence { Evidence, Report, Ruling }
@@ -186,7 +186,7 @@ pub State is saved_state.Stored {
 
   // These also run when a new release starts, on all the rows that were saved before it.
   fn invariants(before: State, after: State, edit checks: saved_state.Checks) {
-    State { sherds, pairs, .. } = after
+    State { sherds, pairs, vessels, .. } = after
 
     // A reference takes two rules, since it can be broken by adding a pair or by removing a sherd.
     has_sherds = pairs.all_changes(before.pairs, (pair, was, _) => {
@@ -217,8 +217,47 @@ pub State is saved_state.Stored {
 
     kept_shown = checks.keeps_rule("a pair has a report, and each ruling follows one", all_shown)
     proved require kept_shown
+
+    // These two keep a vessel in one cluster, since only a later ruling can undo a ruled join.
+    all_connected = vessels.all_changes(before.vessels, (_, _, now) => now?.is_connected() != false)
+    checks.guard_rule("a vessel's joins connect just its sherds", all_connected)
+
+    new_joins_ruled = vessels.all_changes(before.vessels, (_, _, now) => {
+      (now?.joins else []).all(join => is_ruled_to_join(pairs.get(join)))
+    })
+
+    joins_stay_ruled = pairs.all_changes(before.pairs, (pair, was, now) => {
+      is_ruled_to_join(now)
+        or not is_ruled_to_join(was)
+        or after.vessel_with(pair.low)?.joins.has(pair) != true
+    })
+
+    kept_joins =
+      checks.keeps_rule("a vessel's joins are ruled to join", new_joins_ruled and joins_stay_ruled)
+    proved require kept_joins
+
+    new_rims_fit =
+      vessels.all_changes(before.vessels, (_, _, now) => after.rim_of(now?.sherds else []) <= 100)
+    rims_still_fit = sherds.all_changes(before.sherds, (number, was, now) => {
+      was is none or now is none or after.rim_of(after.vessel_with(number)?.sherds else []) <= 100
+    })
+
+    kept_rims =
+      checks.keeps_rule("a vessel has no more than a whole rim", new_rims_fit and rims_still_fit)
+    proved require kept_rims
   }
 }
+
+fn State.vessel_with(self, number: SherdNumber) -> Vessel? {
+  @vessels.find(it => it.sherd, number)?.1
+}
+
+// A vessel's sherds have been in trials, so by the rules above they're all registered.
+fn State.rim_of(self, numbers: [SherdNumber]) -> Percent {
+  numbers.sum(number => @sherds.get(number)?.details.rim else 0)
+}
+
+fn is_ruled_to_join(row: Evidence?) -> Bool { row?.rulings.last()?.verdict == :joins }
 
 // All that a user can do to a pair's reports is add their own, and withdraw their own.
 fn keeps_reports(was: Evidence, now: Evidence, user_id: Str) -> Bool {

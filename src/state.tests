@@ -235,3 +235,36 @@ test "a vessel's history is signed, and never erased" {
   postdated = Entry { ..entry_for(jar), at: Moment.epoch() + 1s }
   expect broken_rule("lea", :lead, db => db.history.put((1, 2), postdated)) == rule
 }
+
+test "a vessel's joins connect just its sherds" {
+  sherds: List<SherdNumber> = each([1, 3, 4], [1, 4], [1])
+  expect broken_rule("lea", :lead, db => db.put_vessel(2, Vessel { ..bowl, sherds }))
+    == "a vessel's joins connect just its sherds"
+}
+
+test "a vessel's joins are ruled to join" {
+  rule = "a vessel's joins are ruled to join"
+  unruled = Vessel { ..bowl, sherds: [1, 2, 3], joins: [ruled, each(disputed, untried)] }
+  expect broken_rule("lea", :lead, db => db.put_vessel(2, unruled)) == rule
+
+  against = Ruling { ..ruling_by("lea", reports_seen: 1), verdict: :no_join }
+  expect broken_on(in_jar, "lea", :lead, it => it.rulings.push(copy against)) == rule
+  expect broken_on(ruled, "lea", :lead, it => it.rulings.push(copy against)) == ""
+}
+
+test "a vessel has no more than a whole rim" {
+  rule = "a vessel has no more than a whole rim"
+  expect broken_rule("lea", :lead, db => db.sherds.put(12, sherd_with(50.1))) == rule
+  expect broken_rule("lea", :lead, db => db.sherds.put(12, sherd_with(49.9))) == ""
+
+  added = Pair { low: 4, high: 11 }
+  expect broken_rule("lea", :lead, db => {
+    report = Report { ..report_by("lea", :joins), author_role: :lead }
+    db.pairs.put(added, Evidence {
+      reports: [report],
+      rulings: [ruling_by("lea", reports_seen: 1)],
+    })
+
+    db.put_vessel(1, Vessel { ..jar, sherds: [4, 11, 12], joins: [added, in_jar], revision: 2 })
+  }) == rule
+}

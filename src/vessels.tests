@@ -1,7 +1,9 @@
 // Accepting and reopening vessels, through the server's exports.
 import server/scenarios { TestClient, anonymous }
 import ./account { joined }
-import ./lab { Lab, accepts, lab_with, lab_with_jar, proposal_for, reports, rules, status_of }
+import ./lab {
+  Lab, accepts, corrects, lab_with, lab_with_jar, proposal_for, reports, rules, status_of,
+}
 import ./main { play }
 import ./pairs
 
@@ -107,6 +109,36 @@ test "a cluster isn't accepted while it's flagged, or a ruling between its sherd
     accepts(lead, 1, "Jar A")
     expect standing(sam) == ["Jar A: 1 2 3, 100.0"] and status_of(sam, 1, 3) == :failed
     expect ruling_counts(sam, [(1, 2), (2, 3), (1, 3)]) == [1, 1, 2]
+  })
+}
+
+test "a later failed trial only puts a vessel's join in question, and no ruling can undo it" {
+  play(() => {
+    Lab { lead, sam, .. } = lab_with_jar()
+    reports(sam, :no_join, [(12, 13)])
+    expect rules(lead, 12, 13, :no_join) fails e
+      and e.message == "12 + 13 is one of the joins of Jar A. Reopen the vessel first."
+    record = sam.send(Server.pairs.history(12, 13))
+    expect record.status == :joined and record.is_questioned
+    expect standing(sam) == ["Jar A: 11 12 13, 50.0"]
+
+    // Later joins aren't the vessel's, even between its own sherds.
+    reports(sam, :joins, [(5, 11), (11, 13)])
+    expect rules(lead, 5, 11, :no_join) succeeds
+    expect rules(lead, 11, 13, :no_join) succeeds
+  })
+}
+
+test "a correction can't give a vessel's own sherds more than a whole rim" {
+  play(() => {
+    Lab { lead, sam, .. } = lab_with_jar()
+    reports(sam, :joins, [(5, 11)])
+    expect corrects(lead, 11, 80.1) fails e
+      and e.message == "That would give Jar A 100.1% of a rim. Reopen the vessel first."
+    expect standing(sam) == ["Jar A: 11 12 13, 50.0"]
+    corrects(lead, 11, 80)
+    corrects(lead, 5, 100)
+    expect standing(sam) == ["Jar A: 11 12 13, 100.0"]
   })
 }
 
