@@ -44,4 +44,4 @@ pub table Status | label: Str {
 pub data Fit { pair: Pair, status: Status }
 
 // Why a doubtful pair isn't suggested.
-pub type Hold = flagged_cluster | too_much_rim | already_together
+pub type Hold = flagged_cluster | too_much_rim | already_together | two_vessels

@@ -1,4 +1,5 @@
 // What's written down about a sherd. A form shows the message that follows each `where`.
+import ./vessel { VesselId }
 
 pub type SherdNumber = Int where 1 <= it <= 999_999, "Enter a sherd number from 1 to 999,999."
 
@@ -15,7 +16,7 @@ pub type Note = Text where it.char_count() <= 500, "Keep this to 500 characters.
 pub data Details { rim: Rim, context: Label = "", tray: Label = "", description: Note = "" }
 
 // All that clusters and drawings need to know of a sherd.
-pub data Piece { number: SherdNumber, rim: Rim }
+pub data Piece { number: SherdNumber, rim: Rim, vessel: VesselId? = none }
 
 // Gives "12.5%" or "40%".
 pub fn percent(value: Percent) -> Text {

@@ -48,6 +48,7 @@ fieldset[name=code] { display: contents }
 .sherd-card { display: flex; align-items: baseline; gap: 0.6rem; min-width: 0 }
 .sherd-card p { margin: 0; overflow-wrap: anywhere }
 .sherd-card .sherd-tag { flex: none }
+.vessel-name { font-weight: 650; overflow-wrap: anywhere }
 .pair-link { font-weight: 650; white-space: nowrap }
 .fit-status, .dispute-count { background: color-mix(in srgb, var(--status-color) 14%, var(--card)); color: var(--status-color) }
 .trials h2 { color: var(--status-color) }

@@ -39,6 +39,8 @@ pub fn viewer(user: User) -> Viewer {
 // What's really saved, for other modules' claims to compare their answers with.
 pub spec fn State.saved_rim(self, number: SherdNumber) -> Rim? { @sherds.row(number)?.details.rim }
 
+pub spec fn State.saved_vessel(self, id: VesselId) -> Vessel? { @vessels.row(id) }
+
 pub spec fn State.saved_status(self, pair: Pair) -> Status? { @pairs.row(pair)?.status() }
 
 pub spec fn State.saved_evidence(self, pair: Pair) -> Evidence { @pairs.row(pair) else Evidence {} }
@@ -87,6 +89,11 @@ pub fn State.evidence_on(self, _viewer: Viewer, pair: Pair) -> Evidence {
 
 pub fn State.all_vessels(self, _viewer: Viewer) -> List<(VesselId, Vessel)> {
   @vessels.all().to_list()
+}
+
+// The standing vessel that this sherd is in.
+pub fn State.holder_of(self, _viewer: Viewer, number: SherdNumber) -> VesselId? {
+  @vessels.all_with_key(it => it.sherd, number).keys().first()
 }
 
 // This bounds a pair's record. A limit on reports would too, but could keep a failed trial off it.

@@ -107,6 +107,7 @@ fn try_some_sherds(lead: TestClient, student: TestClient, first: Int) {
   _ = lead.send(Server.sherds.register_list("{first + 1},5\n{first + 2},5"))
 
   reports(student, :might_join, [(first, first + 1)])
+  rules(lead, first, first + 1, :no_join)
   rules(lead, first, first + 1, :joins)
   student.send(Server.pairs.withdraw(Pair { low: first, high: first + 1 }, 0))
   _ = lead.send(Server.sherds.correct(first, Edit.of(Details { rim: 5 }, Details { rim: 6 })))

@@ -20,7 +20,10 @@ pub fn weigh(assembly: Assembly, pair: Pair) -> Prospect {
 
   // The reason that's given for holding it back is the true one.
   claim (result.hold is some(:already_together)) == not are_apart
-  claim (result.hold is some(:flagged_cluster)) == (are_apart and (low.rim > 100 or high.rim > 100))
+  claim (result.hold is some(:flagged_cluster))
+    == (are_apart and (low.is_flagged() or high.is_flagged()))
+  claim if result.hold is some(:too_much_rim) { low.rim + high.rim > 100 }
+  claim if result.hold is some(:two_vessels) { low.rim + high.rim <= 100 }
 
   (first, second) = (assembly.cluster_of(pair.low), assembly.cluster_of(pair.high))
   if assembly.home(pair.low) == assembly.home(pair.high) {
@@ -32,6 +35,8 @@ pub fn weigh(assembly: Assembly, pair: Pair) -> Prospect {
     :flagged_cluster
   } else if rim > whole_rim {
     :too_much_rim
+  } else if first.vessels.size > 0 and second.vessels.size > 0 {
+    :two_vessels
   } else {
     none
   }
@@ -64,6 +69,12 @@ pub fn suggestions(assembly: Assembly, fits: [Fit]) -> List<Prospect> {
     fits.has(Fit { pair: it.pair, status: :doubtful }) and could_unite(assembly, it.pair)
   }
 
+  // No suggestion would bring two vessels together.
+  claim every it in result {
+    assembly.cluster_of(it.pair.low).pieces.all(piece => piece.vessel is none)
+      or assembly.cluster_of(it.pair.high).pieces.all(piece => piece.vessel is none)
+  }
+
   // No other doubtful pair is left out.
   claim every fit in fits {
     if fit.status is :doubtful and could_unite(assembly, fit.pair) {
@@ -88,8 +99,10 @@ pub fn suggestions(assembly: Assembly, fits: [Fit]) -> List<Prospect> {
 }
 
 spec fn could_unite(assembly: Assembly, pair: Pair) -> Bool {
+  (low, high) = (assembly.cluster_of(pair.low), assembly.cluster_of(pair.high))
   assembly.home(pair.low) != assembly.home(pair.high)
-    and assembly.cluster_of(pair.low).rim + assembly.cluster_of(pair.high).rim <= 100
+    and low.rim + high.rim <= 100
+    and low.vessels.size + high.vessels.size <= 1
 }
 
 // Without this join, a flagged cluster would fall into two parts that have these rims.
@@ -98,12 +111,14 @@ pub data Suspect { pair: Pair, low_side_rim: Percent, high_side_rim: Percent }
 // The search takes time in the square of the joins, so it stops at far more than a vessel has.
 const most_joins_to_search = 500
 
-// The joins whose undoing alone would leave no more than a whole rim on either side. `fits` are the
-// cluster's own.
+// The joins whose undoing alone would leave neither part flagged. `fits` are the cluster's own.
 pub fn suspects(cluster: Cluster, fits: [Fit]) -> List<Suspect> {
   joins = fits.filter(fit => fit.status is :joined)
   if not cluster.is_flagged() or joins.size > most_joins_to_search { return [] }
+  holders = Map.of(cluster.pieces, piece => (piece.number, piece.vessel))
   joins.filter_map(join => {
+    // Either this is one of a vessel's joins, or those would hold the two together without it.
+    if holders[join.pair.low] is some(id) and holders[join.pair.high] == id { return none }
     parts = assembly.assemble(cluster.pieces, joins.filter(other => other != join))
     (low_side, high_side) = (parts.cluster_of(join.pair.low), parts.cluster_of(join.pair.high))
     if low_side.is_flagged() or high_side.is_flagged() { return none }

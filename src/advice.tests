@@ -104,3 +104,37 @@ test "the suspects are those that a slow search finds" (
 
   expect suspects(assemble(pieces_with(rims), joins).cluster_of(1), own) == expected
 }
+
+// The sherds are joined in a chain, apart from the pair that's `doubted`.
+fn chain_of(shares: [(Rim, Int?)], doubted: Int = 0) -> (Assembly, List<Fit>) {
+  var pieces = pieces_with(shares.map(it => it.0))
+  for i, share in shares { pieces[i].vessel = share.1 }
+  fits = List.filled_by(
+    shares.size - 1,
+    i => fit_of(i + 1, i + 2, if i + 1 == doubted { :doubtful } else { :joined }),
+  )
+  (assemble(pieces, fits), fits)
+}
+
+fn hold_on_first_pair(shares: [(Rim, Int?)]) -> Hold? {
+  weigh(chain_of(shares, doubted: 1).0, Pair { low: 1, high: 2 }).hold
+}
+
+test hold_on_first_pair {
+  [(10, 1), (10, none)]         => none
+  [(50, 1), (0, none), (50, 2)] => some(:two_vessels)
+  [(50, 1), (50.1, 2)]          => some(:too_much_rim)
+  [(0, 1), (0, 2), (0, 3)]      => some(:flagged_cluster)
+}
+
+fn suspected_among(shares: [(Rim, Int?)]) -> Text {
+  (whole, fits) = chain_of(shares)
+  suspects(whole.cluster_of(1), fits).map(it => it.pair.title()).join(", ")
+}
+
+test suspected_among {
+  [(0, 1), (0, none), (0, 2)]    => "1 + 2, 2 + 3"
+  [(60, 1), (50, none), (10, 2)] => "1 + 2"
+  [(35, 1), (35, 1), (40, none)] => "2 + 3"
+  [(0, 1), (0, 2), (0, 3)]       => ""
+}

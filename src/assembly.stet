@@ -1,20 +1,33 @@
 // Sorts the sherds into clusters, and adds up each cluster's rim.
 import ../share/fit { Fit }
 import ../share/sherd { Percent, Piece, SherdNumber, whole_rim }
+import ../share/vessel { VesselId }
 import ./chains { Chains }
 
-pub type Cluster { pub readonly pieces: List<Piece> = [], pub readonly rim: Percent = 0 }
+pub type Cluster {
+  pub readonly pieces: List<Piece> = [],
+  pub readonly rim: Percent = 0,
+  pub readonly vessels: Set<VesselId> = Set(),
+}
   claim @rim == @pieces.sum(piece => piece.rim)
+  claim every id: VesselId { @vessels.has(id) == @pieces.any(piece => piece.vessel == id) }
+
+pub spec fn has_two_vessels(pieces: [Piece]) -> Bool {
+  any a in pieces, b in pieces {
+    a.vessel is not none and b.vessel is not none and a.vessel != b.vessel
+  }
+}
 
 pub fn Cluster.is_flagged(self) -> Bool {
-  claim result == (@pieces.sum(piece => piece.rim) > 100)
+  claim result == (@pieces.sum(piece => piece.rim) > 100 or has_two_vessels(@pieces))
 
-  @rim > whole_rim
+  @rim > whole_rim or @vessels.size > 1
 }
 
 fn Cluster.add(edit self, piece: Piece) {
   @pieces.push(copy piece)
   @rim += piece.rim
+  if piece.vessel is some(id) { @vessels.add(id) }
 }
 
 // A cluster goes by the lowest number among its sherds.

@@ -1,18 +1,21 @@
 // The whole collection as it stands, which each query works out afresh.
 import ../share/fit { Fit, Pair }
 import ../share/sherd { Percent, Piece, SherdNumber }
+import ../share/vessel { VesselId, VesselName, VesselTag }
 import ./advice { Prospect }
 import ./assembly { Assembly }
 import ./catalog { Proposal }
 import ./state { State, Viewer }
 
-// What the page needs to draw a cluster. `number` is the lowest among its sherds.
+// What the page needs to draw a cluster. `number` is the lowest among its sherds, and
+// `vessels` are those that it holds.
 pub data Sketch {
   key number: SherdNumber,
   pieces: List<Piece>,
   joins: List<Pair>,
   rim: Percent,
   is_flagged: Bool,
+  vessels: List<VesselTag>,
 }
 
 pub fn Sketch.proposal(self) -> Proposal {
@@ -24,6 +27,7 @@ pub type Survey {
   pub readonly fits: List<Fit>,
   pub readonly assembly: Assembly,
   joins_by_cluster: Map<SherdNumber, List<Pair>>,
+  vessel_names: Map<VesselId, VesselName>,
 }
   claim @assembly.is_made_from(@pieces, @fits)
   claim every number: SherdNumber {
@@ -37,9 +41,11 @@ spec fn joins_in(assembly: Assembly, fits: [Fit], cluster: SherdNumber) -> [Pair
 }
 
 pub fn Survey.new(db: State, viewer: Viewer) -> Survey {
-  // It has every saved sherd once, with its saved rim, and no other.
+  // It has every saved sherd once, with its saved rim and vessel, and no other.
   claim every piece: Piece {
-    result.pieces.has(piece) == (db.saved_rim(piece.number) == piece.rim)
+    result.pieces.has(piece)
+      == (db.saved_rim(piece.number) == piece.rim
+        and db.holder_of(viewer, piece.number) == piece.vessel)
   }
 
   claim every j in 0..result.pieces.size, i in 0..j {
@@ -53,7 +59,12 @@ pub fn Survey.new(db: State, viewer: Viewer) -> Survey {
 
   claim every j in 0..result.fits.size, i in 0..j { result.fits[i].pair != result.fits[j].pair }
 
-  pieces = db.all_sherds(viewer).map(((number, sherd)) => Piece { number, rim: sherd.details.rim })
+  pieces = db.all_sherds(viewer).map(((number, sherd)) => Piece {
+    number,
+    rim: sherd.details.rim,
+    vessel: db.holder_of(viewer, number),
+  })
+
   fits = db.all_pairs(viewer).map(((pair, evidence)) => Fit { pair, status: evidence.status() })
   assembled = assembly.assemble(pieces, fits)
   var joins_by_cluster = Map<SherdNumber, List<Pair>>()
@@ -62,8 +73,11 @@ pub fn Survey.new(db: State, viewer: Viewer) -> Survey {
     joins_by_cluster.get_or_insert(assembled.home(fit.pair.low), []).push(copy fit.pair)
   }
 
-  Survey { pieces, fits, assembly: assembled, joins_by_cluster }
+  vessel_names = Map.of(db.all_vessels(viewer), ((id, saved)) => (id, saved.name))
+  Survey { pieces, fits, assembly: assembled, joins_by_cluster, vessel_names }
 }
+
+pub fn Survey.tag_of(self, id: VesselId) -> VesselTag { VesselTag { id, name: @vessel_names[id] } }
 
 // The cluster that this sherd is in.
 pub fn Survey.sketch(self, sherd: SherdNumber) -> Sketch {
@@ -74,7 +88,7 @@ pub fn Survey.sketch(self, sherd: SherdNumber) -> Sketch {
   claim result.joins == joins_in(@assembly, @fits, home)
 
   claim result.rim == result.pieces.sum(piece => piece.rim)
-  claim result.is_flagged == (result.rim > 100)
+  claim result.is_flagged == (result.rim > 100 or assembly.has_two_vessels(result.pieces))
   claim result.number == home and every piece in result.pieces { result.number <= piece.number }
 
   (number, cluster) = (@assembly.home(sherd), @assembly.cluster_of(sherd))
@@ -84,6 +98,7 @@ pub fn Survey.sketch(self, sherd: SherdNumber) -> Sketch {
     joins: @joins_by_cluster.get(number) else [],
     rim: cluster.rim,
     is_flagged: cluster.is_flagged(),
+    vessels: cluster.vessels.map(id => @tag_of(id)),
   }
 }
 

@@ -1,6 +1,8 @@
 // A small drawing of a cluster, which leads to its screen.
+import ../../share/sherd { whole_rim }
 import ../../src/survey { Sketch }
 import ./drawing { Drawing, figure_of }
+import ./parts { names_of }
 import ./rim_gauge { RimGauge }
 
 pub view ClusterCard(sketch: Sketch) {
@@ -16,8 +18,12 @@ pub view ClusterCard(sketch: Sketch) {
     <div class="caption">
       <div>
         <h3>"Cluster {sketch.number}"</h3>
+        if not sketch.vessels.is_empty() { <p class="vessel-name">{names_of(sketch.vessels)}</p> }
         <p class="muted">{sketch.pieces.size.with_noun("sherd", "sherds")}</p>
-        if sketch.is_flagged { <span class="badge danger">"More than a whole rim"</span> }
+        if sketch.rim > whole_rim { <span class="badge danger">"More than a whole rim"</span> }
+        if sketch.vessels.size > 1 {
+          <span class="badge danger">"Holds {sketch.vessels.size} vessels"</span>
+        }
       </div>
       <RimGauge pieces={sketch.pieces} rim={sketch.rim}/>
     </div>

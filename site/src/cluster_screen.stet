@@ -5,7 +5,7 @@ import ../../src/clusters { ClusterRecord }
 import ../../src/sherds { SherdRow }
 import ./cluster_drawing { ClusterDrawing }
 import ./layout { Shell }
-import ./parts { PairLink, QuestionBadge, SherdTag, TrialGroup, WithdrawnFailure }
+import ./parts { PairLink, QuestionBadge, SherdTag, TrialGroup, WithdrawnFailure, names_of }
 import ./rim_gauge { RimGauge }
 
 // The address can name any of the cluster's sherds, so a link outlasts joins and splits.
@@ -42,7 +42,13 @@ view Flag(record: ClusterRecord) {
   <div class="flag" role="alert">
     <h2>"This can't be one vessel"</h2>
     <p>
-      "Its rim adds up to {percent(record.sketch.rim)}, so a join or a rim measurement is wrong. Nothing is suggested for it until that's put right."
+      if record.sketch.vessels.size > 1 {
+        "It holds sherds of {names_of(record.sketch.vessels)}, so a join is wrong or a vessel has to be reopened. "
+      }
+      if record.sketch.rim > whole_rim {
+        "Its rim adds up to {percent(record.sketch.rim)}, so a join or a rim measurement is wrong. "
+      }
+      "Nothing is suggested for it until that's put right."
     </p>
     if not record.suspects.is_empty() {
       <p>"Undoing just one join would be enough. Look first at:"</p>

@@ -41,6 +41,7 @@ table reason(hold: Hold) -> Str {
   :flagged_cluster  => "a flagged cluster gets no additions"
   :too_much_rim     => "that would be more than a whole rim"
   :already_together => "they're already in one cluster"
+  :two_vessels      => "that would bring two vessels together"
 }
 
 const columns = [

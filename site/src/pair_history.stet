@@ -40,6 +40,8 @@ view Consequence(history: History) {
     }
     if @prospect.rim > whole_rim {
       " " <strong class="danger">"That's more than a whole rim."</strong>
+    } else if @prospect.hold is some(:two_vessels) {
+      " " <strong class="danger">"That would bring two vessels together."</strong>
     }
   </p>
 }

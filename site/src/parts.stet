@@ -3,6 +3,7 @@ import icons { Icon }
 import widgets/relative_time { RelativeTime }
 import ../../share/fit { Pair, Status }
 import ../../share/sherd { SherdNumber, percent }
+import ../../share/vessel { VesselTag }
 import ../../src/sherds { SherdRow }
 import ../../src/suggestions { Doubt }
 import ../../src/trials { Question, Trial }
@@ -13,6 +14,13 @@ pub view SherdTag(number: SherdNumber) {
 
 pub view PairLink(pair: Pair) {
   <a class="pair-link" href="/pairs/{pair.low}/{pair.high}">{pair.title()}</a>
+}
+
+// Gives "Jar A", "Jar A and Bowl B" or "Jar A, Bowl B and Cup C".
+pub fn names_of(vessels: [VesselTag]) -> Text {
+  names = vessels.map(it => it.name)
+  if names.size < 2 { return names.join("") }
+  "{names[..names.size - 1].join(", ")} and {names[names.size - 1]}"
 }
 
 // The icon is for those who can't tell the colors apart.

@@ -1,0 +1,62 @@
+// Flags, suspects and suggestions, once clusters hold vessels.
+import test_tabs { BrowserTab, css }
+import server/scenarios
+import ./lab { Lab, accepts, lab_with, reports }
+import ./main { play }
+import ./vessels
+
+with scenarios, test_tabs
+
+// Sherd 5 has joined Jar A, and might join Bowl B too. So might sherd 6.
+fn jar_and_bowl() -> Lab {
+  lab = lab_with([10, 10, 10, 10, 0, 0])
+  reports(lab.cora, :joins, [(1, 2), (3, 4)])
+  accepts(lab.lead, 1, "Jar A")
+  accepts(lab.lead, 3, "Bowl B")
+  reports(lab.cora, :joins, [(2, 5)])
+  reports(lab.cora, :might_join, [(3, 5), (4, 6)])
+  lab
+}
+
+fn suspects_on(tab: BrowserTab) -> List<Text> { tab.texts(css(".flag .pair-link")) }
+
+test "a pair that would bring two vessels together is held back" {
+  play(() => {
+    tab = jar_and_bowl().sam.open_tab("/next")
+    expect tab.texts(css(".suggested .pair-link")) == ["4 + 6"]
+    expect tab.texts(css(".held-back tbody tr"))
+      == ["3 + 5 5 40% Leave it: that would bring two vessels together"]
+    tab.visit("/pairs/3/5")
+    expect tab.is_visible("That would bring two vessels together.")
+  })
+}
+
+test "a cluster that holds two vessels is flagged, and says which they are" {
+  play(() => {
+    Lab { lead, sam, .. } = jar_and_bowl()
+    reports(sam, :joins, [(3, 5)])
+    tab = sam.open_tab("/")
+    expect tab.texts(css(".flagged .caption"))
+      == ["Cluster 1 Jar A and Bowl B 5 sherds Holds 2 vessels 40%"]
+    tab.click("Cluster 1")
+    expect tab.has_text(css(".flag"), "It holds sherds of Jar A and Bowl B")
+    expect not tab.has_text(css(".flag"), "rim") and not tab.screen().contains("too much")
+    expect suspects_on(tab) == ["2 + 5", "3 + 5"]
+    expect accepts(lead, 1, "Jar A") fails e and e.message == "A flagged cluster can't be accepted."
+    tab.visit("/next")
+    expect tab.texts(css("tbody tr"))
+      == ["4 + 6 6 40% Leave it: a flagged cluster gets no additions"]
+  })
+}
+
+test "a vessel's joins aren't suspects" {
+  play(() => {
+    Lab { lead, sam, .. } = lab_with([35, 35, 40])
+    reports(sam, :joins, [(1, 2)])
+    accepts(lead, 1, "Jar A")
+    reports(sam, :joins, [(2, 3)])
+    tab = sam.open_tab("/clusters/1")
+    expect tab.has_text(css(".flag"), "Its rim adds up to 110%") and suspects_on(tab) == ["2 + 3"]
+    expect sam.send(Server.vessels.list()).standing.map(it => (it.sherds.size, it.rim)) == [(2, 70)]
+  })
+}
