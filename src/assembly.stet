@@ -24,6 +24,18 @@ pub fn Cluster.is_flagged(self) -> Bool {
   @rim > whole_rim or @vessels.size > 1
 }
 
+// The sherds that have joined a vessel's cluster, and that no lead has accepted yet.
+pub fn Cluster.awaiting(self) -> List<SherdNumber> {
+  claim every number: SherdNumber {
+    result.has(number)
+      == (@pieces.any(it => it.vessel is not none)
+        and @pieces.any(it => it.number == number and it.vessel is none))
+  }
+
+  if @vessels.is_empty() { return [] }
+  @pieces.filter(piece => piece.vessel is none).map(piece => piece.number)
+}
+
 fn Cluster.add(edit self, piece: Piece) {
   @pieces.push(copy piece)
   @rim += piece.rim

@@ -1,7 +1,7 @@
 // What's saved about a vessel, which is a cluster as a lead accepted it.
 import ../share/fit { Pair }
 import ../share/sherd { SherdNumber }
-import ../share/vessel { VesselName }
+import ../share/vessel { VesselName, VesselTag }
 import ./chains { Chains }
 
 // `revision` is the number of the latest entry in its history, which counts from 1.
@@ -25,4 +25,9 @@ pub fn Act.sherds_after(self) -> List<SherdNumber> {
 pub data Entry { lead_id: Text, at: Moment, act: Act }
 
 // A cluster as the lead saw it when they accepted it.
-pub data Proposal { cluster: SherdNumber, sherds: List<SherdNumber>, joins: List<Pair> }
+pub data Proposal {
+  cluster: SherdNumber,
+  sherds: List<SherdNumber>,
+  joins: List<Pair>,
+  vessels: List<VesselTag>,
+}

@@ -220,38 +220,64 @@ pub fn State.add_ruling(edit self, tx: Tx, pair: Pair, verdict: Verdict, reason:
   @pairs.put(pair, evidence)
 }
 
-pub fn State.accept(edit self, tx: Tx, seen: Seen<Proposal>, typed_name: Str) -> VesselTag {
+pub fn State.accept(edit self, tx: Tx, seen: Seen<Proposal>, name: Str) -> VesselTag {
   permit(tx.role, :accept)
-  sketch = @acceptable_cluster(Viewer { id: tx.user_id }, seen)
-  name = vessel_name(typed_name)
-  if @vessels.find(it => it.name, unicode.name_key(name)) is some((_, other)) {
+  cluster = @acceptable_cluster(Viewer { id: tx.user_id }, seen)
+  (id, was) = @vessel_for(cluster, vessel_name(name))
+  if cluster.sherds == was.sherds and cluster.joins == was.joins {
+    fail calls.invalid("Nothing is new since {was.name} was last accepted.")
+  }
+
+  @rule_on_unruled(tx, cluster.joins, "Accepted as part of {was.name}")
+  revision = was.revision + 1
+  @vessels.put(id, Vessel {
+    name: was.name,
+    sherds: cluster.sherds,
+    joins: cluster.joins,
+    revision,
+  })
+
+  @history.insert((id, revision), Entry {
+    lead_id: tx.user_id,
+    at: tx.now,
+    act: :accepted(cluster.sherds),
+  })
+
+  VesselTag { id, name: was.name }
+}
+
+fn State.rule_on_unruled(edit self, tx: Tx, joins: [Pair], reason: Note) {
+  for join in joins {
+    if @pairs.get(join)?.rulings.size == 0 { @add_ruling(tx, join, :joins, reason) }
+  }
+}
+
+// The vessel that the cluster holds, or else a new one that has no sherds yet.
+fn State.vessel_for(self, cluster: Proposal, name: VesselName) -> (VesselId, Vessel) {
+  (held, named) = (cluster.vessels.first(), @vessels.find(it => it.name, unicode.name_key(name)))
+  if named is some((id, other)) and held?.id != id {
     fail calls.invalid("Another vessel is called {other.name}.", field: "name")
   }
 
-  Proposal { sherds, joins, .. } = sketch.proposal()
-  for join in joins {
-    if @pairs.get(join)?.rulings.size == 0 {
-      @add_ruling(tx, join, :joins, "Accepted as part of {name}")
-    }
+  if held is some(own) and named?.0 != own.id {
+    fail calls.invalid("This cluster holds {own.name}, which keeps its name.", field: "name")
   }
 
-  id = @vessels.size() + 1
-  @vessels.insert(id, Vessel { name, sherds, joins, revision: 1 })
-  @history.insert((id, 1), Entry { lead_id: tx.user_id, at: tx.now, act: :accepted(sherds) })
-  VesselTag { id, name }
+  named else (@vessels.size() + 1, Vessel { name, sherds: [], joins: [], revision: 0 })
 }
 
 // Refuses a cluster that isn't as the lead saw it, or that can't be a vessel as it stands.
-fn State.acceptable_cluster(self, lead: Viewer, seen: Seen<Proposal>) -> Sketch {
+fn State.acceptable_cluster(self, lead: Viewer, seen: Seen<Proposal>) -> Proposal {
   number = seen.value.cluster
   _ = @sherd(lead, number)  // This refuses a number that isn't registered.
   sketch = Survey(self, lead).sketch(number)
+  cluster = sketch.proposal()
   message = "This cluster has changed since you read it. Look again before you accept it."
-  seen.check_unchanged(sketch.proposal(), message: message)
+  seen.check_unchanged(cluster, message: message)
   if sketch.pieces.size < 2 { fail calls.invalid("A loose sherd can't be a vessel.") }
   if sketch.is_flagged { fail calls.invalid("A flagged cluster can't be accepted.") }
 
-  inside = Set.of(seen.value.sherds)
+  inside = Set.of(cluster.sherds)
   for (pair, evidence) in @all_pairs(lead) {
     if not (inside.has(pair.low) and inside.has(pair.high)) { continue }
     if evidence.status() is :disputed {
@@ -263,7 +289,7 @@ fn State.acceptable_cluster(self, lead: Viewer, seen: Seen<Proposal>) -> Sketch 
     }
   }
 
-  sketch
+  cluster
 }
 
 // A name with nothing that can be seen is blank too.

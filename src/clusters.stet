@@ -64,6 +64,7 @@ pub data ClusterRecord {
   outsiders: List<Piece>,
   suggested: List<Doubt>,
   suspects: List<Suspect>,
+  awaiting: List<SherdNumber>,
   proposal: Proposal,
 }
 
@@ -112,6 +113,7 @@ export query vessel(user: User, db: State, sherd: SherdNumber) -> ClusterRecord 
     outsiders: found.pieces.filter(it => involved.has(it.number) and not inside.has(it.number)),
     suggested: found.additions_to(sherd).map(it => Doubt(db, viewer, it)),
     suspects: advice.suspects(found.assembly.cluster_of(sherd), fits),
+    awaiting: found.assembly.cluster_of(sherd).awaiting(),
     proposal: sketch.proposal(),
   }
 }

@@ -19,7 +19,7 @@ import ./likeness { has_hidden_characters, likeness_of }
 import ./pasted_list
 import ./roles
 import ./roles { Role }
-import ./survey { Sketch, Survey }
+import ./survey { Survey }
 
 pub type UserName = Text
   where not it.is_blank() and it.char_count() <= 100, "Enter a name of up to 100 characters."

@@ -19,7 +19,12 @@ pub data Sketch {
 }
 
 pub fn Sketch.proposal(self) -> Proposal {
-  Proposal { cluster: @number, sherds: @pieces.map(piece => piece.number), joins: @joins }
+  Proposal {
+    cluster: @number,
+    sherds: @pieces.map(piece => piece.number),
+    joins: @joins,
+    vessels: @vessels,
+  }
 }
 
 pub type Survey {

@@ -7,6 +7,7 @@ import ../share/sherd { Percent, SherdNumber }
 import ../share/vessel { VesselId, VesselTag }
 import ./catalog { Proposal, Vessel }
 import ./state { State, Viewer }
+import ./survey { Survey }
 
 // `places` are the different places where its sherds were found.
 pub data VesselRow {
@@ -15,9 +16,16 @@ pub data VesselRow {
   sherds: List<SherdNumber>,
   rim: Percent,
   places: List<Text>,
+  awaiting_count: Size,
 }
 
-fn VesselRow.new(db: State, viewer: Viewer, id: VesselId, saved: Vessel) -> VesselRow {
+fn VesselRow.new(
+  db: State,
+  viewer: Viewer,
+  id: VesselId,
+  saved: Vessel,
+  awaiting_count: Size,
+) -> VesselRow {
   details = saved.sherds.map(number => db.sherd(viewer, number).details)
   VesselRow {
     id,
@@ -25,6 +33,7 @@ fn VesselRow.new(db: State, viewer: Viewer, id: VesselId, saved: Vessel) -> Vess
     sherds: saved.sherds,
     rim: details.sum(it => it.rim),
     places: different_places(details.map(it => Text(unicode.trim(it.context)))),
+    awaiting_count,
   }
 }
 
@@ -44,8 +53,14 @@ pub data Catalog { standing: List<VesselRow> }
 
 export query list(user: User, db: State) -> Catalog {
   viewer = state.viewer(user)
+  var awaiting = Map<VesselId, Size>()
+  for _, cluster in Survey(db, viewer).assembly.clusters {
+    count = cluster.awaiting().size
+    for id in cluster.vessels { awaiting[id] = count }
+  }
+
   all = db.all_vessels(viewer).sorted_by(((_, saved)) => text_order.sort_key(saved.name))
-  Catalog { standing: all.map(((id, saved)) => VesselRow(db, viewer, id, saved)) }
+  Catalog { standing: all.map(((id, saved)) => VesselRow(db, viewer, id, saved, awaiting[id])) }
 }
 
 // allow(mass-assignment): the proposal is only compared with the cluster as it's saved.

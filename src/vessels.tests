@@ -1,6 +1,7 @@
 // Accepting and reopening vessels, through the server's exports.
 import server/scenarios { TestClient, anonymous }
 import ./account { joined }
+import ./clusters
 import ./lab {
   Lab, accepts, corrects, lab_with, lab_with_jar, proposal_for, reports, rules, status_of,
 }
@@ -139,6 +140,44 @@ test "a correction can't give a vessel's own sherds more than a whole rim" {
     corrects(lead, 11, 80)
     corrects(lead, 5, 100)
     expect standing(sam) == ["Jar A: 11 12 13, 100.0"]
+  })
+}
+
+test "later joins await acceptance, until the lead accepts again under the same checks" {
+  play(() => {
+    Lab { lead, sam, .. } = lab_with_jar()
+    id = sam.send(Server.vessels.list()).standing[0].id
+    reports(sam, :no_join, [(12, 13)])
+    reports(sam, :joins, [(5, 11)])
+    record = sam.send(Server.clusters.vessel(11))
+    expect (record.sketch.number, record.sketch.pieces.size, record.sketch.rim) == (5, 4, 60)
+    expect record.sketch.vessels == [VesselTag { id, name: "Jar A" }] and record.awaiting == [5]
+    expect sam.send(Server.vessels.list()).standing[0].awaiting_count == 1
+    expect accepts(lead, 5, "Jar A") fails e and e.message.starts_with("12 + 13 is in question")
+    expect standing(sam) == ["Jar A: 11 12 13, 50.0"]
+
+    rules(lead, 12, 13, :joins)
+    expect accepts(lead, 5, "Bowl B") fails e
+      and e.message == "This cluster holds Jar A, which keeps its name."
+    accepts(lead, 5, "Jar A")
+    expect standing(sam) == ["Jar A: 5 11 12 13, 60.0"]
+    expect sam.send(Server.vessels.list()).standing.map(it => (it.id, it.awaiting_count))
+      == [(id, 0)]
+    expect ruling_counts(sam, [(5, 11), (11, 12), (12, 13)]) == [1, 1, 2]
+    expect accepts(lead, 5, "Jar A") fails e
+      and e.message == "Nothing is new since Jar A was last accepted."
+    expect corrects(lead, 11, 70.1) fails e and e.message.contains("Jar A")
+    corrects(lead, 11, 70)
+    expect standing(sam) == ["Jar A: 5 11 12 13, 100.0"]
+  })
+}
+
+test "a new join between a vessel's own sherds is enough to accept it again" {
+  play(() => {
+    Lab { lead, sam, .. } = lab_with_jar()
+    reports(sam, :joins, [(11, 13)])
+    accepts(lead, 11, "Jar A")
+    expect rules(lead, 11, 13, :no_join) fails e and e.message.contains("Jar A")
   })
 }
 
