@@ -91,6 +91,15 @@ pub fn State.all_vessels(self, _viewer: Viewer) -> List<(VesselId, Vessel)> {
   @vessels.all().to_list()
 }
 
+pub fn State.vessel(self, _viewer: Viewer, id: VesselId) -> Vessel {
+  @vessels.get(id) else fail calls.not_found("There's no such vessel.")
+}
+
+// Oldest first.
+pub fn State.history_of(self, _viewer: Viewer, id: VesselId) -> List<Entry> {
+  @history.all().under(id).values()
+}
+
 // The standing vessel that this sherd is in.
 pub fn State.holder_of(self, _viewer: Viewer, number: SherdNumber) -> VesselId? {
   @vessels.all_with_key(it => it.sherd, number).keys().first()

@@ -5,11 +5,12 @@ import server/two_worlds
 import ../share/fit { Pair }
 import ../share/sherd { Details }
 import ./account { joined, signed_in }
-import ./lab { Lab, accepts, lab_with, reports, rules }
+import ./lab { Lab, accepts, lab_with, proposal_for, reopens, reports, rules }
 import ./main { play }
 import ./pairs
 import ./people { invited }
 import ./sherds
+import ./vessels
 
 // This finds each export by itself, and fails if someone can use one that their role may not. The
 // whole team works on one collection, so its routes are shared.
@@ -59,6 +60,26 @@ test "someone who hasn't been let in can't tell what's been registered or report
   })
 }
 
+test "someone who hasn't been let in can't tell that a vessel was accepted" with scenarios {
+  set_time_limit(5m)
+  two_worlds.run(play, worlds => {
+    Lab { lead, sam, .. } = lab_with([10, 20])
+    reports(sam, :joins, [(1, 2)])
+    (outsiders, seen) = ([joined("mal"), anonymous()], proposal_for(lead, 1))
+    _ = worlds.secretly(owner: lead, outsiders: outsiders, () => {
+      lead.post_call(Server.vessels.accept(seen, "Jar A"))
+    })
+
+    removal = Server.sherds.remove(Seen.of(lead.send(Server.sherds.one(1)).sherd))
+    for outsider in outsiders {
+      _ = outsider.post_call(removal)
+      _ = outsider.post_call(Server.vessels.one(1))
+      _ = outsider.post_call(Server.vessels.accept(seen, "Jar A"))
+      try_first_two_sherds(outsider)
+    }
+  })
+}
+
 fn try_first_two_sherds(outsider: TestClient) {
   docket = pairs.Docket { pair: Pair { low: 1, high: 2 }, revision: 1 }
   _ = outsider.post_call(Server.sherds.register_list("2,5"))
@@ -77,7 +98,7 @@ const closed_to_newcomers = """
 
 const only_for_leads = """
   /_calls/pairs/rule /_calls/sherds/* /_calls/vessels/* except /_calls/sherds/list
-  /_calls/sherds/one /_calls/sherds/search /_calls/vessels/list
+  /_calls/sherds/one /_calls/sherds/search /_calls/vessels/list /_calls/vessels/one
   """
 
 // This is called for each of two users, on one server.
@@ -112,5 +133,7 @@ fn try_some_sherds(lead: TestClient, student: TestClient, first: Int) {
   student.send(Server.pairs.withdraw(Pair { low: first, high: first + 1 }, 0))
   _ = lead.send(Server.sherds.correct(first, Edit.of(Details { rim: 5 }, Details { rim: 6 })))
   lead.send(Server.sherds.remove(Seen.of(lead.send(Server.sherds.one(first + 2)).sherd)))
-  accepts(lead, first, "Jar {first}")
+  jar = lead.send(Server.vessels.accept(proposal_for(lead, first), "Jar {first}"))
+  reopens(lead, jar.id, "A second look")
+  accepts(lead, first, jar.name)
 }

@@ -1,11 +1,14 @@
 // What's saved about a vessel, which is a cluster as a lead accepted it.
 import ../share/fit { Pair }
-import ../share/sherd { SherdNumber }
-import ../share/vessel { VesselName, VesselTag }
+import ../share/sherd { Note, SherdNumber }
+import ../share/vessel { VesselId, VesselName, VesselTag }
 import ./chains { Chains }
 
 // `revision` is the number of the latest entry in its history, which counts from 1.
 pub data Vessel { name: VesselName, sherds: List<SherdNumber>, joins: List<Pair>, revision: Int }
+
+// A reopened vessel has no sherds and no joins.
+pub fn Vessel.is_standing(self) -> Bool { not @sherds.is_empty() }
 
 // Whether each join is between two of its sherds, and together they connect them all.
 pub fn Vessel.is_connected(self) -> Bool {
@@ -14,11 +17,12 @@ pub fn Vessel.is_connected(self) -> Bool {
     and @sherds.all(number => chains.lowest(number) == chains.lowest(@sherds[0]))
 }
 
-pub type Act = accepted(sherds: List<SherdNumber>)
+pub type Act = accepted(sherds: List<SherdNumber>) | reopened(reason: Note)
 
 pub fn Act.sherds_after(self) -> List<SherdNumber> {
   match self {
     :accepted(sherds) => sherds
+    :reopened(_) => []
   }
 }
 
@@ -31,3 +35,6 @@ pub data Proposal {
   joins: List<Pair>,
   vessels: List<VesselTag>,
 }
+
+// A vessel as the lead saw it when they reopened it.
+pub data Edition { id: VesselId, revision: Int }

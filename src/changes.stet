@@ -252,10 +252,10 @@ fn State.rule_on_unruled(edit self, tx: Tx, joins: [Pair], reason: Note) {
   }
 }
 
-// The vessel that the cluster holds, or else a new one that has no sherds yet.
+// The vessel that the cluster holds, or else the reopened one with this name, or else a new one.
 fn State.vessel_for(self, cluster: Proposal, name: VesselName) -> (VesselId, Vessel) {
   (held, named) = (cluster.vessels.first(), @vessels.find(it => it.name, unicode.name_key(name)))
-  if named is some((id, other)) and held?.id != id {
+  if named is some((id, other)) and other.is_standing() and held?.id != id {
     fail calls.invalid("Another vessel is called {other.name}.", field: "name")
   }
 
@@ -292,12 +292,28 @@ fn State.acceptable_cluster(self, lead: Viewer, seen: Seen<Proposal>) -> Proposa
   cluster
 }
 
-// A name with nothing that can be seen is blank too.
+pub fn State.reopen(edit self, tx: Tx, seen: Seen<Edition>, reason: Note) {
+  permit(tx.role, :accept)
+  id = seen.value.id
+  was = @vessel(Viewer { id: tx.user_id }, id)
+  message = "This vessel has changed since you read it. Look again before you reopen it."
+  seen.check_unchanged(Edition { id, revision: was.revision }, message: message)
+  if not was.is_standing() { fail calls.invalid("{was.name} has already been reopened.") }
+  if looks_blank(reason) {
+    fail calls.invalid("Say why you're reopening it.", field: "reason")
+  }
+
+  revision = was.revision + 1
+  @vessels.put(id, Vessel { name: was.name, sherds: [], joins: [], revision })
+  @history.insert((id, revision), Entry { lead_id: tx.user_id, at: tx.now, act: :reopened(reason) })
+}
+
 fn vessel_name(typed: Str) -> VesselName {
   if not looks_blank(typed) and VesselName.of(unicode.trim(typed)) is some(name) { return name }
   fail calls.invalid("Enter a name of up to 60 characters.", field: "name")
 }
 
+// Text that has only invisible characters is blank too.
 fn looks_blank(text: Str) -> Bool {
   unicode.trim_where(text, it => it.is_space() or unicode.is_default_ignorable(it)).is_empty()
 }

@@ -50,6 +50,11 @@ pub fn accepts(lead: TestClient, sherd: Int, name: Str) {
   _ = lead.send(Server.vessels.accept(proposal_for(lead, sherd), name))
 }
 
+// Vessels are numbered from 1, as they're first accepted.
+pub fn reopens(lead: TestClient, id: Int, reason: Str) {
+  lead.send(Server.vessels.reopen(Seen.of(lead.send(Server.vessels.one(id)).edition), reason))
+}
+
 // Sherds 11, 12 and 13 are joined in a chain and accepted as Jar A, and sherd 5 is loose.
 pub fn lab_with_jar() -> Lab {
   lab = lab_with([])

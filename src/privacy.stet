@@ -4,7 +4,8 @@ import calls { CallError, Edit, Seen }
 import server/backend { Tx, User }
 import ../share/fit { Finding, Pair, Verdict }
 import ../share/sherd { Details, Note, SherdNumber }
-import ./catalog { Proposal }
+import ../share/vessel { VesselId }
+import ./catalog { Edition, Proposal }
 import ./clusters
 import ./pairs { Docket }
 import ./sherds { SherdRow }
@@ -35,7 +36,9 @@ pub type Request =
   | correct(SherdNumber, Edit<Details>)
   | remove(Seen<SherdRow>)
   | vessels
+  | vessel(VesselId)
   | accept(Seen<Proposal>, name: Text)
+  | reopen(Seen<Edition>, reason: Note)
 
 fn carry_out(user: User, edit db: State, edit tx: Tx, request: Request) {
   match request {
@@ -61,7 +64,9 @@ fn carry_out(user: User, edit db: State, edit tx: Tx, request: Request) {
     :correct(number, change) => _ = sherds.correct(user, edit db, edit tx, number, change)
     :remove(seen) => sherds.remove(user, edit db, edit tx, seen)
     :vessels => _ = vessels.list(user, db)
+    :vessel(id) => _ = vessels.one(user, db, id)
     :accept(seen, name) => _ = vessels.accept(edit db, edit tx, seen, name)
+    :reopen(seen, reason) => vessels.reopen(edit db, edit tx, seen, reason)
   }
 }
 

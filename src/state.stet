@@ -13,7 +13,7 @@ import server/store
 import ../share/fit { Finding, Pair, Status, Verdict }
 import ../share/sherd { Details, Note, Percent, Rim, SherdNumber, percent, whole_rim }
 import ../share/vessel { VesselId, VesselName, VesselTag }
-import ./catalog { Act, Entry, Proposal, Vessel }
+import ./catalog { Act, Edition, Entry, Proposal, Vessel }
 import ./evidence { Evidence, Report, Ruling }
 import ./likeness { has_hidden_characters, likeness_of }
 import ./pasted_list

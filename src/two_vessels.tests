@@ -1,9 +1,10 @@
 // Flags, suspects and suggestions, once clusters hold vessels.
 import test_tabs { BrowserTab, css }
 import server/scenarios
-import ./lab { Lab, accepts, lab_with, reports }
+import ./lab { Lab, accepts, lab_with, reopens, reports }
 import ./main { play }
 import ./vessels
+import ./clusters
 
 with scenarios, test_tabs
 
@@ -31,7 +32,7 @@ test "a pair that would bring two vessels together is held back" {
   })
 }
 
-test "a cluster that holds two vessels is flagged, and says which they are" {
+test "a cluster that holds two vessels is flagged, and says which they are, until one is reopened" {
   play(() => {
     Lab { lead, sam, .. } = jar_and_bowl()
     reports(sam, :joins, [(3, 5)])
@@ -46,10 +47,17 @@ test "a cluster that holds two vessels is flagged, and says which they are" {
     tab.visit("/next")
     expect tab.texts(css("tbody tr"))
       == ["4 + 6 6 40% Leave it: a flagged cluster gets no additions"]
+
+    reopens(lead, 2, "It's part of the jar")
+    tab.reload()
+    expect tab.texts(css(".suggested .pair-link")) == ["4 + 6"]
+    record = sam.send(Server.clusters.vessel(1))
+    expect not record.sketch.is_flagged and record.awaiting == [3, 4, 5]
+    expect record.sketch.vessels.map(it => it.name) == ["Jar A"]
   })
 }
 
-test "a vessel's joins aren't suspects" {
+test "a vessel's joins aren't suspects while it stands" {
   play(() => {
     Lab { lead, sam, .. } = lab_with([35, 35, 40])
     reports(sam, :joins, [(1, 2)])
@@ -58,5 +66,8 @@ test "a vessel's joins aren't suspects" {
     tab = sam.open_tab("/clusters/1")
     expect tab.has_text(css(".flag"), "Its rim adds up to 110%") and suspects_on(tab) == ["2 + 3"]
     expect sam.send(Server.vessels.list()).standing.map(it => (it.sherds.size, it.rim)) == [(2, 70)]
+    reopens(lead, 1, "Too much rim")
+    tab.reload()
+    expect suspects_on(tab) == ["1 + 2", "2 + 3"]
   })
 }

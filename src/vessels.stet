@@ -3,9 +3,11 @@ import calls { Seen }
 import unicode
 import extra/text_order
 import server/backend { Tx, User }
-import ../share/sherd { Percent, SherdNumber }
+import ../share/fit { Pair }
+import ../share/sherd { Note, Percent, Piece, SherdNumber }
 import ../share/vessel { VesselId, VesselTag }
-import ./catalog { Proposal, Vessel }
+import ./account
+import ./catalog { Act, Edition, Proposal, Vessel }
 import ./state { State, Viewer }
 import ./survey { Survey }
 
@@ -48,8 +50,8 @@ fn different_places(contexts: [Text]) -> List<Text> {
   places
 }
 
-// In order of name.
-pub data Catalog { standing: List<VesselRow> }
+// Both are in order of name.
+pub data Catalog { standing: List<VesselRow>, reopened: List<VesselTag> }
 
 export query list(user: User, db: State) -> Catalog {
   viewer = state.viewer(user)
@@ -60,10 +62,55 @@ export query list(user: User, db: State) -> Catalog {
   }
 
   all = db.all_vessels(viewer).sorted_by(((_, saved)) => text_order.sort_key(saved.name))
-  Catalog { standing: all.map(((id, saved)) => VesselRow(db, viewer, id, saved, awaiting[id])) }
+  Catalog {
+    standing: all
+      .filter(it => it.1.is_standing())
+      .map(((id, saved)) => VesselRow(db, viewer, id, saved, awaiting[id])),
+    reopened: all
+      .filter(it => not it.1.is_standing())
+      .map(((id, saved)) => VesselTag { id, name: saved.name }),
+  }
+}
+
+pub data ShownEntry { lead: Text, at: Moment, act: Act }
+
+// `pieces` and `joins` are the vessel's own, and not its cluster's. The history is oldest first.
+pub data VesselRecord {
+  edition: Edition,
+  row: VesselRow,
+  pieces: List<Piece>,
+  joins: List<Pair>,
+  history: List<ShownEntry>,
+}
+
+export query one(user: User, db: State, id: VesselId) -> VesselRecord {
+  viewer = state.viewer(user)
+  saved = db.vessel(viewer, id)
+  awaiting_count = if saved.is_standing() {
+    Survey(db, viewer).assembly.cluster_of(saved.sherds[0]).awaiting().size
+  } else {
+    0
+  }
+
+  VesselRecord {
+    edition: Edition { id, revision: saved.revision },
+    row: VesselRow(db, viewer, id, saved, awaiting_count),
+    pieces: saved.sherds.map(number => Piece {
+      number,
+      rim: db.sherd(viewer, number).details.rim,
+      vessel: id,
+    }),
+    joins: saved.joins,
+    history: db.history_of(viewer, id)
+      .map(it => ShownEntry { lead: account.name_of(db, it.lead_id), at: it.at, act: it.act }),
+  }
 }
 
 // allow(mass-assignment): the proposal is only compared with the cluster as it's saved.
 export mutation accept(edit db: State, edit tx: Tx, seen: Seen<Proposal>, name: Text) -> VesselTag {
   db.accept(tx, seen, name)
+}
+
+export mutation reopen(edit db: State, edit tx: Tx, seen: Seen<Edition>, reason: Note) {
+  db.reopen(tx, seen, reason)
 }

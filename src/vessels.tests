@@ -1,9 +1,9 @@
 // Accepting and reopening vessels, through the server's exports.
-import server/scenarios { TestClient, anonymous }
+import server/scenarios { TestClient, anonymous, kill, start }
 import ./account { joined }
 import ./clusters
 import ./lab {
-  Lab, accepts, corrects, lab_with, lab_with_jar, proposal_for, reports, rules, status_of,
+  Lab, accepts, corrects, lab_with, lab_with_jar, proposal_for, reopens, reports, rules, status_of,
 }
 import ./main { play }
 import ./pairs
@@ -181,6 +181,77 @@ test "a new join between a vessel's own sherds is enough to accept it again" {
   })
 }
 
+test "a reopened vessel protects nothing, and stands again under its first name and address" {
+  play(() => {
+    Lab { lead, sam, .. } = lab_with_jar()
+    reports(sam, :no_join, [(12, 13)])
+    reports(sam, :joins, [(5, 11)])
+    rules(lead, 12, 13, :joins)
+    accepts(lead, 5, "Jar A")
+    corrects(lead, 11, 70)
+
+    reopens(lead, 1, "13 is another fabric")
+    record = sam.send(Server.clusters.vessel(5))
+    expect record.sketch.pieces.map(it => it.vessel) == [none, none, none, none]
+    expect record.sketch.vessels.is_empty() and record.awaiting.is_empty()
+    expect sam.send(Server.vessels.list())
+      == Catalog { standing: [], reopened: [VesselTag { id: 1, name: "Jar A" }] }
+    expect ruling_counts(sam, [(5, 11), (11, 12), (12, 13)]) == [1, 1, 2]
+    corrects(lead, 13, 50)
+    rules(lead, 12, 13, :no_join)
+    accepts(lead, 5, "jar a")
+
+    (listed, jar) = (sam.send(Server.vessels.list()), sam.send(Server.vessels.one(1)))
+    expect standing(sam) == ["Jar A: 5 11 12, 100.0"]
+    expect listed == Catalog { standing: [jar.row], reopened: [] }
+    expect jar.history.map(it => it.act) == [
+      :accepted([11, 12, 13]),
+      :accepted([5, 11, 12, 13]),
+      :reopened("13 is another fabric"),
+      :accepted([5, 11, 12]),
+    ]
+    kill()
+    start([])
+    expect sam.send(Server.vessels.list()) == listed and sam.send(Server.vessels.one(1)) == jar
+    expect rules(lead, 5, 11, :no_join) fails e and e.message.contains("Jar A")
+  })
+}
+
+test "only a lead reopens a vessel, with a reason, and only as they read it" {
+  play(() => {
+    Lab { lead, cora, sam } = lab_of_nine()
+    expect reopens(cora, 1, "Another fabric") fails e and e.kind is :forbidden
+    for reason in [Text(""), " \n\u{a0}"] {
+      expect reopens(lead, 1, reason) fails e and e.message == "Say why you're reopening it."
+    }
+
+    seen = Seen.of(lead.send(Server.vessels.one(1)).edition)
+    reports(sam, :joins, [(2, 8)])
+    accepts(lead, 1, "Jar A")
+    expect lead.send(Server.vessels.reopen(seen, "Too small")) fails e
+      and e.code == "changed_elsewhere"
+    expect standing(sam) == ["Jar A: 1 2 8, 0.0"]
+
+    reopens(lead, 1, "Another fabric")
+    expect reopens(lead, 1, "Again") fails e and e.message == "Jar A has already been reopened."
+    expect sam.send(Server.vessels.one(1)).history.size == 3
+    expect sam.send(Server.vessels.one(2)) fails e and e.kind is :not_found
+  })
+}
+
+test "a reopened vessel's name can go to other sherds, but not to a cluster that holds a vessel" {
+  play(() => {
+    Lab { lead, sam, .. } = lab_of_nine()
+    reopens(lead, 1, "It's a bowl")
+    accepts(lead, 1, "Bowl B")
+    reports(sam, :joins, [(2, 8)])
+    expect accepts(lead, 1, "Jar A") fails e and e.message.starts_with("This cluster holds Bowl B")
+    accepts(lead, 6, "JAR A")
+    expect standing(sam) == ["Bowl B: 1 2, 0.0", "Jar A: 6 7, 0.0"]
+    expect sam.send(Server.vessels.one(2)).history.map(it => it.act) == [:accepted([1, 2])]
+  })
+}
+
 test "a stranger sees no vessel" {
   play(() => {
     _ = lab_with_jar()
@@ -189,5 +260,8 @@ test "a stranger sees no vessel" {
       (anonymous(), calls.CallErrorKind.signed_out),
     )
     expect stranger.send(Server.vessels.list()) fails e and e.kind == kind
+    for id in [1, 99] {
+      expect stranger.send(Server.vessels.one(id)) fails e and e.kind == kind
+    }
   })
 }
