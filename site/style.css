@@ -31,6 +31,7 @@
 
 .sherd-tag { min-width: 2.4rem; padding: 0.2rem 0.55rem; border-radius: 0.6rem 0.25rem 0.7rem 0.3rem; background: #e9bd9b; color: #35180a; font-weight: 650; text-align: center; text-decoration: none }
 a.sherd-tag:hover { background: #dc9a6c }
+.sherd-tags { max-width: none; --gap: 0.4rem }
 
 .account-link { display: flex; text-decoration: none }
 .person { flex-wrap: wrap }

@@ -34,14 +34,40 @@ pub view ClusterDrawing(record: ClusterRecord) {
   var shows_failed = false
   live figure = with_surroundings(record, @shows_failed)
 
+  <LargeDrawing figure={@figure} label="Cluster {record.sketch.number}">
+    for status in keyed_statuses if @figure.links.any(link => link.status == status) {
+      <span class="key">
+        <svg viewBox="-4 -8 30 16" aria-hidden="true">
+          <path class="bridge is-{status.name}" d="M0,0 h21"/>
+        </svg>
+        {status.label}
+      </span>
+    }
+    if not @figure.suspects.is_empty() {
+      <span class="key">
+        <svg viewBox="-4 -10 30 20" aria-hidden="true">
+          <path class="bridge suspect" d="M0,0 h22"/>
+          <SuspectMark at={Point { x: 11, y: 0 }}/>
+        </svg>
+        "Suspect: undoing this join would clear the flag"
+      </span>
+    }
+    <label class="end">
+      <input type="checkbox" role="switch" checked={edit @shows_failed}/> "Draw failed trials"
+    </label>
+  </LargeDrawing>
+}
+
+// A drawing that can be zoomed, with a caption.
+pub view LargeDrawing(figure: Figure, label: Str, children: view()) {
   // This is enough to read them on a phone, even if they're all in one row.
-  live most_zoom = F64(max(8, @figure.tiles.size / 4))
+  live most_zoom = F64(max(8, figure.tiles.size / 4))
 
   <figure>
     <div class="tray">
-      <Zoomable label="Cluster {record.sketch.number}" fills={true} most={@most_zoom}>
+      <Zoomable label={label} fills={true} most={@most_zoom}>
         <Drawing
-          figure={@figure}
+          figure={figure}
           label="The sherds and their joins"
           has_links={true}
           scale={1.6}
@@ -49,28 +75,7 @@ pub view ClusterDrawing(record: ClusterRecord) {
         />
       </Zoomable>
     </div>
-    <figcaption class="row">
-      for status in keyed_statuses if @figure.links.any(link => link.status == status) {
-        <span class="key">
-          <svg viewBox="-4 -8 30 16" aria-hidden="true">
-            <path class="bridge is-{status.name}" d="M0,0 h21"/>
-          </svg>
-          {status.label}
-        </span>
-      }
-      if not @figure.suspects.is_empty() {
-        <span class="key">
-          <svg viewBox="-4 -10 30 20" aria-hidden="true">
-            <path class="bridge suspect" d="M0,0 h22"/>
-            <SuspectMark at={Point { x: 11, y: 0 }}/>
-          </svg>
-          "Suspect: undoing this join would clear the flag"
-        </span>
-      }
-      <label class="end">
-        <input type="checkbox" role="switch" checked={edit @shows_failed}/> "Draw failed trials"
-      </label>
-    </figcaption>
+    <figcaption class="row">children()</figcaption>
     <small class="muted">
       "This is a diagram of the joins. It doesn't show the sherds' real shapes or places."
     </small>

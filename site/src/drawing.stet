@@ -13,9 +13,13 @@ pub data Tile { piece: Piece, tone: Tone }
 pub data Figure { tiles: List<Tile> = [], links: List<Fit> = [], suspects: List<Pair> = [] }
 
 pub fn figure_of(sketch: Sketch, tone: Tone = :member) -> Figure {
+  figure_from(sketch.pieces, sketch.joins, tone: tone)
+}
+
+pub fn figure_from(pieces: [Piece], joins: [Pair], tone: Tone = :member) -> Figure {
   Figure {
-    tiles: sketch.pieces.map(piece => Tile { piece, tone }),
-    links: sketch.joins.map(pair => Fit { pair, status: :joined }),
+    tiles: pieces.map(piece => Tile { piece, tone }),
+    links: joins.map(pair => Fit { pair, status: :joined }),
   }
 }
 
