@@ -1,10 +1,12 @@
 // Vessels, through the page.
+import csv
 import test_tabs { BrowserTab, css }
 import server/scenarios { wait }
 import ./account { joined }
-import ./lab { Lab, accepts, lab_with_jar, reports }
+import ./lab { Lab, accepts, lab_with_jar, reopens, reports }
 import ./main { play }
 import ./people { invited }
+import ./sherds
 
 with scenarios, test_tabs
 
@@ -48,10 +50,50 @@ test "a lead reopens a vessel with a reason, and its history says who did what a
   })
 }
 
+fn download_from(tab: BrowserTab) -> List<Text> {
+  tab.click("Download")
+  files = tab.downloads()
+  csv.rows(files[files.size - 1].text(), ',').map(row => row.join("|"))
+}
+
+test "the catalog and its download give each standing vessel, and a reopened one is listed apart" {
+  play(() => {
+    Lab { lead, sam, .. } = lab_with_jar()
+    tab = sam.open_tab("/sherds")
+    tab.click("Vessels")
+    expect tab.texts(css("tbody tr")) == ["Jar A 11; 12; 13 50% Ditch 2; Pit 4 0"]
+    expect download_from(tab) == [
+      "Vessel|Sherds|Rim (%)|Found in|Awaiting acceptance",
+      "Jar A|11; 12; 13|50.0|Ditch 2; Pit 4|0",
+    ]
+
+    _ = lead.send(Server.sherds.register_list("1,0\n2,0.5"))
+    reports(sam, :joins, [(1, 2), (5, 11)])
+    accepts(lead, 1, "=1+1")
+    tab.reload()
+    expect download_from(tab)[1..]
+      == ["'=1+1|1; 2|0.5||0", "Jar A|11; 12; 13|50.0|Ditch 2; Pit 4|1"]
+
+    reopens(lead, 1, "13 is another fabric")
+    tab.reload()
+    expect tab.texts(css("tbody a")) == ["=1+1"] and tab.texts(css(".reopened li")) == ["Jar A"]
+    expect download_from(tab)[1..] == ["'=1+1|1; 2|0.5||0"]
+    tab.click("Jar A")
+    expect tab.address() == "/vessels/1"
+  })
+}
+
+test "an empty catalog says how a vessel gets there" {
+  play(() => {
+    tab = invited("sam").0.open_tab("/vessels")
+    expect tab.has_text(css("main"), "A lead accepts one on its cluster's screen.")
+  })
+}
+
 test "someone who's waiting to be let in sees no vessel" {
   play(() => {
     _ = lab_with_jar()
-    tab = joined("mal").open_tab("/vessels/1")
+    tab = joined("mal").open_tab(each("/vessels", "/vessels/1"))
     expect tab.is_visible("You've signed up. Now ask the lead conservator to let you in.")
     expect not tab.screen().contains("Jar A")
   })

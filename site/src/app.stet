@@ -16,6 +16,7 @@ import ./sherd_screen
 import ./sherds_screen
 import ./trials_screen
 import ./vessel_screen
+import ./vessels_screen
 import ./welcome { Refusal, Welcome }
 
 // The page's settings, which an ordinary app leaves as they are.

@@ -46,6 +46,9 @@ pub view Shell(children: view()) in Layout {
           </a>
           <DisputesLink/>
           <a href="/sherds" aria-current={current("sherds")}><Icon name={icons.list}/>"Sherds"</a>
+          <a href="/vessels" aria-current={current("vessels")}>
+            <Icon name={icons.amphora}/>"Vessels"
+          </a>
         }
         if @me.manages_people {
           <a href="/people" aria-current={current("people")}><Icon name={icons.users}/>"People"</a>

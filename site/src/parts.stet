@@ -16,6 +16,10 @@ pub view PairLink(pair: Pair) {
   <a class="pair-link" href="/pairs/{pair.low}/{pair.high}">{pair.title()}</a>
 }
 
+pub view VesselLink(tag: VesselTag) {
+  <a class="vessel-name" href="/vessels/{tag.id}">{tag.name}</a>
+}
+
 // Gives "Jar A", "Jar A and Bowl B" or "Jar A, Bowl B and Cup C".
 pub fn names_of(vessels: [VesselTag]) -> Text {
   names = vessels.map(it => it.name)
