@@ -1,14 +1,83 @@
 // Vessels, through the page.
 import csv
-import test_tabs { BrowserTab, css }
+import test_tabs { BrowserTab, becomes_true, css }
 import server/scenarios { wait }
 import ./account { joined }
-import ./lab { Lab, accepts, lab_with_jar, reopens, reports }
+import ./lab { Lab, accepts, lab_with, lab_with_jar, reopens, reports }
 import ./main { play }
 import ./people { invited }
 import ./sherds
+import ./vessels
 
 with scenarios, test_tabs
+
+test "a lead accepts a cluster on its screen, and later takes in a sherd that has joined it" {
+  play(() => {
+    Lab { lead, sam, .. } = lab_with([10, 30, 20])
+    reports(sam, :joins, [(2, 3)])
+    tab = lead.open_tab("/clusters/2")
+    tab.click("Accept as a vessel")
+    tab.click("Accept")
+    expect tab.is_visible("Enter a name of up to 60 characters.")
+    tab.type("Name", " Jar A ")
+    tab.click("Accept")
+    expect tab.is_visible("Jar A has been accepted.")
+    expect tab.texts(css("main > header hgroup")) == ["Cluster 2 Jar A · 2 sherds, 1 join"]
+
+    reports(sam, :joins, [(1, 2)])
+    tab.reload()
+    expect tab.texts(css(".awaiting-sherds")) == ["Awaiting acceptance into Jar A 1"]
+    for outcome in ["Jar A has been accepted.", "Nothing is new since Jar A was last accepted."] {
+      tab.click("Accept again")
+      tab.click("Accept")
+      expect tab.is_visible(outcome) and tab.count(css(".awaiting-sherds")) == 0
+    }
+
+    tab.click("Cancel")
+    tab.click("Jar A")
+    expect tab.is_visible("A vessel of 3 sherds, with 60% of a rim")
+  })
+}
+
+test "the rest of the team sees a cluster's vessel, but isn't offered an acceptance" {
+  play(() => {
+    tab = lab_with_jar().cora.open_tab("/")
+    expect tab.texts(css(".caption")) == ["Cluster 11 Jar A 3 sherds 50%"]
+    tab.click("Cluster 11")
+    expect tab.texts(css("main > header")) == ["Cluster 11 Jar A · 3 sherds, 2 joins"]
+  })
+}
+
+test "an acceptance is stopped once if a join has come in while the lead was reading" {
+  play(() => {
+    Lab { lead, sam, .. } = lab_with(List.filled(8, 0))
+    reports(sam, :joins, [(6, 7)])
+    tab = lead.open_tab("/clusters/6")
+    reports(sam, :joins, [(7, each(8, 1))])
+    expect becomes_true(15s, () => tab.is_visible("3 sherds, 2 joins"))
+    tab.click("Accept as a vessel")
+    tab.type("Name", "Bowl B")
+    tab.click("Accept")
+    expect tab.has_text(css("body"), "changed since")
+    expect sam.send(Server.vessels.list()).standing.is_empty()
+    tab.click("Accept")
+    expect sam.send(Server.vessels.list()).standing.map(it => (it.name, it.sherds.size))
+      == [("Bowl B", 3)]
+  })
+}
+
+test "accepting again doesn't undo a reopening that the lead hasn't seen" {
+  play(() => {
+    Lab { lead, sam, .. } = lab_with_jar()
+    reports(sam, :joins, [(5, 11)])
+    tab = lead.open_tab("/clusters/5")
+    tab.click("Accept again")
+    reopens(invited("lea", :lead).0, 1, "13 is another fabric")
+    tab.click("Accept")
+    expect tab.has_text(css("body"), "changed since")
+    expect sam.send(Server.vessels.list()).standing.is_empty()
+  })
+}
 
 test "a vessel's screen draws just what was accepted, and offers the team no reopening" {
   play(() => {

@@ -9,3 +9,4 @@
 .rim-total { --gauge-size: 6.5rem; display: flex; align-items: center; gap: 1rem }
 .share { white-space: nowrap }
 .joins { max-width: none; --gap: 0.4rem 1.1rem }
+.flag, .awaiting-sherds h2 { overflow-wrap: anywhere }

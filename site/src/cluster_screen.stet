@@ -1,16 +1,21 @@
 // One cluster: its drawing, its rim, and what to try or leave alone.
 import extra/data_table
 import ../../share/sherd { SherdNumber, percent, whole_rim }
+import ../../src/account
 import ../../src/clusters { ClusterRecord }
 import ../../src/sherds { SherdRow }
+import ./accept_button { AcceptButton }
 import ./cluster_drawing { ClusterDrawing }
 import ./layout { Shell }
-import ./parts { PairLink, QuestionBadge, SherdTag, TrialGroup, WithdrawnFailure, names_of }
+import ./parts {
+  PairLink, QuestionBadge, SherdTag, TrialGroup, VesselLink, WithdrawnFailure, names_of,
+}
 import ./rim_gauge { RimGauge }
 
 // The address can name any of the cluster's sherds, so a link outlasts joins and splits.
 view ClusterScreen(sherd: SherdNumber) at "/clusters/{sherd}" in Shell {
   live record = await Server.clusters.vessel(sherd)
+  live me = await Server.account.me()
   live sketch = @record.sketch
   live questioned = @record.trials.filter(trial => trial.question is not none)
 
@@ -19,15 +24,18 @@ view ClusterScreen(sherd: SherdNumber) at "/clusters/{sherd}" in Shell {
     <hgroup>
       <h1>"Cluster {@sketch.number}"</h1>
       <p>
+        for tag in @sketch.vessels { <VesselLink tag={tag}/> " · " }
         "{@sketch.pieces.size.with_noun("sherd", "sherds")}, {@sketch.joins.size.with_noun("join", "joins")}"
       </p>
     </hgroup>
+    if @me.may.has(:accept) { <AcceptButton proposal={@record.proposal}/> }
   </header>
   if @sketch.is_flagged { <Flag record={@record}/> }
   <div class="columns">
     <div class="wide"><ClusterDrawing record={@record}/></div>
     <div class="stack side">
       <RimTotal record={@record}/>
+      if not @record.awaiting.is_empty() { <Awaiting record={@record}/> }
       <TrialGroup status={:joined} trials={@questioned} title="Joined, but in question"/>
       if not @sketch.is_flagged { <Additions record={@record}/> }
       <TrialGroup status={:disputed} trials={@record.trials}/>
@@ -89,6 +97,18 @@ view RimTotal(record: ClusterRecord) {
         }
       </p>
     </div>
+  </div>
+}
+
+view Awaiting(record: ClusterRecord) {
+  <div class="awaiting-sherds">
+    <h2>
+      "Awaiting acceptance"
+      if record.sketch.vessels is [only] { " into {only.name}" }
+    </h2>
+    <p class="row sherd-tags">
+      for number in record.awaiting { <SherdTag number={number}/> }
+    </p>
   </div>
 }
 
