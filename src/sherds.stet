@@ -5,6 +5,7 @@ import text_search
 import server/backend { Tx, User }
 import ../share/sherd { Details, Label, Note, Rim, SherdNumber }
 import ../share/spelling { number_in }
+import ../share/vessel { VesselTag }
 import ./state { Sherd, State }
 import ./survey { Sketch, Survey }
 import ./trials { Trial }
@@ -19,17 +20,18 @@ pub fn SherdRow.new(number: SherdNumber, sherd: Sherd) -> SherdRow {
 }
 
 // `cluster` is none for a sherd that's joined to nothing.
-pub data Listed { sherd: SherdRow, cluster: SherdNumber?, is_flagged: Bool }
+pub data Listed { sherd: SherdRow, cluster: SherdNumber?, is_flagged: Bool, vessel: VesselTag? }
 
 export query list(user: User, db: State) -> List<Listed> {
   viewer = state.viewer(user)
-  assembly = Survey(db, viewer).assembly
+  found = Survey(db, viewer)
   db.all_sherds(viewer).map(((number, sherd)) => {
-    cluster = assembly.cluster_of(number)
+    cluster = found.assembly.cluster_of(number)
     Listed {
       sherd: SherdRow(number, sherd),
-      cluster: if cluster.pieces.size > 1 { assembly.home(number) } else { none },
+      cluster: if cluster.pieces.size > 1 { found.assembly.home(number) } else { none },
       is_flagged: cluster.is_flagged(),
+      vessel: db.holder_of(viewer, number).map(id => found.tag_of(id)),
     }
   })
 }
@@ -38,6 +40,7 @@ pub data SherdRecord {
   sherd: SherdRow,
   registered_at: Moment,
   cluster: Sketch,
+  vessel: VesselTag?,
   trials: List<Trial>,
 }
 
@@ -48,10 +51,12 @@ export query one(user: User, db: State, number: SherdNumber) -> SherdRecord {
 
   viewer = state.viewer(user)
   sherd = db.sherd(viewer, number)
+  found = Survey(db, viewer)
   SherdRecord {
     sherd: SherdRow(number, sherd),
     registered_at: sherd.registered_at,
-    cluster: Survey(db, viewer).sketch(number),
+    cluster: found.sketch(number),
+    vessel: db.holder_of(viewer, number).map(id => found.tag_of(id)),
     trials: db.pairs_with(viewer, number)
       .map(pair => Trial(db, pair, db.evidence_on(viewer, pair))),
   }

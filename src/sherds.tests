@@ -111,7 +111,7 @@ test "the register downloads with each sherd's cluster, and nothing that would r
     tab = sam.open_tab("/sherds")
     tab.click("Download")
     expect csv.rows(tab.downloads()[0].text(), ',')[1..].map(row => row.join("|"))
-      == ["1|60.0||||1|yes", "2|40.5||||1|yes", "3|0.0||A|'=1+1|3|no"]
+      == ["1|60.0||||1|yes|", "2|40.5||||1|yes|", "3|0.0||A|'=1+1|3|no|"]
   })
 }
 

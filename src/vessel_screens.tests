@@ -152,6 +152,49 @@ test "the catalog and its download give each standing vessel, and a reopened one
   })
 }
 
+test "a sherd's screen says whether it's in a vessel or awaits acceptance" {
+  play(() => {
+    sam = lab_with_jar().sam
+    tab = sam.open_tab("/sherds/5")
+    expect tab.count(css(".membership")) == 0
+    reports(sam, :joins, [(5, 11)])
+    tab.reload()
+    expect tab.texts(css(".membership")) == ["Awaiting acceptance into Jar A"]
+    tab.visit("/sherds/13")
+    expect tab.texts(css(".membership")) == ["Part of Jar A"]
+  })
+}
+
+test "the register's download ends with each sherd's own vessel" {
+  play(() => {
+    sam = lab_with_jar().sam
+    if each(false, true) { reports(sam, :joins, [(5, 11)]) }
+    expect download_from(sam.open_tab("/sherds")).map(row => Text(row.cut_last('|').1 else "?"))
+      == ["Vessel", "", "Jar A", "Jar A", "Jar A"]
+  })
+}
+
+test "the Sherds table finds a vessel's sherds by its name, and not those of one that's like it" {
+  play(() => {
+    Lab { lead, sam, .. } = lab_with([0, 0, 0, 0, 0])
+    reports(sam, :joins, [(1, 2), (3, 4)])
+    accepts(lead, 1, "Jar A")
+    accepts(lead, 3, "Jar B")
+    reports(sam, :joins, [(2, 5)])
+    tab = sam.open_tab("/sherds")
+    for (typed, found) in [("jar", "1 2 3 4"), ("JAR a ", "1 2"), ("Jar B", "3 4"), ("5", "5")] {
+      tab.type(css("input[type=search]"), typed)
+      wait(1s)
+      expect tab.texts(css("tbody .sherd-tag")).join(" ") == found
+    }
+
+    tab.visit("/sherds?search=3")
+    expect tab.texts(css("tbody tr")) == ["3 Cluster 3 Jar B"]
+    tab.click("Jar B")
+    expect tab.address() == "/vessels/2"
+  })
+}
+
 test "an empty catalog says how a vessel gets there" {
   play(() => {
     tab = invited("sam").0.open_tab("/vessels")

@@ -10,7 +10,7 @@ import ../../src/account
 import ../../src/sherds { SherdRow }
 import ./cluster_card { ClusterCard }
 import ./layout { Field, Shell }
-import ./parts { TrialGroup, particulars }
+import ./parts { TrialGroup, VesselLink, particulars }
 
 // What protects the edges comes first.
 const group_order = [Status.failed, Status.disputed, Status.joined, Status.doubtful, Status.untried]
@@ -24,6 +24,14 @@ view SherdScreen(number: SherdNumber) at "/sherds/{number}" in Shell {
     <hgroup>
       <h1>"Sherd {number}"</h1>
       <p>"{particulars(@record.sherd)} · registered {locale.date_time(@record.registered_at)}"</p>
+      if @record.vessel is some(tag) {
+        <p class="membership">"Part of " <VesselLink tag={tag}/></p>
+      } else if not @record.cluster.vessels.is_empty() {
+        <p class="membership">
+          "Awaiting acceptance"
+          if @record.cluster.vessels is [only] { " into " <VesselLink tag={only}/> }
+        </p>
+      }
     </hgroup>
     if @me.may.has(:register) {
       <LeadButtons sherd={@record.sherd} has_trials={not @record.trials.is_empty()}/>
