@@ -1,7 +1,7 @@
 // A cluster's own screen.
 import test_tabs { BoundingBox, BrowserTab, css }
 import server/scenarios
-import ./lab { busy_lab, lab_with, reports }
+import ./lab { Lab, accepts, busy_lab, lab_with, lab_with_jar, reports, rules }
 import ./main { play }
 
 with scenarios, test_tabs
@@ -126,6 +126,42 @@ test "the drawing marks just the suspect join, and explains the mark, until the 
     tab.click("Save")
     tab.visit("/clusters/14")
     expect tab.count(css(".suspect, .suspect-mark")) == 0 and tab.texts(css(".key")).has("Joined")
+  })
+}
+
+test "the drawing marks a join in question and a sherd that awaits acceptance, and explains both" {
+  play(() => {
+    Lab { lead, sam, .. } = lab_with_jar()
+    reports(sam, :no_join, [(12, 13)])
+    reports(sam, :joins, [(5, 11)])
+    tab = sam.open_tab("/trials?filter=only:failed")
+    expect tab.texts(css("tbody .pair-link")) == ["12 + 13"]
+    tab.visit("/clusters/5")
+    expect tab.count(css(".drawing .question-mark, .drawing .awaiting-mark")) == 2
+    expect tab.count(css("[aria-label='12 + 13: in question'] .question-mark")) == 1
+    mark = tab.bounding_box(css("[aria-label='5: awaiting acceptance'] .awaiting-mark"))
+    expect mark.overlaps(tab.bounding_box(css(".drawing a[aria-label='Sherd 5'] polygon")))
+    expect tab.texts(css(".key:has(.question-mark), .key:has(.awaiting-mark)")) == [
+      "In question: reported as not joining since the ruling",
+      "Awaiting acceptance: joined, but in no vessel yet",
+    ]
+
+    rules(lead, 12, 13, :joins)
+    accepts(lead, 5, "Jar A")
+    tab.reload()
+    expect tab.count(css(".question-mark, .awaiting-mark")) == 0
+  })
+}
+
+test "a join that's both suspect and in question has both marks, side by side" {
+  play(() => {
+    Lab { lead, cora, sam } = lab_with([60, 60])
+    reports(cora, :joins, [(1, 2)])
+    rules(lead, 1, 2, :joins)
+    reports(sam, :no_join, [(1, 2)])
+    tab = sam.open_tab("/clusters/1")
+    expect not tab.bounding_box(css(".drawing .suspect-mark"))
+      .overlaps(tab.bounding_box(css(".drawing .question-mark")))
   })
 }
 

@@ -1,11 +1,14 @@
 // Whole pots, whose joins close into rings, as a browser draws them.
 import test_tabs { BoundingBox, BrowserTab, css }
 import server/scenarios { wait }
+import ../share/fit { Pair }
 import ../share/sherd { Rim }
 import ../share/strokes { Dot, dots_along }
-import ./lab { Lab, lab_with, reports }
+import ./lab { Lab, accepts, lab_with, reports }
 import ./main { play }
+import ./pairs
 import ./sherds
+import ./vessels
 
 with scenarios, test_tabs
 
@@ -121,6 +124,28 @@ test "each of a pot's joins is drawn between its own sherds, and covers no numbe
         )?.0 == own
       }
     }
+  })
+}
+
+test "an accepted pot stays whole with every join in question, and no mark covers its writing" {
+  pot = each(Pot.jar, Pot.jar_from_1001)
+  set_time_limit(2m)
+  play(() => {
+    Lab { lead, cora, sam } = lab_of(pot)
+    accepts(lead, pot.first, "Jar A")
+    for (low, high) in pot.joins() { cora.send(Server.pairs.withdraw(Pair { low, high }, 0)) }
+    reports(sam, :no_join, pot.joins())
+    expect sam.send(Server.vessels.list()).standing.map(it => (it.sherds.size, it.rim))
+      == [(40, 100)]
+    expect sam.send(Server.pairs.disputes()).count(it => it.status is :joined and it.is_questioned)
+      == 70
+
+    tab = sam.open_tab("/clusters/{pot.first}")
+    expect tab.has_text(css("main > header"), "Jar A · 40 sherds, 70 joins")
+    (marks, labels) =
+      (tab.bounding_boxes(css(".drawing .question-mark")), tab.bounding_boxes(css(".drawing text")))
+    expect marks.size == 70 and labels.size == 50
+    expect marks.count(mark => labels.any(label => mark.overlaps(label))) == 0
   })
 }
 

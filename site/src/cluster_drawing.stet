@@ -2,7 +2,7 @@
 import extra/zoomable { Zoomable }
 import ../../share/fit { Fit, Status }
 import ../../src/clusters { ClusterRecord }
-import ./drawing { Drawing, Figure, SuspectMark, Tile, figure_of }
+import ./drawing { AwaitingMark, Drawing, Figure, QuestionMark, SuspectMark, Tile, figure_of }
 import ./outline { Point }
 
 // A doubtful pair that's held back isn't drawn, since it would look like a suggestion.
@@ -25,6 +25,9 @@ fn with_surroundings(record: ClusterRecord, shows_failed: Bool) -> Figure {
 
   figure.links.extend(links)
   figure.suspects = record.suspects.map(suspect => suspect.pair)
+  questioned = record.trials.filter(trial => trial.status is :joined and trial.question is not none)
+  figure.questioned = Set.of(questioned.map(trial => trial.pair))
+  figure.awaiting = Set.of(record.awaiting)
   figure
 }
 
@@ -50,6 +53,23 @@ pub view ClusterDrawing(record: ClusterRecord) {
           <SuspectMark at={Point { x: 11, y: 0 }}/>
         </svg>
         "Suspect: undoing this join would clear the flag"
+      </span>
+    }
+    if not @figure.questioned.is_empty() {
+      <span class="key">
+        <svg viewBox="-4 -10 30 20" aria-hidden="true">
+          <path class="bridge is-joined" d="M0,0 h22"/>
+          <QuestionMark at={Point { x: 11, y: 0 }}/>
+        </svg>
+        "In question: reported as not joining since the ruling"
+      </span>
+    }
+    if not @figure.awaiting.is_empty() {
+      <span class="key">
+        <svg viewBox="-1 -8 24 16" aria-hidden="true">
+          <AwaitingMark at={Point { x: 11, y: 0 }}/>
+        </svg>
+        "Awaiting acceptance: joined, but in no vessel yet"
       </span>
     }
     <label class="end">

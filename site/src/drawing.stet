@@ -10,7 +10,14 @@ import ./outline { Point, center_of, listed, outline_of, sherd_reach, top_edge }
 pub type Tone = member | partner | outlier
 
 pub data Tile { piece: Piece, tone: Tone }
-pub data Figure { tiles: List<Tile> = [], links: List<Fit> = [], suspects: List<Pair> = [] }
+
+pub data Figure {
+  tiles: List<Tile> = [],
+  links: List<Fit> = [],
+  suspects: List<Pair> = [],
+  questioned: Set<Pair> = Set(),
+  awaiting: Set<SherdNumber> = Set(),
+}
 
 pub fn figure_of(sketch: Sketch, tone: Tone = :member) -> Figure {
   figure_from(sketch.pieces, sketch.joins, tone: tone)
@@ -81,19 +88,63 @@ fn part_way(from: Point, to: Point, hundredths: Int) -> Point {
   }
 }
 
-// Where a suspect join's mark goes. An arch's corners are clear of the short bridges.
+// Where a join's mark goes. An arch's corners are clear of the short bridges.
 fn Bridge.middle(self) -> Point {
   if @is_short { part_way(@corners[0], @corners[1], 50) } else { @corners[@corners.size / 2] }
+}
+
+// A join that has two marks has one on each side, -1 and 1, along its crack or gutter.
+fn Bridge.mark_at(self, side: Int) -> Point {
+  Point { x, y } = @middle()
+  is_within_a_row = @is_short and @corners[0].y == @corners[1].y
+  if is_within_a_row { Point { x, y: y + 9 * side } } else { Point { x: x + 9 * side, y } }
+}
+
+type MarkKind = suspect | question | awaiting
+
+data Mark { key label: Text, kind: MarkKind, at: Point }
+
+fn marks_for(figure: Figure, shapes: [Shape], bridges: [Bridge]) -> List<Mark> {
+  var marks = List<Mark>()
+  for Shape { number, center, .. } in shapes {
+    if not figure.awaiting.has(number) { continue }
+    at = Point { x: center.x - 32, y: center.y - 23 }  // the corner between two bridges
+    marks.push(Mark { label: "{number}: awaiting acceptance", kind: :awaiting, at })
+  }
+
+  for bridge in bridges {
+    pair = bridge.fit.pair
+    (is_suspect, is_questioned) = (figure.suspects.has(pair), figure.questioned.has(pair))
+    side = if is_suspect and is_questioned { 1 } else { 0 }
+    if is_suspect {
+      marks.push(Mark {
+        label: "{pair.title()}: suspect",
+        kind: :suspect,
+        at: bridge.mark_at(-side),
+      })
+    }
+
+    if is_questioned {
+      marks.push(Mark {
+        label: "{pair.title()}: in question",
+        kind: :question,
+        at: bridge.mark_at(side),
+      })
+    }
+  }
+
+  marks
 }
 
 fn Bridge.path(self) -> Text { arches.path_through(@corners) }
 
 data Frame { left: Int, top: Int, width: Int, height: Int }
 
-// This has room for every shape and every arch.
-fn frame_for(shapes: [Shape], bridges: [Bridge]) -> Frame {
+// This has room for every shape, arch and mark.
+fn frame_for(shapes: [Shape], bridges: [Bridge], marks: [Mark]) -> Frame {
   corners = shapes.flat_map(shape => corners_around(shape.center, sherd_reach))
     + bridges.flat_map(bridge => bridge.corners.flat_map(it => corners_around(it, 12)))
+    + marks.flat_map(mark => corners_around(mark.at, 12))
   (xs, ys) = (corners.map(it => it.x), corners.map(it => it.y))
   (left, top) = (xs.min() else 0, ys.min() else 0)
   Frame { left, top, width: (xs.max() else 0) - left, height: (ys.max() else 0) - top }
@@ -119,7 +170,8 @@ pub view Drawing(
   live cells = cells_for(figure)
   live shapes = shapes_for(figure, @cells)
   live bridges = bridges_for(figure, @cells)
-  live frame = frame_for(@shapes, @bridges)
+  live marks = marks_for(figure, @shapes, @bridges)
+  live frame = frame_for(@shapes, @bridges, @marks)
   live least_scale = if is_zoomable { 0.0 } else { readable_scale }
 
   <svg
@@ -137,10 +189,10 @@ pub view Drawing(
     for shape in @shapes {
       if has_links {
         <a href="/sherds/{shape.number}" aria-label="Sherd {shape.number}">
-          <SherdShape shape={shape}/>
+          <SherdShape shape={shape} is_awaiting={figure.awaiting.has(shape.number)}/>
         </a>
       } else {
-        <SherdShape shape={shape}/>
+        <SherdShape shape={shape} is_awaiting={figure.awaiting.has(shape.number)}/>
       }
     }
     // Arches pass under the short bridges.
@@ -159,9 +211,13 @@ pub view Drawing(
         }
       }
     }
-    for bridge in @bridges if figure.suspects.has(bridge.fit.pair) key bridge.fit.pair {
-      <g role="img" aria-label="{bridge.fit.pair.title()}: suspect">
-        <SuspectMark at={bridge.middle()}/>
+    for mark in @marks {
+      <g role="img" aria-label={mark.label}>
+        match mark.kind {
+          :suspect => <SuspectMark at={mark.at}/>
+          :question => <QuestionMark at={mark.at}/>
+          :awaiting => <AwaitingMark at={mark.at}/>
+        }
       </g>
     }
   </svg>
@@ -175,10 +231,28 @@ pub view SuspectMark(at: Point) {
   </g>
 }
 
-view SherdShape(shape: Shape) {
+pub view QuestionMark(at: Point) {
+  <g class="question-mark" transform="translate({at.x} {at.y})">
+    <circle r="8"/>
+    <path d="M-2.7,-2.4 C-2.7,-5.8 2.7,-5.8 2.7,-2.4 C2.7,-0.5 0,-0.7 0,1.3 M0,4.5 V4.6"/>
+  </g>
+}
+
+// A plus sign in a square.
+pub view AwaitingMark(at: Point) {
+  <g class="awaiting-mark" transform="translate({at.x} {at.y})">
+    <rect x="-6.5" y="-6.5" width="13" height="13" rx="3"/>
+    <path d="M-3.5,0 H3.5 M0,-3.5 V3.5"/>
+  </g>
+}
+
+view SherdShape(shape: Shape, is_awaiting: Bool) {
   live rim = shape.tile.piece.rim
 
-  <g class="sherd tone-{shape.tile.tone.name} shade-{shape.number % 3}">
+  <g
+    class="sherd tone-{shape.tile.tone.name} shade-{shape.number % 3}"
+    class.awaiting={is_awaiting}
+  >
     <polygon points={listed(shape.outline)}/>
     if @rim > 0 {
       <polyline class="lip" points={listed(top_edge(shape.outline))}/>

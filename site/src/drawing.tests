@@ -71,11 +71,33 @@ fn Writing.is_clear_of(self, dots: [Dot], half_width: F64) -> Bool {
 
 fn dots_through(points: [Point]) -> List<Dot> { dots_along("M{listed(points).replace(" ", " L")}") }
 
+// Gives every sherd its mark, and every link first one mark and then both.
+fn check_marks(figure: Figure, shapes: [Shape], bridges: [Bridge]) {
+  (pairs, written) = (figure.links.map(it => it.pair), Writing(shapes))
+  for suspects in [List<Pair>(), copy pairs] {
+    marked = Figure {
+      ..figure,
+      suspects,
+      questioned: Set.of(pairs),
+      awaiting: Set.of(shapes.map(it => it.number)),
+    }
+
+    marks = marks_for(marked, shapes, bridges)
+    Frame { left, top, width, height } = frame_for(shapes, bridges, marks)
+    expect marks.size == shapes.size + pairs.size + suspects.size
+    for Mark { at, .. } in marks {
+      expect written.is_clear_of([dot_at(at)], 9.0)
+      expect left + 9 <= at.x <= left + width - 9 and top + 9 <= at.y <= top + height - 9
+    }
+  }
+}
+
 // Returns how many arches there are. The half widths are those of the style sheets.
 fn check_lines(figure: Figure) -> Int {
   cells = cells_for(figure)
   (shapes, bridges) = (shapes_for(figure, cells), bridges_for(figure, cells))
-  Frame { left, top, width, height } = frame_for(shapes, bridges)
+  check_marks(figure, shapes, bridges)
+  Frame { left, top, width, height } = frame_for(shapes, bridges, [])
   (low, high) = (
     dot_at(Point { x: left + 4, y: top + 4 }),
     dot_at(Point { x: left + width - 4, y: top + height - 4 }),
@@ -195,7 +217,7 @@ test "a rim that's one chain or ring is one row, in order, above the rest of its
   }
 }
 
-test "no line covers a number or a share, and each link is between its own sherds" (
+test "no line or mark covers a number or a share, and each link is between its own sherds" (
   seed: u64,
   forks: [(RingSize, RingSize); 2],
 ) {
