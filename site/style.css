@@ -33,6 +33,11 @@
 a.sherd-tag:hover { background: #dc9a6c }
 .sherd-tags { max-width: none; --gap: 0.4rem }
 
+/* On a tablet, the bar only has room for all of its links without their icons. */
+@media (48rem <= width < 66rem) {
+  .shell > header > nav svg { display: none }
+}
+
 .account-link { display: flex; text-decoration: none }
 .person { flex-wrap: wrap }
 .person > div { min-width: 12rem }

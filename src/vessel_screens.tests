@@ -210,3 +210,25 @@ test "someone who's waiting to be let in sees no vessel" {
     expect not tab.screen().contains("Jar A")
   })
 }
+
+test "the bar's links and the longest name fit a phone and a tablet" {
+  set_time_limit(2m)
+  play(() => {
+    Lab { lead, cora, sam } = lab_with([0, 0, 0])
+    reports(cora, :joins, [(1, 2)])
+    accepts(lead, 1, "W".repeat(60))
+    reports(cora, :joins, [(2, 3)])
+    reports(sam, :no_join, [(1, 2)])
+    tab = lead.open_tab("/")
+    var too_wide = List<Text>()
+    for address in ["/", "/vessels", "/vessels/1", "/clusters/1", "/sherds/3"] {
+      tab.visit(address)
+      for width in [390, 660, 720, 744, 768, 820, 900, 1024, 1060] {
+        tab.resize(width, 800)
+        if tab.overflows_horizontally(css("html")) { too_wide.push("{address} at {width}") }
+      }
+    }
+
+    expect too_wide == []
+  })
+}

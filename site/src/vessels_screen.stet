@@ -54,7 +54,7 @@ view VesselsScreen() at "/vessels" in Shell {
         <h2>"Reopened"</h2><p>"These have no sherds until they're accepted again."</p>
       </hgroup>
       <ul class="list">
-        for tag in @catalog.reopened { <li><VesselLink tag={tag}/></li> }
+        for tag in @catalog.reopened { <li><div><VesselLink tag={tag}/></div></li> }
       </ul>
     </section>
   }
