@@ -112,10 +112,59 @@ def check_suspects_at_their_limit(call):
     assert vessel["sketch"]["is_flagged"] and vessel["suspects"] == [] and vessel["suggested"] == []
 
 
+def timed(what, work):
+    began = time.monotonic()
+    result = work()
+    print(f"{what} took {time.monotonic() - began:.3f} s.")
+    return result
+
+
+def accept(call, sherd, name):
+    return call("vessels/accept", seen=call("clusters/vessel", sherd=sherd)["proposal"], name=name)
+
+
+def check_catalog(call, rims, findings):
+    """Accepts every cluster that can be a vessel."""
+    clusters = clusters_by_sherd(rims, findings)
+    disputed = {min(clusters[low]) for (low, high), found in findings.items()
+                if len(found) == 2 and high in clusters[low]}
+    sound = [sorted(it) for number, it in clusters.items() if number == min(it) and len(it) > 1
+             and number not in disputed and sum(rims[sherd] for sherd in it) <= 100]
+    with ThreadPoolExecutor(8) as pool:
+        list(pool.map(lambda sherds: accept(call, sherds[0], f"Pot {sherds[0]}"), sound))
+
+    catalog = timed(f"The list of {len(sound)} vessels", lambda: call("vessels/list"))
+    assert [it["sherds"] for it in catalog["standing"]] == sound
+    names = {number: f"Pot {sherds[0]}" for sherds in sound for number in sherds}
+    assert {it["sherd"]["number"]: it["vessel"]["name"] for it in call("sherds/list") if it.get("vessel")} == names
+    advice = call("suggestions/next")
+    assert not any(it["pair"]["low"] in names and it["pair"]["high"] in names for it in advice["suggested"])
+    assert any(it["hold"] == "two_vessels" for it in advice["held_back"])
+
+
+def check_large_vessel(call, size=2_000):
+    """Accepts and reopens a pot in rings of 100, with two joins for nearly every sherd."""
+    numbers = list(range(900_000, 900_000 + size))
+    call("sherds/register_list", list="\n".join(f"{number},0,Pit {number}" for number in numbers))
+    joins = [(it, it - it % 100 + (it + 1) % 100) for it in numbers] + [(it - 100, it) for it in numbers[100:]]
+    with ThreadPoolExecutor(8) as pool:
+        list(pool.map(lambda join: call("pairs/report", first=join[0], second=join[1], finding="joins"), joins))
+
+    tag = timed(f"Accepting {size} sherds", lambda: accept(call, numbers[0], "Pithos"))
+    record = timed("Their vessel's screen", lambda: call("vessels/one", id=tag["id"]))
+    assert record["row"]["sherds"] == numbers and len(record["joins"]) == len(joins)
+    timed("Reopening it", lambda: call("vessels/reopen", seen=record["edition"], reason="Too large"))
+    assert call("vessels/list")["reopened"] == [tag]
+
+
 def check_long_texts(cookie):
     """No export may be kept busy by the longest text that a request can hold, whatever is in it."""
+    sherd = post("vessels/one", {"id": 1}, cookie)[1]["row"]["sherds"][0]
+    proposal = post("clusters/vessel", {"sherd": sherd}, cookie)[1]["proposal"]
     exports = [("sherds/search", "typed", {}), ("sherds/register_list", "list", {}),
                ("pairs/report", "note", {"first": 1, "second": 2, "finding": "joins"}),
+               ("vessels/accept", "name", {"seen": proposal}),
+               ("vessels/reopen", "reason", {"seen": {"id": 1, "revision": 1}}),
                ("people/invite", "name", {"email": "ann@example.com", "role": "student"})]
     for export, field, others in exports:
         for unit in ["é", "\u0301", "\ufdfa", "x", "1", " x", ",", '"\t', "\n", '",', ', "a"', ", “"]:
@@ -145,6 +194,8 @@ def main():
         call = sign_in()
         check(call, rims, findings)
         check_suspects_at_their_limit(call)
+        check_catalog(call, rims, findings)
+        check_large_vessel(call)
         check_long_texts(lead_cookie())
     finally:
         server.kill()
