@@ -41,6 +41,10 @@ pub spec fn State.saved_rim(self, number: SherdNumber) -> Rim? { @sherds.row(num
 
 pub spec fn State.saved_vessel(self, id: VesselId) -> Vessel? { @vessels.row(id) }
 
+pub spec fn State.is_in_no_vessel(self, number: SherdNumber) -> Bool {
+  every id: VesselId { @vessels.row(id)?.sherds.has(number) != true }
+}
+
 pub spec fn State.saved_status(self, pair: Pair) -> Status? { @pairs.row(pair)?.status() }
 
 pub spec fn State.saved_evidence(self, pair: Pair) -> Evidence { @pairs.row(pair) else Evidence {} }
@@ -102,6 +106,12 @@ pub fn State.history_of(self, _viewer: Viewer, id: VesselId) -> List<Entry> {
 
 // The standing vessel that this sherd is in.
 pub fn State.holder_of(self, _viewer: Viewer, number: SherdNumber) -> VesselId? {
+  claim if result is some(id) {
+    @saved_vessel(id)?.sherds.has(number) == true
+  } else {
+    @is_in_no_vessel(number)
+  }
+
   @vessels.all_with_key(it => it.sherd, number).keys().first()
 }
 

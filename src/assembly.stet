@@ -11,6 +11,8 @@ pub type Cluster {
 }
   claim @rim == @pieces.sum(piece => piece.rim)
   claim every id: VesselId { @vessels.has(id) == @pieces.any(piece => piece.vessel == id) }
+  claim @vessels.is_empty() == @pieces.all(piece => piece.vessel is none)
+  claim (@vessels.size > 1) == has_two_vessels(@pieces)
 
 pub spec fn has_two_vessels(pieces: [Piece]) -> Bool {
   any a in pieces, b in pieces {

@@ -95,7 +95,12 @@ export query vessel(user: User, db: State, sherd: SherdNumber) -> ClusterRecord 
   viewer = state.viewer(user)
   saved = db.sherd(viewer, sherd)  // This refuses a number that isn't registered.
   found = Survey(db, viewer)
-  prove found.pieces.has(Piece { number: sherd, rim: saved.details.rim })
+  prove found.pieces.has(Piece {
+    number: sherd,
+    rim: saved.details.rim,
+    vessel: db.holder_of(viewer, sherd),
+  })
+
   sketch = found.sketch(sherd)
   inside = Set.of(sketch.pieces.map(piece => piece.number))
   fits = found.fits_around(sherd)

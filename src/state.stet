@@ -11,7 +11,7 @@ import server/members
 import server/saved_state { Tx }
 import server/store
 import ../share/fit { Finding, Pair, Status, Verdict }
-import ../share/sherd { Details, Note, Percent, Rim, SherdNumber, percent, whole_rim }
+import ../share/sherd { Details, Note, Percent, Piece, Rim, SherdNumber, percent, whole_rim }
 import ../share/vessel { VesselId, VesselName, VesselTag }
 import ./catalog { Act, Edition, Entry, Proposal, Vessel }
 import ./evidence { Evidence, Report, Ruling }
@@ -47,6 +47,14 @@ data VesselIndexes { name: store.Index<Text>, sherd: store.Index<SherdNumber> }
 // Both are unique, so the store refuses to give a name or a sherd to a second vessel.
 VesselIndexes is store.Indexes<VesselId, Vessel> {
   fn add_keys(edit self, _id: VesselId, saved: Vessel) {
+    claim every name: Text {
+      @name.has(name) == ((old self).name.has(name) or name == unicode.name_key(saved.name))
+    }
+
+    claim every number: SherdNumber {
+      @sherd.has(number) == ((old self).sherd.has(number) or saved.sherds.has(number))
+    }
+
     @name.add_unique(unicode.name_key(saved.name))
     for number in saved.sherds { @sherd.add_unique(number) }
   }
@@ -249,6 +257,8 @@ pub State is saved_state.Stored {
 }
 
 fn State.vessel_with(self, number: SherdNumber) -> Vessel? {
+  claim if result is some(it) { it.sherds.has(number) } else { @is_in_no_vessel(number) }
+
   @vessels.find(it => it.sherd, number)?.1
 }
 

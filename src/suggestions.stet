@@ -71,6 +71,12 @@ export query next(user: User, db: State) -> Advice {
       and not best.high.cluster.is_flagged
   }
 
+  // Nor would it bring two vessels together.
+  claim if succeeds and result.best is some(best) {
+    best.low.cluster.pieces.all(it => it.vessel is none)
+      or best.high.cluster.pieces.all(it => it.vessel is none)
+  }
+
   viewer = state.viewer(user)
   found = Survey(db, viewer)
   prospects = advice.suggestions(found.assembly, found.fits)
