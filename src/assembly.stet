@@ -97,3 +97,52 @@ spec fn no_join_crosses(side: Set<SherdNumber>, fits: [Fit]) -> Bool {
     fit.status is not :joined or side.has(fit.pair.low) == side.has(fit.pair.high)
   }
 }
+
+// A cluster's own joins are enough to connect any two of its sherds. What they reach from one is a
+// side that no join crosses, so it has the other too.
+pub proof fn own_joins_connect(
+  whole: Assembly,
+  pieces: [Piece],
+  fits: [Fit],
+  own: Chains,
+  a: SherdNumber,
+  b: SherdNumber,
+) {
+  require whole.is_made_from(pieces, fits) and whole.home(a) == whole.home(b)
+  require every fit in fits {
+    if fit.status is :joined and whole.home(fit.pair.low) == whole.home(a) {
+      own.lowest(fit.pair.low) == own.lowest(fit.pair.high)
+    }
+  }
+
+  claim own.lowest(a) == own.lowest(b)
+
+  spec side = reached_from(whole, own, a, 999_999)
+  prove no_join_crosses(side, fits)
+  prove side.has(a) == side.has(b)
+}
+
+spec fn reached_from(
+  whole: Assembly,
+  own: Chains,
+  start: SherdNumber,
+  highest: Int,
+) -> Set<SherdNumber> {
+  require 0 <= highest <= 999_999
+  decreases highest
+  claim result.size <= highest
+  claim every it: SherdNumber {
+    result.has(it)
+      == (it <= highest
+        and whole.home(it) == whole.home(start)
+        and own.lowest(it) == own.lowest(start))
+  }
+
+  last = SherdNumber.of(highest) else return Set()
+  var side = reached_from(whole, own, start, highest - 1)
+  if whole.home(last) == whole.home(start) and own.lowest(last) == own.lowest(start) {
+    side.add(last)
+  }
+
+  side
+}

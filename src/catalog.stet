@@ -10,11 +10,14 @@ pub data Vessel { name: VesselName, sherds: List<SherdNumber>, joins: List<Pair>
 // A reopened vessel has no sherds and no joins.
 pub fn Vessel.is_standing(self) -> Bool { not @sherds.is_empty() }
 
-// Whether each join is between two of its sherds, and together they connect them all.
-pub fn Vessel.is_connected(self) -> Bool {
-  (own, chains) = (Set.of(@sherds), Chains(@joins))
+pub fn Vessel.has_only_own_joins(self) -> Bool {
+  own = Set.of(@sherds)
   @joins.all(join => own.has(join.low) and own.has(join.high))
-    and @sherds.all(number => chains.lowest(number) == chains.lowest(@sherds[0]))
+}
+
+pub fn are_connected(sherds: [SherdNumber], joins: [Pair]) -> Bool {
+  chains = Chains(joins)
+  sherds.all(number => chains.lowest(number) == chains.lowest(sherds[0]))
 }
 
 pub type Act = accepted(sherds: List<SherdNumber>) | reopened(reason: Note)

@@ -336,13 +336,15 @@ fn State.acceptable_cluster(self, lead: Viewer, seen: Seen<Proposal>) -> Proposa
   claim if succeeds { result == seen.value and result.sherds.size >= 2 }
   claim if succeeds { @rim_of(result.sherds) <= 100 }
   claim if succeeds { @is_settled(result.sherds) }
+  claim if succeeds { catalog.are_connected(result.sherds, result.joins) }
   claim if succeeds {
     every join in result.joins { @saved_status(join) == :joined }
   }
 
   number = seen.value.cluster
   _ = @sherd(lead, number)  // This refuses a number that isn't registered.
-  sketch = Survey(self, lead).sketch(number)
+  found = Survey(self, lead)
+  sketch = found.sketch(number)
   cluster = sketch.proposal()
   proof saved_rims_add_up(self, sketch.pieces, cluster.sherds)
   message = "This cluster has changed since you read it. Look again before you accept it."
@@ -350,6 +352,7 @@ fn State.acceptable_cluster(self, lead: Viewer, seen: Seen<Proposal>) -> Proposa
   if sketch.pieces.size < 2 { fail calls.invalid("A loose sherd can't be a vessel.") }
   if sketch.is_flagged { fail calls.invalid("A flagged cluster can't be accepted.") }
   @check_settled(lead, cluster.sherds)
+  proof survey.cluster_is_connected(found, sketch.number, cluster.sherds, cluster.joins)
   cluster
 }
 

@@ -226,9 +226,17 @@ pub State is saved_state.Stored {
     kept_shown = checks.keeps_rule("a pair has a report, and each ruling follows one", all_shown)
     proved require kept_shown
 
+    own_joins =
+      vessels.all_changes(before.vessels, (_, _, now) => now?.has_only_own_joins() != false)
+    checks.guard_rule("a vessel's joins are between its own sherds", own_joins)
+
     // These two keep a vessel in one cluster, since only a later ruling can undo a ruled join.
-    all_connected = vessels.all_changes(before.vessels, (_, _, now) => now?.is_connected() != false)
-    checks.guard_rule("a vessel's joins connect just its sherds", all_connected)
+    all_connected = vessels.all_changes(before.vessels, (_, _, now) => {
+      if now is some(it) { catalog.are_connected(it.sherds, it.joins) } else { true }
+    })
+
+    kept_whole = checks.keeps_rule("a vessel's joins connect all its sherds", all_connected)
+    proved require kept_whole
 
     new_joins_ruled = vessels.all_changes(before.vessels, (_, _, now) => {
       (now?.joins else []).all(join => is_ruled_to_join(pairs.get(join)))

@@ -237,9 +237,11 @@ test "a vessel's history is signed, and never erased" {
 }
 
 test "a vessel's joins connect just its sherds" {
-  sherds: List<SherdNumber> = each([1, 3, 4], [1, 4], [1])
+  sherds: List<SherdNumber> = each([1, 4], [1])
   expect broken_rule("lea", :lead, db => db.put_vessel(2, Vessel { ..bowl, sherds }))
-    == "a vessel's joins connect just its sherds"
+    == "a vessel's joins are between its own sherds"
+  expect broken_rule("lea", :lead, db => db.put_vessel(2, Vessel { ..bowl, sherds: [1, 3, 4] }))
+    == "a vessel's joins connect all its sherds"
 }
 
 test "a vessel's joins are ruled to join" {

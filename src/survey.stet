@@ -5,6 +5,7 @@ import ../share/vessel { VesselId, VesselName, VesselTag }
 import ./advice { Prospect }
 import ./assembly { Assembly }
 import ./catalog { Proposal }
+import ./chains { Chains }
 import ./state { State, Viewer }
 
 // What the page needs to draw a cluster. `number` is the lowest among its sherds, and
@@ -104,6 +105,26 @@ pub fn Survey.sketch(self, sherd: SherdNumber) -> Sketch {
     rim: cluster.rim,
     is_flagged: cluster.is_flagged(),
     vessels: cluster.vessels.map(id => @tag_of(id)),
+  }
+}
+
+pub proof fn cluster_is_connected(
+  found: Survey,
+  home: SherdNumber,
+  sherds: [SherdNumber],
+  joins: [Pair],
+) {
+  require joins == joins_in(found.assembly, found.fits, home)
+  require every number in sherds { found.assembly.home(number) == home }
+  claim catalog.are_connected(sherds, joins)
+
+  spec own = Chains(joins)
+  prove every fit in found.fits {
+    if fit.status is :joined and found.assembly.home(fit.pair.low) == home { joins.has(fit.pair) }
+  }
+
+  prove every number in sherds { own.lowest(number) == own.lowest(sherds[0]) } by {
+    assembly.own_joins_connect(found.assembly, found.pieces, found.fits, own, number, sherds[0])
   }
 }
 
