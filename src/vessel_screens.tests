@@ -79,6 +79,37 @@ test "accepting again doesn't undo a reopening that the lead hasn't seen" {
   })
 }
 
+test "a name that a lead typed doesn't linger once another lead has named the vessel" {
+  play(() => {
+    Lab { lead, sam, .. } = lab_with([0, 0, 0])
+    reports(sam, :joins, [(1, 2)])
+    tab = lead.open_tab("/clusters/1")
+    tab.click("Accept as a vessel")
+    tab.type("Name", "Bowl B")
+    accepts(invited("lea", :lead).0, 1, "Jar A")
+    wait(15s)
+    if each(false, true) {
+      tab.reload()
+      tab.click("Accept again")
+    }
+
+    expect tab.value("Name") == "Jar A"
+  })
+}
+
+test "the forms for a ruling and a correction name the vessel that refuses them" {
+  play(() => {
+    tab = lab_with_jar().lead.open_tab("/pairs/12/13")
+    tab.click("Rule that they don't")
+    expect tab.is_visible("12 + 13 is one of the joins of Jar A. Reopen the vessel first.")
+    tab.visit("/sherds/11")
+    tab.click("Correct")
+    tab.type("Rim (%)", "80.1")
+    tab.click("Save")
+    expect tab.is_visible("That would give Jar A 100.1% of a rim. Reopen the vessel first.")
+  })
+}
+
 test "a vessel's screen draws just what was accepted, and offers the team no reopening" {
   play(() => {
     Lab { cora, sam, .. } = lab_with_jar()
