@@ -34,8 +34,9 @@ a.sherd-tag:hover { background: #dc9a6c }
 .sherd-tags { max-width: none; --gap: 0.4rem }
 
 /* On a tablet, the bar only has room for all of its links without their icons. */
-@media (48rem <= width < 66rem) {
+@media (48rem < width < 66rem) {
   .shell > header > nav svg { display: none }
+  .shell > header > nav a { padding-inline: 0.4rem }
 }
 
 .account-link { display: flex; text-decoration: none }

@@ -254,7 +254,7 @@ test "the bar's links and the longest name fit a phone and a tablet" {
     var too_wide = List<Text>()
     for address in ["/", "/vessels", "/vessels/1", "/clusters/1", "/sherds/3"] {
       tab.visit(address)
-      for width in [390, 660, 720, 744, 768, 820, 900, 1024, 1060] {
+      for width in [390, 660, 720, 744, 768, 769, 820, 900, 1024, 1060] {
         tab.resize(width, 800)
         if tab.overflows_horizontally(css("html")) { too_wide.push("{address} at {width}") }
       }
