@@ -1,7 +1,7 @@
 # Notes
 
 ## Open questions
-None.
+- May a lead withdraw the ruling that holds a standing vessel's join? The ticket for withdrawals doesn't mention vessels, and without that ruling one report could split the vessel. So it's refused until the vessel is reopened, unless the ruling that would be in force again also says that they join.
 
 ## Rules that always hold
 
@@ -9,18 +9,19 @@ Who may do what:
 - A visitor, or someone who has signed up and hasn't been let in, sees no sherd, report or vessel, and changes none.
 - Students, conservators and leads see every sherd, report, ruling and vessel, and may report a trial fit.
 - Only a lead registers, corrects or removes a sherd.
-- Only a lead rules on a pair, or accepts or reopens a vessel.
+- Only a lead rules on a pair, withdraws a ruling, or accepts or reopens a vessel.
 - Only a lead lets people in, gives roles, or sees email addresses.
-- Nobody reports or rules in someone else's name, or withdraws someone else's report.
+- Nobody reports, rules or withdraws a ruling in someone else's name, or withdraws someone else's report.
 - Nobody takes a name that's like someone else's, whether they sign up, are invited or change it.
 
 Sherds and reports:
 - No two sherds have the same number, and a sherd carries from 0% to 100% of a rim.
 - A pasted list is registered as it was meant, or is refused whole. README.md gives the limits of what can be told.
 - A report is about two different sherds that are both registered. 12 with 47 is the same pair as 47 with 12.
-- No report or ruling is ever erased or reworded, so a failed trial stays visible. A withdrawn report is still shown, struck out.
+- No report or ruling is ever erased or reworded, so a failed trial stays visible. A withdrawn report is still shown, struck out. So is a withdrawn ruling, with who withdrew it, when and why.
+- A withdrawn ruling decides nothing, and withdrawing it changes no report. The ruling in force is the latest one that hasn't been withdrawn.
 - A pair with a standing failed trial is always under "Only failed trials", whatever has been ruled.
-- A pair that's reported both ways stays disputed until a lead rules on it. Neither more reports nor a withdrawal can settle it.
+- A pair that's reported both ways is disputed for as long as no ruling is in force. Neither more reports nor a report's withdrawal can settle it.
 
 Clusters:
 - Each sherd belongs to exactly one cluster, which may be that sherd alone.
@@ -32,7 +33,7 @@ Clusters:
 
 Vessels:
 - A vessel's sherds and joins change only when a lead accepts or reopens it. Its name and address never change, and its history is never erased.
-- A standing vessel's sherds are all in one cluster, carry no more than a whole rim, and are in no other vessel. A ruling against one of its joins is refused, and so is a correction that would overfill its own rim, each naming the vessel.
+- A standing vessel's sherds are all in one cluster, carry no more than a whole rim, and are in no other vessel. Each of its joins has a ruling in force that it joins. So a ruling against one is refused, as are a withdrawal that would leave one with no such ruling and a correction that would overfill its own rim, each naming the vessel.
 - No two vessels have the same name, ignoring case and outer spaces.
 
 ## Other rules
@@ -52,9 +53,12 @@ Vessels:
 - A person can withdraw ten reports on one pair, which keeps its record small. They can still report on it after that, and a lead's ruling puts right a further mistake.
 - A lead may rule on any pair that has a report, disputed or not, and may rule again. That's how a wrong join is undone.
 - A report that comes after a ruling is saved, and the ruling stands. If it contradicts the ruling, the pair goes back on the lead's list.
-- While such a report stands and the lead hasn't ruled again, the Trials log, both sherds' screens and their clusters' screens mark the pair "In question", with the author, finding and note of the latest one.
+- While such a report stands and that ruling is in force, the Trials log, both sherds' screens and their clusters' screens mark the pair "In question", with the author, finding and note of the latest one.
 - "Only failed trials" lists every pair that's failed or has a standing "doesn't join", each with its true status.
-- A ruling is refused once if the pair's record has changed since the lead read it.
+- On a pair's screen, any lead may withdraw the ruling in force, whoever made it. That takes a reason of up to 500 characters, and can't be undone except by ruling again.
+- The ruling before it is then in force again, and any standing report that came after that one and contradicts it puts it in question. With no ruling left, the standing reports decide. A report that was withdrawn in the meantime stays withdrawn, so an old dispute may not come back.
+- The Trials log names the ruling in force, or else the report that explains the status. A withdrawn ruling isn't a failed trial, so no suggestion warns of it.
+- A ruling, or its withdrawal, is refused once if the pair's record has changed since the lead read it. A withdrawn ruling is such a change.
 - The team is trusted, so there's no quota on reports or rulings. A disabled member's reports still count.
 - The pieces that a join would unite are the sherds in the cluster that it would make, so 6 + 1 comes before 3 + 3.
 - Among suggestions that unite as many pieces, more rim comes first, and then lower numbers.
@@ -72,10 +76,12 @@ Vessels:
 - That check only makes it harder to pass for someone else. "cora." and "Eνa" with a Greek ν are accepted beside "cora" and "Eva", while "Lan" is refused beside "Ian".
 - Someone whose name is taken is asked to add a surname or an initial. Anyone who signs up can hold a name, or find out that it's in use, and disabling an account doesn't free its name.
 - A lead who's added by ADMIN_EMAIL is called "Lead conservator", with a number after it if that's taken.
-- A lead accepts a cluster as a vessel, under a name of up to 60 characters, whose outer spaces are dropped. Each of its joins that has no ruling gets that lead's, with a reason that names the vessel.
+- A lead accepts a cluster as a vessel, under a name of up to 60 characters, whose outer spaces are dropped. Each of its joins that has no ruling in force gets that lead's, with a reason that names the vessel.
 - Accepting is refused for a loose sherd or a flagged cluster, while a pair between two of its own sherds is disputed or in question, or if the name is blank or another standing vessel's.
-- It's refused once if the cluster's sherds or joins, or the vessel that it holds, have changed since the lead read them. So is a reopening, if the vessel has been accepted or reopened since.
+- A flagged cluster's screen has no button to accept it.
+- Accepting is refused once if the cluster's sherds or joins, or the vessel that it holds, have changed since the lead read them. So is a reopening, if the vessel has been accepted or reopened since.
 - Sherds in a vessel's cluster that are in no vessel await acceptance. If the cluster holds several vessels, they're counted for each.
+- When a cluster holds a vessel, the table on its screen gives each sherd's vessel, or says that it awaits acceptance.
 - Accepting again takes in those sherds and any new joins, and is refused if there are none. It can't give the vessel another name.
 - Reopening takes a reason, of up to 500 characters like any note. The vessel then has no sherds and protects nothing, and its rulings stay.
 - Accepting a cluster that holds no vessel under a reopened vessel's name makes that vessel stand again, whichever sherds it had before.
