@@ -193,6 +193,7 @@ pub fn State.add_ruling(edit self, tx: Tx, pair: Pair, verdict: Verdict, reason:
     @pairs.row(pair) is some(now)
       and now.rulings.size == was.rulings.size + 1
       and now.rulings.last() is some(it)
+      and it.withdrawal is none
       and it.verdict == verdict
       and it.reason == reason
       and now.reports == was.reports
@@ -282,16 +283,21 @@ fn State.rule_on_unruled(edit self, tx: Tx, joins: [Pair], reason: Note) {
       }
     }
 
-    if @pairs.get(join)?.rulings.size == 0 { @add_ruling(tx, join, :joins, reason) }
+    if @pairs.get(join) is some(it) and it.ruling_in_force() is none {
+      @add_ruling(tx, join, :joins, reason)
+    }
   }
 }
 
-// A pair that had no ruling now has this lead's, that it joins. Any other is as it was.
+// A pair that had no ruling in force now has this lead's, that it joins. Any other is as it was.
 spec fn is_confirmed(before: Evidence?, after: Evidence?, tx: Tx) -> Bool {
-  if before is some(was) and was.rulings.is_empty() {
+  if before is some(was) and was.ruling_in_force() is none {
     after is some(now)
       and now.reports == was.reports
-      and now.rulings is [ruling]
+      and now.rulings.size == was.rulings.size + 1
+      and now.rulings[..was.rulings.size] == was.rulings
+      and now.rulings.last() is some(ruling)
+      and ruling.withdrawal is none
       and ruling.verdict is :joins
       and ruling.lead_id == tx.user_id
       and ruling.at == tx.now

@@ -14,10 +14,35 @@ pub data Report {
 }
 
 // `reports_seen` is how many reports there were at the time, which tells the later ones apart.
-pub data Ruling { lead_id: Text, at: Moment, verdict: Verdict, reason: Note, reports_seen: Size }
+pub data Ruling {
+  lead_id: Text,
+  at: Moment,
+  verdict: Verdict,
+  reason: Note,
+  reports_seen: Size,
+  withdrawal: Withdrawal? = none,
+}
+
+// A ruling that was made by mistake is withdrawn too, by any lead.
+pub data Withdrawal { lead_id: Text, at: Moment, reason: Note }
 
 // Both lists are oldest first.
 pub data Evidence { reports: List<Report> = [], rulings: List<Ruling> = [] }
+
+// The position of the ruling in force, which is the latest one that hasn't been withdrawn.
+pub fn Evidence.position_in_force(self) -> Int? {
+  claim if result is some(position) {
+    0 <= position < @rulings.size
+      and @rulings[position].withdrawal is none
+      and every later in position + 1..@rulings.size { @rulings[later].withdrawal is not none }
+  } else {
+    every ruling in @rulings { ruling.withdrawal is not none }
+  }
+
+  @rulings.find_last_where(ruling => ruling.withdrawal is none)
+}
+
+pub fn Evidence.ruling_in_force(self) -> read Ruling? { @rulings[try @position_in_force()] }
 
 pub fn Evidence.status(self) -> Status {
   spec is_for = any report in @reports { not report.is_withdrawn and report.finding is :joins }
@@ -29,11 +54,11 @@ pub fn Evidence.status(self) -> Status {
     not report.is_withdrawn and report.finding is :might_join
   }
 
-  // A pair is disputed exactly when it's been reported both ways and no lead has ruled.
-  claim (result is :disputed) == (is_for and is_against and @rulings.is_empty())
+  // A pair is disputed exactly when it's been reported both ways and no ruling is in force.
+  claim (result is :disputed) == (is_for and is_against and @ruling_in_force() is none)
 
-  // The latest ruling decides, whatever has been reported.
-  claim if @rulings.last() is some(ruling) {
+  // The ruling in force decides, whatever has been reported.
+  claim if @ruling_in_force() is some(ruling) {
     if ruling.verdict is :joins { result is :joined } else { result is :failed }
   } else {
     (result is :joined) == (is_for and not is_against)
@@ -44,7 +69,7 @@ pub fn Evidence.status(self) -> Status {
   // Nobody is sent to try a pair that someone has tried without success.
   claim if is_against { result is not :doubtful and result is not :untried }
 
-  status_from(@rulings.last()?.verdict, @says(:joins), @says(:no_join), @says(:might_join))
+  status_from(@ruling_in_force()?.verdict, @says(:joins), @says(:no_join), @says(:might_join))
 }
 
 // The first row that matches wins.
@@ -62,11 +87,11 @@ fn Evidence.says(self, finding: Finding) -> Bool { @reports.any(report => report
 
 pub fn Report.says(self, finding: Finding) -> Bool { @finding == finding and not @is_withdrawn }
 
-// Whether someone has contradicted the latest ruling since it was made. The ruling stands, but the
-// lead should look again.
+// Whether someone has contradicted the ruling in force since it was made. The ruling stands, but
+// the lead should look again.
 pub fn Evidence.is_questioned(self) -> Bool {
   claim result
-    == (@rulings.last() is some(latest) and any i in latest.reports_seen..@reports.size {
+    == (@ruling_in_force() is some(latest) and any i in latest.reports_seen..@reports.size {
       not @reports[i].is_withdrawn
         and (latest.verdict, @reports[i].finding) is (:joins, :no_join) | (:no_join, :joins)
     })
@@ -84,14 +109,14 @@ pub fn Evidence.objection(self) -> Report? {
     }
   }
 
-  ruling = try @rulings.last()
+  ruling = try @ruling_in_force()
   contrary: Finding = if ruling.verdict is :joins { :no_join } else { :joins }
   position = try @reports.find_last_where(report => report.says(contrary))
   if position >= ruling.reports_seen { @reports[position] } else { none }
 }
 
 spec fn Evidence.objects_at(self, position: Int) -> Bool {
-  @rulings.last() is some(latest)
+  @ruling_in_force() is some(latest)
     and position >= latest.reports_seen
     and @reports.get(position) is some(report)
     and not report.is_withdrawn
@@ -122,5 +147,8 @@ pub fn Evidence.withdrawn_failure(self) -> Report? {
 
 // This goes up with every report, withdrawal and ruling.
 pub fn Evidence.revision(self) -> Int {
-  @reports.size + @reports.count(report => report.is_withdrawn) + @rulings.size
+  @reports.size
+    + @reports.count(report => report.is_withdrawn)
+    + @rulings.size
+    + @rulings.count(ruling => ruling.withdrawal is not none)
 }

@@ -51,3 +51,35 @@ test "a ruling stands against a later report, which puts it in question until th
   expect not ruled(evidence, each(:joins, :no_join)).is_questioned()
   expect ruled(evidence, :no_join).status() == :failed
 }
+
+fn withdrawn(take evidence: Evidence, position: Int) -> Evidence {
+  var result = evidence
+  result.rulings[position].withdrawal = Withdrawal {
+    lead_id: "max",
+    at: Moment.epoch(),
+    reason: "Wrong pair",
+  }
+
+  result
+}
+
+test "a withdrawn ruling gives way to the one before it, and then to the reports" {
+  var evidence = ruled(reported([:joins]), :joins)
+  evidence.reports.extend(reported([:no_join]).reports)
+  both = ruled(evidence, :no_join)
+  expect both.status() == :failed and not both.is_questioned()
+
+  first = withdrawn(both, 1)
+  expect first.status() == :joined and first.objection() == both.reports[1]
+
+  neither = withdrawn(first, 0)
+  expect neither.status() == :disputed and not neither.is_questioned()
+  expect both.revision() < first.revision() < neither.revision()
+  expect ruled(neither, :joins).position_in_force() == 2
+}
+
+test "a withdrawn ruling isn't a failed trial" {
+  evidence = withdrawn(ruled(reported([:might_join]), :no_join), 0)
+  expect evidence.status() == :doubtful
+  expect not evidence.has_failed() and evidence.withdrawn_failure() is none
+}

@@ -141,7 +141,7 @@ export mutation rule(
   }
 
   claim if succeeds {
-    db.saved_evidence(seen.value.pair).rulings.last()?.reason == reason
+    db.saved_evidence(seen.value.pair).ruling_in_force()?.reason == reason
   }
 
   pair = seen.value.pair
@@ -186,6 +186,6 @@ fn shown_report(db: State, viewer: Viewer, evidence: Evidence, position: Size) -
 }
 
 fn shown_ruling(db: State, ruling: Ruling) -> ShownRuling {
-  Ruling { lead_id, at, verdict, reason, reports_seen } = ruling
+  Ruling { lead_id, at, verdict, reason, reports_seen, .. } = ruling
   ShownRuling { lead: account.name_of(db, lead_id), at, verdict, reason, reports_seen }
 }

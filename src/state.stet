@@ -159,7 +159,7 @@ pub State is saved_state.Stored {
 
     disputes_stay = pairs.all_changes(before.pairs, (_, was, now) => {
       was?.status() != :disputed
-        or (now is some(it) and (it.status() is :disputed or not it.rulings.is_empty()))
+        or (now is some(it) and (it.status() is :disputed or it.ruling_in_force() is not none))
     })
 
     kept_disputes = tx.keeps_rule("only a ruling ends a dispute", disputes_stay)
@@ -230,7 +230,7 @@ pub State is saved_state.Stored {
       vessels.all_changes(before.vessels, (_, _, now) => now?.has_only_own_joins() != false)
     checks.guard_rule("a vessel's joins are between its own sherds", own_joins)
 
-    // These two keep a vessel in one cluster, since only a later ruling can undo a ruled join.
+    // These two keep a vessel in one cluster, since no report can undo a ruled join.
     all_connected = vessels.all_changes(before.vessels, (_, _, now) => {
       if now is some(it) { catalog.are_connected(it.sherds, it.joins) } else { true }
     })
@@ -275,7 +275,7 @@ fn State.rim_of(self, numbers: [SherdNumber]) -> Percent {
   numbers.sum(number => @sherds.get(number)?.details.rim else 0)
 }
 
-fn is_ruled_to_join(row: Evidence?) -> Bool { row?.rulings.last()?.verdict == :joins }
+fn is_ruled_to_join(row: Evidence?) -> Bool { row?.ruling_in_force()?.verdict == :joins }
 
 // All that a user can do to a pair's reports is add their own, and withdraw their own.
 fn keeps_reports(was: Evidence, now: Evidence, user_id: Str) -> Bool {

@@ -77,10 +77,10 @@ pub fn Trial.new(db: State, pair: Pair, evidence: Evidence) -> Trial {
   }
 }
 
-// The latest ruling, or else the latest of the firmest reports. So a later "might join" doesn't
+// The ruling in force, or else the latest of the firmest reports. So a later "might join" doesn't
 // hide who it was that failed.
 fn deciding_entry(evidence: Evidence) -> (Text, Role, Moment, Text) {
-  if evidence.rulings.last() is some(ruling) {
+  if evidence.ruling_in_force() is some(ruling) {
     return (ruling.lead_id, :lead, ruling.at, ruling.reason)
   }
 
