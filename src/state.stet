@@ -14,7 +14,7 @@ import ../share/fit { Finding, Pair, Status, Verdict }
 import ../share/sherd { Details, Note, Percent, Piece, Rim, SherdNumber, percent, whole_rim }
 import ../share/vessel { VesselId, VesselName, VesselTag }
 import ./catalog { Act, Edition, Entry, Proposal, Vessel }
-import ./evidence { Evidence, Report, Ruling }
+import ./evidence { Evidence, Report, Ruling, Withdrawal }
 import ./likeness { has_hidden_characters, likeness_of }
 import ./pasted_list
 import ./roles
@@ -157,6 +157,16 @@ pub State is saved_state.Stored {
       tx.keeps_rule("a new ruling follows every report, and has the time", rulings_are_true)
     proved require kept_seen
 
+    withdrawals_are_true = pairs.all_changes(before.pairs, (_, was, now) => {
+      withdraws_truly(was else Evidence {}, now else Evidence {}, tx.now)
+    })
+
+    kept_withdrawals = tx.keeps_rule(
+      "only the ruling in force is withdrawn, with a reason and the time, and no report changes",
+      withdrawals_are_true,
+    )
+    proved require kept_withdrawals
+
     disputes_stay = pairs.all_changes(before.pairs, (_, was, now) => {
       was?.status() != :disputed
         or (now is some(it) and (it.status() is :disputed or it.ruling_in_force() is not none))
@@ -293,11 +303,33 @@ fn keeps_reports(was: Evidence, now: Evidence, user_id: Str) -> Bool {
   true
 }
 
+// All that a lead can do to a pair's rulings is add their own, and withdraw one in their own name.
 fn keeps_rulings(was: Evidence, now: Evidence, user_id: Str, is_lead: Bool) -> Bool {
-  count = was.rulings.size
-  now.rulings.size >= count
-    and now.rulings[..count] == was.rulings
-    and now.rulings[count..].all(ruling => is_lead and ruling.lead_id == user_id)
+  if now.rulings.size < was.rulings.size { return false }
+  for i, ruling in now.rulings {
+    is_kept = match was.rulings.get(i) {
+      some(earlier) => ruling == earlier
+        or (is_lead
+          and ruling.withdrawal?.lead_id == user_id
+          and earlier == Ruling { ..ruling, withdrawal: none })
+      none => is_lead and ruling.lead_id == user_id and ruling.withdrawal is none
+    }
+
+    if not is_kept { return false }
+  }
+
+  true
+}
+
+fn withdraws_truly(was: Evidence, now: Evidence, time: Moment) -> Bool {
+  every i in 0..min(was.rulings.size, now.rulings.size) {
+    now.rulings[i] == was.rulings[i]
+      or (was.position_in_force() == i
+        and now.rulings[i].withdrawal is some(it)
+        and it.at == time
+        and not looks_blank(it.reason)
+        and now.reports == was.reports)
+  }
 }
 
 // A lead who rules sends back the revision that they read. Nothing that the rules allow can change

@@ -17,6 +17,8 @@ fn ruling_by(lead_id: Str, reports_seen: Size = 2) -> Ruling {
 const disputed = Pair { low: 1, high: 2 }
 const ruled = Pair { low: 1, high: 3 }
 const untried = Pair { low: 2, high: 3 }
+const disputed_again = Pair { low: 1, high: 11 }
+const ruled_twice = Pair { low: 1, high: 12 }
 const in_jar = Pair { low: 11, high: 12 }
 const jar = Vessel { name: "Jar A", sherds: [11, 12], joins: [in_jar], revision: 1 }
 const bowl = Vessel { name: "Bowl B", sherds: [1, 3], joins: [ruled], revision: 1 }
@@ -32,7 +34,8 @@ fn State.put_vessel(edit self, id: VesselId, saved: Vessel) {
 }
 
 // Ann and Bo disagree on one pair, and Lea has ruled on another. Sherd 4 has no reports. An
-// earlier release let two people be called Cy. Sherds 11 and 12 are Jar A.
+// earlier release let two people be called Cy. Sherds 11 and 12 are Jar A. Max has withdrawn
+// Lea's ruling on a second dispute.
 fn sample_state() -> State {
   var sample = State {}
   for (id, name) in [("bo", "Bo"), ("cy", "Cy"), ("cy2", "Cy")] { sample.names.insert(id, name) }
@@ -50,6 +53,16 @@ fn sample_state() -> State {
   sample.pairs.insert(in_jar, Evidence {
     reports: [report_by("ann", :joins)],
     rulings: [ruling_by("lea", reports_seen: 1)],
+  })
+
+  sample.pairs.insert(disputed_again, Evidence {
+    reports: [report_by("ann", :joins), report_by("bo", :no_join)],
+    rulings: [Ruling { ..ruling_by("lea"), withdrawal: withdrawal_by("max") }],
+  })
+
+  sample.pairs.insert(ruled_twice, Evidence {
+    reports: [report_by("ann", :joins)],
+    rulings: List.filled(2, Ruling { ..ruling_by("lea", reports_seen: 1), verdict: :no_join }),
   })
 
   sample.put_vessel(1, jar)
@@ -161,8 +174,48 @@ test "only a lead rules, and a ruling is never erased" {
   expect broken_on(ruled, "lea", :lead, it => it.rulings.clear()) == rule
 }
 
+fn withdrawal_by(lead_id: Str) -> Withdrawal {
+  Withdrawal { lead_id, at: Moment.epoch(), reason: "Wrong pair" }
+}
+
+test "only a lead withdraws a ruling, in their own name, and it stays on record" {
+  rule = "only a lead rules, and a ruling is never erased"
+  (role, signer) = (each(Role.student, Role.conservator, Role.lead), each("max", "lea"))
+  expect broken_on(ruled, "max", role, it => { it.rulings[0].withdrawal = withdrawal_by(signer) })
+    == if role is :lead and signer == "max" { "" } else { rule }
+
+  expect broken_on(ruled, "max", :lead, it => {
+    it.rulings[0] = Ruling { ..it.rulings[0], reason: "Reworded", withdrawal: withdrawal_by("max") }
+  }) == rule
+
+  forged = Ruling { ..ruling_by("max"), withdrawal: withdrawal_by("lea") }
+  expect broken_on(disputed, "max", :lead, it => it.rulings.push(copy forged)) == rule
+}
+
+test "a ruling's withdrawal is never erased or reworded" {
+  other: Withdrawal? = each(none, some(Withdrawal { ..withdrawal_by("max"), reason: "Reworded" }))
+  expect broken_on(disputed_again, "max", :lead, it => { it.rulings[0].withdrawal = copy other })
+    == "only a lead rules, and a ruling is never erased"
+}
+
+test "only the ruling in force is withdrawn, with a reason and the time, and no report changes" {
+  rule = "only the ruling in force is withdrawn, with a reason and the time, and no report changes"
+  (sound, position) = (withdrawal_by("ann"), each(0, 1))
+  expect broken_on(ruled_twice, "ann", :lead, it => { it.rulings[position].withdrawal = sound })
+    == if position == 1 { "" } else { rule }
+
+  for bad in [Withdrawal { ..sound, reason: " " }, Withdrawal { ..sound, at: sound.at + 1s }] {
+    expect broken_on(ruled, "ann", :lead, it => { it.rulings[0].withdrawal = bad }) == rule
+  }
+
+  expect broken_on(ruled, "ann", :lead, it => {
+    it.rulings[0].withdrawal = sound
+    it.reports[0].is_withdrawn = true
+  }) == rule
+}
+
 test "only a ruling ends a dispute" {
-  expect broken_on(disputed, "bo", each(:student, :lead), it => {
+  expect broken_on(each(disputed, disputed_again), "bo", each(:student, :lead), it => {
     it.reports[1].is_withdrawn = true
   }) == "only a ruling ends a dispute"
 }
@@ -252,6 +305,8 @@ test "a vessel's joins are ruled to join" {
   against = Ruling { ..ruling_by("lea", reports_seen: 1), verdict: :no_join }
   expect broken_on(in_jar, "lea", :lead, it => it.rulings.push(copy against)) == rule
   expect broken_on(ruled, "lea", :lead, it => it.rulings.push(copy against)) == ""
+  expect broken_on(in_jar, "lea", :lead, it => { it.rulings[0].withdrawal = withdrawal_by("lea") })
+    == rule
 }
 
 test "a vessel has no more than a whole rim" {
