@@ -2,7 +2,7 @@
 // here, and every change in changes.stet begins by asking `permit`.
 part of state
 
-pub type Action = look | report | register | rule | accept
+pub type Action = look | report | register | rule | withdraw_ruling | accept
 
 // The first row that matches wins.
 table refusal(role: Role, action: Action) -> Str? {
@@ -11,6 +11,7 @@ table refusal(role: Role, action: Action) -> Str? {
   _        | :look or :report => none
   _        | :register        => "Only a lead conservator can register, correct or remove a sherd."
   _        | :rule            => "Only a lead conservator can rule on a pair."
+  _        | :withdraw_ruling => "Only a lead conservator can withdraw a ruling."
   _        | :accept          => "Only a lead conservator can accept or reopen a vessel."
 }
 

@@ -5,7 +5,7 @@ import server/two_worlds
 import ../share/fit { Pair }
 import ../share/sherd { Details }
 import ./account { joined, signed_in }
-import ./lab { Lab, accepts, lab_with, proposal_for, reopens, reports, rules }
+import ./lab { Lab, accepts, lab_with, proposal_for, reopens, reports, rules, withdraws_ruling }
 import ./main { play }
 import ./pairs
 import ./people { invited }
@@ -43,6 +43,8 @@ test "only a lead can tell what a member's email address is" with scenarios {
     )
 
     for outsider in outsiders { try_first_two_sherds(outsider) }
+    rules(admin, 1, 2, :joins)
+    withdraws_ruling(admin, 1, 2)
   })
 }
 
@@ -88,6 +90,7 @@ fn try_first_two_sherds(outsider: TestClient) {
   _ = outsider.post_call(Server.pairs.report(1, 2, :joins))
   _ = outsider.post_call(Server.pairs.withdraw(docket.pair, 0))
   _ = outsider.post_call(Server.pairs.rule(Seen.of(docket), :joins))
+  _ = outsider.post_call(Server.pairs.withdraw_ruling(Seen.of(docket), "Wrong pair"))
 }
 
 // What a lower role may use comes after `except`, so that a route that's added later is refused
@@ -97,8 +100,9 @@ const closed_to_newcomers = """
   """
 
 const only_for_leads = """
-  /_calls/pairs/rule /_calls/sherds/* /_calls/vessels/* except /_calls/sherds/list
-  /_calls/sherds/one /_calls/sherds/search /_calls/vessels/list /_calls/vessels/one
+  /_calls/pairs/rule /_calls/pairs/withdraw_ruling /_calls/sherds/* /_calls/vessels/*
+  except /_calls/sherds/list /_calls/sherds/one /_calls/sherds/search /_calls/vessels/list
+  /_calls/vessels/one
   """
 
 // This is called for each of two users, on one server.
@@ -129,6 +133,7 @@ fn try_some_sherds(lead: TestClient, student: TestClient, first: Int) {
 
   reports(student, :might_join, [(first, first + 1)])
   rules(lead, first, first + 1, :no_join)
+  withdraws_ruling(lead, first, first + 1)
   rules(lead, first, first + 1, :joins)
   student.send(Server.pairs.withdraw(Pair { low: first, high: first + 1 }, 0))
   _ = lead.send(Server.sherds.correct(first, Edit.of(Details { rim: 5 }, Details { rim: 6 })))

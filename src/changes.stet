@@ -210,15 +210,57 @@ pub fn State.add_ruling(edit self, tx: Tx, pair: Pair, verdict: Verdict, reason:
   var evidence = @pairs.get(pair)
     else fail calls.invalid("Nobody has reported on {pair.title()}, so there's nothing to rule on.")
 
-  if verdict is :no_join and @vessel_with(pair.low) is some(holder) and holder.joins.has(pair) {
+  if verdict is :no_join { @check_unprotected(pair) }
+  reports_seen = evidence.reports.size
+  evidence.rulings.push(Ruling { lead_id: tx.user_id, at: tx.now, verdict, reason, reports_seen })
+  @pairs.put(pair, evidence)
+}
+
+pub fn State.withdraw_ruling(edit self, tx: Tx, pair: Pair, reason: Note) {
+  spec was = old @pairs.row(pair) else Evidence {}
+  spec latest = was.position_in_force() else 0
+  spec earlier = was.rulings[..latest].last_where(it => it.withdrawal is none)
+  spec is_protected =
+    earlier?.verdict != :joins and old @vessel_with(pair.low)?.joins.has(pair) == true
+  claim succeeds
+    == (tx.role >= Role.lead.rank()
+      and was.rulings.any(it => it.withdrawal is none)
+      and not is_protected
+      and not looks_blank(reason))
+  claim if succeeds {
+    @pairs.row(pair) is some(now)
+      and now.rulings == was.rulings.with_item_at(latest, Ruling {
+        ..was.rulings[latest],
+        withdrawal: Withdrawal { lead_id: tx.user_id, at: tx.now, reason },
+      })
+      and now.reports == was.reports
+  }
+
+  claim @pairs.differs_only_at(old @pairs, pair)
+  claim if fails { identical(self, old self) }
+
+  permit(tx.role, :withdraw_ruling)
+  var evidence = @pairs.get(pair) else Evidence {}
+  position = evidence.position_in_force()
+    else fail calls.invalid("No ruling on {pair.title()} is in force, so there's none to withdraw.")
+
+  evidence.rulings[position].withdrawal = Withdrawal { lead_id: tx.user_id, at: tx.now, reason }
+
+  // Even a join that's left with good reports isn't safe, since one more could split the vessel.
+  if evidence.ruling_in_force()?.verdict != :joins { @check_unprotected(pair) }
+  if looks_blank(reason) {
+    fail calls.invalid("Say why you're withdrawing it.", field: "reason")
+  }
+
+  @pairs.put(pair, evidence)
+}
+
+fn State.check_unprotected(self, pair: Pair) {
+  if @vessel_with(pair.low) is some(holder) and holder.joins.has(pair) {
     fail calls.invalid(
       "{pair.title()} is one of the joins of {holder.name}. Reopen the vessel first."
     )
   }
-
-  reports_seen = evidence.reports.size
-  evidence.rulings.push(Ruling { lead_id: tx.user_id, at: tx.now, verdict, reason, reports_seen })
-  @pairs.put(pair, evidence)
 }
 
 pub fn State.accept(edit self, tx: Tx, seen: Seen<Proposal>, name: Str) -> VesselTag {

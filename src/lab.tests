@@ -6,7 +6,7 @@ import ../share/sherd { Details, Rim }
 import ./account { signed_in }
 import ./catalog { Proposal }
 import ./clusters
-import ./pairs
+import ./pairs { Docket }
 import ./people { invited }
 import ./sherds
 import ./vessels
@@ -27,9 +27,16 @@ pub fn reports(member: TestClient, finding: Finding, numbers: [(Int, Int)]) {
   for (first, second) in numbers { _ = member.send(Server.pairs.report(first, second, finding)) }
 }
 
+pub fn docket_for(member: TestClient, first: Int, second: Int) -> Seen<Docket> {
+  Seen.of(member.send(Server.pairs.history(first, second)).docket)
+}
+
 pub fn rules(lead: TestClient, first: Int, second: Int, verdict: Verdict) {
-  docket = lead.send(Server.pairs.history(first, second)).docket
-  lead.send(Server.pairs.rule(Seen.of(docket), verdict))
+  lead.send(Server.pairs.rule(docket_for(lead, first, second), verdict))
+}
+
+pub fn withdraws_ruling(lead: TestClient, first: Int, second: Int, reason: Str = "wrong pair") {
+  lead.send(Server.pairs.withdraw_ruling(docket_for(lead, first, second), reason))
 }
 
 pub fn status_of(member: TestClient, first: Int, second: Int) -> Status {

@@ -1,4 +1,4 @@
-// Reporting a trial fit, withdrawing a report, and ruling on a pair.
+// Reporting a trial fit, ruling on a pair, and withdrawing a report or a ruling.
 import calls { Seen }
 import server/backend { Tx, User }
 import ../share/fit { Finding, Pair, Status, Verdict }
@@ -23,11 +23,21 @@ pub data ShownReport {
   may_withdraw: Bool,
 }
 
-pub data ShownRuling { lead: Text, at: Moment, verdict: Verdict, reason: Text, reports_seen: Size }
+pub data ShownWithdrawal { lead: Text, at: Moment, reason: Text }
 
-// The evidence as the lead saw it when they ruled.
+pub data ShownRuling {
+  lead: Text,
+  at: Moment,
+  verdict: Verdict,
+  reason: Text,
+  reports_seen: Size,
+  withdrawal: ShownWithdrawal?,
+}
+
+// The evidence as the lead saw it when they ruled, or withdrew a ruling.
 pub data Docket { pair: Pair, revision: Int }
 
+// `in_force` is the position among `rulings` of the one that decides the pair.
 pub data History {
   docket: Docket,
   low: SherdRow,
@@ -37,6 +47,7 @@ pub data History {
   prospect: Prospect,
   reports: List<ShownReport>,
   rulings: List<ShownRuling>,
+  in_force: Int?,
 }
 
 pub data Lookup { history: History? = none }
@@ -151,6 +162,29 @@ export mutation rule(
   db.add_ruling(tx, pair, verdict, reason)
 }
 
+// allow(mass-assignment): a Pair only names the two sherds, which is the caller's choice.
+export mutation withdraw_ruling(
+  user: User,
+  edit db: State,
+  edit tx: Tx,
+  seen: Seen<Docket>,
+  reason: Note,
+) {
+  // It withdraws the ruling that was in force on the record that the lead read, for their reason.
+  spec was = (old db).saved_evidence(seen.value.pair)
+  claim if succeeds {
+    was.revision() == seen.value.revision
+      and was.position_in_force() is some(position)
+      and db.saved_evidence(seen.value.pair).rulings[position].withdrawal?.reason == reason
+  }
+
+  pair = seen.value.pair
+  revision = db.evidence_on(state.viewer(user), pair).revision()
+  message = "This pair's record has changed since you read it. Read it again before you withdraw a ruling."
+  seen.check_unchanged(Docket { pair, revision }, message: message)
+  db.withdraw_ruling(tx, pair, reason)
+}
+
 fn history_of(db: State, viewer: Viewer, found: Survey, pair: Pair) -> History {
   claim if succeeds {
     result.docket == Docket { pair, revision: db.saved_evidence(pair).revision() }
@@ -167,6 +201,7 @@ fn history_of(db: State, viewer: Viewer, found: Survey, pair: Pair) -> History {
     prospect: advice.weigh(found.assembly, pair),
     reports: List.filled_by(evidence.reports.size, i => shown_report(db, viewer, evidence, i)),
     rulings: evidence.rulings.map(ruling => shown_ruling(db, ruling)),
+    in_force: evidence.position_in_force(),
   }
 }
 
@@ -186,6 +221,17 @@ fn shown_report(db: State, viewer: Viewer, evidence: Evidence, position: Size) -
 }
 
 fn shown_ruling(db: State, ruling: Ruling) -> ShownRuling {
-  Ruling { lead_id, at, verdict, reason, reports_seen, .. } = ruling
-  ShownRuling { lead: account.name_of(db, lead_id), at, verdict, reason, reports_seen }
+  Ruling { lead_id, at, verdict, reason, reports_seen, withdrawal } = ruling
+  ShownRuling {
+    lead: account.name_of(db, lead_id),
+    at,
+    verdict,
+    reason,
+    reports_seen,
+    withdrawal: withdrawal.map(it => ShownWithdrawal {
+      lead: account.name_of(db, it.lead_id),
+      at: it.at,
+      reason: it.reason,
+    }),
+  }
 }

@@ -27,6 +27,7 @@ pub type Request =
   | report(SherdNumber, SherdNumber, Finding, Note)
   | withdraw(Pair, position: Size)
   | rule(Seen<Docket>, Verdict, Note)
+  | withdraw_ruling(Seen<Docket>, Note)
   | sherds
   | sherd(SherdNumber)
   | search(Text)
@@ -55,6 +56,7 @@ fn carry_out(user: User, edit db: State, edit tx: Tx, request: Request) {
     :withdraw(pair, position) => pairs.withdraw(edit db, edit tx, pair, position)
     :rule(seen, verdict, reason) =>
       pairs.rule(user, edit db, edit tx, seen, verdict, reason: reason)
+    :withdraw_ruling(seen, reason) => pairs.withdraw_ruling(user, edit db, edit tx, seen, reason)
     :sherds => _ = sherds.list(user, db)
     :sherd(number) => _ = sherds.one(user, db, number)
     :search(typed) => _ = sherds.search(user, db, typed)
