@@ -25,7 +25,7 @@ pub view AcceptButton(proposal: Proposal) {
         <h2>"Accept cluster {proposal.cluster}"</h2>
         <p>
           "The vessel will have its {proposal.sherds.size.with_noun("sherd", "sherds")} and {proposal.joins.size.with_noun("join", "joins")}. "
-          "Each join that has no ruling gets yours."
+          "Each join that has no ruling in force gets yours."
         </p>
         if proposal.vessels.first() is some(held) {
           <Field key={held.id} label="Name" name="name" value={held.name} readonly/>

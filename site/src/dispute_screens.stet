@@ -1,12 +1,13 @@
 // One pair's whole record, and the list of those that are waiting for the lead.
 import calls
 import icons { Icon }
+import widgets/dialog
 import widgets/toasts
 import ../../share/sherd { SherdNumber }
 import ../../src/account
 import ../../src/pairs { Docket, History }
 import ./layout { Shell }
-import ./pair_history { Standing, Timeline }
+import ./pair_history { Standing, Timeline, ruled }
 import ./parts { PairLink, SherdCard }
 
 view PairScreen(first: SherdNumber, second: SherdNumber) at "/pairs/{first}/{second}" in Shell {
@@ -17,6 +18,7 @@ view PairScreen(first: SherdNumber, second: SherdNumber) at "/pairs/{first}/{sec
   <title>"Sherds {@pair.title()}"</title>
   <header>
     <h1>"Sherds {@pair.title()}"</h1>
+    if @me.may.has(:withdraw_ruling) { <WithdrawRulingButton history={@history}/> }
     <a class="button" href="/report?first={@pair.low}&second={@pair.high}">"Report on this pair"</a>
   </header>
   <Case history={@history} may_rule={@me.may.has(:rule)}/>
@@ -80,4 +82,39 @@ view RulingForm(docket: Docket) {
       <button name="verdict" value="no_join"><Icon name={icons.ban}/>"Rule that they don't"</button>
     </footer>
   </form>
+}
+
+// This view stays while no ruling is in force, so that it notices every change to the record.
+view WithdrawRulingButton(history: History) {
+  live decision = calls.deciding_on(history.docket)
+  live title = history.docket.pair.title()
+  var is_asking = false
+
+  if history.in_force is not none {
+    <button on.click={@is_asking = true}>"Withdraw the ruling"</button>
+  }
+  if @is_asking {
+    <dialog.Dialog aria-label="Withdraw the ruling on {@title}" on.close={@is_asking = false}>
+      <form
+        on.submit={
+          await Server.pairs.withdraw_ruling(@decision.seen, form)
+          form.reset()
+          @is_asking = false
+          toasts.show("The ruling on {@title} has been withdrawn.", kind: :success)
+        }
+      >
+        <h2>"Withdraw the ruling on {@title}"</h2>
+        if history.in_force is some(position) {
+          ruling = history.rulings[position]
+          <p class="in-force"><strong>{ruled(ruling.verdict)}</strong> " · {ruling.lead}"</p>
+        }
+        <p>"The ruling will decide nothing, but stays on record, struck out."</p>
+        <div><label>"Reason" <textarea name="reason"></textarea></label></div>
+        <footer>
+          <button type="button" on.click={@is_asking = false}>"Cancel"</button>
+          <button class="primary">"Withdraw it"</button>
+        </footer>
+      </form>
+    </dialog.Dialog>
+  }
 }

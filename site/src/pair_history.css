@@ -6,3 +6,4 @@
 .superseded { color: var(--muted-foreground) }
 .superseded strong { text-decoration: line-through }
 .ruling:not(.superseded) strong { color: var(--primary-text) }
+.withdrawal { margin-top: 0.4rem; padding-inline-start: 0.6rem; border-inline-start: 2px solid var(--border) }

@@ -20,7 +20,7 @@ table meaning(status: Status, is_ruled: Bool) -> Str {
 pub view Standing(history: History) {
   <div class="standing is-{history.status.name}" role="status">
     <StatusBadge status={history.status}/>
-    <p class="meaning">{meaning(history.status, not history.rulings.is_empty())}</p>
+    <p class="meaning">{meaning(history.status, history.in_force is not none)}</p>
     if history.is_questioned {
       <p>"A later report contradicts the ruling, which stands unless the lead changes it."</p>
     }
@@ -52,7 +52,7 @@ pub view Timeline(history: History) {
     for report in history.reports {
       <ReportRow pair={history.docket.pair} report={report}/>
       for i, ruling in history.rulings if ruling.reports_seen == report.position + 1 key i {
-        <RulingRow ruling={ruling} is_latest={i == history.rulings.size - 1}/>
+        <RulingRow ruling={ruling} is_in_force={history.in_force == i}/>
       }
     }
   </ol>
@@ -89,19 +89,27 @@ view ReportRow(pair: Pair, report: ShownReport) {
   </li>
 }
 
-table ruled(verdict: Verdict) -> Str {
+pub table ruled(verdict: Verdict) -> Str {
   :joins   => "Ruled that they join"
   :no_join => "Ruled that they don't join"
 }
 
-view RulingRow(ruling: ShownRuling, is_latest: Bool) {
-  <li class="ruling" class.superseded={not is_latest}>
+view RulingRow(ruling: ShownRuling, is_in_force: Bool) {
+  <li class="ruling" class.superseded={not is_in_force}>
     <Avatar name={ruling.lead}/>
     <div>
       <strong>{ruled(ruling.verdict)}</strong>
-      if not is_latest { " (replaced)" }
+      if ruling.withdrawal is not none { " (withdrawn)" } else if not is_in_force { " (replaced)" }
       if not ruling.reason.is_blank() { <p>{ruling.reason}</p> }
       <small>"{ruling.lead}, lead · " <RelativeTime at={ruling.at} is_past={true}/></small>
+      if ruling.withdrawal is some(withdrawal) {
+        <div class="withdrawal">
+          <p>{withdrawal.reason}</p>
+          <small>
+            "Withdrawn by {withdrawal.lead}, lead · " <RelativeTime at={withdrawal.at} is_past={true}/>
+          </small>
+        </div>
+      }
     </div>
   </li>
 }

@@ -125,6 +125,6 @@ view FindingFields(history: History?) {
 }
 
 fn would_dispute(history: History, finding: Finding?) -> Bool {
-  history.rulings.is_empty()
+  history.in_force is none
     and (history.status, finding) is (:joined, some(:no_join)) | (:failed, some(:joins))
 }
