@@ -1,5 +1,5 @@
 // Flags, suspects and suggestions, once clusters hold vessels.
-import test_tabs { BrowserTab, css }
+import test_tabs { BrowserTab, becomes_true, css }
 import server/scenarios
 import ./lab { Lab, accepts, lab_with, reopens, reports }
 import ./main { play }
@@ -69,5 +69,27 @@ test "a vessel's joins aren't suspects while it stands" {
     reopens(lead, 1, "Too much rim")
     tab.reload()
     expect suspects_on(tab) == ["1 + 2", "2 + 3"]
+  })
+}
+
+test "a cluster's table gives each sherd's vessel, for as long as it holds one" {
+  play(() => {
+    Lab { lead, cora, .. } = lab_with([0, 0, 0, 0, 0])
+    reports(cora, :joins, [(1, 2), (3, 4)])
+    tab = lead.open_tab("/clusters/1")
+    expect tab.texts(css("tbody tr")) == ["1", "2"] and not tab.has_text(css("thead"), "Vessel")
+    accepts(lead, 1, "Jar A")
+    expect becomes_true(15s, () => tab.texts(css("tbody tr")) == ["1 Jar A", "2 Jar A"])
+
+    accepts(lead, 3, "Bowl B")
+    reports(cora, :joins, [(2, 5), (3, 5)])
+    tab.reload()
+    expect tab.texts(css("tbody tr"))
+      == ["1 Jar A", "2 Jar A", "3 Bowl B", "4 Bowl B", "5 Awaits acceptance"]
+    tab.click(css("thead button", text: "Vessel"))
+    expect tab.texts(css("tbody .sherd-tag")) == ["3", "4", "1", "2", "5"]
+
+    for id in [1, 2] { reopens(lead, id, "A second look") }
+    expect becomes_true(15s, () => tab.texts(css("tbody tr")) == ["1", "2", "3", "4", "5"])
   })
 }

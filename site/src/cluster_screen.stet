@@ -1,6 +1,8 @@
 // One cluster: its drawing, its rim, and what to try or leave alone.
+import fields
 import extra/data_table
 import ../../share/sherd { SherdNumber, percent, whole_rim }
+import ../../share/vessel { VesselTag }
 import ../../src/account
 import ../../src/clusters { ClusterRecord }
 import ../../src/sherds { SherdRow }
@@ -43,7 +45,7 @@ view ClusterScreen(sherd: SherdNumber) at "/clusters/{sherd}" in Shell {
     </div>
   </div>
   <Joins record={@record}/>
-  <section><h2>"Sherds"</h2><Members rows={@record.sherds}/></section>
+  <section><h2>"Sherds"</h2><Members record={@record}/></section>
 }
 
 view Flag(record: ClusterRecord) {
@@ -151,22 +153,41 @@ view Joins(record: ClusterRecord) {
   }
 }
 
+data Member { sherd: SherdRow, vessel: VesselTag? }
+
+Member is fields.Fields
+
+fn members_of(record: ClusterRecord) -> List<Member> {
+  tags = Map.of(record.sketch.vessels, tag => (tag.id, tag))
+  holders = Map.of(record.sketch.pieces, piece => (piece.number, piece.vessel))
+  record.sherds.map(sherd => Member { sherd, vessel: holders[sherd.number].map(id => tags[id]) })
+}
+
 const columns = [
-  data_table.column("number", "Sherd", width: 90),
-  data_table.column("rim", "Rim", width: 80),
-  data_table.column("description", "Description", cell_class: "wrap"),
-  data_table.column("context", "Found in"),
-  data_table.column("tray", "Kept in"),
+  data_table.column("sherd.number", "Sherd", width: 90),
+  data_table.column("sherd.rim", "Rim", width: 80),
+  data_table.column("sherd.description", "Description", cell_class: "wrap"),
+  data_table.column("sherd.context", "Found in"),
+  data_table.column("sherd.tray", "Kept in"),
+  data_table.column("vessel.name", "Vessel", cell_class: "wrap"),
 ]
 
-view Members(rows: List<SherdRow>) {
-  live table = data_table.table(rows, row => "{row.number}", columns, default_sort: "number")
+view Members(record: ClusterRecord) {
+  live rows = members_of(record)
+  live has_vessel = not record.sketch.vessels.is_empty()
+  live shown = columns.filter(column => @has_vessel or column.field != "vessel.name")
+  live table = data_table.table(@rows, row => "{row.sherd.number}", @shown, default_sort: "sherd.number")
 
   <data_table.Table table={@table} label="The cluster's sherds">
     view cell(row, field) {
       match field {
-        "number" => <SherdTag number={row.number}/>
-        "rim" => if row.rim > 0 { "{percent(row.rim)}" }
+        "sherd.number" => <SherdTag number={row.sherd.number}/>
+        "sherd.rim" => if row.sherd.rim > 0 { "{percent(row.sherd.rim)}" }
+        "vessel.name" => if row.vessel is some(tag) {
+          <span class="vessel-name">{tag.name}</span>
+        } else {
+          <span class="muted">"Awaits acceptance"</span>
+        }
         else => "{@table.cell_text(row, field)}"
       }
     }
