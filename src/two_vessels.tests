@@ -86,10 +86,12 @@ test "a cluster's table gives each sherd's vessel, for as long as it holds one" 
     tab.reload()
     expect tab.texts(css("tbody tr"))
       == ["1 Jar A", "2 Jar A", "3 Bowl B", "4 Bowl B", "5 Awaits acceptance"]
+    expect tab.count(css("main > header button")) == 0
     tab.click(css("thead button", text: "Vessel"))
     expect tab.texts(css("tbody .sherd-tag")) == ["3", "4", "1", "2", "5"]
 
     for id in [1, 2] { reopens(lead, id, "A second look") }
     expect becomes_true(15s, () => tab.texts(css("tbody tr")) == ["1", "2", "3", "4", "5"])
+    expect tab.texts(css("main > header button")) == ["Accept as a vessel"]
   })
 }

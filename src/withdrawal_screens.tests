@@ -128,6 +128,7 @@ test "a withdrawal that restores a join can flag a cluster, and hold back its su
       == ["1 + 4 4 110% Leave it: a flagged cluster gets no additions"]
     expect texts_at(tab, "/clusters/1", ".flag .pair-link") == ["1 + 2", "2 + 3"]
     expect tab.is_visible("3 sherds, 2 joins") and tab.has_text(css(".flag"), "adds up to 110%")
+    expect tab.count(css("main > header button")) == 0
   })
 }
 

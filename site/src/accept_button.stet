@@ -6,12 +6,13 @@ import ../../src/catalog { Proposal }
 import ../../src/vessels
 import ./layout { Field }
 
-pub view AcceptButton(proposal: Proposal) {
+// A flagged cluster gets no button. The view stays, so that it notices every change to the cluster.
+pub view AcceptButton(proposal: Proposal, is_flagged: Bool) {
   live decision = calls.deciding_on(proposal)
   live title = if proposal.vessels.is_empty() { "Accept as a vessel" } else { "Accept again" }
   var is_asking = false
 
-  <button class="primary" on.click={@is_asking = true}>{@title}</button>
+  if not is_flagged { <button class="primary" on.click={@is_asking = true}>{@title}</button> }
   if @is_asking {
     <dialog.Dialog aria-label="Accept cluster {proposal.cluster}" on.close={@is_asking = false}>
       <form

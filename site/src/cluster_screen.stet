@@ -30,7 +30,7 @@ view ClusterScreen(sherd: SherdNumber) at "/clusters/{sherd}" in Shell {
         "{@sketch.pieces.size.with_noun("sherd", "sherds")}, {@sketch.joins.size.with_noun("join", "joins")}"
       </p>
     </hgroup>
-    if @me.may.has(:accept) { <AcceptButton proposal={@record.proposal}/> }
+    if @me.may.has(:accept) { <AcceptButton proposal={@record.proposal} is_flagged={@sketch.is_flagged}/> }
   </header>
   if @sketch.is_flagged { <Flag record={@record}/> }
   <div class="columns">
