@@ -6,7 +6,7 @@ import ../share/fit { Finding, Fit, Pair, Status, Verdict }
 import ../share/sherd { Details, Rim, SherdNumber }
 import ./assembly { found_from }
 import ./clusters
-import ./lab { Lab, accepts, lab_with, reopens, rules }
+import ./lab { Lab, accepts, lab_with, reopens, rules, withdraws_ruling }
 import ./main { play }
 import ./pairs
 import ./sherds
@@ -46,6 +46,7 @@ type Step =
   | report(Member, Edge, Finding)
   | withdraw(Member, Edge, Position)
   | rule(Member, Edge, Verdict)
+  | withdraw_ruling(Member, Edge)
   | correct_first_rim(Rim)
   | accept(Number, Name)
   | reopen(Position)
@@ -97,6 +98,17 @@ fn Model.objector(self, edge: Edge) -> Member? {
   @entries[latest.entries_before..].last_where(
     it => it.edge == edge and it.finding == contrary and not it.is_withdrawn
   )?.by
+}
+
+// Whose ruling or report explains the status.
+fn Model.witness(self, edge: Edge) -> Member? {
+  if @decisions.any(it => it.edge == edge) { return :lead }
+  status = @status(edge)
+  @entries.last_where(it => {
+    is_firm = it.finding is not :might_join
+    it.edge == edge
+      and (status is :untried or (not it.is_withdrawn and is_firm == (status is not :doubtful)))
+  })?.by
 }
 
 fn Model.fits(self) -> List<Fit> {
@@ -184,6 +196,14 @@ fn Model.apply(edit self, step: Step) -> Bool {
       if verdict is :no_join and @pots.any(pot => pot.joins.has(edge)) { return false }
       @decisions.push(Decision { edge, verdict, entries_before: @entries.size })
     }
+    // The pair stands as if the ruling had never been made, so the model just forgets it.
+    :withdraw_ruling(by, edge) => {
+      if by is not :lead { return false }
+      place = @decisions.find_last_where(it => it.edge == edge) else return false
+      earlier = @decisions[..place].last_where(it => it.edge == edge)?.verdict
+      if earlier != :joins and @pots.any(pot => pot.joins.has(edge)) { return false }
+      _ = @decisions.remove(place)
+    }
     :correct_first_rim(rim) => {
       if @pots_among([1]).any(pot => rim.units + @rim_of(pot.sherds[1..]) > 1000) { return false }
       @rims[0] = rim
@@ -207,6 +227,7 @@ fn take_step(team: [TestClient], step: Step) {
     :withdraw(by, edge, position) =>
       team[Int(by)].send(Server.pairs.withdraw(edge.pair(), position))
     :rule(by, edge, verdict) => rules(team[Int(by)], edge.low, edge.high, verdict)
+    :withdraw_ruling(by, edge) => withdraws_ruling(team[Int(by)], edge.low, edge.high)
     :correct_first_rim(rim) => {
       was = Details { rim: team[0].send(Server.sherds.one(1)).sherd.rim }
       _ = team[0].send(Server.sherds.correct(1, Edit.of(was, Details { rim })))
@@ -272,6 +293,7 @@ fn compare(reader: TestClient, model: Model) {
   for edge in Edge.all {
     expect log.first_where(it => it.pair == edge.pair())?.question?.who
       == model.objector(edge)?.shown_name
+    expect log.first_where(it => it.pair == edge.pair())?.who == model.witness(edge)?.shown_name
   }
 
   waiting = Edge.all.filter(edge => model.needs_the_lead(edge)).map(edge => edge.pair())
@@ -321,6 +343,7 @@ data Past {
   by_cora: Finding?,
   verdict: Verdict?,
   later: Finding?,
+  mistake: Verdict?,
 }
 
 fn Past.steps(self, edge: Edge) -> List<Step> {
@@ -329,6 +352,10 @@ fn Past.steps(self, edge: Edge) -> List<Step> {
   if @by_cora is some(finding) { steps.push(:report(:cora, edge, finding)) }
   if @verdict is some(verdict) { steps.push(:rule(:lead, edge, verdict)) }
   if @later is some(finding) { steps.push(:report(:lead, edge, finding)) }
+  if @mistake is some(verdict) {
+    steps.extend([Step.rule(:lead, edge, verdict), :withdraw_ruling(:lead, edge)])
+  }
+
   steps
 }
 

@@ -3,7 +3,7 @@ import calls { Edit, Seen }
 import tasks
 import server/scenarios { TestClient }
 import ../share/sherd { Details }
-import ./lab { Lab, lab_with, proposal_for, reports, status_of }
+import ./lab { Lab, docket_for, lab_with, proposal_for, reports, rules, status_of }
 import ./main { play }
 import ./pairs
 import ./people { invited }
@@ -66,6 +66,17 @@ test "a ruling or a correction that would break a vessel never succeeds along wi
     })
 
     expect is_accepted != is_changed and vessel_count(lead) == if is_accepted { 1 } else { 0 }
+  })
+}
+
+test "a withdrawal that races an acceptance leaves the vessel's join ruled, whichever comes first" {
+  play(() => {
+    (lead, lea) = (two_clusters().lead, invited("lea", :lead).0)
+    rules(lea, 1, 2, :joins)
+    withdrawal = Server.pairs.withdraw_ruling(docket_for(lea, 1, 2), "wrong pair")
+    outcomes = accepts_against(lead, () => lea.post_call(withdrawal).status() == 200)
+    in_force = lead.send(Server.pairs.history(1, 2)).in_force
+    expect (outcomes, in_force) is ((true, true), some(1)) | ((true, false), some(0))
   })
 }
 

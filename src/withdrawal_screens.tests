@@ -32,18 +32,19 @@ test "a doubtful pair is suggested again once the ruling against it is withdrawn
     reports(sam, :might_join, [(1, 2)])
     rules(lead, 1, 2, :no_join)
     wait(2h)
-    tab = lead.open_tab("/next")
-    expect tab.count(css("main .pair-link")) == 0 and failed_trials(tab) == ["1 + 2"]
-    expect texts_at(tab, "/pairs/1/2", ".fit-status") == ["Failed"]
-    withdraw_on(tab, "wrong pair")
-    expect tab.is_visible("The ruling on 1 + 2 has been withdrawn.")
+    earlier = lead.open_tab("/next")
+    expect earlier.count(css("main .pair-link")) == 0 and failed_trials(earlier) == ["1 + 2"]
+    expect texts_at(earlier, "/pairs/1/2", ".fit-status") == ["Failed"]
+    withdraw_on(earlier, "wrong pair")
+    expect earlier.is_visible("The ruling on 1 + 2 has been withdrawn.")
+    earlier.close()
     wait(1h)
     if each(false, true) {
       kill()
       start([])
     }
 
-    tab.reload()
+    tab = lead.open_tab("/pairs/1/2")
     expect tab.texts(css(".fit-status")) == ["Doubtful"]
       and not tab.is_visible("Withdraw the ruling")
     expect tab.texts(css(".superseded strong")) == ["Ruled that they don't join"]

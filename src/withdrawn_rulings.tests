@@ -1,5 +1,6 @@
 // Withdrawing a ruling, through the exports.
 import calls { Seen }
+import tasks
 import server/scenarios { TestClient, anonymous }
 import ../share/fit { Pair }
 import ./account { joined }
@@ -136,5 +137,31 @@ test "accepting rules afresh on a join whose ruling was withdrawn" {
     record = record_of(sam)
     expect record.status == :joined and record.in_force == 1
     expect record.rulings.map(it => it.reason) == ["", "Accepted as part of Jar A"]
+  })
+}
+
+test "of two leads who withdraw at once, just one succeeds, and the earlier ruling stays" {
+  play(() => {
+    leads = [ruled_lab().lead, invited("lea", :lead).0]
+    rules(leads[0], 1, 2, :no_join)
+    withdrawal = Server.pairs.withdraw_ruling(docket_for(leads[0], 1, 2), "wrong pair")
+    statuses =
+      simulate(only: [], () => tasks.map_index(2, i => leads[i].post_call(withdrawal).status()))
+    record = record_of(leads[0])
+    expect record.in_force == 0
+    outcome = (statuses[0], statuses[1], record.rulings[1].withdrawal?.lead else "")
+    expect outcome is (200, 400, "Lead conservator") | (400, 200, "lea")
+  })
+}
+
+test "a withdrawal is saved once, even if the server crashes or its disk fails" {
+  play(() => {
+    lead = ruled_lab().lead
+    rules(lead, 1, 2, :no_join)
+    withdrawal = Server.pairs.withdraw_ruling(docket_for(lead, 1, 2), "wrong pair")
+    same_call = lead.with_header("idempotency-key", "first-withdrawal")
+    _ = simulate(() => same_call.post_call(withdrawal))
+    expect same_call.send(withdrawal) succeeds
+    expect record_of(lead).in_force == 0
   })
 }

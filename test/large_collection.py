@@ -157,12 +157,36 @@ def check_large_vessel(call, size=2_000):
     assert call("vessels/list")["reopened"] == [tag]
 
 
+def docket(call, pair):
+    return call("pairs/history", first=pair[0], second=pair[1])["docket"]
+
+
+def rule_by_mistake(call, findings, many=300):
+    """Rules against the reports and withdraws that, on many pairs and then many times on one."""
+    def rule(pair):
+        verdict = "no_join" if "joins" in findings[pair] else "joins"
+        call("pairs/rule", seen=docket(call, pair), verdict=verdict, reason="é" * 500)
+
+    def withdraw(pair):
+        call("pairs/withdraw_ruling", seen=docket(call, pair), reason="é" * 500)
+
+    pairs = list(findings)[:many]
+    for step in [rule, withdraw]:
+        with ThreadPoolExecutor(8) as pool:
+            list(pool.map(step, pairs))
+
+    for _ in range(many):
+        rule(pairs[0])
+    timed(f"Withdrawing {many} rulings on one pair", lambda: [withdraw(pairs[0]) for _ in range(many)])
+
+
 def check_long_texts(cookie):
     """No export may be kept busy by the longest text that a request can hold, whatever is in it."""
     sherd = post("vessels/one", {"id": 1}, cookie)[1]["row"]["sherds"][0]
     proposal = post("clusters/vessel", {"sherd": sherd}, cookie)[1]["proposal"]
     exports = [("sherds/search", "typed", {}), ("sherds/register_list", "list", {}),
                ("pairs/report", "note", {"first": 1, "second": 2, "finding": "joins"}),
+               ("pairs/withdraw_ruling", "reason", {"seen": {"pair": {"low": 1, "high": 2}, "revision": 1}}),
                ("vessels/accept", "name", {"seen": proposal}),
                ("vessels/reopen", "reason", {"seen": {"id": 1, "revision": 1}}),
                ("people/invite", "name", {"email": "ann@example.com", "role": "student"})]
@@ -187,6 +211,7 @@ def main():
                    for (low, high), found in findings.items() for finding in found]
         with ThreadPoolExecutor(8) as pool:
             list(pool.map(lambda report: call("pairs/report", **report), reports))
+        rule_by_mistake(call, findings)
 
         server.kill()
         server.wait()
