@@ -12,7 +12,9 @@ pub view AcceptButton(proposal: Proposal, is_flagged: Bool) {
   live title = if proposal.vessels.is_empty() { "Accept as a vessel" } else { "Accept again" }
   var is_asking = false
 
-  if not is_flagged { <button class="primary" on.click={@is_asking = true}>{@title}</button> }
+  if not is_flagged {
+    <button class="primary" on.click={@is_asking = true}>{@title}</button>
+  }
   if @is_asking {
     <dialog.Dialog aria-label="Accept cluster {proposal.cluster}" on.close={@is_asking = false}>
       <form

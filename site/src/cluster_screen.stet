@@ -30,7 +30,9 @@ view ClusterScreen(sherd: SherdNumber) at "/clusters/{sherd}" in Shell {
         "{@sketch.pieces.size.with_noun("sherd", "sherds")}, {@sketch.joins.size.with_noun("join", "joins")}"
       </p>
     </hgroup>
-    if @me.may.has(:accept) { <AcceptButton proposal={@record.proposal} is_flagged={@sketch.is_flagged}/> }
+    if @me.may.has(:accept) {
+      <AcceptButton proposal={@record.proposal} is_flagged={@sketch.is_flagged}/>
+    }
   </header>
   if @sketch.is_flagged { <Flag record={@record}/> }
   <div class="columns">
@@ -176,7 +178,8 @@ view Members(record: ClusterRecord) {
   live rows = members_of(record)
   live has_vessel = not record.sketch.vessels.is_empty()
   live shown = columns.filter(column => @has_vessel or column.field != "vessel.name")
-  live table = data_table.table(@rows, row => "{row.sherd.number}", @shown, default_sort: "sherd.number")
+  live table =
+    data_table.table(@rows, row => "{row.sherd.number}", @shown, default_sort: "sherd.number")
 
   <data_table.Table table={@table} label="The cluster's sherds">
     view cell(row, field) {

@@ -106,7 +106,8 @@ view RulingRow(ruling: ShownRuling, is_in_force: Bool) {
         <div class="withdrawal">
           <p>{withdrawal.reason}</p>
           <small>
-            "Withdrawn by {withdrawal.lead}, lead · " <RelativeTime at={withdrawal.at} is_past={true}/>
+            "Withdrawn by {withdrawal.lead}, lead · "
+            <RelativeTime at={withdrawal.at} is_past={true}/>
           </small>
         </div>
       }
