@@ -145,6 +145,17 @@ pub fn Evidence.withdrawn_failure(self) -> Report? {
   @reports.last_where(report => report.finding is :no_join and report.is_withdrawn)
 }
 
+// A pair stands just as it would if a withdrawn ruling had never been made.
+pub proof fn withdrawn_ruling_decides_nothing(actual: Evidence, unmade: Evidence, position: Size) {
+  require position < actual.rulings.size and actual.rulings[position].withdrawal is not none
+  require unmade.rulings == actual.rulings[..position] + actual.rulings[position + 1..]
+  require unmade.reports == actual.reports
+  claim actual.ruling_in_force() == unmade.ruling_in_force()
+  claim actual.status() == unmade.status() and actual.objection() == unmade.objection()
+  claim actual.has_failed() == unmade.has_failed()
+  claim actual.withdrawn_failure() == unmade.withdrawn_failure()
+}
+
 // This goes up with every report, withdrawal and ruling.
 pub fn Evidence.revision(self) -> Int {
   @reports.size

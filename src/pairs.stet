@@ -97,9 +97,13 @@ fn awaiting_ruling(db: State, viewer: Viewer) -> List<Pair> {
     if db.saved_status(pair) == :disputed { result.has(pair) }
   }
 
-  db.all_pairs(viewer)
+  waiting = db.all_pairs(viewer)
     .filter(((_, evidence)) => evidence.status() is :disputed or evidence.is_questioned())
-    .map(((pair, _)) => pair)
+  prove every pair: Pair {
+    if db.saved_status(pair) == :disputed { waiting.has((pair, db.saved_evidence(pair))) }
+  }
+
+  waiting.map(((pair, _)) => pair)
 }
 
 // Returns where the report leaves the pair, which depends on what others have reported meanwhile.
@@ -180,7 +184,8 @@ export mutation withdraw_ruling(
 
   pair = seen.value.pair
   revision = db.evidence_on(state.viewer(user), pair).revision()
-  message = "This pair's record has changed since you read it. Read it again before you withdraw a ruling."
+  message =
+    "This pair's record has changed since you read it. Read it again before you withdraw a ruling."
   seen.check_unchanged(Docket { pair, revision }, message: message)
   db.withdraw_ruling(tx, pair, reason)
 }

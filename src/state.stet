@@ -344,6 +344,19 @@ pub proof fn any_change_raises_the_revision(
   claim was == now or now.revision() > was.revision()
 
   withdrawals_add_up(was.reports, now.reports[..was.reports.size])
+  withdrawn_rulings_add_up(was.rulings, now.rulings[..was.rulings.size])
+}
+
+proof fn withdrawn_rulings_add_up(was: [Ruling], now: [Ruling]) {
+  require was.size == now.size
+  require every i in 0..was.size {
+    now[i] == was[i] or (was[i].withdrawal is none and now[i].withdrawal is not none)
+  }
+
+  claim was == now
+    or now.count(it => it.withdrawal is not none) > was.count(it => it.withdrawal is not none)
+
+  if was.size > 0 { withdrawn_rulings_add_up(was[1..], now[1..]) }
 }
 
 proof fn withdrawals_add_up(was: [Report], now: [Report]) {
