@@ -16,54 +16,59 @@ A typed list of sherds has two limits, where nothing can tell what was meant:
 - A comma among words starts a new cell unless it's between quotation marks, and then it never does. So `"Samian, wide 5"` is one cell, even if the last mark stood for inches.
 
 ## What's proved
-Of every change that the server can save (src/state.stet). Each of these is also checked when a change runs.
-- Only a lead changes the register, rules on a pair, withdraws a ruling or sets someone else's name, and only someone who has been let in reports.
+**Rules that no saved change can break** (src/state.stet). Each is also checked when a change runs.
+- Only a lead changes the register, rules on a pair, withdraws a ruling or sets someone else's name. Only someone who has been let in reports.
 - A report or ruling is saved under its author's account, with the time, and is never erased or reworded. A report has the role that its author had then, and only its author withdraws it.
 - A ruling is placed after all the reports that the pair had by then.
-- Only the ruling in force is withdrawn, and that changes none of the pair's reports. The withdrawal is saved with that lead's account, the time and a reason, and is never erased or reworded.
+- Only the ruling in force can be withdrawn, and that changes no report. The withdrawal is saved with that lead's account, the time and a reason, and is never erased or reworded.
 - Nobody has the same finding standing twice on one pair, or withdraws more than ten reports there. So one person adds at most 13 reports to its record.
-- A disputed pair stays disputed until a ruling is in force.
+- Only a ruling ends a dispute. Withdrawing that ruling may not bring the dispute back, since a report can be withdrawn in between.
 - A report is about registered sherds, and a sherd that has reports isn't removed.
 - Nobody takes a name that's like someone else's. Which names count as alike is only tested.
 - Only a lead changes a vessel, and it keeps its name and address. Each change adds an entry to its history, with its sherds, that lead's account and the time. No entry is ever erased or reworded.
-- A vessel's joins connect all of its sherds, and each has a ruling in force that it joins for as long as the vessel has it. That's what keeps it in one cluster.
+- A vessel stays in one cluster: its joins connect all of its sherds, and each has a ruling in force that it joins.
 - No acceptance or correction leaves a vessel's own sherds with more than a whole rim.
 
 Three more rules aren't proved, but are checked on every change: no sherd is in two vessels, no two vessels have one name, and a vessel's joins are between its own sherds.
 
-Of each change (src/changes.stet, src/pairs.stet):
-- Registering, correcting or removing one sherd, and adding or withdrawing a report or a ruling, is accepted exactly when NOTES.md allows it, and saves what it was given. The exports that call these also refuse an unknown sherd or a stale screen. That they refuse nothing more is only tested, and so is that those for sherds and for withdrawing a report pass on their arguments.
-- A ruling is saved or withdrawn only if the lead sent the pair's current revision, and every change to a pair's record raises that.
-- An acceptance saves just the sherds and joins that the lead read, and changes no other vessel and no pair's status. It's refused if a pair between two of those sherds is disputed or in question. Its other refusals are only tested, and so is that it accepts what it should.
-- A reopening is accepted exactly when a lead gives a reason and the vessel stands as they read it. It leaves that vessel no sherds or joins, saves the reason, and changes no ruling. What counts as a blank reason, here or for withdrawing a ruling, is only tested.
+**What each change does** (src/changes.stet, src/pairs.stet).
+- Registering, correcting or removing one sherd is accepted exactly when NOTES.md allows it, and saves what it was given. So is adding or withdrawing a report or a ruling. Pasting a list of sherds is only tested.
+- Ruling on a pair, or withdrawing a ruling, is refused if the pair's record has changed since the lead read it. The rulings that an acceptance adds to a vessel's joins don't have that check.
+- An acceptance saves just the sherds and joins that the lead read, and changes no other vessel and no pair's status. It's refused if a pair between two of those sherds is disputed or in question. The name that it saves, its other refusals and that it accepts what it should are only tested.
+- A reopening is accepted exactly when a lead gives a reason and the vessel stands as they read it. It leaves that vessel no sherds or joins, saves the reason, and changes no ruling.
 
-Of what's worked out from the saved rows:
-- A pair is disputed exactly when it's reported both ways and has no ruling in force. The ruling in force is the latest one that hasn't been withdrawn, and it decides. A ruling is in question exactly when a later, standing report contradicts it. A pair is among the failed trials exactly when it's failed or has a standing "doesn't join" (src/evidence.stet).
-- A pair's status, whether it's in question or among the failed trials, and a suggestion's warning are just what they'd be if a withdrawn ruling had never been made. Whose report or ruling the Trials log names is only tested.
-- Clusters are made from every saved sherd, once each and with the vessel that it's in, and every saved pair with its true status (src/survey.stet).
-- Each sherd is in exactly one cluster. Joined sherds are together, and nothing but joins puts two together (src/assembly.stet).
-- A cluster's sketch, which the page draws, has just its own sherds and joins. Its rim is the sum of theirs, and it's flagged exactly when that's over 100% or it has sherds of two vessels (src/survey.stet).
-- The suggestions are exactly the doubtful pairs that would unite two clusters into no more than a whole rim and no more than one vessel, with the most pieces first. None involves a flagged cluster or has a vessel's sherds on both sides, and a pair is held back for its true reason (src/advice.stet).
-- The sherds that await acceptance in a cluster are exactly those in no vessel, if it holds one (src/assembly.stet).
+A request passes through a little more code on its way to these changes. That code is proved to pass on a new report, a new ruling and a ruling's withdrawal unaltered. The rest of it is only tested: that it passes on the other requests, and that it refuses just an unknown sherd or an out-of-date screen. What counts as a blank reason is only tested too.
 
-Of what the queries answer:
-- Try next and a cluster's screen suggest only pairs that are saved as doubtful, and a flagged cluster's screen suggests none. Try next lists every doubtful pair, as suggested or held back, and draws the one of its suggestions that unites the most pieces. That it and a cluster's screen leave out no pair that's worth trying is only tested.
-- The Trials log has every saved pair with its true status, and a cluster's screen is sent every one that involves one of its sherds. The report form is given the pair's true status, and Disputes has every disputed pair.
-- Each pair that the Trials log, a sherd's screen or a cluster's screen is sent says truly whether it's among the failed trials and whether it's in question. If it's in question, it comes with the author, finding and note of the latest report against the ruling. That a sherd's screen is sent all of its pairs is only tested, and so is the page's "Only failed trials".
-- Each suggestion that the bench, Try next or a cluster's screen is sent names an author exactly when a failed trial of it was withdrawn, and that's the author of the one reported last. Looking up a person's name is only tested.
-- Someone who's waiting to be let in gets the same refusal from each export about the collection, whatever is saved. That covers the exports that src/privacy.stet lists, which is all of them today, and says nothing of timing.
+**How pairs, clusters and suggestions are worked out** (src/evidence.stet, assembly.stet, survey.stet, advice.stet).
+- The ruling in force is the latest one that hasn't been withdrawn, and it decides the pair. With none in force, a pair is disputed exactly when it's reported both ways.
+- A ruling is in question exactly when a later, standing report contradicts it.
+- A pair is among the failed trials exactly when it's failed or has a standing "doesn't join".
+- A withdrawn ruling counts for nothing in any of that, or in a suggestion's warning.
+- Clusters are made from every saved sherd and pair. Each sherd is in exactly one. Joined sherds are together, and nothing but joins puts two together.
+- A cluster has just its own sherds and joins, and its rim is the sum of theirs. It's flagged exactly when that's over 100% or it has sherds of two vessels.
+- The suggestions are exactly the doubtful pairs that would unite two clusters into no more than a whole rim and no more than one vessel, with the most pieces first. So none involves a flagged cluster. Any other doubtful pair is held back, for a true reason.
+- If a cluster holds a vessel, the sherds that await acceptance are exactly those in no vessel.
 
-The proofs are about calls that return, so they don't rule out a panic. They take Stet's store and sign-in on trust, and stop at what an export returns. Of the rows that an earlier release saved, a start checks just that their sherds are registered, that no finding stands twice, that each pair has a report and each ruling follows one, and the rules on a vessel's joins, rim, sherds and name.
+**What each screen is sent.** That the clusters, rims, flags and suggestions above reach a screen whole and unaltered is only tested, apart from what's listed here. So the bench's choice of a join to try next is only tested.
+- Try next and a cluster's screen suggest only doubtful pairs, and a flagged cluster's screen suggests none.
+- Try next lists every doubtful pair, as suggested or held back. The one that it draws unites the most pieces among its suggestions, adds to no flagged cluster, and doesn't bring two vessels together.
+- The Trials log has every saved pair with its true status. A cluster's screen has every pair that involves one of the sherds it shows.
+- The report form has the pair's true status, and Disputes has every disputed pair. That Disputes also has every ruling in question is only tested.
+- In the Trials log and on a sherd's or a cluster's screen, each pair says truly whether it's among the failed trials and whether it's in question. One in question comes with the author, finding and note of the latest report against the ruling. That a sherd's screen has all of its pairs is only tested.
+- A suggestion on the bench, Try next or a cluster's screen has a warning exactly when a failed trial of it was withdrawn. That names the author of the one reported last, though looking up their name is only tested.
+- Someone who's waiting to be let in gets the same refusal for every request about the collection, whatever is saved. That covers the requests that src/privacy.stet lists, which is all of them today, and says nothing of timing.
+
+The proofs are about calls that return, so they don't rule out a panic. They take Stet's store and sign-in on trust, and stop where the server's answer leaves for the page. Of the rows that an earlier release saved, a start checks just that their sherds are registered, that no finding stands twice, that each pair has a report and each ruling follows one, and the rules on a vessel's joins, rim, sherds and name.
 
 ## What's only tested
 - That a report, an acceptance or a ruling's withdrawal is saved once, through races, lost replies and crashes, and that a new role applies from the next request.
-- The rest of each answer, such as the bench's counts and pages, the register, the catalog, a vessel's screen, the vessel names that are shown, a cluster's number, and the names, roles, notes and withdrawals in a pair's record. src/model.tests compares the clusters, suggestions, vessels and lists with a plain model after each generated step, and test/large_collection.py does so for the built server on 10,000 sherds and 5,000 pairs, with 600 vessels.
+- The rest of each answer, such as the bench's counts and pages, the register, the catalog, a vessel's screen, the vessel names that are shown, a cluster's number, whose report or ruling the Trials log names, and the names, roles, notes and withdrawals in a pair's record. src/model.tests compares the clusters, suggestions, vessels and lists with a plain model after each generated step, and test/large_collection.py does so for the built server on 10,000 sherds and 5,000 pairs, with 600 vessels.
 - That visitors learn nothing of the collection, and that only leads see email addresses or manage accounts.
 - That a free name is accepted. The look-alike letters are a short list, so a rarer one can get past it. A report also shows its author's role, which they can't choose.
 - How ties are broken, and which joins are suspect (up to the limit of 500 and past it).
-- That a pasted list is registered as it was meant or is refused, and that a number or a pair is found however it's written.
+- That a pasted list is registered as it was meant or is refused, and that a number or a pair is found however it's written. REVIEWS.md has cases where each of these fails.
 - That the longest search, list, note or name is answered or refused within seconds.
-- All of the page. src/failures.tests reads its warnings back for generated records. site/src/drawing.tests checks on generated clusters that a rim is one row and that no line or mark covers a number or a share, and src/pots.tests measures whole pots in a browser. Where more than five long links pass between the same two rows, some may lie on one another, and the marks of two long joins can overlap.
+- All of the page, including its drawings and "Only failed trials". src/failures.tests reads its warnings back for generated records. site/src/drawing.tests checks on generated clusters that a rim is one row and that no line or mark covers a number or a share, and src/pots.tests measures whole pots in a browser. Where more than five long links pass between the same two rows, some may lie on one another, and the marks of two long joins can overlap.
 
 ## Finding your way
 - src/ is the server. Start at state.stet, whose tables are private to it, access.stet and changes.stet. survey.stet turns the rows into clusters for the queries. catalog.stet has what's saved of a vessel, and vessels.stet its exports. The export `clusters.vessel` is older than those, and is for any cluster's screen.
