@@ -2,11 +2,12 @@
 import test_tabs { BrowserTab, css, wait }
 import server/scenarios { TestClient }
 import ../share/fit { Verdict }
-import ./lab { Lab, lab_with, reports, rules, status_of }
+import ./lab { Lab, lab_with, reports, rules, status_of, withdraws_ruling }
 import ./main { play }
 import ./pairs
 import ./people { invited }
 import ./sherds
+import ./trials
 
 with scenarios, test_tabs
 
@@ -80,5 +81,145 @@ test "the next pair isn't ruled on when another lead settles the one under the p
     click_in_place(tab)
     expect rulings_on(lead, 20, 21) == [] and status_of(lead, 20, 21) == :disputed
     expect rulings_on(lead, 11, 12) == [(:no_join, "")] and status_of(lead, 11, 12) == :failed
+  })
+}
+
+// What the others can do to a list that has 20 + 21 and 30 + 31.
+type Meanwhile =
+  | dispute_above
+  | dispute_below
+  | settle_first
+  | settle_last
+  | settle_and_replace
+  | settle_and_withdraw
+  | long_note
+
+fn Meanwhile.happen(self, lab: Lab, other_lead: TestClient) {
+  match self {
+    :dispute_above => disputes(lab, [(11, 12)])
+    :dispute_below => disputes(lab, [(40, 41)])
+    :settle_first => rules(other_lead, 20, 21, :no_join)
+    :settle_last => rules(other_lead, 30, 31, :no_join)
+    :settle_and_replace => {
+      rules(other_lead, 20, 21, :no_join)
+      disputes(lab, [(11, 12)])
+    }
+    :settle_and_withdraw => {
+      rules(other_lead, 20, 21, :no_join)
+      withdraws_ruling(other_lead, 20, 21)
+    }
+    :long_note => _ = lab.sam.send(Server.pairs.report(20, 21, :might_join, "a\n".repeat(15)))
+  }
+}
+
+// The others only rule against a join, so these are the pairs that the lead's clicks have ruled on.
+fn joined_pairs(lead: TestClient) -> List<Text> {
+  lead.send(Server.trials.list()).filter(it => it.status is :joined).map(it => it.pair.title())
+}
+
+test "whatever the others do, a click or a double click rules where it was aimed, or not at all" {
+  (meanwhile, aimed) = (each(Meanwhile.all), each("20 + 21", "30 + 31"))
+  set_time_limit(5m)
+  play(() => {
+    lab = lab_disputing([(20, 21), (30, 31)])
+    other = invited("lea", :lead).0
+    tab = lab.lead.open_tab("/disputes")
+    point_at_button(tab, aimed)
+    meanwhile.happen(lab, other)
+    wait(1s)
+    for _ in 0..2 {
+      click_in_place(tab)
+      wait(200ms)
+      expect joined_pairs(lab.lead).filter(title => title != aimed) == []
+    }
+  })
+}
+
+// On some window, any button could be the one that has come under the pointer.
+test "after any change to the list, a press on any pair is stopped, and just once" {
+  (meanwhile, is_first) = (each(Meanwhile.all), each(true, false))
+  set_time_limit(5m)
+  play(() => {
+    lab = lab_disputing([(20, 21), (30, 31)])
+    other = invited("lea", :lead).0
+    tab = lab.lead.open_tab("/disputes")
+    meanwhile.happen(lab, other)
+    wait(20s)
+    titles = tab.texts(css("main h2"))
+    pressed = titles[if is_first { 0 } else { titles.size - 1 }]
+    tab.click(join_button(pressed))
+    expect joined_pairs(lab.lead) == []
+    wait(1s)
+    tab.click(join_button(pressed))
+    expect joined_pairs(lab.lead) == [pressed]
+  })
+}
+
+test "a dispute that comes and goes doesn't pass its click on" {
+  set_time_limit(2m)
+  play(() => {
+    lab = lab_disputing([(20, 21)])
+    other = invited("lea", :lead).0
+    tab = lab.lead.open_tab("/disputes")
+    disputes(lab, [(11, 12)])
+    wait(1s)
+    point_at_button(tab, "11 + 12")
+    rules(other, 11, 12, :no_join)
+    wait(1s)
+    click_in_place(tab)
+    expect joined_pairs(lab.lead) == []
+  })
+}
+
+test "a list that's brought up to date after Back doesn't pass a click on" {
+  set_time_limit(2m)
+  play(() => {
+    lab = lab_disputing([(20, 21)])
+    tab = lab.lead.open_tab("/disputes")
+    tab.click("Sherd 20")
+    disputes(lab, [(11, 12)])
+    tab.set_network(:late_request(2s), only: "pairs/disputes")
+    tab.back()
+    expect tab.texts(css("main h2")) == ["20 + 21"]
+    point_at_button(tab, "20 + 21")
+    wait(5s)
+    tab.set_network(:ok)
+    expect tab.texts(css("main h2")) == ["11 + 12", "20 + 21"]
+    click_in_place(tab)
+    expect joined_pairs(lab.lead) == []
+  })
+}
+
+test "the lead's own slow ruling doesn't pass on a click that's aimed at the next pair" {
+  set_time_limit(2m)
+  play(() => {
+    lead = lab_disputing([(11, 12), (20, 21), (30, 31)]).lead
+    tab = lead.open_tab("/disputes")
+    tab.resize(1280, 2000)
+    tab.set_network(:late_request(2s))
+    tab.click(join_button("11 + 12"))
+    expect tab.texts(css("main h2")).size == 3
+    point_at_button(tab, "20 + 21")
+    tab.set_network(:ok)
+    wait(5s)
+    click_in_place(tab)
+    expect joined_pairs(lead) == ["11 + 12"]
+  })
+}
+
+test "the lead isn't stopped by their own rulings, by a first dispute, or by what isn't listed" {
+  play(() => {
+    lab = lab_disputing([(11, 12), (12, 20), (20, 21)])
+    tab = lab.lead.open_tab("/disputes")
+    reports(lab.sam, :joins, [(30, 31)])
+    for title in ["12 + 20", "11 + 12", "20 + 21"] {
+      wait(1s)
+      tab.click(join_button(title))
+    }
+
+    reports(lab.sam, :no_join, [(30, 31)])
+    wait(1s)
+    tab.click(join_button("30 + 31"))
+    expect joined_pairs(lab.lead) == ["11 + 12", "12 + 20", "20 + 21", "30 + 31"]
   })
 }
