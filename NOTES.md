@@ -19,6 +19,7 @@ Sherds and reports:
 - A pasted list is registered as it was meant, or is refused whole. README.md gives the limits of what can be told.
 - A report is about two different sherds that are both registered. 12 with 47 is the same pair as 47 with 12.
 - No report or ruling is ever erased or reworded, so a failed trial stays visible. A withdrawn report is still shown, struck out. So is a withdrawn ruling, with who withdrew it, when and why.
+- A ruling is saved only for the pair that the lead was looking at, whatever anyone else does meanwhile.
 - A withdrawn ruling decides nothing, and withdrawing it changes no report. The ruling in force is the latest one that hasn't been withdrawn.
 - A pair with a standing failed trial is always under "Only failed trials", whatever has been ruled.
 - A pair that's reported both ways is disputed for as long as no ruling is in force. Neither more reports nor a report's withdrawal can settle it.
@@ -59,6 +60,8 @@ Vessels:
 - The ruling before it is then in force again, and any standing report that came after that one and contradicts it puts it in question. With no ruling left, the standing reports decide. A report that was withdrawn in the meantime stays withdrawn, so an old dispute may not come back.
 - The Trials log names the ruling in force, or else the report that explains the status. A withdrawn ruling isn't a failed trial, so no suggestion warns of it.
 - A ruling, or its withdrawal, is refused once if the pair's record has changed since the lead read it. A withdrawn ruling is such a change.
+- Disputes follows the team's changes, and a typed reason stays with its pair. Any change to the list can move its buttons, so the lead's next ruling there is stopped once, on whichever pair, and the message names that pair.
+- A first dispute in an empty list stops nothing. Nor does the lead's own ruling, unless they've pointed at another pair while it was being saved.
 - The team is trusted, so there's no quota on reports or rulings. A disabled member's reports still count.
 - The pieces that a join would unite are the sherds in the cluster that it would make, so 6 + 1 comes before 3 + 3.
 - Among suggestions that unite as many pieces, more rim comes first, and then lower numbers.

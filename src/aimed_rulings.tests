@@ -223,3 +223,60 @@ test "the lead isn't stopped by their own rulings, by a first dispute, or by wha
     expect joined_pairs(lab.lead) == ["11 + 12", "12 + 20", "20 + 21", "30 + 31"]
   })
 }
+
+test "a change that comes with the answer to the lead's own ruling still stops the next" {
+  meanwhile = each(Meanwhile.dispute_above, Meanwhile.settle_first, Meanwhile.long_note)
+  play(() => {
+    lab = lab_disputing([(20, 21), (30, 31), (40, 41)])
+    other = invited("lea", :lead).0
+    tab = lab.lead.open_tab("/disputes")
+    tab.set_network(:late_request(1s))
+    tab.click(join_button("40 + 41"))
+    meanwhile.happen(lab, other)
+    wait(5s)
+    tab.click(join_button("30 + 31"))
+    expect joined_pairs(lab.lead) == ["40 + 41"]
+  })
+}
+
+test "a ruling that the server refuses is stopped again only if its pair has left the list" {
+  (meanwhile, pressed, joined) =
+    each((Meanwhile.long_note, "20 + 21", "20 + 21"), (Meanwhile.settle_first, "30 + 31", ""))
+  play(() => {
+    lab = lab_disputing([(20, 21), (30, 31)])
+    other = invited("lea", :lead).0
+    tab = lab.lead.open_tab("/disputes")
+    tab.set_network(:late_request(1s))
+    tab.click(join_button("20 + 21"))
+    meanwhile.happen(lab, other)
+    wait(5s)
+    expect tab.has_text(css("body"), "This pair's record has changed since you read it.")
+    tab.click(join_button(pressed))
+    expect joined_pairs(lab.lead).join(", ") == joined
+  })
+}
+
+test "a typed reason stays with its pair through a change, and then a reload or Back" {
+  (is_stopped, leaves_by) = (each(false, true), each("reload", "back", "back to a change"))
+  play(() => {
+    lab = lab_disputing([(20, 21), (30, 31)])
+    tab = lab.lead.open_tab("/disputes")
+    tab.type(reason_for("20 + 21"), "checked by hand")
+    disputes(lab, [(11, 12)])
+    wait(1s)
+    tab.hover(join_button("30 + 31"))
+    if is_stopped { tab.click(join_button("20 + 21")) }
+    wait(1s)
+    if leaves_by == "reload" {
+      tab.reload()
+    } else {
+      tab.click("Sherd 20")
+      if leaves_by == "back to a change" { disputes(lab, [(11, 20)]) }
+      tab.back()
+    }
+
+    wait(1s)
+    expect ["11 + 12", "20 + 21", "30 + 31"].map(title => tab.value(reason_for(title)))
+      == ["", "checked by hand", ""]
+  })
+}

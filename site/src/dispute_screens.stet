@@ -1,19 +1,24 @@
 // One pair's whole record, and the list of those that are waiting for the lead.
-import calls
+import calls { Seen }
 import icons { Icon }
+import router
 import widgets/dialog
 import widgets/toasts
-import ../../share/sherd { SherdNumber }
+import ../../share/fit { Pair, Verdict }
+import ../../share/sherd { Note, SherdNumber }
 import ../../src/account
 import ../../src/pairs { Docket, History }
 import ./layout { Shell }
 import ./pair_history { Standing, Timeline, ruled }
 import ./parts { PairLink, SherdCard }
 
+data Choice { verdict: Verdict, reason: Note }
+
 view PairScreen(first: SherdNumber, second: SherdNumber) at "/pairs/{first}/{second}" in Shell {
   live history = await Server.pairs.history(first, second)
   live me = await Server.account.me()
   live pair = @history.docket.pair
+  live decision = calls.deciding_on(@history.docket)
 
   <title>"Sherds {@pair.title()}"</title>
   <header>
@@ -21,12 +26,76 @@ view PairScreen(first: SherdNumber, second: SherdNumber) at "/pairs/{first}/{sec
     if @me.may.has(:withdraw_ruling) { <WithdrawRulingButton history={@history}/> }
     <a class="button" href="/report?first={@pair.low}&second={@pair.high}">"Report on this pair"</a>
   </header>
-  <Case history={@history} may_rule={@me.may.has(:rule)}/>
+  <Case
+    history={@history}
+    may_rule={@me.may.has(:rule)}
+    on.rule={await Server.pairs.rule(@decision.seen, value.verdict, value.reason)}
+  />
 }
+
+// Any change to the list of disputes can put another pair's button under the pointer, so the next
+// ruling is stopped once, whichever pair it lands on. These outlast the screen, which starts over
+// if the list turns out to have changed after Back.
+var last_cases: List<History> = []
+var has_unread_change = false
+
+// The pair of the latest ruling, until the pointer goes to another. In the screen, a var that the
+// pointer changes would keep a typed reason from coming back after Back.
+var still_at: Pair? = none
 
 view DisputesScreen() at "/disputes" in Shell {
   live cases = await Server.pairs.disputes()
   live me = await Server.account.me()
+
+  task start_afresh {
+    if router.arrival is not :back_forward { (@last_cases, @has_unread_change) = ([], false) }
+  }
+
+  task notice_changes {
+    restart on @cases
+
+    // An empty list had no button to aim at.
+    if not @last_cases.is_empty() and @last_cases != @cases { @has_unread_change = true }
+    @last_cases = @cases
+  }
+
+  action wait_out_double_click() {
+    skip if running
+
+    await sleep(500ms)
+  }
+
+  fn rule(take docket: Docket, take choice: Choice) {
+    pair = docket.pair
+    if @has_unread_change or wait_out_double_click.running {
+      @has_unread_change = false
+      wait_out_double_click()
+      fail calls.invalid(
+        "This list has changed since you read it, so nothing was saved. This is {pair.title()}. Read it again before you rule."
+      )
+    }
+
+    others = dockets_besides(pair)
+    @still_at = pair
+    await Server.pairs.rule(Seen.of(docket), choice.verdict, choice.reason) catch e {
+      is_listed = @cases.any(it => it.docket.pair == pair)
+      if e.code == "changed_elsewhere" and is_listed { take_as_read(pair, others) }
+      fail e
+    }
+
+    take_as_read(pair, others)
+  }
+
+  // The answer to a ruling tells the lead what became of that pair. That's no reason to stop them,
+  // unless another pair has changed too, or they've aimed at one while they waited.
+  fn take_as_read(pair: Pair, others: [Docket]) {
+    @has_unread_change = dockets_besides(pair) != others or @still_at != pair
+    @last_cases = @cases
+  }
+
+  fn dockets_besides(pair: Pair) -> List<Docket> {
+    @cases.map(it => it.docket).filter(it => it.pair != pair)
+  }
 
   <title>"Disputes"</title>
   <header>
@@ -39,14 +108,14 @@ view DisputesScreen() at "/disputes" in Shell {
     <div class="empty"><Icon name={icons.scale}/><p>"Nothing is waiting for a ruling."</p></div>
   }
   for history in @cases key history.docket.pair {
-    <section>
+    <section on.pointermove={if @still_at != history.docket.pair { @still_at = none }}>
       <h2><PairLink pair={history.docket.pair}/></h2>
-      <Case history={history} may_rule={@me.may.has(:rule)}/>
+      <Case history={history} may_rule={@me.may.has(:rule)} on.rule={await rule(history.docket, value)}/>
     </section>
   }
 }
 
-view Case(history: History, may_rule: Bool) {
+view Case(history: History, may_rule: Bool, on.rule: Choice) {
   <div class="columns case">
     <div class="stack">
       <SherdCard sherd={history.low}/>
@@ -55,20 +124,18 @@ view Case(history: History, may_rule: Bool) {
     </div>
     <div class="stack">
       <Timeline history={history}/>
-      if may_rule and not history.reports.is_empty() { <RulingForm docket={history.docket}/> }
+      if may_rule and not history.reports.is_empty() { <RulingForm pair={history.docket.pair} on.rule={await on.rule(value)}/> }
     </div>
   </div>
 }
 
-view RulingForm(docket: Docket) {
-  live decision = calls.deciding_on(docket)
-
+view RulingForm(pair: Pair, on.rule: Choice) {
   <form
     class="card"
-    aria-label="Rule on {docket.pair.title()}"
+    aria-label="Rule on {pair.title()}"
     on.submit={
-      title = docket.pair.title()
-      await Server.pairs.rule(@decision.seen, form)
+      title = pair.title()
+      await on.rule(form)
       form.reset()
       toasts.show("Your ruling on {title} has been saved.", kind: :success)
     }
