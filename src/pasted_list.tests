@@ -239,3 +239,27 @@ test "a typed row is read as it was meant or is refused, and its quoted cells ne
   expect not row.phrases.has(:ditto)
   expect found == ["1001|{row.rim}|{row.cells()[2..].join("|")}"]
 }
+
+test "a quotation around a comma is refused, whichever marks it has" {
+  quoted = each(
+    "‘Pit 4, layer 2’",
+    "„Pit 4, layer 2“",
+    "”Pit 4, layer 2”",
+    "«Pit 4, layer 2»",
+    "« Pit 4, layer 2 »",
+    "Pit “4, layer 2”",
+    "'Pit 4, layer 2'",
+    "“Pit ‘4’, layer 2”",
+  )
+  expect read("100, 5\n101, 10, {quoted}, Tray A") fails e
+    and e.message.starts_with("Row 2: a quotation mark")
+    and e.message.contains("put straight double ones")
+}
+
+test summary {
+  "101, 10, Potter’s field, Tray A, potters’ mark" => ["101|10.0|Potter’s field|Tray A|potters’ mark"]
+  "102, 10, Trench '98, Box '98"                   => ["102|10.0|Trench '98|Box '98|"]
+  "103, 10, ‘Pit 4’, Tray A, stamped «OF VITA»"    => ["103|10.0|‘Pit 4’|Tray A|stamped «OF VITA»"]
+  `104, 10, "‘Pit 4, layer 2’", Tray A`            => ["104|10.0|‘Pit 4, layer 2’|Tray A|"]
+  "105\t10\t‘Pit 4\tlayer 2’"                      => ["105|10.0|‘Pit 4|layer 2’|"]
+}
