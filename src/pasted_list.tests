@@ -263,3 +263,54 @@ test summary {
   `104, 10, "‘Pit 4, layer 2’", Tray A`            => ["104|10.0|‘Pit 4, layer 2’|Tray A|"]
   "105\t10\t‘Pit 4\tlayer 2’"                      => ["105|10.0|‘Pit 4|layer 2’|"]
 }
+
+const any_mark = ["“", "”", "„", "‘", "’", "‚", "«", "»", "‹", "›", "'"]
+
+type Mark = Int where 0 <= it <= 10
+
+table Lead   | text: Str {
+  nothing    | ""
+  word       | "Pit "
+  apostrophe | "Zoë’s "
+  bracket    | "("
+}
+
+type CommaPlace = nowhere | before_inner | within_inner | after_inner
+
+// A cell such as `Pit « é, ‘4’ 層 »`, which may have straight double marks around it all.
+data Quotation {
+  lead: Lead,
+  outer: (Mark, Mark),
+  inner: (Mark, Mark)?,
+  is_padded: Bool,
+  comma: CommaPlace,
+  is_held: Bool,
+}
+
+type Quotations = List<Quotation> where 1 <= it.size <= 3
+
+fn Quotation.gap(self, place: CommaPlace) -> Text {
+  if @comma == place { ", " } else { " " }
+}
+
+fn Quotation.text(self) -> Text {
+  var middle: Text = "4{@gap(:within_inner)}Potter's"
+  if @inner is some((first, last)) { middle = "{any_mark[first]}{middle}{any_mark[last]}" }
+  pad = if @is_padded { " " } else { "" }
+  words = "é{@gap(:before_inner)}{middle}{@gap(:after_inner)}層"
+  "{@lead.text}{any_mark[@outer.0]}{pad}{words}{pad}{any_mark[@outer.1]}"
+}
+
+test "a quotation is registered whole, unless it has a comma and no straight double marks hold it" (
+  cells: Quotations,
+  has_spaces: Bool,
+) {
+  written = cells.map(it => if it.is_held { "\"{it.text()}\"" } else { it.text() })
+  list = "100, 5\n101, 10, {written.join(if has_spaces { ", " } else { "," })}"
+  if cells.any(it => it.comma is not :nowhere and not it.is_held) {
+    expect read(list) fails e and e.message.starts_with("Row 2: a quotation mark")
+  } else {
+    meant = cells.map(it => it.text()) + List<Text>.filled(3 - cells.size, "")
+    expect summary(list) == ["100|5.0|||", "101|10.0|{meant.join("|")}"]
+  }
+}
