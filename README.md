@@ -11,9 +11,10 @@ That account is the first lead. Others are invited from the People screen, or si
 
 `stet run --watch` serves it while you work, and `.ci/run` runs every proof and test. Those need Node 22.15 or later, Python 3 and Chromium.
 
-A typed list of sherds has two limits, where nothing can tell what was meant:
+A typed list of sherds has three limits, where nothing can tell what was meant:
 - A row with no spaces after its commas is read as CSV, so `101,12,5` is 12%, found in 5. For 12.5%, write `101,12.5`.
-- A comma among words starts a new cell unless it's between quotation marks, and then it never does. So `"Samian, wide 5"` is one cell, even if the last mark stood for inches.
+- A comma among words starts a new cell unless it's between straight double quotation marks, and then it never does. So `"Samian, wide 5"` is one cell, even if the last mark stood for inches.
+- A row is refused if other quotation marks go around a comma, but an apostrophe can be mistaken for one of those. So `Trench '98, potters’ tray` is refused though it's right, while `“potters’ field, north”` seems to close at its apostrophe, and is split at its comma. An inner quotation that begins with a space or a bracket also seems to close the outer one. Straight double marks around the cell put each of these right.
 
 ## What's proved
 **Rules that no saved change can break** (src/state.stet). Each is also checked when a change runs.

@@ -58,10 +58,10 @@ fn typed_rows(text: Str) -> List<List<Text>> {
       )
     }
 
-    if splits_curly_quotes(typed) {
+    if splits_a_quotation(typed) {
       fail problem(
         i + 1,
-        "a quotation mark is curly, so put straight ones around a cell with a comma",
+        "a quotation mark closes in a later cell, so put straight double ones (\") around each cell that has a comma or an apostrophe",
       )
     }
 
@@ -103,10 +103,24 @@ fn has_ditto(cell: Str, has_spaces: Bool) -> Bool {
   alone >= if has_spaces { 1 } else { 2 }
 }
 
-// A phone types “ and ” for quotation marks, and those don't hold a cell together.
-fn splits_curly_quotes(cells: [Text]) -> Bool {
-  cells.find_where(cell => cell.trim_start().starts_with("“") and not cell.contains("”")) is some(i)
-    and cells[i + 1..].any(cell => cell.contains("”"))
+// Whether a quotation opens in one cell and closes in a later one. Languages and phones disagree on
+// which of these marks opens, so that goes by what's beside it.
+fn splits_a_quotation(cells: [Text]) -> Bool {
+  var opened_in = List<Int>()
+  for position, cell in cells {
+    if cell.trim_start().starts_with("\"") { continue }
+    letters = " {cell} ".chars.list()
+    for i, letter in letters {
+      if letter is not '“' | '”' | '„' | '‘' | '’' | '‚' | '«' | '»' | '‹' | '›' | '\'' { continue }
+      if not opened_in.is_empty() and not unicode.is_word_char(letters[i + 1]) {
+        if opened_in.pop() != position { return true }
+      } else if not unicode.is_word_char(letters[i - 1]) {
+        opened_in.push(position)
+      }
+    }
+  }
+
+  false
 }
 
 // Whether a comma with no space after it is in a number such as 1,001 or 12,5.

@@ -314,3 +314,10 @@ test "a quotation is registered whole, unless it has a comma and no straight dou
     expect summary(list) == ["100|5.0|||", "101|10.0|{meant.join("|")}"]
   }
 }
+
+test "an apostrophe can be mistaken for a quotation mark, unless straight double ones hold its cell" {
+  expect read("1, 5, Trench '98, potters’ tray") fails e and e.message.contains("an apostrophe")
+  expect summary(`1, 5, "Trench '98", "potters’ tray"`) == ["1|5.0|Trench '98|potters’ tray|"]
+  expect summary("1, 5, “potters’ field, north”") == ["1|5.0|“potters’ field|north”|"]
+  expect summary(`1, 5, "“potters’ field, north”"`) == ["1|5.0|“potters’ field, north”||"]
+}

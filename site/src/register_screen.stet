@@ -71,7 +71,7 @@ view PastedListForm(on.save) {
   >
     <h2>"A whole list"</h2>
     <p class="muted">
-      "Paste from a spreadsheet, or type with commas. The columns are number, rim, found in, kept in and description, and the last three are optional. Put quotation marks around a typed cell that has a comma."
+      "Paste from a spreadsheet, or type with commas. The columns are number, rim, found in, kept in and description, and the last three are optional. Put straight double quotation marks around a typed cell that has a comma."
     </p>
     <div>
       <label>
