@@ -321,3 +321,14 @@ test "an apostrophe can be mistaken for a quotation mark, unless straight double
   expect summary("1, 5, “potters’ field, north”") == ["1|5.0|“potters’ field|north”|"]
   expect summary(`1, 5, "“potters’ field, north”"`) == ["1|5.0|“potters’ field, north”||"]
 }
+
+test "no-break spaces neither hide a comma inside a number nor get a quoted cell refused" {
+  space = each("\u{a0}", "\u{202f}", "\u{2009}", "\u{3000}")
+  for row in ["103,␣12,5,␣Pit 4", "777,010,␣12.5"] {
+    expect read(row.replace("␣", space)) fails e
+      and e.message.starts_with("Row 1: a comma is inside a number")
+  }
+
+  expect summary(`103,␣12.5,␣"Pit 4, layer 2",␣Tray␣A`.replace("␣", space))
+    == ["103|12.5|Pit 4, layer 2|Tray{space}A|"]
+}
