@@ -332,3 +332,44 @@ test "no-break spaces neither hide a comma inside a number nor get a quoted cell
   expect summary(`103,␣12.5,␣"Pit 4, layer 2",␣Tray␣A`.replace("␣", space))
     == ["103|12.5|Pit 4, layer 2|Tray{space}A|"]
 }
+
+// Unicode's white space, apart from a tab and the ends of a row, and its two spaces with no width.
+const any_space = " \u{a0}\u{1680}\u{2000}\u{2001}\u{2002}\u{2003}\u{2004}\u{2005}\u{2006}\u{2007}\u{2008}\u{2009}\u{200a}\u{202f}\u{205f}\u{3000}\u{b}\u{c}\u{85}\u{2028}\u{2029}\u{200b}\u{feff}"
+
+type Space = Int where 0 <= it <= 23
+type Gap = List<Space> where it.size <= 2
+
+// Any of these can come between two commas, so a row may be right or wrong in any way.
+table Part  | text: Str {
+  number    | "12"
+  thousands | "010"
+  digit     | "5"
+  blank     | ""
+  words     | "Tray\u{a0}A"
+  held      | "\"Pit\u{3000}4,\u{202f}north\""
+  ditto     | "\""
+  opening   | "«\u{a0}Pit"
+  closing   | "north\u{a0}»"
+}
+
+data Spaced { before: Gap, part: Part, after: Gap }
+
+type SpacedRow = List<Spaced> where it.size <= 4
+
+fn outcome(text: Str) -> Text {
+  summary(text).join("\n") catch e { copy e.message }
+}
+
+test "any kind of space around a cell counts as a plain one does" (first: Gap, row: SpacedRow) {
+  kinds = any_space.chars.list().map(it => Text("{it}"))
+  var mixed: Text = "{first.map(it => kinds[it]).join("")}777"
+  var plain: Text = "{" ".repeat(first.size)}777"
+  for Spaced { before, part, after } in row {
+    mixed.add(
+      ",{before.map(it => kinds[it]).join("")}{part.text}{after.map(it => kinds[it]).join("")}"
+    )
+    plain.add(",{" ".repeat(before.size)}{part.text}{" ".repeat(after.size)}")
+  }
+
+  expect outcome(mixed) == outcome(plain)
+}
