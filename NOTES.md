@@ -73,6 +73,7 @@ Vessels:
 - A blank rim in a pasted list means 0%, and a first row whose first two cells are words with no digits is taken for a heading.
 - In a typed row, straight double quotation marks go around a cell that has a comma, and spaces before or after them are ignored. No other marks hold a cell together.
 - Outside those, any of “ ” „ ‘ ’ ‚ « » ‹ › and ' closes an open quotation if no letter or digit comes straight after it. Otherwise it opens one, if none comes straight before it. Quotations can nest. If one closes in a later cell of its typed row, the list is refused, naming the row.
+- Any kind of space around a typed row's cells, such as a no-break one, counts as a plain one does. Spaces inside a cell are kept as typed.
 - A quotation mark that stands alone as a cell in a typed row is a ditto mark, and is refused. So a quoted cell can't begin or end with a comma, or in a row with no spaces, do both.
 - A pasted list is refused if a quotation mark or ditto mark would run cells together, or if a typed row has a comma inside its number or rim, as in `101, 12,5`. A row with no spaces after its commas is read as CSV, so `101,12,5` is 12%, found in 5.
 - A report shows the role that its author had at the time, and the name that they have now.

@@ -49,7 +49,7 @@ const spaces = ascii_set(" ")
 fn typed_rows(text: Str) -> List<List<Text>> {
   var rows = List<List<Text>>()
   for i, line in text.lines() {
-    typed = typed_cells(line)
+    typed = typed_cells(line).map(cell => with_plain_spaces(cell))
     has_spaces = typed[1..].any(cell => cell.starts_with(" "))
     if typed.any(cell => has_ditto(cell, has_spaces)) {
       fail problem(
@@ -96,10 +96,22 @@ fn typed_cells(line: Str) -> List<Text> {
   cells
 }
 
+// Changes just the spaces around a cell, so that no check has to know of other kinds.
+fn with_plain_spaces(cell: Str) -> Text {
+  (before, rest) = unicode.split_prefix_where(cell, is_space)
+  (middle, after) = unicode.split_suffix_where(rest, is_space)
+  "{" ".repeat(before.char_count())}{middle}{" ".repeat(after.char_count())}"
+}
+
+// A carriage return is the end of a row on an old Mac. The last two are spaces with no width.
+fn is_space(letter: Char) -> Bool {
+  (letter.is_space() and letter != '\r') or letter is '\u{200b}' | '\u{feff}'
+}
+
 // Two ditto marks look like the ends of a quoted cell. A row with no spaces may be a spreadsheet's
 // CSV, whose cell can begin or end with a comma, so there it takes both.
 fn has_ditto(cell: Str, has_spaces: Bool) -> Bool {
-  alone = cell.split(',').list().count(part => unicode.trim(part) == "\"")
+  alone = cell.split(',').list().count(part => unicode.trim_where(part, is_space) == "\"")
   alone >= if has_spaces { 1 } else { 2 }
 }
 
