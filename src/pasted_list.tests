@@ -373,3 +373,8 @@ test "any kind of space around a cell counts as a plain one does" (first: Gap, r
 
   expect outcome(mixed) == outcome(plain)
 }
+
+test "a space after a number doesn't hide its thousands comma" {
+  expect read(each("777,010 , 12.5", "777,010\u{a0}, 12.5")) fails e
+    and e.message.starts_with("Row 1: a comma is inside a number")
+}
