@@ -214,6 +214,7 @@ fn quotes_for(cell: Str, wanted: Quotes, is_number: Bool, has_spaces: Bool) -> Q
 test "a typed row is read as it was meant or is refused, and its quoted cells never get it refused" (
   row: Typed,
   has_spaces: Bool,
+  before_commas: Spaces,
 ) {
   var written = List<Text>(), is_clear = true
   for i, cell in row.cells() {
@@ -231,7 +232,8 @@ test "a typed row is read as it was meant or is refused, and its quoted cells ne
     }
   }
 
-  found = summary(written.join(if has_spaces { ", " } else { "," })) catch _ {
+  between: Text = if has_spaces { "{" ".repeat(before_commas)}, " } else { "," }
+  found = summary(written.join(between)) catch _ {
     expect not is_clear
     return
   }
