@@ -138,7 +138,7 @@ fn splits_a_quotation(cells: [Text]) -> Bool {
 // Whether a comma with no space after it is in a number such as 1,001 or 12,5.
 fn splits_a_number(cells: [Text]) -> Bool {
   [_, second, third, ..] = cells else return false
-  has_thousands = second.size == 3 and is_digits(second)
+  has_thousands = second.trim_end().size == 3 and is_digits(second.trim_end())
   has_tenths = is_digits(second.trim_start()) and is_digits(third.first_bytes(1))
   has_thousands or has_tenths
 }
