@@ -1,6 +1,7 @@
 // A correction changes only what the lead changed, even in a text of several lines.
-import test_tabs { BrowserTab, css }
+import test_tabs { BrowserTab, css, wait }
 import server/scenarios { TestClient }
+import ../share/sherd { Details }
 import ./account { signed_in }
 import ./main { play }
 import ./sherds
@@ -38,5 +39,30 @@ test "a correction keeps the words of two lines apart" {
 
     add_and_save(tab, "Found in", "b")
     expect saved_texts(lead) == ["Pit 4\nlayer 2b", "", "Red slip\nburnished."]
+  })
+}
+
+const labels = ["Found in", "Kept in", "Description"]
+
+test "whatever is between a text's words, a key pressed in one field changes nothing else" {
+  between = each("\n", "\r\n", "\r", "\n\n", "\u{b}", "\u{2028}", "\t", "  ", "\u{a0}")
+  set_time_limit(5m)
+  play(() => {
+    lead = signed_in("admin")
+    var texts = labels.map(label => Text("{between}{label}{between}more{between}end"))
+    details = Details { rim: 10, context: texts[0], tray: texts[1], description: texts[2] }
+    _ = lead.send(Server.sherds.register(1, details))
+    tab = lead.open_tab("/sherds/1")
+    for i, label in labels {
+      tab.click("Correct")
+      tab.press_in(label, "ctrl+end")
+      tab.press("s")
+      tab.press("enter")
+      wait(1s)
+
+      // A browser has just one way to write a line break.
+      texts[i] = texts[i].replace("\r\n", "\n").replace("\r", "\n") + "s"
+      expect saved_texts(lead) == texts
+    }
   })
 }
