@@ -17,6 +17,7 @@ Who may do what:
 Sherds and reports:
 - No two sherds have the same number, and a sherd carries from 0% to 100% of a rim.
 - A pasted list is registered as it was meant, or is refused whole. README.md gives the limits of what can be told.
+- A correction changes only what the lead changed.
 - A report is about two different sherds that are both registered. 12 with 47 is the same pair as 47 with 12.
 - No report or ruling is ever erased or reworded, so a failed trial stays visible. A withdrawn report is still shown, struck out. So is a withdrawn ruling, with who withdrew it, when and why.
 - A ruling is saved only for the pair that the lead was looking at, whatever anyone else does meanwhile.
@@ -40,6 +41,7 @@ Vessels:
 ## Other rules
 - The server holds one collection, which the whole team shares.
 - A sherd's number is a whole number from 1 to 999,999, and can't be changed. Its rim is given to a tenth of a percent.
+- In the form that corrects a sherd, each text keeps its lines. Enter saves, and Shift+Enter starts a new line.
 - The form for one sherd suggests the number after the highest. That moves on when its own lead saves, and not when another does.
 - A number can be typed or searched for as 1234, 001234 or 1,234. The Trials log finds a pair as `12 + 47`, `47+12` or `12 47`, along with any whose numbers contain those digits.
 - A cluster is named after its lowest sherd number, so its name can change when it grows or splits.

@@ -67,4 +67,5 @@ fieldset[name=code] { display: contents }
 
 .field-pair { display: grid; grid-template-columns: 1fr 1fr; gap: 1rem }
 .description { font-size: 1.1rem; overflow-wrap: anywhere }
+textarea.lines { min-height: 0 }
 textarea.pasted { min-height: 8rem; max-height: 24rem; font-family: ui-monospace, monospace }

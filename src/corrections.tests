@@ -66,3 +66,17 @@ test "whatever is between a text's words, a key pressed in one field changes not
     }
   })
 }
+
+test "Shift+Enter starts a new line, and saves nothing" {
+  play(() => {
+    lead = signed_in("admin")
+    _ = lead.send(Server.sherds.register(1, Details { rim: 10, tray: "A" }))
+    tab = lead.open_tab("/sherds/1")
+    tab.click("Correct")
+    tab.press_in("Kept in", "ctrl+end")
+    for key in ["shift+enter", "b"] { tab.press(key) }
+    expect saved_texts(lead) == ["", "A", ""]
+    tab.click("Save")
+    expect saved_texts(lead) == ["", "A\nb", ""]
+  })
+}

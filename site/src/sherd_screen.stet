@@ -92,6 +92,12 @@ view SherdEditor(sherd: SherdRow, on.close) {
   <form
     edits={edit @draft}
     key={sherd.number}
+    on.keydown.enter={
+      if event.in_text_field {
+        event.prevent_default()
+        if not event.repeat { form.submit() }
+      }
+    }
     on.submit={
       await Server.sherds.correct(sherd.number, form)
       on.close()
@@ -100,13 +106,18 @@ view SherdEditor(sherd: SherdRow, on.close) {
     <h2>"Correct sherd {sherd.number}"</h2>
     <Field label="Rim (%)" inputmode="decimal" value={edit @draft.rim} required/>
     <div class="field-pair">
-      <Field label="Found in" value={edit @draft.context}/>
-      <Field label="Kept in" value={edit @draft.tray}/>
+      <LinesField label="Found in" value={edit @draft.context}/>
+      <LinesField label="Kept in" value={edit @draft.tray}/>
     </div>
-    <Field label="Description" value={edit @draft.description}/>
+    <LinesField label="Description" value={edit @draft.description}/>
     <footer>
       <button type="button" on.click={on.close()}>"Cancel"</button>
       <button class="primary">"Save"</button>
     </footer>
   </form>
+}
+
+// A pasted cell may have several lines, which an input would run together.
+view LinesField(label: Str, ...textarea) {
+  <div><label>{label} <textarea class="lines" rows="1" .../></label></div>
 }
