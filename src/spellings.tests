@@ -70,3 +70,26 @@ test "the register finds a sherd however its number is written" {
     expect tab.texts(css("tbody .sherd-tag")) == [number]
   })
 }
+
+test "the log finds a pair whose two numbers are written in different ways" {
+  address = each("/trials", "/trials?filter=only:failed")
+  set_time_limit(2m)
+  play(() => {
+    Lab { lead, cora, sam } = lab_with([])
+    _ = lead.send(Server.sherds.register_list("7,0\n12,0\n1234,0\n5678,0"))
+    reports(cora, :no_join, [(7, 12), (1234, 5678)])
+    tab = sam.open_tab(address)
+    searches: [(Str, List<Str>)] = [
+      ("7 + 12", ["007+12", "12+007", "000012+7", "07+0012", "007 + 12", "007\u{a0}+\u{a0}12"]),
+      ("1234 + 5678", ["001234+5678", "5,678+01234", "001234+5,678"]),
+      ("", ["7+13"]),
+    ]
+    for (found, ways) in searches {
+      for typed in ways {
+        tab.type("Search", typed)
+        wait(1s)
+        expect (typed, tab.texts(css("tbody .pair-link")).join(", ")) == (typed, found)
+      }
+    }
+  })
+}
