@@ -43,7 +43,7 @@ Vessels:
 - A sherd's number is a whole number from 1 to 999,999, and can't be changed. Its rim is given to a tenth of a percent.
 - In the form that corrects a sherd, each text keeps its lines. Enter saves, and Shift+Enter starts a new line.
 - The form for one sherd suggests the number after the highest. That moves on when its own lead saves, and not when another does.
-- A number can be typed or searched for as 1234, 001234 or 1,234. The Trials log finds a pair as `12 + 47`, `47+12` or `12 47`, along with any whose numbers contain those digits.
+- A number can be typed or searched for as 1234, 001234 or 1,234. The Trials log finds a pair as `12 + 47`, `47+12` or `12 47`, with each number written its own way, along with any whose numbers contain those digits.
 - A cluster is named after its lowest sherd number, so its name can change when it grows or splits.
 - When a cluster's rim sherds join one another in a single chain or ring, its drawing has them in one row, in that order, with its other sherds below.
 - A drawing doesn't shrink until it can't be read. A broad one gets a wider card, and one that still doesn't fit scrolls. On a cluster's own screen it's shown whole, and can be zoomed.

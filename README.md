@@ -67,7 +67,7 @@ The proofs are about calls that return, so they don't rule out a panic. They tak
 - That visitors learn nothing of the collection, and that only leads see email addresses or manage accounts.
 - That a free name is accepted. The look-alike letters are a short list, so a rarer one can get past it. A report also shows its author's role, which they can't choose.
 - How ties are broken, and which joins are suspect (up to the limit of 500 and past it).
-- That a pasted list is registered as it was meant or is refused, and that a number or a pair is found however it's written. REVIEWS.md has cases where each of these fails.
+- That a pasted list is registered as it was meant or is refused, and that a number or a pair is found however it's written.
 - That a click on Disputes rules on the pair that it was aimed at, or saves nothing. src/aimed_rulings.tests holds the pointer still in a browser while the list changes.
 - That the form for a correction changes only what the lead changed.
 - That the longest search, list, note or name is answered or refused within seconds.

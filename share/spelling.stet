@@ -26,9 +26,9 @@ pub fn of_number(number: SherdNumber) -> Text { "{number.zero_pad(6)} {number.wi
 pub fn of_pair(pair: Pair) -> Text {
   var found = List<Text>()
   for (first, second) in [(pair.low, pair.high), (pair.high, pair.low)] {
-    found.push("{first.with_commas()}+{second.with_commas()}")
-    for width in 1..=6 {
-      found.push("{first.zero_pad(width)}+{second.zero_pad(width)}")
+    // After the plus, a longer run of zeros can't stand for a shorter one.
+    for ending in Set.of(List.filled_by(6, i => second.zero_pad(i + 1)) + [second.with_commas()]) {
+      for start in of_number(first).words() { found.push("{start}+{ending}") }
     }
   }
 
