@@ -26,9 +26,10 @@ pub fn of_number(number: SherdNumber) -> Text { "{number.zero_pad(6)} {number.wi
 pub fn of_pair(pair: Pair) -> Text {
   var found = List<Text>()
   for (first, second) in [(pair.low, pair.high), (pair.high, pair.low)] {
-    // After the plus, a longer run of zeros can't stand for a shorter one.
+    // The longest run of zeros stands for the rest before the plus, but not after it.
     for ending in Set.of(List.filled_by(6, i => second.zero_pad(i + 1)) + [second.with_commas()]) {
-      for start in of_number(first).words() { found.push("{start}+{ending}") }
+      found.push("{first.zero_pad(6)}+{ending}")
+      if first >= 1000 { found.push("{first.with_commas()}+{ending}") }
     }
   }
 
