@@ -26,3 +26,56 @@ test "a stranger isn't made a lead when another lead lets in the one under the p
     expect leads(lead) == ["Lead conservator", "lea"]
   })
 }
+
+// On some window, any button could be the one that has come under the pointer.
+test "after someone comes, goes or changes lists, any press is stopped, and just once" {
+  meanwhile = each("sign up", "let in", "disable", "invite", "delete")
+  pressed = each("Make mal@example.com lead", "Disable lea@example.com", "Delete cy@example.com")
+  set_time_limit(5m)
+  play(() => {
+    (lead, other) = (signed_in("admin"), invited("lea", :lead).0)
+    for name in ["bo", "mal"] { _ = joined(name) }
+    for name in ["cy", "di"] {
+      other.send(Server.people.invite(name, "{name}@example.com", :student))
+    }
+
+    tab = lead.open_tab("/people")
+    match meanwhile {
+      "sign up" => _ = joined("ed")
+      "let in" => other.send(Server.people.set_role(id_of(other, "bo"), :student))
+      "disable" => other.send(Server.people.set_disabled(id_of(other, "bo"), true))
+      "invite" => other.send(Server.people.invite("ed", "ed@example.com", :student))
+      else => other.send(Server.people.withdraw(id_of(other, "di")))
+    }
+
+    wait(20s)
+    before = lead.send(Server.people.list())
+    tab.click(pressed)
+    expect lead.send(Server.people.list()) == before
+    wait(1s)
+    tab.click(pressed)
+    expect lead.send(Server.people.list()) != before
+  })
+}
+
+test "the lead isn't stopped by their own changes" {
+  play(() => {
+    lead = signed_in("admin")
+    for name in ["bo", "mal"] { _ = joined(name) }
+    tab = lead.open_tab("/people")
+    tab.type("Their name", "cy")
+    tab.type("Their email", "cy@example.com")
+    for button in [
+      "Invite",
+      "Delete cy@example.com",
+      "Disable mal@example.com",
+      "Make bo@example.com lead",
+    ] {
+      tab.click(button)
+      wait(1s)
+    }
+
+    expect lead.send(Server.people.list()).filter(it => not it.is_disabled).map(it => it.role)
+      == [:lead, :lead]
+  })
+}
