@@ -68,7 +68,7 @@ The proofs are about calls that return, so they don't rule out a panic. They tak
 - That a free name is accepted. The look-alike letters are a short list, so a rarer one can get past it. A report also shows its author's role, which they can't choose.
 - How ties are broken, and which joins are suspect (up to the limit of 500 and past it).
 - That a pasted list is registered as it was meant or is refused, and that a number or a pair is found however it's written.
-- That a click on Disputes rules on the pair that it was aimed at, or saves nothing. src/aimed_rulings.tests holds the pointer still in a browser while the list changes.
+- That a click on Disputes or People acts on the pair or the person that it was aimed at, or saves nothing. src/aimed_rulings.tests and aimed_roles.tests hold the pointer still in a browser while the list changes.
 - That the form for a correction changes only what the lead changed.
 - That the longest search, list, note or name is answered or refused within seconds.
 - All of the page, including its drawings and "Only failed trials". src/failures.tests reads its warnings back for generated records. site/src/drawing.tests checks on generated clusters that a rim is one row and that no line or mark covers a number or a share, and src/pots.tests measures whole pots in a browser. Where more than five long links pass between the same two rows, some may lie on one another, and the marks of two long joins can overlap.

@@ -1,7 +1,6 @@
 // One pair's whole record, and the list of those that are waiting for the lead.
 import calls { Seen }
 import icons { Icon }
-import router
 import widgets/dialog
 import widgets/toasts
 import ../../share/fit { Pair, Verdict }
@@ -9,6 +8,7 @@ import ../../share/sherd { Note, SherdNumber }
 import ../../src/account
 import ../../src/pairs { Docket, History }
 import ./layout { Shell }
+import ./moving_rows
 import ./pair_history { Standing, Timeline, ruled }
 import ./parts { PairLink, SherdCard }
 
@@ -33,63 +33,42 @@ view PairScreen(first: SherdNumber, second: SherdNumber) at "/pairs/{first}/{sec
   />
 }
 
-// Any change to the list of disputes can put another pair's button under the pointer, so the next
-// ruling is stopped once, whichever pair it lands on. These outlast the screen, which starts over
-// if the list turns out to have changed after Back.
 var last_cases: List<History> = []
-var has_unread_change = false
-
-// The pair of the latest ruling, until the pointer goes to another. In the screen, a var that the
-// pointer changes would keep a typed reason from coming back after Back.
-var still_at: Pair? = none
 
 view DisputesScreen() at "/disputes" in Shell {
   live cases = await Server.pairs.disputes()
   live me = await Server.account.me()
 
   task start_afresh {
-    if router.arrival is not :back_forward { (@last_cases, @has_unread_change) = ([], false) }
-  }
-
-  task notice_changes {
-    restart on @cases
-
-    // An empty list had no button to aim at.
-    if not @last_cases.is_empty() and @last_cases != @cases { @has_unread_change = true }
+    if moving_rows.has_come_back() { return }
+    moving_rows.forget_changes()
     @last_cases = @cases
   }
 
-  action wait_out_double_click() {
-    skip if running
+  // A record that grows moves the ones below it. An empty list had no button to aim at.
+  task notice_changes {
+    restart on @cases
 
-    await sleep(500ms)
+    if not @last_cases.is_empty() and @last_cases != @cases { moving_rows.notice_change() }
+    @last_cases = @cases
   }
 
+  // The list's check covers this pair's own record too, so there's no `deciding_on` here.
   fn rule(take docket: Docket, take choice: Choice) {
     pair = docket.pair
-    if @has_unread_change or wait_out_double_click.running {
-      @has_unread_change = false
-      wait_out_double_click()
-      fail calls.invalid(
-        "This list has changed since you read it, so nothing was saved. This is {pair.title()}. Read it again before you rule."
-      )
-    }
-
+    moving_rows.check_press(pair.title())
     others = dockets_besides(pair)
-    @still_at = pair
     await Server.pairs.rule(Seen.of(docket), choice.verdict, choice.reason) catch e {
       is_listed = @cases.any(it => it.docket.pair == pair)
-      if e.code == "changed_elsewhere" and is_listed { take_as_read(pair, others) }
+      if e.code == "changed_elsewhere" and is_listed { take_answer(pair, others) }
       fail e
     }
 
-    take_as_read(pair, others)
+    take_answer(pair, others)
   }
 
-  // The answer to a ruling tells the lead what became of that pair. That's no reason to stop them,
-  // unless another pair has changed too, or they've aimed at one while they waited.
-  fn take_as_read(pair: Pair, others: [Docket]) {
-    @has_unread_change = dockets_besides(pair) != others or @still_at != pair
+  fn take_answer(pair: Pair, others: [Docket]) {
+    moving_rows.take_answer(pair.title(), dockets_besides(pair) != others)
     @last_cases = @cases
   }
 
@@ -108,9 +87,13 @@ view DisputesScreen() at "/disputes" in Shell {
     <div class="empty"><Icon name={icons.scale}/><p>"Nothing is waiting for a ruling."</p></div>
   }
   for history in @cases key history.docket.pair {
-    <section on.pointermove={if @still_at != history.docket.pair { @still_at = none }}>
+    <section on.pointermove={moving_rows.point_at(history.docket.pair.title())}>
       <h2><PairLink pair={history.docket.pair}/></h2>
-      <Case history={history} may_rule={@me.may.has(:rule)} on.rule={await rule(history.docket, value)}/>
+      <Case
+        history={history}
+        may_rule={@me.may.has(:rule)}
+        on.rule={await rule(history.docket, value)}
+      />
     </section>
   }
 }
@@ -124,7 +107,9 @@ view Case(history: History, may_rule: Bool, on.rule: Choice) {
     </div>
     <div class="stack">
       <Timeline history={history}/>
-      if may_rule and not history.reports.is_empty() { <RulingForm pair={history.docket.pair} on.rule={await on.rule(value)}/> }
+      if may_rule and not history.reports.is_empty() {
+        <RulingForm pair={history.docket.pair} on.rule={await on.rule(value)}/>
+      }
     </div>
   </div>
 }

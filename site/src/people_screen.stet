@@ -4,12 +4,47 @@ import widgets/toasts
 import ../../src/people { Person }
 import ../../src/roles { Role }
 import ./layout { Field, Shell }
+import ./moving_rows
 
 const team_roles = [Role.student, Role.conservator, Role.lead]
+
+type Change = make(Role) | set_disabled(Bool) | delete
+
+// What decides where someone's row is.
+data Place { id: Text, is_newcomer: Bool }
+
+var last_places: List<Place> = []
 
 view PeopleScreen() at "/people" in Shell {
   live everyone = await Server.people.list()
   live newcomers = @everyone.filter(is_newcomer)
+  live places = @everyone.map(it => Place { id: it.id, is_newcomer: is_newcomer(it) })
+
+  task start_afresh {
+    if moving_rows.has_come_back() { return }
+    moving_rows.forget_changes()
+    @last_places = @places
+  }
+
+  task notice_changes {
+    restart on @places
+
+    if @last_places != @places { moving_rows.notice_change() }
+    @last_places = @places
+  }
+
+  fn save(take person: Person, change: Change) {
+    moving_rows.check_press(person.email)
+    others = @places.filter(it => it.id != person.id)
+    match change {
+      :make(role) => await Server.people.set_role(person.id, role)
+      :set_disabled(is_disabled) => await Server.people.set_disabled(person.id, is_disabled)
+      :delete => await Server.people.withdraw(person.id)
+    }
+
+    moving_rows.take_answer(person.email, @places.filter(it => it.id != person.id) != others)
+    @last_places = @places
+  }
 
   <title>"People"</title>
   <header>
@@ -23,25 +58,30 @@ view PeopleScreen() at "/people" in Shell {
       if not @newcomers.is_empty() {
         <h2>"Waiting to be let in"</h2>
         <ul class="list newcomers">
-          for person in @newcomers { <PersonRow person={person}/> }
+          for person in @newcomers {
+            <PersonRow person={person} on.save={await save(person, value)}/>
+          }
         </ul>
       }
       <h2>"The team"</h2>
       <ul class="list">
-        for person in @everyone if not is_newcomer(person) { <PersonRow person={person}/> }
+        for person in @everyone if not is_newcomer(person) {
+          <PersonRow person={person} on.save={await save(person, value)}/>
+        }
       </ul>
     </div>
-    <div><InvitationForm/></div>
+    <div><InvitationForm on.save={moving_rows.forget_changes(); @last_places = @places}/></div>
   </div>
 }
 
 fn is_newcomer(person: Person) -> Bool { person.role is :waiting and not person.is_disabled }
 
-view InvitationForm() {
+view InvitationForm(on.save) {
   <form
     class="card"
     on.submit={
       await Server.people.invite(form)
+      await on.save()
       form.reset()
       toasts.show("The invitation is on its way.", kind: :success)
     }
@@ -60,8 +100,8 @@ view InvitationForm() {
   </form>
 }
 
-view PersonRow(person: Person) {
-  <li tabindex="-1" class="person">
+view PersonRow(person: Person, on.save: Change) {
+  <li tabindex="-1" class="person" on.pointermove={moving_rows.point_at(person.email)}>
     <Avatar name={person.name}/>
     <div>
       {person.name}
@@ -71,11 +111,11 @@ view PersonRow(person: Person) {
         if person.is_disabled { ", disabled" }
       </small>
     </div>
-    if person.may_change { <PersonButtons person={person}/> }
+    if person.may_change { <PersonButtons person={person} on.save={await on.save(value)}/> }
   </li>
 }
 
-view PersonButtons(person: Person) {
+view PersonButtons(person: Person, on.save: Change) {
   live switch_verb = if person.is_disabled { "Enable" } else { "Disable" }
 
   <span class="row">
@@ -84,7 +124,7 @@ view PersonButtons(person: Person) {
         class="small"
         class.ghost={not is_newcomer(person)}
         aria-label="Make {person.email} {role.name}"
-        on.click={await Server.people.set_role(person.id, role)}
+        on.click={await on.save(:make(role))}
       >
         "Make {role.name}"
       </button>
@@ -92,7 +132,7 @@ view PersonButtons(person: Person) {
     <button
       class="small ghost"
       aria-label="{@switch_verb} {person.email}"
-      on.click={await Server.people.set_disabled(person.id, not person.is_disabled)}
+      on.click={await on.save(:set_disabled(not person.is_disabled))}
     >
       {@switch_verb}
     </button>
@@ -100,7 +140,7 @@ view PersonButtons(person: Person) {
       <button
         class="small ghost"
         aria-label="Delete {person.email}"
-        on.click={await Server.people.withdraw(person.id)}
+        on.click={await on.save(:delete)}
       >
         "Delete"
       </button>
