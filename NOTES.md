@@ -1,7 +1,7 @@
 # Notes
 
 ## Open questions
-- May a lead withdraw the ruling that holds a standing vessel's join? The ticket for withdrawals doesn't mention vessels, and without that ruling one report could split the vessel. So it's refused until the vessel is reopened, unless the ruling that would be in force again also says that they join.
+None.
 
 ## Rules that always hold
 
@@ -60,6 +60,7 @@ Vessels:
 - "Only failed trials" lists every pair that's failed or has a standing "doesn't join", each with its true status.
 - On a pair's screen, any lead may withdraw the ruling in force, whoever made it. That takes a reason of up to 500 characters, and can't be undone except by ruling again.
 - The ruling before it is then in force again, and any standing report that came after that one and contradicts it puts it in question. With no ruling left, the standing reports decide. A report that was withdrawn in the meantime stays withdrawn, so an old dispute may not come back.
+- A withdrawal that would leave a standing vessel's join with no ruling that it joins is refused until the vessel is reopened. It's allowed if the ruling that would be in force again also says that they join.
 - The Trials log names the ruling in force, or else the report that explains the status. A withdrawn ruling isn't a failed trial, so no suggestion warns of it.
 - A ruling, or its withdrawal, is refused once if the pair's record has changed since the lead read it. A withdrawn ruling is such a change.
 - Disputes follows the team's changes, and a typed reason stays with its pair. Any change to the list can move its buttons, so the lead's next ruling there is stopped once, on whichever pair, and the message names that pair.
