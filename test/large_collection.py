@@ -191,7 +191,8 @@ def check_long_texts(cookie):
                ("vessels/reopen", "reason", {"seen": {"id": 1, "revision": 1}}),
                ("people/invite", "name", {"email": "ann@example.com", "role": "student"})]
     for export, field, others in exports:
-        for unit in ["é", "\u0301", "\ufdfa", "x", "1", " x", ",", '"\t', "\n", '",', ', "a"', ", “"]:
+        for unit in ["é", "\u0301", "\ufdfa", "x", "1", " x", ",", '"\t', "\n", '",', ', "a"', ", “",
+                     " ‘a", ",‘a’", "\u00a0", ",\u00a0"]:
             text = unit * (1_800_000 // len(json.dumps(unit)[1:-1]))
             began = time.monotonic()
             post(export, {field: text, **others}, cookie, 200 if export == "sherds/search" else 400)
