@@ -65,7 +65,7 @@ Vessels:
 - A ruling, or its withdrawal, is refused once if the pair's record has changed since the lead read it. A withdrawn ruling is such a change.
 - Disputes follows the team's changes, and a typed reason stays with its pair. Any change to the list can move its buttons, so the lead's next ruling there is stopped once, on whichever pair, and the message names that pair.
 - A first dispute in an empty list stops nothing. Nor does the lead's own ruling, unless they've pointed at another pair while it was being saved.
-- People likewise stops the next press once, if a row has come, gone or changed lists by someone else's doing.
+- People likewise stops the next press once, if someone else has changed its list.
 - The team is trusted, so there's no quota on reports or rulings. A disabled member's reports still count.
 - The pieces that a join would unite are the sherds in the cluster that it would make, so 6 + 1 comes before 3 + 3.
 - Among suggestions that unite as many pieces, more rim comes first, and then lower numbers.

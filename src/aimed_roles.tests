@@ -28,8 +28,8 @@ test "a stranger isn't made a lead when another lead lets in the one under the p
 }
 
 // On some window, any button could be the one that has come under the pointer.
-test "after someone comes, goes or changes lists, any press is stopped, and just once" {
-  meanwhile = each("sign up", "let in", "disable", "invite", "delete")
+test "after someone comes, goes or gets another role, any press is stopped, and just once" {
+  meanwhile = each("sign up", "let in", "disable", "invite", "delete", "role")
   pressed = each("Make mal@example.com lead", "Disable lea@example.com", "Delete cy@example.com")
   set_time_limit(5m)
   play(() => {
@@ -44,6 +44,7 @@ test "after someone comes, goes or changes lists, any press is stopped, and just
       "sign up" => _ = joined("ed")
       "let in" => other.send(Server.people.set_role(id_of(other, "bo"), :student))
       "disable" => other.send(Server.people.set_disabled(id_of(other, "bo"), true))
+      "role" => other.send(Server.people.set_role(id_of(other, "cy"), :conservator))
       "invite" => other.send(Server.people.invite("ed", "ed@example.com", :student))
       else => other.send(Server.people.withdraw(id_of(other, "di")))
     }

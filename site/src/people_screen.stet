@@ -10,40 +10,36 @@ const team_roles = [Role.student, Role.conservator, Role.lead]
 
 type Change = make(Role) | set_disabled(Bool) | delete
 
-// What decides where someone's row is.
-data Place { id: Text, is_newcomer: Bool }
-
-var last_places: List<Place> = []
+var last_everyone: List<Person> = []
 
 view PeopleScreen() at "/people" in Shell {
   live everyone = await Server.people.list()
   live newcomers = @everyone.filter(is_newcomer)
-  live places = @everyone.map(it => Place { id: it.id, is_newcomer: is_newcomer(it) })
 
   task start_afresh {
     if moving_rows.has_come_back() { return }
     moving_rows.forget_changes()
-    @last_places = @places
+    @last_everyone = @everyone
   }
 
   task notice_changes {
-    restart on @places
+    restart on @everyone
 
-    if @last_places != @places { moving_rows.notice_change() }
-    @last_places = @places
+    if @last_everyone != @everyone { moving_rows.notice_change() }
+    @last_everyone = @everyone
   }
 
   fn save(take person: Person, change: Change) {
     moving_rows.check_press(person.email)
-    others = @places.filter(it => it.id != person.id)
+    others = @everyone.filter(it => it.id != person.id)
     match change {
       :make(role) => await Server.people.set_role(person.id, role)
       :set_disabled(is_disabled) => await Server.people.set_disabled(person.id, is_disabled)
       :delete => await Server.people.withdraw(person.id)
     }
 
-    moving_rows.take_answer(person.email, @places.filter(it => it.id != person.id) != others)
-    @last_places = @places
+    moving_rows.take_answer(person.email, @everyone.filter(it => it.id != person.id) != others)
+    @last_everyone = @everyone
   }
 
   <title>"People"</title>
@@ -70,7 +66,7 @@ view PeopleScreen() at "/people" in Shell {
         }
       </ul>
     </div>
-    <div><InvitationForm on.save={moving_rows.forget_changes(); @last_places = @places}/></div>
+    <div><InvitationForm on.save={moving_rows.forget_changes(); @last_everyone = @everyone}/></div>
   </div>
 }
 
