@@ -53,11 +53,12 @@ view DisputesScreen() at "/disputes" in Shell {
     @last_cases = @cases
   }
 
-  // The list's check covers this pair's own record too, so there's no `deciding_on` here.
-  fn rule(take docket: Docket, take choice: Choice) {
+  fn rule(docket: Docket, choice: Choice) {
     pair = docket.pair
     moving_rows.check_press(pair.title())
     others = dockets_besides(pair)
+
+    // allow(unchecked-edit): check_press has stopped them if any record changed, even this one.
     await Server.pairs.rule(Seen.of(docket), choice.verdict, choice.reason) catch e {
       is_listed = @cases.any(it => it.docket.pair == pair)
       if e.code == "changed_elsewhere" and is_listed { take_answer(pair, others) }

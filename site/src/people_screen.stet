@@ -29,7 +29,7 @@ view PeopleScreen() at "/people" in Shell {
     @last_everyone = @everyone
   }
 
-  fn save(take person: Person, change: Change) {
+  fn save(person: Person, change: Change) {
     moving_rows.check_press(person.email)
     others = @everyone.filter(it => it.id != person.id)
     match change {
@@ -66,7 +66,14 @@ view PeopleScreen() at "/people" in Shell {
         }
       </ul>
     </div>
-    <div><InvitationForm on.save={moving_rows.forget_changes(); @last_everyone = @everyone}/></div>
+    <div>
+      <InvitationForm
+        on.save={
+          moving_rows.forget_changes()
+          @last_everyone = @everyone
+        }
+      />
+    </div>
   </div>
 }
 
@@ -107,7 +114,9 @@ view PersonRow(person: Person, on.save: Change) {
         if person.is_disabled { ", disabled" }
       </small>
     </div>
-    if person.may_change { <PersonButtons person={person} on.save={await on.save(value)}/> }
+    if person.may_change {
+      <PersonButtons person={person} on.save={await on.save(value)}/>
+    }
   </li>
 }
 
