@@ -1,5 +1,7 @@
 # Reviews
 
+The first review's three bugs and the second's first two have been fixed. The other points stand.
+
 ## 2027-01-09, at b2294ef
 
 Three bugs, all in how typed text is read. I found none in clusters, suggestions, rulings, vessels or who may do what.
