@@ -2,8 +2,10 @@
 import test_tabs { wait }
 import server/scenarios { TestClient }
 import ./account { joined, signed_in }
+import ./lab { second_lead }
 import ./main { play }
-import ./people { id_of, invited }
+import ./people { id_of }
+import ./tabs { click_in_place, point_at_button }
 
 with scenarios, test_tabs
 
@@ -14,15 +16,13 @@ fn leads(lead: TestClient) -> List<Text> {
 test "a stranger isn't made a lead when another lead lets in the one under the pointer" {
   set_time_limit(2m)
   play(() => {
-    (lead, other) = (signed_in("admin"), invited("lea", :lead).0)
+    (lead, other) = (signed_in("admin"), second_lead())
     for name in ["bo", "mal"] { _ = joined(name) }
     tab = lead.open_tab("/people")
-    box = tab.bounding_box("Make bo@example.com lead")
-    tab.point_at("Make bo@example.com lead", box.width / 2.0, box.height / 2.0)
+    point_at_button(tab, "Make bo@example.com lead")
     other.send(Server.people.set_role(id_of(other, "bo"), :student))
     wait(5s)
-    tab.pointer_down()
-    tab.pointer_up()
+    click_in_place(tab)
     expect leads(lead) == ["Lead conservator", "lea"]
   })
 }
@@ -33,7 +33,7 @@ test "after someone comes, goes or gets another role, any press is stopped, and 
   pressed = each("Make mal@example.com lead", "Disable lea@example.com", "Delete cy@example.com")
   set_time_limit(5m)
   play(() => {
-    (lead, other) = (signed_in("admin"), invited("lea", :lead).0)
+    (lead, other) = (signed_in("admin"), second_lead())
     for name in ["bo", "mal"] { _ = joined(name) }
     for name in ["cy", "di"] {
       other.send(Server.people.invite(name, "{name}@example.com", :student))

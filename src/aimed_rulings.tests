@@ -1,12 +1,12 @@
 // The list of disputes changes while the lead is pointing at one of its buttons.
-import test_tabs { BrowserTab, css, wait }
+import test_tabs { css, wait }
 import server/scenarios { TestClient }
 import ../share/fit { Verdict }
-import ./lab { Lab, lab_with, reports, rules, status_of, withdraws_ruling }
+import ./lab { Lab, lab_with, reports, rules, second_lead, status_of, withdraws_ruling }
 import ./main { play }
 import ./pairs
-import ./people { invited }
 import ./sherds
+import ./tabs { click_in_place, point_at_button }
 import ./trials
 
 with scenarios, test_tabs
@@ -28,18 +28,6 @@ fn reason_for(title: Str) -> Text { css("form[aria-label='Rule on {title}'] text
 
 fn join_button(title: Str) -> Text { css("form[aria-label='Rule on {title}'] [value=joins]") }
 
-// Measuring the button moves the test to Chromium, where a click lands on whatever is there by
-// then.
-fn point_at_button(tab: BrowserTab, title: Str) {
-  box = tab.bounding_box(join_button(title))
-  tab.point_at(join_button(title), box.width / 2.0, box.height / 2.0)
-}
-
-fn click_in_place(tab: BrowserTab) {
-  tab.pointer_down()
-  tab.pointer_up()
-}
-
 fn rulings_on(member: TestClient, first: Int, second: Int) -> List<(Verdict, Text)> {
   member.send(Server.pairs.history(first, second)).rulings.map(it => (it.verdict, copy it.reason))
 }
@@ -51,7 +39,7 @@ test "a new dispute that appears under the pointer isn't ruled on" {
     reports(cora, :joins, [(11, 12)])
     tab = lead.open_tab("/disputes")
     tab.type(reason_for("20 + 21"), "checked by hand")
-    point_at_button(tab, "20 + 21")
+    point_at_button(tab, join_button("20 + 21"))
     reports(sam, :no_join, [(11, 12)])
     wait(1s)
     click_in_place(tab)
@@ -73,9 +61,9 @@ test "the next pair isn't ruled on when another lead settles the one under the p
   set_time_limit(2m)
   play(() => {
     lead = lab_disputing([(11, 12), (20, 21)]).lead
-    other = invited("lea", :lead).0
+    other = second_lead()
     tab = lead.open_tab("/disputes")
-    point_at_button(tab, "11 + 12")
+    point_at_button(tab, join_button("11 + 12"))
     rules(other, 11, 12, :no_join)
     wait(1s)
     click_in_place(tab)
@@ -122,9 +110,9 @@ test "whatever the others do, a click or a double click rules where it was aimed
   set_time_limit(5m)
   play(() => {
     lab = lab_disputing([(20, 21), (30, 31)])
-    other = invited("lea", :lead).0
+    other = second_lead()
     tab = lab.lead.open_tab("/disputes")
-    point_at_button(tab, aimed)
+    point_at_button(tab, join_button(aimed))
     meanwhile.happen(lab, other)
     wait(1s)
     for _ in 0..2 {
@@ -141,7 +129,7 @@ test "after any change to the list, a press on any pair is stopped, and just onc
   set_time_limit(5m)
   play(() => {
     lab = lab_disputing([(20, 21), (30, 31)])
-    other = invited("lea", :lead).0
+    other = second_lead()
     tab = lab.lead.open_tab("/disputes")
     meanwhile.happen(lab, other)
     wait(20s)
@@ -159,11 +147,11 @@ test "a dispute that comes and goes doesn't pass its click on" {
   set_time_limit(2m)
   play(() => {
     lab = lab_disputing([(20, 21)])
-    other = invited("lea", :lead).0
+    other = second_lead()
     tab = lab.lead.open_tab("/disputes")
     disputes(lab, [(11, 12)])
     wait(1s)
-    point_at_button(tab, "11 + 12")
+    point_at_button(tab, join_button("11 + 12"))
     rules(other, 11, 12, :no_join)
     wait(1s)
     click_in_place(tab)
@@ -181,7 +169,7 @@ test "a list that's brought up to date after Back doesn't pass a click on" {
     tab.set_network(:late_request(2s), only: "pairs/disputes")
     tab.back()
     expect tab.texts(css("main h2")) == ["20 + 21"]
-    point_at_button(tab, "20 + 21")
+    point_at_button(tab, join_button("20 + 21"))
     wait(5s)
     tab.set_network(:ok)
     expect tab.texts(css("main h2")) == ["11 + 12", "20 + 21"]
@@ -199,7 +187,7 @@ test "the lead's own slow ruling doesn't pass on a click that's aimed at the nex
     tab.set_network(:late_request(2s))
     tab.click(join_button("11 + 12"))
     expect tab.texts(css("main h2")).size == 3
-    point_at_button(tab, "20 + 21")
+    point_at_button(tab, join_button("20 + 21"))
     tab.set_network(:ok)
     wait(5s)
     click_in_place(tab)
@@ -228,7 +216,7 @@ test "a change that comes with the answer to the lead's own ruling still stops t
   meanwhile = each(Meanwhile.dispute_above, Meanwhile.settle_first, Meanwhile.long_note)
   play(() => {
     lab = lab_disputing([(20, 21), (30, 31), (40, 41)])
-    other = invited("lea", :lead).0
+    other = second_lead()
     tab = lab.lead.open_tab("/disputes")
     tab.set_network(:late_request(1s))
     tab.click(join_button("40 + 41"))
@@ -244,7 +232,7 @@ test "a ruling that the server refuses is stopped again only if its pair has lef
     each((Meanwhile.long_note, "20 + 21", "20 + 21"), (Meanwhile.settle_first, "30 + 31", ""))
   play(() => {
     lab = lab_disputing([(20, 21), (30, 31)])
-    other = invited("lea", :lead).0
+    other = second_lead()
     tab = lab.lead.open_tab("/disputes")
     tab.set_network(:late_request(1s))
     tab.click(join_button("20 + 21"))

@@ -1,7 +1,7 @@
 // What the scenes share: a lab with a lead, a conservator and a student.
 import calls { Edit, Seen }
 import server/scenarios { TestClient }
-import ../share/fit { Finding, Status, Verdict }
+import ../share/fit { Finding, Pair, Status, Verdict }
 import ../share/sherd { Details, Rim }
 import ./account { signed_in }
 import ./catalog { Proposal }
@@ -22,6 +22,11 @@ pub fn lab_with(rims: [Rim]) -> Lab {
 
   Lab { lead, cora: invited("cora", :conservator).0, sam: invited("sam", :student).0 }
 }
+
+// Invites Lea as a lead, for a scene in which two leads act.
+pub fn second_lead() -> TestClient { invited("lea", :lead).0 }
+
+pub const one_and_two = Pair { low: 1, high: 2 }
 
 pub fn reports(member: TestClient, finding: Finding, numbers: [(Int, Int)]) {
   for (first, second) in numbers { _ = member.send(Server.pairs.report(first, second, finding)) }

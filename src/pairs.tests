@@ -1,12 +1,10 @@
 import tasks
 import server/scenarios { anonymous }
 import ./account { joined }
-import ./lab { Lab, lab_with, reports, rules, status_of }
+import ./lab { Lab, lab_with, one_and_two, reports, rules, status_of }
 import ./main { play }
 
 with scenarios
-
-const one_and_two = Pair { low: 1, high: 2 }
 
 test "a pair is the same whichever sherd is named first" {
   play(() => {

@@ -2,17 +2,14 @@
 import tasks
 import test_tabs { becomes_true, css }
 import server/scenarios { TestClient }
-import ../share/fit { Pair }
-import ./lab { Lab, lab_with, reports, rules, status_of }
+import ./lab { Lab, lab_with, one_and_two, reports, rules, second_lead, status_of }
 import ./main { play }
 import ./pairs
-import ./people { id_of, invited }
+import ./people { id_of }
 import ./roles { Role }
 import ./trials
 
 with scenarios
-
-const one_and_two = Pair { low: 1, high: 2 }
 
 fn makes(lead: TestClient, name: Str, role: Role) {
   lead.send(Server.people.set_role(id_of(lead, name), role))
@@ -72,7 +69,7 @@ test "an open screen stops showing the collection to someone who's put back" wit
 test "a lead's ruling outlasts their demotion, and they can't make another" {
   play(() => {
     Lab { lead, sam, .. } = lab_with([0, 0])
-    (lea, _) = invited("lea", :lead)
+    lea = second_lead()
     reports(sam, :joins, [(1, 2)])
     rules(lea, 1, 2, :no_join)
     makes(lead, "lea", :conservator)

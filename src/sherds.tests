@@ -2,9 +2,8 @@ import csv
 import test_tabs { css, wait }
 import server/scenarios { anonymous, kill, start }
 import ./account { joined, signed_in }
-import ./lab { Lab, busy_lab, lab_with, reports }
+import ./lab { Lab, busy_lab, lab_with, reports, second_lead }
 import ./main { play }
-import ./people { invited }
 
 with scenarios
 
@@ -28,7 +27,7 @@ test "the lead registers a run of sherds from one bag" with test_tabs {
 
 test "a sherd keeps the number that its form showed, while another lead registers" with test_tabs {
   play(() => {
-    (lead, other) = (lab_with([0]).lead, invited("lea", :lead).0)
+    (lead, other) = (lab_with([0]).lead, second_lead())
     tab = lead.open_tab("/register")
     tab.type("Rim (%)", "12.5")
     _ = other.send(Server.sherds.register(500, Details { rim: 0 }))
@@ -41,7 +40,7 @@ test "a sherd keeps the number that its form showed, while another lead register
 test "whatever another lead does, and whenever, only the number shown is saved" with test_tabs {
   (change, has_typed) = (each("higher", "same", "list", "removal"), each(true, false))
   play(() => {
-    (lead, other) = (lab_with([0, 0]).lead, invited("lea", :lead).0)
+    (lead, other) = (lab_with([0, 0]).lead, second_lead())
     tab = lead.open_tab("/register")
     expect tab.value("Sherd number") == "3"
     if has_typed { tab.type("Rim (%)", "12.5") }

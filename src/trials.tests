@@ -1,9 +1,9 @@
-import test_tabs { BrowserTab, css }
+import test_tabs { css }
 import server/scenarios { wait }
-import ../share/fit { Pair }
-import ./lab { Lab, busy_lab, lab_with, reports, rules }
+import ./lab { Lab, busy_lab, lab_with, one_and_two, reports, rules }
 import ./main { play }
 import ./pairs
+import ./tabs { failed_trials }
 
 with scenarios, test_tabs
 
@@ -62,13 +62,6 @@ const screens = [
   ("/clusters/1", ".trials.is-joined"),
 ]
 
-fn only_failed(tab: BrowserTab) -> List<Text> {
-  tab.visit("/trials")
-  tab.click("Only failed trials")
-  (titles, statuses) = (tab.texts(css("tbody .pair-link")), tab.texts(css("tbody .fit-status")))
-  List.filled_by(titles.size, i => "{titles[i]} {statuses[i]}").sorted()
-}
-
 test "a failed trial after a ruling puts the join in question, and the ruling stands" {
   play(() => {
     tab = lab_with_a_contradicted_join().cora.open_tab("/")
@@ -81,7 +74,7 @@ test "a failed trial after a ruling puts the join in question, and the ruling st
     }
 
     expect tab.texts(css(".joins")) == ["1 + 2 In question"]
-    expect only_failed(tab) == ["1 + 2 Joined"]
+    expect failed_trials(tab) == ["1 + 2 Joined"]
     tab.type("Search", "sam flaked")
     wait(1s)
     expect tab.texts(css("tbody .pair-link")) == ["1 + 2"]
@@ -93,7 +86,7 @@ test "a new ruling clears the mark but leaves the failure listed, and a withdraw
   play(() => {
     Lab { lead, cora, sam } = lab_with_a_contradicted_join()
     if is_withdrawn {
-      sam.send(Server.pairs.withdraw(Pair { low: 1, high: 2 }, 1))
+      sam.send(Server.pairs.withdraw(one_and_two, 1))
     } else {
       rules(lead, 1, 2, :joins)
     }
@@ -104,7 +97,7 @@ test "a new ruling clears the mark but leaves the failure listed, and a withdraw
       expect tab.has_text(css("main"), "1 + 2") and not tab.has_text(css("main"), "n question")
     }
 
-    expect only_failed(tab).join(", ") == if is_withdrawn { "" } else { "1 + 2 Joined" }
+    expect failed_trials(tab).join(", ") == if is_withdrawn { "" } else { "1 + 2 Joined" }
     expect not tab.is_visible("Nobody has reported a trial fit yet.")
   })
 }
@@ -119,7 +112,7 @@ test "the failed trials are listed with their true statuses, and only one is in 
     tab = cora.open_tab("/trials")
     expect tab.texts(css("tbody tr:has(.question) .pair-link")) == ["5 + 6"]
     expect tab.texts(css(".question")) == ["In question sam, student, has since reported “Joins”"]
-    expect only_failed(tab) == ["1 + 2 Failed", "3 + 4 Disputed", "5 + 6 Failed"]
+    expect failed_trials(tab) == ["1 + 2 Failed", "3 + 4 Disputed", "5 + 6 Failed"]
     tab.click("Reset")
     expect tab.count(css("tbody tr")) == 4
   })

@@ -3,10 +3,9 @@ import calls { Edit, Seen }
 import tasks
 import server/scenarios { TestClient }
 import ../share/sherd { Details }
-import ./lab { Lab, docket_for, lab_with, proposal_for, reports, rules, status_of }
+import ./lab { Lab, docket_for, lab_with, proposal_for, reports, rules, second_lead, status_of }
 import ./main { play }
 import ./pairs
-import ./people { invited }
 import ./sherds
 import ./vessels
 
@@ -33,7 +32,7 @@ fn accepts_against(lead: TestClient, rival: fn() -> Bool) -> (Bool, Bool) {
 test "of two leads who accept one cluster at once, or use one name, just one succeeds" {
   (cluster, name) = each((1, "Bowl B"), (1, "Jar A"), (3, "jar a"))
   play(() => {
-    (lead, lea) = (two_clusters().lead, invited("lea", :lead).0)
+    (lead, lea) = (two_clusters().lead, second_lead())
     other = Server.vessels.accept(proposal_for(lea, cluster), name)
     (first, second) = accepts_against(lead, () => lea.post_call(other).status() == 200)
     expect first != second and vessel_count(lead) == 1
@@ -57,7 +56,7 @@ test "a failed trial that races an acceptance either stops it or is put in quest
 test "a ruling or a correction that would break a vessel never succeeds along with its acceptance" {
   is_ruling = each(true, false)
   play(() => {
-    (lead, lea) = (two_clusters().lead, invited("lea", :lead).0)
+    (lead, lea) = (two_clusters().lead, second_lead())
     ruling = Server.pairs.rule(Seen.of(lea.send(Server.pairs.history(1, 2)).docket), :no_join)
     correction = Server.sherds.correct(1, Edit.of(Details { rim: 50 }, Details { rim: 50.1 }))
     (is_accepted, is_changed) = accepts_against(lead, () => {
@@ -71,7 +70,7 @@ test "a ruling or a correction that would break a vessel never succeeds along wi
 
 test "a withdrawal that races an acceptance leaves the vessel's join ruled, whichever comes first" {
   play(() => {
-    (lead, lea) = (two_clusters().lead, invited("lea", :lead).0)
+    (lead, lea) = (two_clusters().lead, second_lead())
     rules(lea, 1, 2, :joins)
     withdrawal = Server.pairs.withdraw_ruling(docket_for(lea, 1, 2), "wrong pair")
     outcomes = accepts_against(lead, () => lea.post_call(withdrawal).status() == 200)

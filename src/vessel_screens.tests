@@ -3,7 +3,7 @@ import csv
 import test_tabs { BrowserTab, becomes_true, css }
 import server/scenarios { wait }
 import ./account { joined }
-import ./lab { Lab, accepts, lab_with, lab_with_jar, reopens, reports }
+import ./lab { Lab, accepts, lab_with, lab_with_jar, reopens, reports, second_lead }
 import ./main { play }
 import ./people { invited }
 import ./sherds
@@ -72,7 +72,7 @@ test "accepting again doesn't undo a reopening that the lead hasn't seen" {
     reports(sam, :joins, [(5, 11)])
     tab = lead.open_tab("/clusters/5")
     tab.click("Accept again")
-    reopens(invited("lea", :lead).0, 1, "13 is another fabric")
+    reopens(second_lead(), 1, "13 is another fabric")
     tab.click("Accept")
     expect tab.has_text(css("body"), "changed since")
     expect sam.send(Server.vessels.list()).standing.is_empty()
@@ -86,7 +86,7 @@ test "a name that a lead typed doesn't linger once another lead has named the ve
     tab = lead.open_tab("/clusters/1")
     tab.click("Accept as a vessel")
     tab.type("Name", "Bowl B")
-    accepts(invited("lea", :lead).0, 1, "Jar A")
+    accepts(second_lead(), 1, "Jar A")
     wait(15s)
     if each(false, true) {
       tab.reload()
@@ -129,7 +129,7 @@ test "a lead reopens a vessel with a reason, and its history says who did what a
   play(() => {
     Lab { lead, sam, .. } = lab_with_jar()
     wait(1h)
-    tab = invited("lea", :lead).0.open_tab("/vessels/1")
+    tab = second_lead().open_tab("/vessels/1")
     tab.click("Reopen")
     tab.click("Reopen it")
     expect tab.is_visible("Say why you're reopening it.")

@@ -1,12 +1,14 @@
 // Withdrawing a ruling, through the page.
 import test_tabs { BrowserTab, css }
 import server/scenarios { kill, start, wait }
-import ../share/fit { Pair }
 import ./clusters
-import ./lab { Lab, lab_with, lab_with_jar, reports, rules, status_of, withdraws_ruling }
+import ./lab {
+  Lab, lab_with, lab_with_jar, one_and_two, reports, rules, second_lead, status_of,
+  withdraws_ruling,
+}
 import ./main { play }
 import ./pairs
-import ./people { invited }
+import ./tabs { failed_trials }
 
 with scenarios, test_tabs
 
@@ -21,10 +23,6 @@ fn texts_at(tab: BrowserTab, address: Str, selector: Str) -> List<Text> {
   tab.texts(css(selector))
 }
 
-fn failed_trials(tab: BrowserTab) -> List<Text> {
-  texts_at(tab, "/trials?filter=only:failed", "tbody .pair-link")
-}
-
 test "a doubtful pair is suggested again once the ruling against it is withdrawn" {
   set_time_limit(2m)
   play(() => {
@@ -33,7 +31,7 @@ test "a doubtful pair is suggested again once the ruling against it is withdrawn
     rules(lead, 1, 2, :no_join)
     wait(2h)
     earlier = lead.open_tab("/next")
-    expect earlier.count(css("main .pair-link")) == 0 and failed_trials(earlier) == ["1 + 2"]
+    expect earlier.count(css("main .pair-link")) == 0 and failed_trials(earlier) == ["1 + 2 Failed"]
     expect texts_at(earlier, "/pairs/1/2", ".fit-status") == ["Failed"]
     withdraw_on(earlier, "wrong pair")
     expect earlier.is_visible("The ruling on 1 + 2 has been withdrawn.")
@@ -64,7 +62,7 @@ test "a second lead's withdrawal brings a dispute back, until there's a new ruli
     reports(cora, :joins, [(1, 2)])
     reports(sam, :no_join, [(1, 2)])
     rules(lead, 1, 2, :joins)
-    withdraw_on(invited("lea", :lead).0.open_tab("/pairs/1/2"), "Meant for 11 + 12")
+    withdraw_on(second_lead().open_tab("/pairs/1/2"), "Meant for 11 + 12")
     expect sam.send(Server.clusters.bench(1)).loose == [1, 2]
 
     tab = lead.open_tab("/disputes")
@@ -91,13 +89,13 @@ test "rulings are withdrawn in turn, and a standing failed trial stays listed th
     tab = lead.open_tab("/pairs/1/2")
     tab.click("Rule that they don't")
     log = sam.open_tab("/")
-    expect failed_trials(log) == ["1 + 2"]
+    expect failed_trials(log) == ["1 + 2 Failed"]
 
     withdraw_on(tab, "Too hasty")
     expect tab.texts(css(".meaning")) == ["The lead has ruled that these two join."]
     expect tab.has_text(css(".standing"), "A later report contradicts the ruling")
     expect tab.texts(css(".superseded strong")) == ["Ruled that they don't join"]
-    expect failed_trials(log) == ["1 + 2"]
+    expect failed_trials(log) == ["1 + 2 Joined"]
     expect log.has_text(css(".question"), "sam, student, has since reported “Doesn't join”")
 
     tab.click("Withdraw the ruling")
@@ -105,12 +103,13 @@ test "rulings are withdrawn in turn, and a standing failed trial stays listed th
     expect tab.value("Reason") == ""
     tab.type("Reason", "So was this")
     tab.click("Withdraw it")
-    expect tab.texts(css(".fit-status")) == ["Disputed"] and failed_trials(log) == ["1 + 2"]
+    expect tab.texts(css(".fit-status")) == ["Disputed"]
+      and failed_trials(log) == ["1 + 2 Disputed"]
     expect tab.texts(css(".withdrawal p")) == ["So was this", "Too hasty"]
 
     expect not tab.is_visible("Withdraw the ruling")
     expect withdraws_ruling(lead, 1, 2) fails e and e.message.starts_with("No ruling on 1 + 2")
-    expect failed_trials(log) == ["1 + 2"]
+    expect failed_trials(log) == ["1 + 2 Disputed"]
   })
 }
 
@@ -158,7 +157,7 @@ test "only a lead is offered a withdrawal, and the form says why one is refused"
 test "a withdrawal is stopped once if the record changed while the lead was reading" {
   (is_report, delay) = (each(true, false), each(0s, 15s))
   play(() => {
-    (Lab { lead, cora, sam }, lea) = (lab_with([0, 0]), invited("lea", :lead).0)
+    (Lab { lead, cora, sam }, lea) = (lab_with([0, 0]), second_lead())
     reports(cora, :joins, [(1, 2)])
     rules(lead, 1, 2, :joins)
     rules(lead, 1, 2, :no_join)
@@ -177,7 +176,7 @@ test "a withdrawal is stopped once if the record changed while the lead was read
 test "a ruling is stopped once after another lead's withdrawal, but not after the lead's own" {
   is_own = each(true, false)
   play(() => {
-    (Lab { lead, cora, .. }, lea) = (lab_with([0, 0]), invited("lea", :lead).0)
+    (Lab { lead, cora, .. }, lea) = (lab_with([0, 0]), second_lead())
     reports(cora, :joins, [(1, 2)])
     rules(lead, 1, 2, :joins)
     tab = lea.open_tab("/pairs/1/2")
@@ -198,7 +197,7 @@ test "a pair whose report and ruling are both withdrawn is untried, and still in
     Lab { lead, cora, .. } = lab_with([0, 0])
     reports(cora, :joins, [(1, 2)])
     rules(lead, 1, 2, :joins)
-    cora.send(Server.pairs.withdraw(Pair { low: 1, high: 2 }, 0))
+    cora.send(Server.pairs.withdraw(one_and_two, 0))
     tab = lead.open_tab("/pairs/1/2")
     expect tab.texts(css(".fit-status")) == ["Joined"]
     withdraw_on(tab, "wrong pair")

@@ -2,20 +2,16 @@
 import calls { Seen }
 import tasks
 import server/scenarios { TestClient, anonymous }
-import ../share/fit { Pair }
 import ./account { joined }
 import ./lab {
-  Lab, accepts, docket_for, lab_with, lab_with_jar, reopens, reports, rules, status_of,
-  withdraws_ruling,
+  Lab, accepts, docket_for, lab_with, lab_with_jar, one_and_two, reopens, reports, rules,
+  second_lead, status_of, withdraws_ruling,
 }
 import ./main { play }
 import ./pairs { History }
-import ./people { invited }
 import ./trials
 
 with scenarios
-
-const one_and_two = Pair { low: 1, high: 2 }
 
 fn record_of(member: TestClient) -> History { member.send(Server.pairs.history(1, 2)) }
 
@@ -70,7 +66,7 @@ test "there's nothing to withdraw from a pair that was never ruled on, or never 
 
 test "a withdrawal is refused on a record that has changed, and is itself a change" {
   play(() => {
-    (Lab { lead, sam, .. }, lea) = (ruled_lab(), invited("lea", :lead).0)
+    (Lab { lead, sam, .. }, lea) = (ruled_lab(), second_lead())
     stale = docket_for(lead, 1, 2)
     reports(sam, :might_join, [(1, 2)])
     before = record_of(lead)
@@ -142,7 +138,7 @@ test "accepting rules afresh on a join whose ruling was withdrawn" {
 
 test "of two leads who withdraw at once, just one succeeds, and the earlier ruling stays" {
   play(() => {
-    leads = [ruled_lab().lead, invited("lea", :lead).0]
+    leads = [ruled_lab().lead, second_lead()]
     rules(leads[0], 1, 2, :no_join)
     withdrawal = Server.pairs.withdraw_ruling(docket_for(leads[0], 1, 2), "wrong pair")
     statuses =
