@@ -1,8 +1,10 @@
-// A correction changes only what the lead changed, even in a text of several lines.
+// Correcting a sherd, which changes only what the lead changed.
+import calls { Edit, Seen }
 import test_tabs { BrowserTab, css, wait }
 import server/scenarios { TestClient }
 import ../share/sherd { Details }
 import ./account { signed_in }
+import ./lab { busy_lab, lab_with }
 import ./main { play }
 import ./sherds
 
@@ -18,6 +20,28 @@ fn add_and_save(tab: BrowserTab, label: Str, more: Str) {
   tab.click("Correct")
   tab.type(label, tab.value(label) + more)
   tab.click("Save")
+}
+
+test "correcting a rim clears its cluster's flag" {
+  play(() => {
+    tab = busy_lab().lead.open_tab("/sherds/17")
+    expect not tab.is_visible("Remove")
+    tab.click("Correct")
+    tab.type("Rim (%)", "4.5")
+    tab.click("Save")
+    expect tab.texts(css(".caption")) == ["Cluster 14 6 sherds 74.5%"]
+  })
+}
+
+test "a correction or a removal from a screen that's out of date is refused" {
+  play(() => {
+    lead = lab_with([10]).lead
+    seen = lead.send(Server.sherds.one(1)).sherd
+    _ = lead.send(Server.sherds.correct(1, Edit.of(Details { rim: 10 }, Details { rim: 20 })))
+    late = Server.sherds.correct(1, Edit.of(Details { rim: 10 }, Details { rim: 30 }))
+    expect lead.send(late) fails e and e.code == "changed_elsewhere"
+    expect lead.send(Server.sherds.remove(Seen.of(seen))) fails e and e.code == "changed_elsewhere"
+  })
 }
 
 test "a correction keeps the words of two lines apart" {

@@ -78,6 +78,14 @@ pub fn lab_with_jar() -> Lab {
   lab
 }
 
+// 7 has failed with 1234. The other two are there to be found by mistake.
+pub fn student_after_a_failure() -> TestClient {
+  Lab { lead, cora, sam } = lab_with([])
+  _ = lead.send(Server.sherds.register_list("7,0\n1234,0\n5,0\n60,0"))
+  reports(cora, :no_join, [(7, 1234), (5, 60), (5, 7)])
+  sam
+}
+
 // Thirty sherds, of which 25 to 30 are loose.
 //
 // | Cluster | Sherds   | Rim                     |

@@ -2,7 +2,7 @@
 import test_tabs { BrowserTab, becomes_true, css, wait }
 import server/scenarios
 import ../share/sherd { Details }
-import ./lab { Lab, busy_lab, lab_with, reports, rules, status_of }
+import ./lab { Lab, busy_lab, lab_with, reports, rules, status_of, student_after_a_failure }
 import ./main { play }
 import ./pairs
 import ./sherds
@@ -62,6 +62,35 @@ test "a failed trial is shown when a number is typed with a comma" {
     tab = sam.open_tab("/report")
     choose(tab, "1", "1,234")
     expect tab.is_visible("These two were tried without success. Don't test their edges again.")
+  })
+}
+
+test "the report form saves a report only on a pair that it has warned of" {
+  set_time_limit(2m)
+  (typed, must_be_read) = each(
+    (" 1234 ", true),
+    ("001234", true),
+    ("1,234", true),
+    ("１２３４", true),
+    ("١٢٣٤", true),
+    ("+1234", false),
+    ("1 234", false),
+    ("1.234", false),
+    ("12,34", false),
+    ("1234.0", false),
+  )
+  play(() => {
+    sam = student_after_a_failure()
+    tab = sam.open_tab("/report?first=7")
+    tab.type("Second sherd", typed)
+    tab.press("escape")
+    is_warned = tab.has_text(css(".known"), "Don't test their edges again.")
+    is_described = tab.count(css(".sherd-card")) == 2
+    tab.click("Might join")
+    tab.click("Save report")
+    is_saved = sam.send(Server.pairs.history(7, 1234)).reports.size == 2
+    expect is_saved == is_warned and is_described == is_warned
+    expect is_saved or not must_be_read
   })
 }
 

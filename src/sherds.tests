@@ -1,8 +1,9 @@
+// Registering, finding and removing sherds.
 import csv
 import test_tabs { css, wait }
 import server/scenarios { anonymous, kill, start }
 import ./account { joined, signed_in }
-import ./lab { Lab, busy_lab, lab_with, reports, second_lead }
+import ./lab { Lab, busy_lab, lab_with, reports, second_lead, student_after_a_failure }
 import ./main { play }
 
 with scenarios
@@ -133,6 +134,16 @@ test "the register gives each sherd's cluster" with test_tabs {
   })
 }
 
+test "the register finds a sherd however its number is written" with test_tabs {
+  (typed, number) = each(("007", "7"), ("001234", "1234"), ("1,234", "1234"))
+  play(() => {
+    tab = student_after_a_failure().open_tab("/sherds")
+    tab.type("Search", typed)
+    wait(1s)
+    expect tab.texts(css("tbody .sherd-tag")) == [number]
+  })
+}
+
 test "a sherd's screen lists everything that it's been tried with" with test_tabs {
   play(() => {
     tab = busy_lab().sam.open_tab("/sherds/1")
@@ -142,28 +153,6 @@ test "a sherd's screen lists everything that it's been tried with" with test_tab
     tab.visit("/sherds/28")
     expect tab.texts(css(".trials h2, .trials .pair-link")) == ["In dispute", "7 + 28"]
     expect tab.texts(css(".caption")) == ["Cluster 28 1 sherd 0%"]
-  })
-}
-
-test "correcting a rim clears its cluster's flag" with test_tabs {
-  play(() => {
-    tab = busy_lab().lead.open_tab("/sherds/17")
-    expect not tab.is_visible("Remove")
-    tab.click("Correct")
-    tab.type("Rim (%)", "4.5")
-    tab.click("Save")
-    expect tab.texts(css(".caption")) == ["Cluster 14 6 sherds 74.5%"]
-  })
-}
-
-test "a correction or a removal from a screen that's out of date is refused" {
-  play(() => {
-    lead = lab_with([10]).lead
-    seen = lead.send(Server.sherds.one(1)).sherd
-    _ = lead.send(Server.sherds.correct(1, Edit.of(Details { rim: 10 }, Details { rim: 20 })))
-    late = Server.sherds.correct(1, Edit.of(Details { rim: 10 }, Details { rim: 30 }))
-    expect lead.send(late) fails e and e.code == "changed_elsewhere"
-    expect lead.send(Server.sherds.remove(Seen.of(seen))) fails e and e.code == "changed_elsewhere"
   })
 }
 

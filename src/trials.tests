@@ -1,8 +1,10 @@
+// The Trials log, and the marks on a ruling that has been contradicted.
 import test_tabs { css }
 import server/scenarios { wait }
-import ./lab { Lab, busy_lab, lab_with, one_and_two, reports, rules }
+import ./lab { Lab, busy_lab, lab_with, one_and_two, reports, rules, student_after_a_failure }
 import ./main { play }
 import ./pairs
+import ./sherds
 import ./tabs { failed_trials }
 
 with scenarios, test_tabs
@@ -42,6 +44,45 @@ test "a failed trial is found by its pair, typed just as the log shows it" {
     tab.type("Search", "1 + 29")
     wait(1s)
     expect tab.texts(css("tbody .pair-link")) == ["1 + 29"]
+  })
+}
+
+test "the log finds a pair in either order, however it's written" {
+  set_time_limit(2m)
+  play(() => {
+    tab = student_after_a_failure().open_tab("/trials")
+    for (low, high) in [("7", "1234"), ("0007", "1234"), ("000007", "001234"), ("7", "1,234")] {
+      for between in [" + ", "+", " "] {
+        for typed in ["{low}{between}{high}", "{high}{between}{low}"] {
+          tab.type("Search", typed)
+          wait(1s)
+          expect (typed, tab.texts(css("tbody .pair-link")).join(", ")) == (typed, "7 + 1234")
+        }
+      }
+    }
+  })
+}
+
+test "the log finds a pair whose two numbers are written in different ways" {
+  address = each("/trials", "/trials?filter=only:failed")
+  set_time_limit(2m)
+  play(() => {
+    Lab { lead, cora, sam } = lab_with([])
+    _ = lead.send(Server.sherds.register_list("7,0\n12,0\n1234,0\n5678,0"))
+    reports(cora, :no_join, [(7, 12), (1234, 5678)])
+    tab = sam.open_tab(address)
+    searches: [(Str, List<Str>)] = [
+      ("7 + 12", ["007+12", "12+007", "000012+7", "07+0012", "007 + 12", "007\u{a0}+\u{a0}12"]),
+      ("1234 + 5678", ["001234+5678", "5,678+01234", "001234+5,678"]),
+      ("", ["7+13"]),
+    ]
+    for (found, ways) in searches {
+      for typed in ways {
+        tab.type("Search", typed)
+        wait(1s)
+        expect (typed, tab.texts(css("tbody .pair-link")).join(", ")) == (typed, found)
+      }
+    }
   })
 }
 

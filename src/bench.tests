@@ -1,3 +1,4 @@
+// The bench, which is the first screen.
 import test_tabs { BrowserTab, becomes_true, css }
 import server/scenarios
 import ./account { signed_in }
