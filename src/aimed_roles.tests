@@ -1,8 +1,8 @@
 // The list of people changes while the lead is pointing at one of its buttons.
-import test_tabs { wait }
+import test_tabs { BrowserTab, css, wait }
 import server/scenarios { TestClient }
 import ./account { joined, signed_in }
-import ./lab { second_lead }
+import ./lab { lab_with, second_lead }
 import ./main { play }
 import ./people { id_of }
 import ./tabs { click_in_place, point_at_button }
@@ -12,6 +12,8 @@ with scenarios, test_tabs
 fn leads(lead: TestClient) -> List<Text> {
   lead.send(Server.people.list()).filter(it => it.role is :lead).map(it => it.name).sorted()
 }
+
+fn newcomers_on(tab: BrowserTab) -> List<Text> { tab.texts(css(".newcomers small")) }
 
 test "a stranger isn't made a lead when another lead lets in the one under the pointer" {
   set_time_limit(2m)
@@ -59,6 +61,31 @@ test "after someone comes, goes or gets another role, any press is stopped, and 
   })
 }
 
+test "a list that's brought up to date after Back stops one press, and names its row" {
+  play(() => {
+    lead = signed_in("admin")
+    _ = joined("bo")
+    tab = lead.open_tab("/people")
+    tab.click("Bench")
+    _ = joined("mal")
+    tab.set_network(:late_request(2s), only: "people/list")
+    tab.back()
+    expect newcomers_on(tab) == ["bo@example.com · waiting"]
+    wait(5s)
+    tab.set_network(:ok)
+    expect newcomers_on(tab) == ["bo@example.com · waiting", "mal@example.com · waiting"]
+
+    before = lead.send(Server.people.list())
+    tab.click("Make bo@example.com student")
+    expect tab.has_text(css("body"), "You pressed a button for bo@example.com.")
+    expect lead.send(Server.people.list()) == before
+    wait(1s)
+    tab.click("Make bo@example.com student")
+    expect tab.is_visible("bo@example.com · student")
+    expect newcomers_on(tab) == ["mal@example.com · waiting"]
+  })
+}
+
 test "the lead isn't stopped by their own changes" {
   play(() => {
     lead = signed_in("admin")
@@ -78,5 +105,17 @@ test "the lead isn't stopped by their own changes" {
 
     expect lead.send(Server.people.list()).filter(it => not it.is_disabled).map(it => it.role)
       == [:lead, :lead]
+  })
+}
+
+test "someone whom the lead has just disabled is enabled at the first press" {
+  play(() => {
+    tab = lab_with([]).lead.open_tab("/people")
+    tab.click("Disable sam@example.com")
+    expect tab.is_visible("sam@example.com · student, disabled")
+    wait(1s)
+    tab.click("Enable sam@example.com")
+    expect tab.is_visible("sam@example.com · student")
+    expect not tab.has_text(css("main"), "disabled")
   })
 }

@@ -2,6 +2,7 @@
 import test_tabs { css, wait }
 import server/scenarios { TestClient }
 import ../share/fit { Verdict }
+import ./account
 import ./lab { Lab, lab_with, reports, rules, second_lead, status_of, withdraws_ruling }
 import ./main { play }
 import ./pairs
@@ -175,6 +176,43 @@ test "a list that's brought up to date after Back doesn't pass a click on" {
     expect tab.texts(css("main h2")) == ["11 + 12", "20 + 21"]
     click_in_place(tab)
     expect joined_pairs(lab.lead) == []
+  })
+}
+
+test "a change that was left unread on Disputes or People stops nothing on the other" {
+  play(() => {
+    lab = lab_with([0, 0, 0, 0])
+    disputes(lab, [(3, 4)])
+    reports(lab.cora, :joins, [(1, 2)])
+    _ = account.joined("bo")
+    tab = lab.lead.open_tab("/disputes")
+    reports(lab.sam, :no_join, [(1, 2)])
+    wait(20s)
+    expect tab.texts(css("main h2")) == ["1 + 2", "3 + 4"]
+    tab.click("People")
+    tab.click("Make bo@example.com student")
+    expect not tab.is_visible("Waiting to be let in")
+
+    _ = account.joined("mal")
+    wait(20s)
+    expect tab.is_visible("Waiting to be let in")
+    tab.click(css("nav a[href='/disputes']"))
+    tab.click(join_button("1 + 2"))
+    expect joined_pairs(lab.lead) == ["1 + 2"]
+  })
+}
+
+test "after Back from People, Disputes is compared with what it last showed" {
+  has_changed = each(false, true)
+  play(() => {
+    lab = lab_disputing([(20, 21)])
+    tab = lab.lead.open_tab("/disputes")
+    tab.click("People")
+    if has_changed { disputes(lab, [(11, 12)]) }
+    tab.back()
+    wait(20s)
+    tab.click(join_button("20 + 21"))
+    expect joined_pairs(lab.lead).is_empty() == has_changed
   })
 }
 

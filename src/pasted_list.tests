@@ -25,6 +25,31 @@ test "a row that's wrong is named" {
   expect read("1,5\n{second_row}") fails e and e.message.starts_with("Row 2: {start}")
 }
 
+test "of several faults, one in punctuation is named first, and a quotation mark before a comma" {
+  (list, start) = each(
+    ("1, 200\n2, 5, \"", "Row 2: a quotation mark stands alone"),
+    ("1, 5\n\n2, 200", "Row 3: a rim is"),
+    (`1, 12,5, ‘Pit 4, north’, "`, "Row 1: a quotation mark stands alone"),
+    ("1, 12,5, ‘Pit 4, north’", "Row 1: a quotation mark closes in a later cell"),
+    (`1, 12,5, 3" bowl`, "Row 1: a quotation mark is out of place"),
+  )
+  expect read(list) fails e and e.message.starts_with(start)
+}
+
+test "a place has up to 60 characters, and a description up to 500" {
+  (place, words) = ("é".repeat(60), "é".repeat(500))
+  expect summary("1, 5, {place}, {place}, {words}") == ["1|5.0|{place}|{place}|{words}"]
+  expect read(each("1, 5, é{place}, {place}", "1, 5, {place}, é{place}")) fails e
+    and e.message.contains("keep where it was found and where it's kept to 60 characters each")
+  expect read("1, 5, , , é{words}") fails e
+    and e.message.contains("keep the description to 500 characters")
+}
+
+test "only blank cells may follow the fifth" {
+  expect summary("1, 5, a, b, c, , ,") == ["1|5.0|a|b|c"]
+  expect read("1, 5, a, b, c, , d") fails e and e.message.contains("more than 5 columns")
+}
+
 expect read(" \n") fails e and e.message == "Paste at least one sherd."
 
 test "a mistyped first row isn't taken for a heading" {

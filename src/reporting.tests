@@ -40,6 +40,24 @@ test "a student reports a join, sees it on record, and withdraws it" {
   })
 }
 
+test "each link to the report form fills in its sherds, with the lower number first" {
+  (address, link, first, second) = each(
+    ("/", "Report how it went", "2", "3"),
+    ("/next", "Try it and report", "2", "3"),
+    ("/clusters/1", "Report", "2", "3"),
+    ("/pairs/3/2", "Report on this pair", "2", "3"),
+    ("/sherds/3", "Try it with another", "3", ""),
+  )
+  play(() => {
+    sam = lab_with([0, 0, 0]).sam
+    reports(sam, :joins, [(1, 2)])
+    reports(sam, :might_join, [(3, 2)])
+    tab = sam.open_tab(address)
+    tab.click(link)
+    expect tab.value("First sherd") == first and tab.value("Second sherd") == second
+  })
+}
+
 test "a failed trial is shown before anyone tries it again, and contradicting it is warned of" {
   play(() => {
     tab = busy_lab().sam.open_tab("/report?first=29&second=1")

@@ -57,6 +57,27 @@ test "a cluster that holds two vessels is flagged, and says which they are, unti
   })
 }
 
+test "a cluster that holds three vessels names them all, and its new sherd awaits each" {
+  play(() => {
+    Lab { lead, sam, .. } = lab_with([10, 10, 10, 10, 10, 10, 0])
+    reports(sam, :joins, [(1, 2), (3, 4), (5, 6)])
+    for (sherd, name) in [(1, "Jar A"), (3, "Bowl B"), (5, "Cup C")] { accepts(lead, sherd, name) }
+    reports(sam, :joins, [(2, 7), (3, 7), (5, 7)])
+    tab = sam.open_tab("/")
+    expect tab.texts(css(".caption"))
+      == ["Cluster 1 Jar A, Bowl B and Cup C 7 sherds Holds 3 vessels 60%"]
+    tab.visit("/clusters/1")
+    expect tab.has_text(css(".flag"), "It holds sherds of Jar A, Bowl B and Cup C")
+    expect suspects_on(tab) == []
+    expect tab.texts(css(".key")) == ["Joined", "Awaiting acceptance: joined, but in no vessel yet"]
+    tab.visit("/sherds/7")
+    expect tab.texts(css(".membership")) == ["Awaiting acceptance"]
+    tab.visit("/vessels")
+    expect tab.texts(css("tbody tr"))
+      == ["Bowl B 3; 4 20% 1", "Cup C 5; 6 20% 1", "Jar A 1; 2 20% 1"]
+  })
+}
+
 test "a vessel's joins aren't suspects while it stands" {
   play(() => {
     Lab { lead, sam, .. } = lab_with([35, 35, 40])

@@ -150,6 +150,30 @@ test "a lead reopens a vessel with a reason, and its history says who did what a
   })
 }
 
+test "a reopening is stopped once if the vessel was accepted again, and keeps its reason" {
+  play(() => {
+    Lab { lead, sam, .. } = lab_with([0, 0, 0])
+    reports(sam, :joins, [(1, 2)])
+    accepts(lead, 1, "Jar A")
+    tab = lead.open_tab("/vessels/1")
+    tab.click("Reopen")
+    tab.type("Reason", "wrong fabric")
+    reports(sam, :joins, [(2, 3)])
+    accepts(second_lead(), 1, "Jar A")
+    wait(20s)
+    tab.click("Reopen it")
+    expect sam.send(Server.vessels.one(1)).row.sherds == [1, 2, 3]
+    expect tab.has_text(css("dialog[open]"), "changed since")
+    expect tab.value("Reason") == "wrong fabric"
+
+    tab.click("Reopen it")
+    expect tab.count(css("dialog[open]")) == 0
+    expect tab.texts(css(".history strong"))
+      == ["Accepted with 2 sherds", "Accepted with 3 sherds", "Reopened"]
+    expect tab.has_text(css(".history li:last-child"), "wrong fabric")
+  })
+}
+
 fn download_from(tab: BrowserTab) -> List<Text> {
   tab.click("Download")
   files = tab.downloads()
