@@ -33,48 +33,16 @@ view PairScreen(first: SherdNumber, second: SherdNumber) at "/pairs/{first}/{sec
   />
 }
 
-var last_cases: List<History> = []
-
 view DisputesScreen() at "/disputes" in Shell {
   live cases = await Server.pairs.disputes()
   live me = await Server.account.me()
-
-  task start_afresh {
-    if moving_rows.has_come_back() { return }
-    moving_rows.forget_changes()
-    @last_cases = @cases
-  }
-
-  // A record that grows moves the ones below it. An empty list had no button to aim at.
-  task notice_changes {
-    restart on @cases
-
-    if not @last_cases.is_empty() and @last_cases != @cases { moving_rows.notice_change() }
-    @last_cases = @cases
-  }
+  live guard = moving_rows.guard(() => :disputes(@cases))
 
   fn rule(docket: Docket, choice: Choice) {
-    pair = docket.pair
-    moving_rows.check_press(pair.title())
-    others = dockets_besides(pair)
-
-    // allow(unchecked-edit): check_press has stopped them if any record changed, even this one.
-    await Server.pairs.rule(Seen.of(docket), choice.verdict, choice.reason) catch e {
-      is_listed = @cases.any(it => it.docket.pair == pair)
-      if e.code == "changed_elsewhere" and is_listed { take_answer(pair, others) }
-      fail e
-    }
-
-    take_answer(pair, others)
-  }
-
-  fn take_answer(pair: Pair, others: [Docket]) {
-    moving_rows.take_answer(pair.title(), dockets_besides(pair) != others)
-    @last_cases = @cases
-  }
-
-  fn dockets_besides(pair: Pair) -> List<Docket> {
-    @cases.map(it => it.docket).filter(it => it.pair != pair)
+    await @guard.press(:dispute(docket), () => {
+      // allow(unchecked-edit): the guard has stopped them if any record changed, even this one.
+      await Server.pairs.rule(Seen.of(docket), choice.verdict, choice.reason)
+    })
   }
 
   <title>"Disputes"</title>
@@ -88,7 +56,7 @@ view DisputesScreen() at "/disputes" in Shell {
     <div class="empty"><Icon name={icons.scale}/><p>"Nothing is waiting for a ruling."</p></div>
   }
   for history in @cases key history.docket.pair {
-    <section on.pointermove={moving_rows.point_at(history.docket.pair.title())}>
+    <section on.pointermove={@guard.point_at(:dispute(history.docket))}>
       <h2><PairLink pair={history.docket.pair}/></h2>
       <Case
         history={history}

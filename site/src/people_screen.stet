@@ -10,37 +10,18 @@ const team_roles = [Role.student, Role.conservator, Role.lead]
 
 type Change = make(Role) | set_disabled(Bool) | delete
 
-var last_everyone: List<Person> = []
+fn save(person: Person, change: Change) {
+  match change {
+    :make(role) => await Server.people.set_role(person.id, role)
+    :set_disabled(is_disabled) => await Server.people.set_disabled(person.id, is_disabled)
+    :delete => await Server.people.withdraw(person.id)
+  }
+}
 
 view PeopleScreen() at "/people" in Shell {
   live everyone = await Server.people.list()
   live newcomers = @everyone.filter(is_newcomer)
-
-  task start_afresh {
-    if moving_rows.has_come_back() { return }
-    moving_rows.forget_changes()
-    @last_everyone = @everyone
-  }
-
-  task notice_changes {
-    restart on @everyone
-
-    if @last_everyone != @everyone { moving_rows.notice_change() }
-    @last_everyone = @everyone
-  }
-
-  fn save(person: Person, change: Change) {
-    moving_rows.check_press(person.email)
-    others = @everyone.filter(it => it.id != person.id)
-    match change {
-      :make(role) => await Server.people.set_role(person.id, role)
-      :set_disabled(is_disabled) => await Server.people.set_disabled(person.id, is_disabled)
-      :delete => await Server.people.withdraw(person.id)
-    }
-
-    moving_rows.take_answer(person.email, @everyone.filter(it => it.id != person.id) != others)
-    @last_everyone = @everyone
-  }
+  live guard = moving_rows.guard(() => :people(@everyone))
 
   <title>"People"</title>
   <header>
@@ -55,25 +36,18 @@ view PeopleScreen() at "/people" in Shell {
         <h2>"Waiting to be let in"</h2>
         <ul class="list newcomers">
           for person in @newcomers {
-            <PersonRow person={person} on.save={await save(person, value)}/>
+            <PersonRow person={person} guard={@guard}/>
           }
         </ul>
       }
       <h2>"The team"</h2>
       <ul class="list">
         for person in @everyone if not is_newcomer(person) {
-          <PersonRow person={person} on.save={await save(person, value)}/>
+          <PersonRow person={person} guard={@guard}/>
         }
       </ul>
     </div>
-    <div>
-      <InvitationForm
-        on.save={
-          moving_rows.forget_changes()
-          @last_everyone = @everyone
-        }
-      />
-    </div>
+    <div><InvitationForm on.save={@guard.take_as_read()}/></div>
   </div>
 }
 
@@ -103,8 +77,8 @@ view InvitationForm(on.save) {
   </form>
 }
 
-view PersonRow(person: Person, on.save: Change) {
-  <li tabindex="-1" class="person" on.pointermove={moving_rows.point_at(person.email)}>
+view PersonRow(person: Person, guard: moving_rows.guard) {
+  <li tabindex="-1" class="person" on.pointermove={guard.point_at(:person(person))}>
     <Avatar name={person.name}/>
     <div>
       {person.name}
@@ -115,7 +89,10 @@ view PersonRow(person: Person, on.save: Change) {
       </small>
     </div>
     if person.may_change {
-      <PersonButtons person={person} on.save={await on.save(value)}/>
+      <PersonButtons
+        person={person}
+        on.save={await guard.press(:person(person), () => await save(person, value))}
+      />
     }
   </li>
 }
