@@ -1,20 +1,22 @@
 // Reads a list of sherds that was pasted from a spreadsheet, or typed with commas. Its columns are
 // the number, the rim, where it was found, where it's kept and a description.
 import calls
-import csv
 import unicode
 import extra/data_table/clipboard_text
 import ../share/sherd { Details, Label, Note, Percent, Rim, SherdNumber }
 import ../share/spelling { number_in }
+import ./typed_row
 
 pub data NewSherd { number: SherdNumber, details: Details }
 
 const column_count = 5
 
-// Fails at the first row that's wrong, and says which it is.
+// A refusal names one row. The whole list is cut into cells before any is read, so that's the first
+// row that can't be cut, if there is one, and otherwise the first whose cells are wrong.
 pub fn read(text: Str) -> List<NewSherd> {
   var sherds = List<NewSherd>(), numbers = Set<SherdNumber>()
   for i, row in rows_in(text) {
+    // A spreadsheet's cell, or a quoted one, may still begin or end with spaces.
     cells = row.map(cell => Text(unicode.trim(cell)))
     if cells.all(cell => cell.is_empty()) or (i == 0 and is_heading(cells)) { continue }
     sherd = read_row(i + 1, cells)
@@ -44,107 +46,13 @@ fn copied_rows(text: Str) -> List<List<Text>> {
   rows
 }
 
-const spaces = ascii_set(" ")
-
 fn typed_rows(text: Str) -> List<List<Text>> {
   var rows = List<List<Text>>()
   for i, line in text.lines() {
-    typed = typed_cells(line).map(cell => with_plain_spaces(cell))
-    has_spaces = typed[1..].any(cell => cell.starts_with(" "))
-    if typed.any(cell => has_ditto(cell, has_spaces)) {
-      fail problem(
-        i + 1,
-        "a quotation mark stands alone, like a ditto mark, so write the words out",
-      )
-    }
-
-    if splits_a_quotation(typed) {
-      fail problem(
-        i + 1,
-        "a quotation mark closes in a later cell, so put straight double ones (\") around each cell that has a comma or an apostrophe",
-      )
-    }
-
-    // CSV allows no spaces around a quoted cell.
-    strict = typed.map(cell => Text(cell.trim_chars(spaces))).join(",")
-    parsed = csv.rows(strict, ',') catch _ {
-      fail problem(i + 1, "a quotation mark is out of place")
-    }
-
-    if has_spaces and splits_a_number(typed) {
-      fail problem(
-        i + 1,
-        "a comma is inside a number, so write 1001 or 12.5, or put a space after it",
-      )
-    }
-
-    rows.push(parsed.first() else [])
+    rows.push(typed_row.cells_in(line) catch fault { fail problem(i + 1, fault.advice) })
   }
 
   rows
-}
-
-// Cuts at each comma that's outside quotes. The cells keep their quotes and spaces, which are the
-// only signs of what was meant.
-fn typed_cells(line: Str) -> List<Text> {
-  var cells = List<Text>(), is_in_quotes = false
-  for part in line.split(',') {
-    if is_in_quotes { cells[cells.size - 1].add(",{part}") } else { cells.push(part) }
-    if part.bytes.count(byte => byte == '"') % 2 == 1 { is_in_quotes = not is_in_quotes }
-  }
-
-  cells
-}
-
-// Changes just the spaces around a cell, so that no check has to know of other kinds.
-fn with_plain_spaces(cell: Str) -> Text {
-  (before, rest) = unicode.split_prefix_where(cell, is_space)
-  (middle, after) = unicode.split_suffix_where(rest, is_space)
-  "{" ".repeat(before.char_count())}{middle}{" ".repeat(after.char_count())}"
-}
-
-// A carriage return is the end of a row on an old Mac. The last two are spaces with no width.
-fn is_space(letter: Char) -> Bool {
-  (letter.is_space() and letter != '\r') or letter is '\u{200b}' | '\u{feff}'
-}
-
-// Two ditto marks look like the ends of a quoted cell. A row with no spaces may be a spreadsheet's
-// CSV, whose cell can begin or end with a comma, so there it takes both.
-fn has_ditto(cell: Str, has_spaces: Bool) -> Bool {
-  alone = cell.split(',').list().count(part => unicode.trim_where(part, is_space) == "\"")
-  alone >= if has_spaces { 1 } else { 2 }
-}
-
-// Whether a quotation opens in one cell and closes in a later one. Languages and phones disagree on
-// which of these marks opens, so that goes by what's beside it.
-fn splits_a_quotation(cells: [Text]) -> Bool {
-  var opened_in = List<Int>()
-  for position, cell in cells {
-    if cell.trim_start().starts_with("\"") { continue }
-    letters = " {cell} ".chars.list()
-    for i, letter in letters {
-      if letter is not '“' | '”' | '„' | '‘' | '’' | '‚' | '«' | '»' | '‹' | '›' | '\'' { continue }
-      if not opened_in.is_empty() and not unicode.is_word_char(letters[i + 1]) {
-        if opened_in.pop() != position { return true }
-      } else if not unicode.is_word_char(letters[i - 1]) {
-        opened_in.push(position)
-      }
-    }
-  }
-
-  false
-}
-
-// Whether a comma with no space after it is in a number such as 1,001 or 12,5.
-fn splits_a_number(cells: [Text]) -> Bool {
-  [_, second, third, ..] = cells else return false
-  has_thousands = second.trim_end().size == 3 and is_digits(second.trim_end())
-  has_tenths = is_digits(second.trim_start()) and is_digits(third.first_bytes(1))
-  has_thousands or has_tenths
-}
-
-fn is_digits(text: Str) -> Bool {
-  not text.is_empty() and text.bytes.all(byte => byte.is_digit())
 }
 
 // Any other first row is a sherd, even if it's mistyped, so it isn't skipped.

@@ -100,6 +100,10 @@ test "a typed ditto mark is refused, even if two look like one quoted cell" {
 // Lines that end as on an old Mac aren't read as one row, or cut short.
 expect read(each("1, 5\r2, 6", "1, 5,\r\"2\", 6")) fails e and e.message.starts_with("Row 1:")
 
+test "a row may end with one or two carriage returns" {
+  expect summary(`1, 5, "Pit 4"` + each("\r", "\r\r", "\r\r\n")) == ["1|5.0|Pit 4||"]
+}
+
 // Other quotation marks in a typed row.
 
 test "curly quotation marks around a comma don't split a cell in two" {
