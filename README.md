@@ -32,7 +32,7 @@ A typed list of sherds has three limits, where nothing can tell what was meant:
 
 Three more rules aren't proved, but are checked on every change: no sherd is in two vessels, no two vessels have one name, and a vessel's joins are between its own sherds.
 
-**What each change does** (src/changes.stet, src/pairs.stet).
+**What each change does** (src/changes/, src/pairs.stet).
 - Registering, correcting or removing one sherd is accepted exactly when NOTES.md allows it, and saves what it was given. So is adding or withdrawing a report or a ruling. Pasting a list of sherds is only tested.
 - Ruling on a pair, or withdrawing a ruling, is refused if the pair's record has changed since the lead read it. The rulings that an acceptance adds to a vessel's joins don't have that check.
 - An acceptance saves just the sherds and joins that the lead read, and changes no other vessel and no pair's status. It's refused if a pair between two of those sherds is disputed or in question. The name that it saves, its other refusals and that it accepts what it should are only tested.
@@ -74,7 +74,7 @@ The proofs are about calls that return, so they don't rule out a panic. They tak
 - All of the page, including its drawings and "Only failed trials". src/failures.tests reads its warnings back for generated records. site/src/drawing.tests checks on generated clusters that a rim is one row and that no line or mark covers a number or a share, and src/pots.tests measures whole pots in a browser. Where more than five long links pass between the same two rows, some may lie on one another, and the marks of two long joins can overlap.
 
 ## Finding your way
-- src/ is the server. Start at state.stet, whose tables are private to it, access.stet and changes.stet. survey.stet turns the rows into clusters for the queries. catalog.stet has what's saved of a vessel, and vessels.stet its exports. The export `clusters.vessel` is older than those, and is for any cluster's screen.
+- src/ is the server. Start at state.stet, whose tables are private to it, access.stet and changes/. survey.stet turns the rows into clusters for the queries. catalog.stet has what's saved of a vessel, and vessels.stet its exports. The export `clusters.vessel` is older than those, and is for any cluster's screen.
 - site/src/ is the page, with a file for each screen or two. mosaic.stet, outline.stet and arches.stet lay out the drawings.
 - share/ has the types that both use and the ways to write a sherd's number, and the .tests files are the tests. src/lab.tests has their sample collection.
 

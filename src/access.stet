@@ -1,5 +1,5 @@
 // Who may see and do what. State's tables are private, so a query gets its rows from the functions
-// here, and every change in changes.stet begins by asking `permit`.
+// here, and every change to the collection begins by asking `permit`.
 part of state
 
 pub type Action = look | report | register | rule | withdraw_ruling | accept

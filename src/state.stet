@@ -1,7 +1,11 @@
 // What the server saves, and the rules that every change has to follow. access.stet says who may
-// see and do what, and changes.stet makes the changes.
+// see and do what, and the files in changes/ make the changes.
+//
+// Each change refuses in words that a person would understand, before `State.rules` has to. A
+// server that refused everything would keep those rules too, so a change's claims say when it's
+// accepted, and what it saves.
 part access
-part changes
+part changes/names, changes/register, changes/pairs, changes/vessels
 
 import calls { Seen }
 import error
@@ -283,6 +287,11 @@ fn State.vessel_with(self, number: SherdNumber) -> Vessel? {
 // A vessel's sherds have been in trials, so by the rules above they're all registered.
 fn State.rim_of(self, numbers: [SherdNumber]) -> Percent {
   numbers.sum(number => @sherds.get(number)?.details.rim else 0)
+}
+
+// Text that has only invisible characters is blank too.
+fn looks_blank(text: Str) -> Bool {
+  unicode.trim_where(text, it => it.is_space() or unicode.is_default_ignorable(it)).is_empty()
 }
 
 fn is_ruled_to_join(row: Evidence?) -> Bool { row?.ruling_in_force()?.verdict == :joins }
