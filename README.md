@@ -17,7 +17,7 @@ A typed list of sherds has three limits, where nothing can tell what was meant:
 - A row is refused if other quotation marks go around a comma, but an apostrophe can be mistaken for one of those. So `Trench '98, potters’ tray` is refused though it's right, while `“potters’ field, north”` seems to close at its apostrophe, and is split at its comma. An inner quotation that begins with a space or a bracket also seems to close the outer one. Straight double marks around the cell put each of these right.
 
 ## What's proved
-**Rules that no saved change can break** (src/state.stet). Each is also checked when a change runs.
+**Rules that no saved change can break** (src/rules.stet). Each is also checked when a change runs.
 - Only a lead changes the register, rules on a pair, withdraws a ruling or sets someone else's name. Only someone who has been let in reports.
 - A report or ruling is saved under its author's account, with the time, and is never erased or reworded. A report has the role that its author had then, and only its author withdraws it.
 - A ruling is placed after all the reports that the pair had by then.
