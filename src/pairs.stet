@@ -159,11 +159,8 @@ export mutation rule(
     db.saved_evidence(seen.value.pair).ruling_in_force()?.reason == reason
   }
 
-  pair = seen.value.pair
-  revision = db.evidence_on(state.viewer(user), pair).revision()
-  message = "This pair's record has changed since you read it. Read it again before you rule."
-  seen.check_unchanged(Docket { pair, revision }, message: message)
-  db.add_ruling(tx, pair, verdict, reason)
+  check_as_read(db, state.viewer(user), seen, "rule")
+  db.add_ruling(tx, seen.value.pair, verdict, reason)
 }
 
 // allow(mass-assignment): a Pair only names the two sherds, which is the caller's choice.
@@ -182,12 +179,16 @@ export mutation withdraw_ruling(
       and db.saved_evidence(seen.value.pair).rulings[position].withdrawal?.reason == reason
   }
 
+  check_as_read(db, state.viewer(user), seen, "withdraw a ruling")
+  db.withdraw_ruling(tx, seen.value.pair, reason)
+}
+
+// Refuses if the pair's record has changed since the lead read it. `intent` ends the message.
+fn check_as_read(db: State, lead: Viewer, seen: Seen<Docket>, intent: Str) {
   pair = seen.value.pair
-  revision = db.evidence_on(state.viewer(user), pair).revision()
-  message =
-    "This pair's record has changed since you read it. Read it again before you withdraw a ruling."
+  revision = db.evidence_on(lead, pair).revision()
+  message = "This pair's record has changed since you read it. Read it again before you {intent}."
   seen.check_unchanged(Docket { pair, revision }, message: message)
-  db.withdraw_ruling(tx, pair, reason)
 }
 
 fn history_of(db: State, viewer: Viewer, found: Survey, pair: Pair) -> History {

@@ -72,6 +72,7 @@ test "a withdrawal is refused on a record that has changed, and is itself a chan
     before = record_of(lead)
     expect lead.send(Server.pairs.withdraw_ruling(stale, "wrong pair")) fails e
       and e.code == "changed_elsewhere"
+      and e.message.ends_with("Read it again before you withdraw a ruling.")
     expect record_of(lead) == before
 
     as_lea_read_it = docket_for(lea, 1, 2)
@@ -79,6 +80,7 @@ test "a withdrawal is refused on a record that has changed, and is itself a chan
     expect sam.send(Server.trials.list()).map(it => (it.status, it.who)) == [(:joined, "cora")]
     expect lea.send(Server.pairs.rule(as_lea_read_it, :no_join)) fails e
       and e.code == "changed_elsewhere"
+      and e.message.ends_with("Read it again before you rule.")
     expect rules(lea, 1, 2, :no_join) succeeds
   })
 }
