@@ -74,7 +74,7 @@ The proofs are about calls that return, so they don't rule out a panic. They tak
 - All of the page, including its drawings and "Only failed trials". src/failures.tests reads its warnings back for generated records. site/src/drawing.tests checks on generated clusters that a rim is one row and that no line or mark covers a number or a share, and src/pots.tests measures whole pots in a browser. Where more than five long links pass between the same two rows, some may lie on one another, and the marks of two long joins can overlap.
 
 ## Finding your way
-- src/ is the server. Start at state.stet, whose tables are private to it, access.stet and changes/. survey.stet turns the rows into clusters for the queries. catalog.stet has what's saved of a vessel, and vessels.stet its exports. The export `clusters.vessel` is older than those, and is for any cluster's screen.
+- src/ is the server. Start at state.stet, whose tables are private to it, access.stet and changes/. survey.stet turns the rows into clusters for the queries. saved_vessel.stet has what's saved of a vessel, and vessels.stet its exports. The export `clusters.vessel` is older than those, and is for any cluster's screen.
 - site/src/ is the page, with a file for each screen or two. mosaic.stet, outline.stet and arches.stet lay out the drawings.
 - share/ has the types that both use and the ways to write a sherd's number, and the .tests files are the tests. src/lab.tests has their sample collection.
 

@@ -44,20 +44,20 @@ pub fn weigh(assembly: Assembly, pair: Pair) -> Prospect {
   Prospect { pair, pieces: first.pieces.size + second.pieces.size, rim, hold }
 }
 
-// Every doubtful pair, with those that would unite the most pieces first. Between equals, the one
-// that gives more rim comes first, and then the one with the lower numbers.
-pub fn doubts(assembly: Assembly, fits: [Fit]) -> List<Prospect> {
+// Every doubtful pair's prospect, with those that would unite the most pieces first. Between
+// equals, the one that gives more rim comes first, and then the one with the lower numbers.
+pub fn prospects(assembly: Assembly, fits: [Fit]) -> List<Prospect> {
   claim every fit in fits {
     if fit.status is :doubtful { result.has(weigh(assembly, fit.pair)) }
   }
 
   var found = fits.filter(fit => fit.status is :doubtful).map(fit => weigh(assembly, fit.pair))
-  found.sort_by(doubt => (-doubt.pieces, -doubt.rim.units, doubt.pair.low, doubt.pair.high))
+  found.sort_by(it => (-it.pieces, -it.rim.units, it.pair.low, it.pair.high))
   found
 }
 
 // The doubtful pairs that are worth trying, best first.
-pub fn suggestions(assembly: Assembly, fits: [Fit]) -> List<Prospect> {
+pub fn worth_trying(assembly: Assembly, fits: [Fit]) -> List<Prospect> {
   // Nothing is suggested for a flagged cluster.
   claim every it in result {
     not assembly.cluster_of(it.pair.low).is_flagged()
@@ -95,7 +95,7 @@ pub fn suggestions(assembly: Assembly, fits: [Fit]) -> List<Prospect> {
 
   claim every i in 0..result.size, j in i..result.size { result[i].pieces >= result[j].pieces }
 
-  doubts(assembly, fits).filter(doubt => doubt.hold is none)
+  prospects(assembly, fits).filter(it => it.hold is none)
 }
 
 spec fn could_unite(assembly: Assembly, pair: Pair) -> Bool {

@@ -3,11 +3,11 @@ import ../share/sherd { Rim }
 import ./assembly { FewNumbers, assemble, fit_of, fits_from, found_from, pieces_with }
 
 fn suggested(rims: [Rim], fits: [Fit]) -> List<Text> {
-  suggestions(assemble(pieces_with(rims), fits), fits).map(it => "{it.pair.title()}: {it.pieces}")
+  worth_trying(assemble(pieces_with(rims), fits), fits).map(it => "{it.pair.title()}: {it.pieces}")
 }
 
 fn holds(rims: [Rim], fits: [Fit]) -> List<Hold?> {
-  doubts(assemble(pieces_with(rims), fits), fits).map(doubt => doubt.hold)
+  prospects(assemble(pieces_with(rims), fits), fits).map(it => it.hold)
 }
 
 test "whole clusters count, and a tie goes to more rim and then to lower numbers" {
@@ -51,7 +51,7 @@ test "the first suggestion is as good as any that a slow search finds" (
     if united.sum(number => rims[number - 1].units) <= 1000 { best = max(best else 0, united.size) }
   }
 
-  expect suggestions(assemble(pieces_with(rims), fits), fits).first()?.pieces == best
+  expect worth_trying(assemble(pieces_with(rims), fits), fits).first()?.pieces == best
 }
 
 fn suspected(rims: [Rim], joins: [(Int, Int)]) -> List<Text> {

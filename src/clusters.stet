@@ -3,10 +3,10 @@ import server/backend { User }
 import ../share/fit { Fit, Pair }
 import ../share/sherd { Piece, SherdNumber }
 import ./advice { Suspect }
-import ./catalog { Proposal }
+import ./saved_vessel { Proposal }
 import ./sherds { SherdRow }
 import ./state { State, Viewer }
-import ./suggestions { Best, Doubt }
+import ./suggestions { Best, ShownProspect }
 import ./survey { Sketch, Survey }
 import ./trials { Trial }
 
@@ -47,7 +47,12 @@ export query bench(user: User, db: State, page: Int) -> Bench {
     loose_count: loose.size,
     flagged_count: joined.count(it => it.is_flagged),
     disputed_count: found.fits.count(fit => fit.status is :disputed),
-    best: suggestions.best_among(db, viewer, found, advice.suggestions(found.assembly, found.fits)),
+    best: suggestions.best_among(
+      db,
+      viewer,
+      found,
+      advice.worth_trying(found.assembly, found.fits),
+    ),
     page: shown_page,
     page_count,
     clusters: joined[start..min(start + clusters_per_page, joined.size)],
@@ -62,12 +67,14 @@ pub data ClusterRecord {
   sherds: List<SherdRow>,
   trials: List<Trial>,
   outsiders: List<Piece>,
-  suggested: List<Doubt>,
+  suggested: List<ShownProspect>,
   suspects: List<Suspect>,
   awaiting: List<SherdNumber>,
   proposal: Proposal,
 }
 
+// Despite its name, which open tabs call it by, this is for any cluster. A vessel's own screen uses
+// `vessels.one`.
 export query vessel(user: User, db: State, sherd: SherdNumber) -> ClusterRecord {
   claim if succeeds {
     any piece in result.sketch.pieces { piece.number == sherd }
@@ -116,7 +123,7 @@ export query vessel(user: User, db: State, sherd: SherdNumber) -> ClusterRecord 
     sherds: sketch.pieces.map(piece => SherdRow(piece.number, db.sherd(viewer, piece.number))),
     trials: trials_for(db, viewer, fits),
     outsiders: found.pieces.filter(it => involved.has(it.number) and not inside.has(it.number)),
-    suggested: found.additions_to(sherd).map(it => Doubt(db, viewer, it)),
+    suggested: found.additions_to(sherd).map(it => ShownProspect(db, viewer, it)),
     suspects: advice.suspects(found.assembly.cluster_of(sherd), fits),
     awaiting: found.assembly.cluster_of(sherd).awaiting(),
     proposal: sketch.proposal(),

@@ -4,10 +4,10 @@ import server/scenarios { TestClient }
 import ../share/fit { Finding, Pair, Status, Verdict }
 import ../share/sherd { Details, Rim }
 import ./account { signed_in }
-import ./catalog { Proposal }
 import ./clusters
 import ./pairs { Docket }
 import ./people { invited }
+import ./saved_vessel { Proposal }
 import ./sherds
 import ./vessels
 

@@ -131,6 +131,7 @@ export mutation report(
   db.evidence_on(viewer, pair).status()
 }
 
+// Withdraws a report.
 // allow(mass-assignment): a Pair only names the two sherds, which is the caller's choice.
 export mutation withdraw(edit db: State, edit tx: Tx, pair: Pair, position: Size) {
   db.withdraw_report(tx, pair, position)

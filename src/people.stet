@@ -65,7 +65,8 @@ Invitation is backend.Change {
   }
 }
 
-// Removes someone who hasn't accepted, which ends their link and frees their address.
+// Deletes an invitation that hasn't been accepted, which ends its link and frees its address and
+// name. Unlike a withdrawn report or ruling, it leaves no record. Open tabs call it by this name.
 export mutation withdraw(staff: Staff, edit db: State, edit tx: Tx, id: Text) {
   members.withdraw_invitation(edit tx, id, members.as_staff(staff), database)
   db.forget_name(id)

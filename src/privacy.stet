@@ -5,9 +5,9 @@ import server/backend { Tx, User }
 import ../share/fit { Finding, Pair, Verdict }
 import ../share/sherd { Details, Note, SherdNumber }
 import ../share/vessel { VesselId }
-import ./catalog { Edition, Proposal }
 import ./clusters
 import ./pairs { Docket }
+import ./saved_vessel { Edition, Proposal }
 import ./sherds { SherdRow }
 import ./state { State }
 import ./suggestions

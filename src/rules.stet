@@ -139,7 +139,7 @@ pub State is saved_state.Stored {
 
     // These two keep a vessel in one cluster, since no report can undo a ruled join.
     all_connected = vessels.all_changes(before.vessels, (_, _, now) => {
-      if now is some(it) { catalog.are_connected(it.sherds, it.joins) } else { true }
+      if now is some(it) { saved_vessel.are_connected(it.sherds, it.joins) } else { true }
     })
 
     kept_whole = checks.keeps_rule("a vessel's joins connect all its sherds", all_connected)

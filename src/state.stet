@@ -18,12 +18,12 @@ import server/store
 import ../share/fit { Finding, Pair, Status, Verdict }
 import ../share/sherd { Details, Note, Percent, Piece, Rim, SherdNumber, percent, whole_rim }
 import ../share/vessel { VesselId, VesselName, VesselTag }
-import ./catalog { Act, Edition, Entry, Proposal, Vessel }
 import ./evidence { Evidence, Report, Ruling, Withdrawal }
 import ./likeness { has_hidden_characters, likeness_of }
 import ./pasted_list
 import ./roles
 import ./roles { Role }
+import ./saved_vessel { Act, Edition, Entry, Proposal, Vessel }
 import ./survey { Survey }
 
 pub type UserName = Text

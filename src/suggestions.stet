@@ -1,4 +1,4 @@
-// Which doubtful join to try next.
+// The Try next screen. advice.stet ranks the doubtful pairs, and this sends them to the page.
 import fields
 import server/backend { User }
 import ../share/fit { Fit, Hold, Pair }
@@ -9,15 +9,22 @@ import ./sherds { SherdRow }
 import ./state { State, Viewer }
 import ./survey { Sketch, Survey }
 
-// A doubtful pair's prospect as the page is sent it, with who withdrew a failed trial of it.
-pub data Doubt { pair: Pair, pieces: Int, rim: Percent, hold: Hold?, withdrawn_failure_by: Text? }
+// A doubtful pair's prospect as the page is sent it, with who withdrew a failed trial of it. It
+// repeats a Prospect's fields, and doesn't hold one, since open tabs read them by these names.
+pub data ShownProspect {
+  pair: Pair,
+  pieces: Int,
+  rim: Percent,
+  hold: Hold?,
+  withdrawn_failure_by: Text?,
+}
 
-pub Doubt is fields.Fields
+pub ShownProspect is fields.Fields
 
-pub fn Doubt.new(db: State, viewer: Viewer, prospect: Prospect) -> Doubt {
+pub fn ShownProspect.new(db: State, viewer: Viewer, prospect: Prospect) -> ShownProspect {
   Prospect { pair, pieces, rim, hold } = prospect
   failure = db.evidence_on(viewer, pair).withdrawn_failure()
-  Doubt {
+  ShownProspect {
     pair,
     pieces,
     rim,
@@ -26,7 +33,7 @@ pub fn Doubt.new(db: State, viewer: Viewer, prospect: Prospect) -> Doubt {
   }
 }
 
-pub spec fn Doubt.warns_truly(self, db: State) -> Bool {
+pub spec fn ShownProspect.warns_truly(self, db: State) -> Bool {
   if db.saved_evidence(@pair).withdrawn_failure() is some(report) {
     @withdrawn_failure_by == account.name_of(db, report.author_id)
   } else {
@@ -37,12 +44,12 @@ pub spec fn Doubt.warns_truly(self, db: State) -> Bool {
 // One of the two sherds to fetch, and the cluster that it would bring along.
 pub data Side { sherd: SherdRow, cluster: Sketch }
 
-pub data Best { prospect: Doubt, low: Side, high: Side }
+pub data Best { prospect: ShownProspect, low: Side, high: Side }
 
 // Both lists have those that would unite the most pieces first.
-pub data Advice { best: Best?, suggested: List<Doubt>, held_back: List<Doubt> }
+pub data Suggestions { best: Best?, suggested: List<ShownProspect>, held_back: List<ShownProspect> }
 
-export query next(user: User, db: State) -> Advice {
+export query next(user: User, db: State) -> Suggestions {
   // Nobody is sent to try a pair that's saved as failed or disputed, or to overfill a rim.
   claim if succeeds {
     every it in result.suggested { db.saved_status(it.pair) == :doubtful and it.rim <= 100 }
@@ -53,7 +60,7 @@ export query next(user: User, db: State) -> Advice {
     every it in result.suggested { it.warns_truly(db) }
   }
 
-  // No doubt is lost.
+  // No doubtful pair is lost.
   claim if succeeds {
     every pair: Pair {
       if db.saved_status(pair) == :doubtful {
@@ -79,36 +86,36 @@ export query next(user: User, db: State) -> Advice {
 
   viewer = state.viewer(user)
   found = Survey(db, viewer)
-  prospects = advice.suggestions(found.assembly, found.fits)
-  held = advice.doubts(found.assembly, found.fits).filter(doubt => doubt.hold is not none)
-  suggested = prospects.map(it => Doubt(db, viewer, it))
-  held_back = held.map(it => Doubt(db, viewer, it))
+  worthwhile = advice.worth_trying(found.assembly, found.fits)
+  held = advice.prospects(found.assembly, found.fits).filter(it => it.hold is not none)
+  suggested = worthwhile.map(it => ShownProspect(db, viewer, it))
+  held_back = held.map(it => ShownProspect(db, viewer, it))
   prove every fit in found.fits {
     if fit.status is :doubtful {
-      prospects.any(it => it.pair == fit.pair) or held.has(advice.weigh(found.assembly, fit.pair))
+      worthwhile.any(it => it.pair == fit.pair) or held.has(advice.weigh(found.assembly, fit.pair))
     }
   }
 
-  prove every it in prospects {
-    any doubt in suggested { doubt.pair == it.pair }
+  prove every it in worthwhile {
+    any shown in suggested { shown.pair == it.pair }
   }
 
   prove every it in held {
-    any doubt in held_back { doubt.pair == it.pair }
+    any shown in held_back { shown.pair == it.pair }
   }
 
   prove every pair: Pair {
     if db.saved_status(pair) == :doubtful { found.fits.has(Fit { pair, status: :doubtful }) }
   }
 
-  Advice { best: best_among(db, viewer, found, prospects), suggested, held_back }
+  Suggestions { best: best_among(db, viewer, found, worthwhile), suggested, held_back }
 }
 
 pub fn best_among(db: State, viewer: Viewer, found: Survey, suggested: [Prospect]) -> Best? {
   prospect = try suggested.first()
   (low, high) = (prospect.pair.low, prospect.pair.high)
   Best {
-    prospect: Doubt(db, viewer, prospect),
+    prospect: ShownProspect(db, viewer, prospect),
     low: Side { sherd: SherdRow(low, db.sherd(viewer, low)), cluster: found.sketch(low) },
     high: Side { sherd: SherdRow(high, db.sherd(viewer, high)), cluster: found.sketch(high) },
   }

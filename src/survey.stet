@@ -4,8 +4,8 @@ import ../share/sherd { Percent, Piece, SherdNumber }
 import ../share/vessel { VesselId, VesselName, VesselTag }
 import ./advice { Prospect }
 import ./assembly { Assembly }
-import ./catalog { Proposal }
 import ./chains { Chains }
+import ./saved_vessel { Proposal }
 import ./state { State, Viewer }
 
 // What the page needs to draw a cluster. `number` is the lowest among its sherds, and
@@ -116,7 +116,7 @@ pub proof fn cluster_is_connected(
 ) {
   require joins == joins_in(found.assembly, found.fits, home)
   require every number in sherds { found.assembly.home(number) == home }
-  claim catalog.are_connected(sherds, joins)
+  claim saved_vessel.are_connected(sherds, joins)
 
   spec own = Chains(joins)
   prove every fit in found.fits {
@@ -141,5 +141,5 @@ pub fn Survey.additions_to(self, sherd: SherdNumber) -> List<Prospect> {
       and not @assembly.cluster_of(sherd).is_flagged()
   }
 
-  advice.suggestions(@assembly, @fits_around(sherd))
+  advice.worth_trying(@assembly, @fits_around(sherd))
 }

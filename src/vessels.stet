@@ -7,7 +7,7 @@ import ../share/fit { Pair }
 import ../share/sherd { Note, Percent, Piece, SherdNumber }
 import ../share/vessel { VesselId, VesselTag }
 import ./account
-import ./catalog { Act, Edition, Proposal, Vessel }
+import ./saved_vessel { Act, Edition, Proposal, Vessel }
 import ./state { State, Viewer }
 import ./survey { Survey }
 

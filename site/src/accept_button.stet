@@ -2,7 +2,7 @@
 import calls
 import widgets/dialog
 import widgets/toasts
-import ../../src/catalog { Proposal }
+import ../../src/saved_vessel { Proposal }
 import ../../src/vessels
 import ./layout { Field }
 

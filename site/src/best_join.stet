@@ -34,7 +34,7 @@ pub view BestJoin(best: Best) {
       <p class="summary">
         "It would bring together {origin(best.low)} and {origin(best.high)}, with {percent(best.prospect.rim)} of a rim."
       </p>
-      <WithdrawnFailure doubt={best.prospect}/>
+      <WithdrawnFailure prospect={best.prospect}/>
       <SherdCard sherd={best.low.sherd}/>
       <SherdCard sherd={best.high.sherd}/>
       <div>

@@ -128,7 +128,7 @@ view Additions(record: ClusterRecord) {
           <div>
             <PairLink pair={it.pair}/>
             <small>"Makes {it.pieces} sherds, {percent(it.rim)} rim"</small>
-            <WithdrawnFailure doubt={it}/>
+            <WithdrawnFailure prospect={it}/>
           </div>
           <a class="button small" href="/report?first={it.pair.low}&second={it.pair.high}">
             "Report"

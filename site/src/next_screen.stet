@@ -3,7 +3,7 @@ import icons { Icon }
 import extra/data_table
 import ../../share/fit { Hold }
 import ../../share/sherd { percent }
-import ../../src/suggestions { Doubt }
+import ../../src/suggestions { ShownProspect }
 import ./best_join { BestJoin }
 import ./layout { Shell }
 import ./parts { PairLink, WithdrawnFailure }
@@ -21,7 +21,7 @@ view NextScreen() at "/next" in Shell {
     <BestJoin best={best}/>
     <section class="suggested">
       <h2>"Worth trying"</h2>
-      <Doubts rows={@next.suggested} label="Worth trying"/>
+      <ProspectTable rows={@next.suggested} label="Worth trying"/>
     </section>
   } else {
     <div class="empty">
@@ -32,7 +32,7 @@ view NextScreen() at "/next" in Shell {
   if not @next.held_back.is_empty() {
     <section class="held-back">
       <hgroup><h2>"Held back"</h2><p>"Trying these would wear the edges for nothing."</p></hgroup>
-      <Doubts rows={@next.held_back} label="Held back"/>
+      <ProspectTable rows={@next.held_back} label="Held back"/>
     </section>
   }
 }
@@ -52,7 +52,7 @@ const columns = [
 ]
 
 // The server's order is the ranking, so the columns can't be sorted.
-view Doubts(rows: List<Doubt>, label: Str) {
+view ProspectTable(rows: List<ShownProspect>, label: Str) {
   live table = data_table.table(rows, row => row.pair.title(), columns)
 
   <data_table.Table table={@table} label={label}>
@@ -68,11 +68,11 @@ view Doubts(rows: List<Doubt>, label: Str) {
   if @table.page_count > 1 { <data_table.Footer table={@table} label={label}/> }
 }
 
-view WhatToDo(row: Doubt) {
+view WhatToDo(row: ShownProspect) {
   if row.hold is some(hold) {
     "Leave it: {reason(hold)}"
   } else {
     <a href="/report?first={row.pair.low}&second={row.pair.high}">"Try it and report"</a>
-    <WithdrawnFailure doubt={row}/>
+    <WithdrawnFailure prospect={row}/>
   }
 }

@@ -5,7 +5,7 @@ import ../../share/fit { Pair, Status }
 import ../../share/sherd { SherdNumber, percent }
 import ../../share/vessel { VesselTag }
 import ../../src/sherds { SherdRow }
-import ../../src/suggestions { Doubt }
+import ../../src/suggestions { ShownProspect }
 import ../../src/trials { Question, Trial }
 
 pub view SherdTag(number: SherdNumber) {
@@ -56,11 +56,11 @@ pub view QuestionNote(question: Question) {
 }
 
 // This goes wherever a pair is suggested.
-pub view WithdrawnFailure(doubt: Doubt) {
-  if doubt.withdrawn_failure_by is some(who) {
+pub view WithdrawnFailure(prospect: ShownProspect) {
+  if prospect.withdrawn_failure_by is some(who) {
     <p class="withdrawn-failure warning">
       <Icon name={icons.triangle_alert}/>
-      "{who}'s failed trial of {doubt.pair.title()} was withdrawn."
+      "{who}'s failed trial of {prospect.pair.title()} was withdrawn."
     </p>
   }
 }

@@ -5,7 +5,7 @@ import widgets/dialog
 import ../../share/sherd { SherdNumber, percent }
 import ../../share/vessel { VesselId }
 import ../../src/account
-import ../../src/catalog { Edition }
+import ../../src/saved_vessel { Edition }
 import ../../src/vessels { ShownEntry, VesselRecord }
 import ./cluster_drawing { LargeDrawing }
 import ./drawing { figure_from }

@@ -122,7 +122,7 @@ fn State.acceptable_cluster(self, lead: Viewer, seen: Seen<Proposal>) -> Proposa
   claim if succeeds { result == seen.value and result.sherds.size >= 2 }
   claim if succeeds { @rim_of(result.sherds) <= 100 }
   claim if succeeds { @is_settled(result.sherds) }
-  claim if succeeds { catalog.are_connected(result.sherds, result.joins) }
+  claim if succeeds { saved_vessel.are_connected(result.sherds, result.joins) }
   claim if succeeds {
     every join in result.joins { @saved_status(join) == :joined }
   }

@@ -1,4 +1,5 @@
-// What's saved about a vessel, which is a cluster as a lead accepted it.
+// What's saved about a vessel, which is a cluster as a lead accepted it, and what a lead
+// sends back to accept or reopen one.
 import ../share/fit { Pair }
 import ../share/sherd { Note, SherdNumber }
 import ../share/vessel { VesselId, VesselName, VesselTag }
