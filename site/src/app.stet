@@ -6,8 +6,9 @@ import ./layout { Layout }
 import ./account_screen
 import ./bench_screen
 import ./cluster_screen
-import ./dispute_screens
+import ./disputes_screen
 import ./next_screen
+import ./pair_screen
 import ./people_screen
 import ./register_screen
 import ./report_screen
