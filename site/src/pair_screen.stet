@@ -1,6 +1,5 @@
 // One pair's whole record, where a lead can rule on it or withdraw a ruling.
 import calls
-import widgets/dialog
 import widgets/toasts
 import ../../share/sherd { SherdNumber }
 import ../../src/account
@@ -8,6 +7,7 @@ import ../../src/pairs { History }
 import ./layout { Shell }
 import ./pair_case { Case }
 import ./pair_history { ruled }
+import ./reason_button { ReasonButton }
 
 view PairScreen(first: SherdNumber, second: SherdNumber) at "/pairs/{first}/{second}" in Shell {
   live history = await Server.pairs.history(first, second)
@@ -32,33 +32,22 @@ view PairScreen(first: SherdNumber, second: SherdNumber) at "/pairs/{first}/{sec
 view WithdrawRulingButton(history: History) {
   live decision = calls.deciding_on(history.docket)
   live title = history.docket.pair.title()
-  var is_asking = false
 
-  if history.in_force is not none {
-    <button on.click={@is_asking = true}>"Withdraw the ruling"</button>
-  }
-  if @is_asking {
-    <dialog.Dialog aria-label="Withdraw the ruling on {@title}" on.close={@is_asking = false}>
-      <form
-        on.submit={
-          await Server.pairs.withdraw_ruling(@decision.seen, form)
-          form.reset()
-          @is_asking = false
-          toasts.show("The ruling on {@title} has been withdrawn.", kind: :success)
-        }
-      >
-        <h2>"Withdraw the ruling on {@title}"</h2>
-        if history.in_force is some(position) {
-          ruling = history.rulings[position]
-          <p class="in-force"><strong>{ruled(ruling.verdict)}</strong> " · {ruling.lead}"</p>
-        }
-        <p>"The ruling will decide nothing, but stays on record, struck out."</p>
-        <div><label>"Reason" <textarea name="reason"></textarea></label></div>
-        <footer>
-          <button type="button" on.click={@is_asking = false}>"Cancel"</button>
-          <button class="primary">"Withdraw it"</button>
-        </footer>
-      </form>
-    </dialog.Dialog>
-  }
+  <ReasonButton
+    label="Withdraw the ruling"
+    dialog_label="Withdraw the ruling on {@title}"
+    confirm_label="Withdraw it"
+    is_offered={history.in_force is not none}
+    on.confirm={
+      await Server.pairs.withdraw_ruling(@decision.seen, value.reason)
+      toasts.show("The ruling on {@title} has been withdrawn.", kind: :success)
+    }
+  >
+    <h2>"Withdraw the ruling on {@title}"</h2>
+    if history.in_force is some(position) {
+      ruling = history.rulings[position]
+      <p class="in-force"><strong>{ruled(ruling.verdict)}</strong> " · {ruling.lead}"</p>
+    }
+    <p>"The ruling will decide nothing, but stays on record, struck out."</p>
+  </ReasonButton>
 }

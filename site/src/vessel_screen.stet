@@ -1,7 +1,6 @@
 // One vessel: its drawing while it stands, and its history.
 import calls
 import locale
-import widgets/dialog
 import ../../share/sherd { SherdNumber, percent }
 import ../../share/vessel { VesselId }
 import ../../src/account
@@ -11,6 +10,7 @@ import ./cluster_drawing { LargeDrawing }
 import ./drawing { figure_from }
 import ./layout { Shell }
 import ./parts { SherdTag }
+import ./reason_button { ReasonButton }
 import ./rim_gauge { RimGauge }
 
 view VesselScreen(id: VesselId) at "/vessels/{id}" in Shell {
@@ -86,25 +86,14 @@ view EntryRow(entry: ShownEntry) {
 
 view ReopenButton(edition: Edition, name: Str) {
   live decision = calls.deciding_on(edition)
-  var is_asking = false
 
-  <button on.click={@is_asking = true}>"Reopen"</button>
-  if @is_asking {
-    <dialog.Dialog aria-label="Reopen {name}" on.close={@is_asking = false}>
-      <form
-        on.submit={
-          await Server.vessels.reopen(@decision.seen, form)
-          @is_asking = false
-        }
-      >
-        <h2 class="vessel-name">"Reopen {name}"</h2>
-        <p>"It will have no sherds and protect nothing. Its rulings and its history stay."</p>
-        <div><label>"Reason" <textarea name="reason"></textarea></label></div>
-        <footer>
-          <button type="button" on.click={@is_asking = false}>"Cancel"</button>
-          <button class="primary">"Reopen it"</button>
-        </footer>
-      </form>
-    </dialog.Dialog>
-  }
+  <ReasonButton
+    label="Reopen"
+    dialog_label="Reopen {name}"
+    confirm_label="Reopen it"
+    on.confirm={await Server.vessels.reopen(@decision.seen, value.reason)}
+  >
+    <h2 class="vessel-name">"Reopen {name}"</h2>
+    <p>"It will have no sherds and protect nothing. Its rulings and its history stay."</p>
+  </ReasonButton>
 }
