@@ -24,7 +24,7 @@ fn with_surroundings(record: ClusterRecord, shows_failed: Bool) -> Figure {
   }
 
   figure.links.extend(links)
-  figure.suspects = record.suspects.map(suspect => suspect.pair)
+  figure.suspects = Set.of(record.suspects.map(suspect => suspect.pair))
   questioned = record.trials.filter(trial => trial.status is :joined and trial.question is not none)
   figure.questioned = Set.of(questioned.map(trial => trial.pair))
   figure.awaiting = Set.of(record.awaiting)
@@ -32,6 +32,7 @@ fn with_surroundings(record: ClusterRecord, shows_failed: Bool) -> Figure {
 }
 
 const keyed_statuses = [Status.joined, Status.doubtful, Status.disputed, Status.failed]
+const key_middle = Point { x: 11, y: 0 }
 
 pub view ClusterDrawing(record: ClusterRecord) {
   var shows_failed = false
@@ -39,43 +40,39 @@ pub view ClusterDrawing(record: ClusterRecord) {
 
   <LargeDrawing figure={@figure} label="Cluster {record.sketch.number}">
     for status in keyed_statuses if @figure.links.any(link => link.status == status) {
-      <span class="key">
-        <svg viewBox="-4 -8 30 16" aria-hidden="true">
-          <path class="bridge is-{status.name}" d="M0,0 h21"/>
-        </svg>
-        {status.label}
-      </span>
+      <KeyEntry meaning={status.label} frame="-4 -8 30 16">
+        <path class="bridge is-{status.name}" d="M0,0 h21"/>
+      </KeyEntry>
     }
     if not @figure.suspects.is_empty() {
-      <span class="key">
-        <svg viewBox="-4 -10 30 20" aria-hidden="true">
-          <path class="bridge suspect" d="M0,0 h22"/>
-          <SuspectMark at={Point { x: 11, y: 0 }}/>
-        </svg>
-        "Suspect: undoing this join would clear the flag"
-      </span>
+      <KeyEntry meaning="Suspect: undoing this join would clear the flag" frame="-4 -10 30 20">
+        <path class="bridge suspect" d="M0,0 h22"/>
+        <SuspectMark at={key_middle}/>
+      </KeyEntry>
     }
     if not @figure.questioned.is_empty() {
-      <span class="key">
-        <svg viewBox="-4 -10 30 20" aria-hidden="true">
-          <path class="bridge is-joined" d="M0,0 h22"/>
-          <QuestionMark at={Point { x: 11, y: 0 }}/>
-        </svg>
-        "In question: reported as not joining since the ruling"
-      </span>
+      <KeyEntry
+        meaning="In question: reported as not joining since the ruling"
+        frame="-4 -10 30 20"
+      >
+        <path class="bridge is-joined" d="M0,0 h22"/>
+        <QuestionMark at={key_middle}/>
+      </KeyEntry>
     }
     if not @figure.awaiting.is_empty() {
-      <span class="key">
-        <svg viewBox="-1 -8 24 16" aria-hidden="true">
-          <AwaitingMark at={Point { x: 11, y: 0 }}/>
-        </svg>
-        "Awaiting acceptance: joined, but in no vessel yet"
-      </span>
+      <KeyEntry meaning="Awaiting acceptance: joined, but in no vessel yet" frame="-1 -8 24 16">
+        <AwaitingMark at={key_middle}/>
+      </KeyEntry>
     }
     <label class="end">
       <input type="checkbox" role="switch" checked={edit @shows_failed}/> "Draw failed trials"
     </label>
   </LargeDrawing>
+}
+
+// `children` are a sample of a line or a mark, and `frame` is the part of it that's shown.
+view KeyEntry(meaning: Str, frame: Str, children: view()) {
+  <span class="key"><svg viewBox={frame} aria-hidden="true">children()</svg>{meaning}</span>
 }
 
 // A drawing that can be zoomed, with a caption.

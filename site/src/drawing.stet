@@ -14,7 +14,7 @@ pub data Tile { piece: Piece, tone: Tone }
 pub data Figure {
   tiles: List<Tile> = [],
   links: List<Fit> = [],
-  suspects: List<Pair> = [],
+  suspects: Set<Pair> = Set(),
   questioned: Set<Pair> = Set(),
   awaiting: Set<SherdNumber> = Set(),
 }

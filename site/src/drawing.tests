@@ -77,7 +77,7 @@ fn check_marks(figure: Figure, shapes: [Shape], bridges: [Bridge]) {
   for suspects in [List<Pair>(), copy pairs] {
     marked = Figure {
       ..figure,
-      suspects,
+      suspects: Set.of(suspects),
       questioned: Set.of(pairs),
       awaiting: Set.of(shapes.map(it => it.number)),
     }
