@@ -3,7 +3,7 @@ import ../../share/fit { Fit }
 import ../../share/sherd { percent }
 import ../../src/suggestions { Best, Side }
 import ./drawing { Drawing, Figure, figure_of }
-import ./parts { SherdCard, WithdrawnFailure }
+import ./parts { SherdCard, WithdrawnFailure, report_address }
 
 fn united(best: Best) -> Figure {
   (low, high) = (figure_of(best.low.cluster), figure_of(best.high.cluster, tone: :partner))
@@ -38,9 +38,7 @@ pub view BestJoin(best: Best) {
       <SherdCard sherd={best.low.sherd}/>
       <SherdCard sherd={best.high.sherd}/>
       <div>
-        <a class="button primary" href="/report?first={@pair.low}&second={@pair.high}">
-          "Report how it went"
-        </a>
+        <a class="button primary" href={report_address(@pair)}>"Report how it went"</a>
       </div>
     </div>
     <div class="tray">

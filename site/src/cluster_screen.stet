@@ -11,6 +11,7 @@ import ./cluster_drawing { ClusterDrawing }
 import ./layout { Shell }
 import ./parts {
   PairLink, QuestionBadge, SherdTag, TrialGroup, VesselLink, WithdrawnFailure, names_of,
+  report_address,
 }
 import ./rim_gauge { RimGauge }
 
@@ -130,9 +131,7 @@ view Additions(record: ClusterRecord) {
             <small>"Makes {it.pieces} sherds, {percent(it.rim)} rim"</small>
             <WithdrawnFailure prospect={it}/>
           </div>
-          <a class="button small" href="/report?first={it.pair.low}&second={it.pair.high}">
-            "Report"
-          </a>
+          <a class="button small" href={report_address(it.pair)}>"Report"</a>
         </li>
       }
     </ul>

@@ -6,7 +6,7 @@ import ../../share/sherd { percent }
 import ../../src/suggestions { ShownProspect }
 import ./best_join { BestJoin }
 import ./layout { Shell }
-import ./parts { PairLink, WithdrawnFailure }
+import ./parts { PairLink, WithdrawnFailure, report_address }
 
 view NextScreen() at "/next" in Shell {
   live next = await Server.suggestions.next()
@@ -72,7 +72,7 @@ view WhatToDo(row: ShownProspect) {
   if row.hold is some(hold) {
     "Leave it: {reason(hold)}"
   } else {
-    <a href="/report?first={row.pair.low}&second={row.pair.high}">"Try it and report"</a>
+    <a href={report_address(row.pair)}>"Try it and report"</a>
     <WithdrawnFailure prospect={row}/>
   }
 }

@@ -7,6 +7,7 @@ import ../../src/pairs { History }
 import ./layout { Shell }
 import ./pair_case { Case }
 import ./pair_history { ruled }
+import ./parts { report_address }
 import ./reason_button { ReasonButton }
 
 view PairScreen(first: SherdNumber, second: SherdNumber) at "/pairs/{first}/{second}" in Shell {
@@ -19,7 +20,7 @@ view PairScreen(first: SherdNumber, second: SherdNumber) at "/pairs/{first}/{sec
   <header>
     <h1>"Sherds {@pair.title()}"</h1>
     if @me.may.has(:withdraw_ruling) { <WithdrawRulingButton history={@history}/> }
-    <a class="button" href="/report?first={@pair.low}&second={@pair.high}">"Report on this pair"</a>
+    <a class="button" href={report_address(@pair)}>"Report on this pair"</a>
   </header>
   <Case
     history={@history}

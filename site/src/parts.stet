@@ -16,6 +16,9 @@ pub view PairLink(pair: Pair) {
   <a class="pair-link" href="/pairs/{pair.low}/{pair.high}">{pair.title()}</a>
 }
 
+// The report form, with this pair filled in.
+pub fn report_address(pair: Pair) -> Href { "/report?first={pair.low}&second={pair.high}" }
+
 pub view VesselLink(tag: VesselTag) {
   <a class="vessel-name" href="/vessels/{tag.id}">{tag.name}</a>
 }
