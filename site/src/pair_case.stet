@@ -1,5 +1,4 @@
-// A pair's sherds and record, with the form for ruling on it. Its screen and Disputes both show
-// this.
+// A pair's sherds and record, with the form for ruling on it. Its screen and Disputes use this.
 import icons { Icon }
 import widgets/toasts
 import ../../share/fit { Pair, Verdict }
